@@ -1,0 +1,38 @@
+// Converts between times and frames. Frame n is filmed at n / fps seconds.
+
+pub type Thousandths = Decimal(3)
+
+// These limits are far beyond any match, and keep products of times within an Int.
+pub type Seconds = Thousandths where 0 <= it <= 1_000_000
+pub type FrameRate = Thousandths where 0 < it <= 1000
+pub type Milliseconds = Int where 0 <= it <= 1_000_000_000
+
+// Both a time in milliseconds and a rate's units are a thousand times too large.
+const scale = 1_000_000
+
+// Counts the frames that are filmed before this time, which is also the fewest that last as long.
+pub fn frames_before(time: Milliseconds, rate: FrameRate) -> Size {
+  claim (result - 1) * 1000 * 1000 < time * rate.units <= result * 1000 * 1000
+
+  (time * rate.units).ceil_div(scale)
+}
+
+// How many milliseconds the frames last. It rounds down, so that it can't hide a shortfall.
+pub fn duration(frames: Size, rate: FrameRate) -> Int {
+  claim result * rate.units <= frames * 1000 * 1000 < (result + 1) * rate.units
+
+  frames * scale / rate.units
+}
+
+pub fn seconds_text(milliseconds: Int) -> Text {
+  Thousandths.units(milliseconds).text().without_trailing_zeros()
+}
+
+expect frames_before(0, 25) == 0
+expect frames_before(40, 25) == 1
+expect frames_before(41, 25) == 2
+expect frames_before(1000, 29.97) == 30
+expect duration(30, 29.97) == 1001
+expect duration(2, 3) == 666
+expect seconds_text(90_000) == "90"
+expect seconds_text(1050) == "1.05"
