@@ -1,0 +1,63 @@
+// Which sponsor each board shows, and when.
+import csv
+import ./contracts { Contract, Sponsor }
+import ./shapes { Board }
+import ./sheets { Invalid }
+import ./timing { Milliseconds, Seconds, seconds_text }
+
+// A board shows a sponsor from one time up to, but not including, another.
+pub data Booking { board: Board, from: Milliseconds, to: Milliseconds, sponsor: Sponsor }
+  where from < to
+
+pub type Rotation { pub readonly bookings: List<Booking> }
+  // No board is ever given to two sponsors at once.
+  claim every i in 0..@bookings.size {
+    every j in 0..i {
+      @bookings[i].board != @bookings[j].board
+        or @bookings[j].to <= @bookings[i].from
+        or @bookings[i].to <= @bookings[j].from
+    }
+  }
+
+pub data DoubleBooking { board: Board, at: Milliseconds }
+
+fn Booking.precedes(self, next: Booking) -> Bool {
+  @board < next.board or (@board == next.board and @to <= next.from)
+}
+
+// Puts the bookings in order of board and then time, and fails if any two overlap.
+pub fn Rotation.of(take bookings: List<Booking>) -> Rotation {
+  bookings.sort_by(booking => (booking.board, booking.from))
+  for next in 1..bookings.size {
+    invariant every i in 0..min(next, bookings.size) {
+      every j in 0..i { bookings[j].precedes(bookings[i]) }
+    }
+
+    if not bookings[next - 1].precedes(bookings[next]) {
+      fail DoubleBooking { board: bookings[next].board, at: bookings[next].from }
+    }
+  }
+
+  Rotation { bookings }
+}
+
+data Row { board: Board, from_seconds: Seconds, to_seconds: Seconds, sponsor: Text }
+Row is csv.Csv
+
+pub fn parse(bytes: [u8], signed: [Contract]) -> Rotation {
+  var bookings = List<Booking>()
+  sheets.each_row<Row>(bytes, row => {
+    sponsor = contracts.find(signed, row.sponsor)
+      else fail Invalid { message: "\"{row.sponsor}\" has no contract" }
+    (from, to) = (row.from_seconds.units, row.to_seconds.units)
+    if to <= from {
+      fail Invalid { message: "to_seconds must be after from_seconds" }
+    }
+
+    bookings.push(Booking { board: row.board, from, to, sponsor })
+  })
+
+  Rotation.of(bookings) catch e {
+    fail Invalid { message: "board {e.board} is booked twice at {seconds_text(e.at)} seconds" }
+  }
+}

@@ -1,0 +1,45 @@
+const header = "board,from_seconds,to_seconds,sponsor\n"
+
+const signed: List<Contract> = [
+  Contract { sponsor: "Café", promised_seconds: 1, min_area_percent: 0, min_seconds: 0 },
+  Contract { sponsor: "Banco", promised_seconds: 1, min_area_percent: 0, min_seconds: 0 },
+]
+
+fn refusal(rows: Str) -> Text {
+  _ = parse(header + rows, signed) catch e { return e.message }
+  "accepted"
+}
+
+test "rows may be in any order, and may touch" {
+  expect parse(header + "2,0,9,banco\n1,1.5,3,Banco\n1,0,1.5,CAFÉ\n", signed).bookings == [
+    Booking { board: 1, from: 0, to: 1500, sponsor: 0 },
+    Booking { board: 1, from: 1500, to: 3000, sponsor: 1 },
+    Booking { board: 2, from: 0, to: 9000, sponsor: 1 },
+  ]
+  expect parse(header, signed).bookings.is_empty()
+}
+
+test "a mistake is refused" {
+  expect refusal("1,0,10,Café\n2,0,10,Café\n1,9.999,20,Banco\n")
+    == "board 1 is booked twice at 9.999 seconds"
+  expect refusal("1,0,10,Café\n1,0,10,Café\n") == "board 1 is booked twice at 0 seconds"
+  expect refusal("1,0,10,Cafe\n") == "\"Cafe\" has no contract, on line 2"
+  expect refusal("1,5,5,Café\n") == "to_seconds must be after from_seconds, on line 2"
+  expect refusal("{each(0, 256)},0,5,Café\n") == "board: must be 1 to 255, on line 2"
+}
+
+type Few = Int where 1 <= it <= 4
+
+test "bookings are refused exactly when two share a moment" (rows: List<(Few, Few, Few)>) {
+  bookings = rows.first_items(5).map(((board, from, length)) => {
+    Booking { board, from: 2 * from, to: 2 * from + length, sponsor: 0 }
+  })
+
+  moments =
+    bookings.flat_map(one => List.filled_by(one.to - one.from, t => (one.board, one.from + t)))
+  if Set.of(moments).size == moments.size {
+    expect Set.of(Rotation.of(bookings).bookings) == Set.of(bookings)
+  } else {
+    expect Rotation.of(bookings) fails DoubleBooking { .. }
+  }
+}
