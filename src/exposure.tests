@@ -1,0 +1,96 @@
+import ./contracts { Percent }
+import ./helpers { contract, film }
+import ./timing { Seconds }
+
+// At one frame a second, with the sponsor on boards 1 and 2 throughout.
+fn on_two_boards(frames: [Text], min_area: Percent, min_seconds: Seconds) -> Exposure {
+  rotation = Rotation.of([1, 2].map(board => Booking { board, from: 0, to: 99_000, sponsor: 0 }))
+  total(Match { footage: film(frames), rate: 1, rotation }, 0, contract(0, min_area, min_seconds))
+}
+
+test "exactly the minimums earn, and anything less doesn't" {
+  expect on_two_boards(["11", "11"], 20, 2).earned_frames == 2
+  expect on_two_boards(["11", "11"], 20.0001, 2).earned_frames == 0
+  expect on_two_boards(["11", "11"], 20, 2.001).earned_frames == 0
+}
+
+test "one small frame splits an appearance" {
+  found = on_two_boards(["11", "1", "11", "11", "", "11", "11"], 20, 2)
+  expect (found.earned_frames, found.too_small_frames, found.too_short_frames) == (4, 1, 1)
+  expect found.appearances == 2
+}
+
+test "two boards add their areas, but not their seconds" {
+  found = on_two_boards(["11222", "11222"], 20, 1)
+  expect (found.earned_frames, found.appearances, found.area.pixels) == (2, 1, 10)
+}
+
+test "two small boards don't make a large one" {
+  expect on_two_boards(["12"], 20, 0).earned_frames == 0
+}
+
+test "a pan from one board to the next is one appearance" {
+  expect on_two_boards(["1", "2"], 10, 2).earned_frames == 2
+}
+
+test "with no minimums, a board still has to be on screen" {
+  expect on_two_boards(["", "3", "1"], 0, 0).earned_frames == 1
+}
+
+type Few = Int where 0 <= it <= 2
+type Step = Int where 1 <= it <= 1500
+
+// Each board's bookings follow one another, and sponsor 2 stands for a gap.
+fn bookings_of(turns: [(Few, Step, Few)]) -> List<Booking> {
+  var bookings = List<Booking>(), free_at = [0, 0, 0]
+  for (index, length, sponsor) in turns {
+    from = free_at[index]
+    if sponsor < 2 {
+      bookings.push(Booking { board: index + 1, from, to: from + length, sponsor })
+    }
+
+    free_at[index] += length
+  }
+
+  bookings
+}
+
+// The plain version works from the pixels and the clock, at 7.5 frames a second.
+test "totals match a plain version" (
+  sizes: List<(Few, Few, Few)>,
+  turns: List<(Few, Step, Few)>,
+  min_pixels: Few,
+  min_tenths: Few,
+) {
+  frames = sizes.map(((a, b, c)) => "1".repeat(a) + "2".repeat(b) + "3".repeat(c))
+  bookings = bookings_of(turns)
+  var on_screen = 0, large = 0, earned = 0, appearances = 0, area = 0
+  var run = List<Int>()
+  for frame, pixels in frames + [""] {
+    own = bookings
+      .filter(one => one.sponsor == 0 and one.from * 75 <= frame * 10_000 < one.to * 75)
+      .map(one => pixels.count("{one.board}"))
+      .filter(size => size > 0)
+    readable = own.filter(size => size >= min_pixels)
+    if not own.is_empty() { on_screen += 1 }
+    if not readable.is_empty() {
+      large += 1
+      run.push(readable.sum())
+      continue
+    }
+
+    if not run.is_empty() and run.size * 100 >= min_tenths * 2 * 75 {
+      earned += run.size
+      appearances += 1
+      area += run.sum()
+    }
+
+    run.clear()
+  }
+
+  played = Match { footage: film(frames), rate: 7.5, rotation: Rotation.of(bookings) }
+  terms = contract(0, Percent.units(min_pixels * 100_000), Seconds.units(min_tenths * 200))
+  found = total(played, 0, terms)
+  expect (found.earned_frames, found.appearances, found.area.pixels) == (earned, appearances, area)
+  expect (found.too_small_frames, found.too_short_frames) == (on_screen - large, large - earned)
+}
