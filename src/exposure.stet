@@ -9,8 +9,8 @@ pub data Match { footage: Footage, rate: FrameRate, rotation: Rotation }
 
 pub data Exposure {
   earned_frames: Size,
-  too_small_frames: Int,  // on screen, but on no board that was large enough
-  too_short_frames: Int,  // large enough, but not for long enough
+  too_small_frames: Size,  // on screen, but on no board that was large enough
+  too_short_frames: Size,  // large enough, but not for long enough
   appearances: Int,
   area: Area,  // of the boards that were large enough, in the frames that earned
 }

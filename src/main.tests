@@ -85,3 +85,99 @@ test "a missing file or command exits with 2" with scenarios {
     expect run_command("").exit_code == 2
   })
 }
+
+// Eight seconds, at one frame a second, on a screen of ten pixels.
+const short_match = [
+  "1111000022",
+  "1111000022",
+  "1111000022",
+  "0001111000",
+  "0001111000",
+  "1000000022",
+  "0000000000",
+  "0000220000",
+]
+
+const signed = """
+  sponsor,promised_seconds,min_area_percent,min_seconds
+  Café,2,20,2
+  Banco,3,20,2
+  Unused,0,0,0
+  """
+
+const shown = """
+  board,from_seconds,to_seconds,sponsor
+  1,0,3,Café
+  2,0,3,Café
+  1,3,8,Banco
+  2,6,8,Banco
+  """
+
+fn with_match(scene: fn()) {
+  with_tool(() => {
+    write_file("match.pgm", short_match.flat_map(row => {
+      concat(["P5 10 1 255\n", row.bytes.map(digit => digit - '0')])
+    }))
+
+    write_file("contracts.csv", signed)
+    write_file("rotation.csv", shown)
+    scene()
+  })
+}
+
+const report_command = "report match.pgm --contracts contracts.csv --rotation rotation.csv --fps 1"
+
+const exposure_report = """
+  8 frames of 10x1 at 1 fps: 8 seconds
+
+  Boards
+  Board  Frames  Pixels  Widest  Tallest    Area  Closeness
+  1           6      21       4        1  35.00%       0.62
+  2           5      10       2        1  20.00%       0.36
+
+  Qualifying appearances
+  Sponsor  Appearances  Frames  Pixels    Area  Closeness
+  Café               1       3      18  60.00%       0.34
+  Banco              1       2       8  40.00%       1.00
+  Unused             0       0       0       -          -
+
+  Screen time, in seconds
+  Sponsor  Promised  Earned  Shortfall  Too small  Too short
+  Café        2.000   3.000      0.000      0.000      0.000
+  Banco       3.000   2.000      1.000      1.000      1.000
+  Unused      0.000   0.000      0.000      0.000      0.000
+
+  """
+
+test "a report, worked out by hand" with scenarios {
+  with_match(() => {
+    expect run_command(report_command) == CommandResult { stdout: exposure_report }
+  })
+}
+
+test "the report says if the frames end before the rotation does" with scenarios {
+  with_match(() => {
+    write_file("rotation.csv", shown + "\n2,8,9,Banco")
+    expect run_command(report_command).stdout.lines()[1]
+      == "Note: the rotation runs past the last frame, to 9 seconds."
+  })
+}
+
+test "a bad file gives no report" with scenarios {
+  (name, contents, message) = each(
+    ("contracts.csv", "sponsor", "contracts.csv: it has no column named promised_seconds"),
+    ("rotation.csv", shown + "\n1,2,4,Banco", "rotation.csv: board 1 is booked twice at 2 seconds"),
+    ("match.pgm", "P5 1 1 255\n\0P5 1 1 255\n", "frame 1: it's cut short"),
+  )
+
+  with_match(() => {
+    write_file(name, contents)
+    expect run_command(report_command) == refusal(message)
+  })
+}
+
+test "a frame rate has to be above 0" with scenarios {
+  with_match(() => {
+    expect run_command(report_command.replace("--fps 1", "--fps 0")).exit_code == 2
+  })
+}

@@ -1,0 +1,95 @@
+// Lays out the report for people to read.
+import unicode
+import ./contracts { Contract }
+import ./exposure { Exposure, Match }
+import ./footage { Area, Footage }
+import ./shapes { Screen }
+import ./timing { Thousandths, duration, frames_before, seconds_text }
+
+pub fn overview(played: Match) -> Text {
+  Footage { screen, frame_count, .. } = played.footage
+  length = seconds_text(duration(frame_count, played.rate))
+  rate = played.rate.text().without_trailing_zeros()
+  var text = "{frame_count.with_noun("frame", "frames")} of {screen.width}x{screen.height}"
+  text.add(" at {rate} fps: {length} seconds\n")
+
+  // Frames that stop early, as when the program that feeds them dies, look like a shortfall.
+  booked_until = played.rotation.bookings.map(booking => booking.to).max() else return text
+  if frames_before(booked_until, played.rate) > frame_count {
+    text.add(
+      "Note: the rotation runs past the last frame, to {seconds_text(booked_until)} seconds.\n"
+    )
+  }
+
+  text
+}
+
+pub fn boards(filmed: Footage) -> Text {
+  var rows: List<List<Text>> = [
+    ["Board", "Frames", "Pixels", "Widest", "Tallest", "Area", "Closeness"],
+  ]
+  for board in filmed.boards() {
+    track = filmed.tracks[board]
+    var area = Area {}
+    for sighting in track.sightings { area.add(sighting) }
+    frames = track.sightings.count(sighting => sighting.pixels > 0)
+    rows.push([
+      "{board}",
+      "{frames}",
+      "{area.pixels}",
+      "{track.widest}",
+      "{track.tallest}",
+      mean_area(area, frames, filmed.screen),
+      mean_closeness(area),
+    ])
+  }
+
+  section("Boards", rows)
+}
+
+// `totals` has one item for each contract.
+pub fn sponsors(played: Match, signed: [Contract], totals: [Exposure]) -> Text {
+  var earnings: List<List<Text>> = [
+    ["Sponsor", "Promised", "Earned", "Shortfall", "Too small", "Too short"],
+  ]
+  var sizes: List<List<Text>> = [
+    ["Sponsor", "Appearances", "Frames", "Pixels", "Area", "Closeness"],
+  ]
+  for sponsor, contract in signed {
+    total = totals[sponsor]
+    earned = duration(total.earned_frames, played.rate)
+    earnings.push([
+      contract.sponsor,
+      seconds(contract.promised_seconds.units),
+      seconds(earned),
+      seconds(contract.shortfall(earned)),
+      seconds(duration(total.too_small_frames, played.rate)),
+      seconds(duration(total.too_short_frames, played.rate)),
+    ])
+    sizes.push([
+      contract.sponsor,
+      "{total.appearances}",
+      "{total.earned_frames}",
+      "{total.area.pixels}",
+      mean_area(total.area, total.earned_frames, played.footage.screen),
+      mean_closeness(total.area),
+    ])
+  }
+
+  section("Qualifying appearances", sizes) + section("Screen time, in seconds", earnings)
+}
+
+fn section(title: Str, rows: [List<Text>]) -> Text {
+  alignments: List<unicode.Align> =
+    List.filled_by(rows[0].size, column => if column == 0 { :left } else { :right })
+  "\n{title}\n{unicode.format_table(rows, alignments)}"
+}
+
+fn seconds(milliseconds: Int) -> Text { Thousandths.units(milliseconds).text() }
+
+fn mean_area(area: Area, frames: Int, screen: Screen) -> Text {
+  if frames == 0 { return "-" }
+  "{(100.0 * F64(area.pixels) / F64(frames * screen.pixels())).to_fixed(2)}%"
+}
+
+fn mean_closeness(area: Area) -> Text { area.closeness()?.to_fixed(2) else "-" }
