@@ -3,7 +3,7 @@ import csv
 import ./contracts { Contract, Sponsor }
 import ./shapes { Board }
 import ./sheets { Invalid }
-import ./timing { Milliseconds, Seconds, seconds_text }
+import ./timing { Milliseconds, Periods, Seconds, seconds_text }
 
 // A board shows a sponsor from one time up to, but not including, another.
 pub data Booking { board: Board, from: Milliseconds, to: Milliseconds, sponsor: Sponsor }
@@ -41,6 +41,42 @@ pub fn Rotation.of(take bookings: List<Booking>) -> Rotation {
   Rotation { bookings }
 }
 
+// What each board shows during one period, by board number.
+pub type Lineup = [Sponsor?; 256]
+
+// Makes a booking for each slot that has a sponsor. A slot is one board for one period.
+pub fn Rotation.of_lineups(periods: Periods, lineups: [Lineup]) -> Rotation {
+  require lineups.size == periods.count()
+
+  var bookings = List<Booking>()
+  for board in 1..256 {
+    invariant is_in_order(bookings) and every booking in bookings { booking.board < board }
+
+    for period, lineup in lineups {
+      invariant is_in_order(bookings)
+      invariant every booking in bookings {
+        booking.board < board or (booking.board == board and booking.to <= periods.start(period))
+      }
+
+      sponsor = lineup[board] else continue
+      bookings.push(Booking {
+        board,
+        from: periods.start(period),
+        to: periods.start(period + 1),
+        sponsor,
+      })
+    }
+  }
+
+  Rotation { bookings }
+}
+
+spec fn is_in_order(bookings: [Booking]) -> Bool {
+  every i in 0..bookings.size {
+    every j in 0..i { bookings[j].precedes(bookings[i]) }
+  }
+}
+
 data Row { board: Board, from_seconds: Seconds, to_seconds: Seconds, sponsor: Text }
 Row is csv.Csv
 
@@ -60,4 +96,20 @@ pub fn parse(bytes: [u8], signed: [Contract]) -> Rotation {
   Rotation.of(bookings) catch e {
     fail Invalid { message: "board {e.board} is booked twice at {seconds_text(e.at)} seconds" }
   }
+}
+
+// Writes the CSV that `parse` reads.
+pub fn Rotation.csv_text(self, signed: [Contract]) -> Text {
+  var sheet = csv.Writer.for_people(',', line_ending: :lf)
+  sheet.write_header<Row>()
+  for booking in @bookings {
+    sheet.write_row([
+      "{booking.board}",
+      seconds_text(booking.from),
+      seconds_text(booking.to),
+      signed[booking.sponsor].sponsor,
+    ])
+  }
+
+  sheet.take_text()
 }

@@ -43,3 +43,18 @@ test "bookings are refused exactly when two share a moment" (rows: List<(Few, Fe
     expect Rotation.of(bookings) fails DoubleBooking { .. }
   }
 }
+
+test "lineups become a row for each slot that has a sponsor" {
+  var lineups = List<Lineup>.filled(2, [none; 256])
+  lineups[0][255] = 0
+  lineups[0][1] = 1
+  lineups[1][1] = 0
+  rotation = Rotation.of_lineups(Periods { match_length: 45_500, length: 30_000 }, lineups)
+  expect rotation.csv_text(signed) == header + "1,0,30,Banco\n1,30,45.5,Café\n255,0,30,Café\n"
+}
+
+test "a written rotation reads back, whatever the sponsor's name" {
+  named = [Contract { ..signed[0], sponsor: each("=Soma()", "A, \"B\"; C", "'tis", "+55", "007") }]
+  rotation = Rotation.of([Booking { board: 3, from: 1, to: 1_500_000, sponsor: 0 }])
+  expect parse(rotation.csv_text(named), named) == rotation
+}

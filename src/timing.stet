@@ -28,6 +28,14 @@ pub fn seconds_text(milliseconds: Int) -> Text {
   Thousandths.units(milliseconds).text().without_trailing_zeros()
 }
 
+// A match that's cut into periods of equal length, apart from the last, which may be shorter.
+pub data Periods { match_length: Milliseconds, length: Milliseconds } where length > 0
+
+pub fn Periods.count(self) -> Size { @match_length.ceil_div(@length) }
+
+// Where a period starts, which is also where the one before it ends.
+pub fn Periods.start(self, period: Size) -> Milliseconds { min(period * @length, @match_length) }
+
 expect frames_before(0, 25) == 0
 expect frames_before(40, 25) == 1
 expect frames_before(41, 25) == 2
@@ -36,3 +44,8 @@ expect duration(30, 29.97) == 1001
 expect duration(2, 3) == 666
 expect seconds_text(90_000) == "90"
 expect seconds_text(1050) == "1.05"
+
+test "the last period may be short" {
+  periods = Periods { match_length: 70, length: 30 }
+  expect List.filled_by(periods.count() + 1, period => periods.start(period)) == [0, 30, 60, 70]
+}
