@@ -36,6 +36,8 @@ pub fn Periods.count(self) -> Size { @match_length.ceil_div(@length) }
 // Where a period starts, which is also where the one before it ends.
 pub fn Periods.start(self, period: Size) -> Milliseconds { min(period * @length, @match_length) }
 
+pub fn Periods.length_of(self, period: Size) -> Int { @start(period + 1) - @start(period) }
+
 expect frames_before(0, 25) == 0
 expect frames_before(40, 25) == 1
 expect frames_before(41, 25) == 2
@@ -48,4 +50,5 @@ expect seconds_text(1050) == "1.05"
 test "the last period may be short" {
   periods = Periods { match_length: 70, length: 30 }
   expect List.filled_by(periods.count() + 1, period => periods.start(period)) == [0, 30, 60, 70]
+  expect periods.length_of(2) == 10
 }

@@ -1,0 +1,58 @@
+import ./contracts { Percent }
+import ./exposure { Match }
+import ./helpers { contract, film }
+import ./rotation { Rotation }
+import ./timing { Seconds }
+
+// Gives the boards to sponsor 0.
+fn lineup_of(boards: [Int]) -> Lineup {
+  var lineup: Lineup = [none; 256]
+  for board in boards { lineup[board] = 0 }
+  lineup
+}
+
+const two_periods = Periods { match_length: 4000, length: 2000 }
+
+test "boards that are seen together aren't counted twice" {
+  forecast = Forecast.new(film(["12", "12", "2", ""]), 1, two_periods, [contract(0, 0, 0)])
+  expect forecast.expected(0, [lineup_of([1]), lineup_of([1])]) == 2000
+  expect forecast.expected(0, [lineup_of([1, 2]), lineup_of([1, 2])]) == 3000
+}
+
+test "a board is worth the same in each period" {
+  forecast = Forecast.new(film(["1", "1", "", ""]), 1, two_periods, [contract(0, 0, 0)])
+  expect forecast.expected(0, [lineup_of([1]), lineup_of([])]) == 1000
+  expect forecast.expected(0, [lineup_of([]), lineup_of([1])]) == 1000
+}
+
+test "nothing is expected of a board that's too small, or seen too briefly in a period" {
+  forecast = Forecast.new(film(["1", "122", "122", "1"]), 1, two_periods, [contract(0, 20, 2)])
+  expect forecast.expected(0, [lineup_of([1, 2]), lineup_of([1, 2])]) == 0
+}
+
+type Few = Int where 0 <= it <= 2
+
+// Replays the match with each lineup in each period, and averages what the sponsor really earns.
+test "a forecast is never above the mean of replays, and equals it with no duration minimum" (
+  sizes: [(Few, Few); 9],
+  owned: [(Bool, Bool); 3],
+  min_pixels: Few,
+  min_seconds: Few,
+) {
+  filmed = film(sizes.map(((a, b)) => "1".repeat(a) + "2".repeat(b)))
+  terms = contract(0, Percent.units(min_pixels * 100_000), Seconds.units(min_seconds * 1000))
+  periods = Periods { match_length: 9000, length: 3000 }
+  lineups = owned.map(
+    ((first, second)) => lineup_of([Int(first), 2 * Int(second)].filter(board => board > 0))
+  )
+
+  var earned = 0
+  for shift in 0..3 {
+    rotation = Rotation.of_lineups(periods, lineups[shift..] + lineups[..shift])
+    earned += 1000
+      * exposure.total(Match { footage: filmed, rate: 1, rotation }, 0, terms).earned_frames
+  }
+
+  expected = Forecast.new(filmed, 1, periods, [terms]).expected(0, lineups)
+  if min_seconds <= 1 { expect expected == earned / 3 } else { expect expected <= earned / 3 }
+}
