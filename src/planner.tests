@@ -1,0 +1,104 @@
+import random
+import ./contracts { Contract, Percent }
+import ./helpers { contract, film }
+import ./rotation { Rotation }
+import ./timing { Periods }
+
+// Each frame is a second and a period. Each sponsor's size minimum is in pixels.
+fn forecast_of(frames: [Text], min_pixels: [Int]) -> Forecast {
+  signed = min_pixels.map(pixels => contract(0, Percent.units(pixels * 100_000), 0))
+  Forecast.new(film(frames), 1, Periods { match_length: frames.size * 1000, length: 1000 }, signed)
+}
+
+fn debt(promised: Int, shortfall: Int) -> Debt {
+  Debt { promised: promised * 1000, shortfall: shortfall * 1000 }
+}
+
+// The seconds that each sponsor can expect from the plan.
+fn planned_seconds(forecast: Forecast, debts: [Debt]) -> List<Int> {
+  lineups = plan(forecast, debts)
+  List.filled_by(debts.size, sponsor => forecast.expected(sponsor, lineups) / 1000)
+}
+
+const one_board = List<Text>.filled(12, "1")
+
+test "a shortfall is made up on top of the promise" {
+  expect planned_seconds(forecast_of(one_board, [1, 1]), [debt(4, 0), debt(5, 3)]) == [4, 8]
+}
+
+test "one sponsor's make-up time doesn't break another's promise" {
+  expect planned_seconds(forecast_of(one_board, [1, 1]), [debt(5, 0), debt(6, 6)]) == [5, 7]
+}
+
+test "spare or missing time is shared in proportion" {
+  forecast = forecast_of(one_board, [1, 1])
+  expect planned_seconds(forecast, [debt(1, 0), debt(2, 0)]) == [4, 8]
+  expect planned_seconds(forecast, [debt(10, 0), debt(20, 0)]) == [4, 8]
+}
+
+test "the only large board goes to the sponsor that needs it" {
+  forecast = forecast_of(List<Text>.filled(12, "1112"), [1, 3])
+  expect planned_seconds(forecast, [debt(6, 6), debt(12, 0)]) == [12, 12]
+}
+
+test "a sponsor gets several boards at once if they're seen at different times" {
+  expect planned_seconds(forecast_of(["1", "2", "3"], [1]), [debt(3, 0)]) == [3]
+}
+
+test "a slot that would help nobody stays free" {
+  forecast = forecast_of(["12", "12"], [1, 5, 1])
+  lineups = plan(forecast, [debt(9, 0), debt(9, 0), debt(0, 0)])
+  expect Rotation.of_lineups(forecast.periods, lineups).bookings.map(one => one.sponsor) == [0, 0]
+}
+
+test "no boards, no sponsors, and the largest debts" {
+  expect planned_seconds(forecast_of([""], [1]), [debt(1, 1)]) == [0]
+  expect planned_seconds(forecast_of(["1"], []), []).is_empty()
+  most = debt(1_000_000, 1_000_000)
+  expect planned_seconds(forecast_of(one_board, [1, 1]), [most, most]) == [6, 6]
+}
+
+type Few = Int where 0 <= it <= 3
+
+test "the search's running totals are the forecast's, and no free slot could cover a gap" (
+  sizes: [(Few, Few, Few); 5],
+  terms: [(Few, Few, Few); 3],
+) {
+  frames = sizes.map(((a, b, c)) => "1".repeat(a) + "2".repeat(b) + "3".repeat(c))
+  forecast = forecast_of(frames, terms.map(term => term.0))
+  debts = terms.map(term => debt(term.1, term.2))
+  var search = Search.new(forecast, debts)
+  search.settle()
+
+  lineups = plan(forecast, debts)
+  for sponsor, owed in debts {
+    expect search.scaled_times[sponsor] / 5 == forecast.expected(sponsor, search.lineups)
+    expected = forecast.expected(sponsor, lineups)
+    if expected >= owed.total() { continue }
+
+    // Giving it every free slot at once wouldn't add anything.
+    var filled = copy lineups
+    for edit lineup in filled {
+      for board in forecast.boards { lineup[board] = lineup[board] else sponsor }
+    }
+
+    expect forecast.expected(sponsor, filled) == expected
+  }
+}
+
+// Planning for far more than there is gives a rotation with no waste. Nine tenths of what that one
+// delivers can certainly be covered, and a careless plan wouldn't.
+test "debts are covered if there's a tenth to spare" {
+  var rng = random.new(u64(each(0..12)))
+  var frames = List<Text>(), oversold = List<Debt>()
+  for _ in 0..60 {
+    frames.push("1".repeat(rng.below(4)) + "2".repeat(rng.below(3)) + "333".repeat(rng.below(2)))
+  }
+
+  for _ in 0..4 { oversold.push(debt(100 + rng.below(400), 0)) }
+
+  forecast = forecast_of(frames, [1, 2, 3, 1])
+  owed = planned_seconds(forecast, oversold).map(seconds => seconds * 9 / 10)
+  planned = planned_seconds(forecast, owed.map(seconds => debt(seconds - seconds / 3, seconds / 3)))
+  for sponsor, seconds in owed { expect planned[sponsor] >= seconds }
+}
