@@ -6,6 +6,7 @@ import ./contracts
 import ./exposure { Match }
 import ./footage { Footage }
 import ./frames
+import ./proposal
 import ./report
 import ./rotation
 import ./sheets
@@ -13,32 +14,54 @@ import ./timing { FrameRate }
 
 // Measures how long and how large each sponsor's boards were on screen.
 type Command =
-  | report(frames: cli.FileOrDash, Options)  // compare screen time with the contracts
+  | report(frames: cli.FileOrDash, Options)  // report on a match, and plan the next
   | measure(frames: cli.FileOrDash)          // list the boards in each frame, as CSV
 
 data Options {
-  contracts: cli.File,  // CSV of sponsor, promised_seconds, min_area_percent, min_seconds
-  rotation: cli.File,   // CSV of board, from_seconds, to_seconds, sponsor
-  fps: FrameRate,       // frames in a second, such as 25 or 29.97
+  contracts: cli.File,     // CSV of sponsor, promised_seconds, min_area_percent, min_seconds
+  rotation: cli.File,      // CSV of board, from_seconds, to_seconds, sponsor
+  fps: FrameRate,          // frames in a second, such as 25 or 29.97
+  slot: SlotSeconds = 30,  // seconds in each slot of the proposed rotation
+  out: cli.File?,          // save the proposed rotation here, instead of printing it
 }
 
+type SlotSeconds = Int where 1 <= it <= 1_000_000
+
 Command is cli.Cli
-Options is cli.Cli
+Options is cli.Cli { slot as "--slot SECONDS" }
 
 data Refused { message: Text }
 
 fn print_report(source: cli.FileOrDash, options: Options) {
+  if options.out is some(out) {
+    refuse_to_overwrite(out, [source.file(), options.contracts, options.rotation])
+  }
+
   // The small files come first, so that a typo is found before a whole match is read.
   signed = read_sheet(options.contracts, bytes => contracts.parse(bytes))
   shown = read_sheet(options.rotation, bytes => rotation.parse(bytes, signed))
   played = Match { footage: read_footage(source), rate: options.fps, rotation: shown }
   totals = List.filled_by(signed.size, sponsor => exposure.total(played, sponsor, signed[sponsor]))
+  proposed = proposal.make(played, signed, totals, options.slot * 1000)
+  sheet = proposed.rotation.csv_text(signed)
 
   io.with_stdout(add => {
     add(report.overview(played))
     add(report.boards(played.footage))
     add(report.sponsors(played, signed, totals))
+    add(report.next_match(signed, proposed))
+    if options.out is none { add("\nProposed rotation\n{sheet}") }
   })
+
+  if options.out is some(out) { io.save_or_print(out.path(), add => add(sheet)) }
+}
+
+fn refuse_to_overwrite(out: cli.File, inputs: [cli.File?]) {
+  for input in inputs {
+    if input is some(file) and io.is_same_file(file.path(), out.path()) {
+      fail cli.invalid("sponsor-board", "--out is one of the inputs")
+    }
+  }
 }
 
 fn read_sheet<T: Owned>(file: cli.File, parse: fn([u8]) -> T fails sheets.Invalid) -> T {
@@ -85,6 +108,8 @@ fn main() -> u8 {
     return match failure {
       Refused(refused) => report_error(1, refused.message)
       frames.Damaged(damage) => report_error(1, "frame {damage.frame}: {damage.fault.message}")
+      proposal.TooLong(_) => report_error(1, "the frames last over 1000000 seconds, so check --fps")
+      cli.Error(mistake) => cli.report(mistake)
       io.Error(reason) => report_error(2, "{reason}")
     }
   }

@@ -1,5 +1,5 @@
 // These tests run the real main on a simulated machine.
-import server/scenarios { CommandResult, run_command, write_file }
+import server/scenarios { CommandResult, read_file, run_command, write_file }
 
 fn with_tool(scene: fn()) { scenarios.run(main, autostart: false, scene) }
 
@@ -149,9 +149,68 @@ const exposure_report = """
 
   """
 
+// Slots of 4 seconds cut off board 1's fifth frame, so it's expected to earn in 4 of the 8 frames.
+// Board 2 earns in 3.
+const next_match = """
+
+  Next match, in seconds
+  Sponsor   Owed  Slots  Forecast  Uncovered
+  Café     2.000      2     3.000      0.000
+  Banco    4.000      2     4.000      0.000
+  Unused   0.000      0     0.000      0.000
+
+  """
+
+const proposed_rotation = """
+  board,from_seconds,to_seconds,sponsor
+  1,0,4,Banco
+  1,4,8,Banco
+  2,0,4,Café
+  2,4,8,Café
+
+  """
+
 test "a report, worked out by hand" with scenarios {
   with_match(() => {
-    expect run_command(report_command) == CommandResult { stdout: exposure_report }
+    stdout = "{exposure_report}{next_match}\nProposed rotation\n{proposed_rotation}"
+    expect run_command("{report_command} --slot 4") == CommandResult { stdout }
+  })
+}
+
+test "a saved proposal can be the next report's rotation" with scenarios {
+  with_match(() => {
+    expect run_command("{report_command} --slot 4 --out next.csv")
+      == CommandResult { stdout: exposure_report + next_match }
+    expect read_file("next.csv") == proposed_rotation
+    replay = run_command(report_command.replace("rotation.csv", "next.csv"))
+    expect replay.stdout.contains("Banco       3.000   5.000      0.000")
+  })
+}
+
+test "the proposal never replaces an input" with scenarios {
+  name = each("match.pgm", "contracts.csv", "./rotation.csv")
+  with_match(() => {
+    before = read_file(name.trim_prefix("./"))
+    outcome = run_command("{report_command} --out {name}")
+    expect outcome.exit_code == 2 and outcome.stderr.contains("--out is one of the inputs")
+    expect read_file(name.trim_prefix("./")) == before
+  })
+}
+
+test "the report says what a plan can't cover" with scenarios {
+  with_match(() => {
+    stdout = run_command("{report_command} --slot 1").stdout
+    expect stdout.contains("Banco    4.000      0     0.000      4.000")
+    expect stdout.contains("Note: this rotation isn't expected to cover all that's owed.")
+    expect stdout.contains("Note: a contract's min_seconds is longer than a slot")
+  })
+}
+
+test "a match that's too long for a rotation's times is refused" with scenarios {
+  with_match(() => {
+    write_file("match.pgm", "P5 1 1 255\n\0".repeat(1001))
+    expect run_command(report_command.replace("--fps 1", "--fps 0.001"))
+      == refusal("the frames last over 1000000 seconds, so check --fps")
   })
 }
 

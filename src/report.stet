@@ -3,6 +3,7 @@ import unicode
 import ./contracts { Contract }
 import ./exposure { Exposure, Match }
 import ./footage { Area, Footage }
+import ./proposal { Proposal }
 import ./shapes { Screen }
 import ./timing { Thousandths, duration, frames_before, seconds_text }
 
@@ -77,6 +78,33 @@ pub fn sponsors(played: Match, signed: [Contract], totals: [Exposure]) -> Text {
   }
 
   section("Qualifying appearances", sizes) + section("Screen time, in seconds", earnings)
+}
+
+pub fn next_match(signed: [Contract], proposed: Proposal) -> Text {
+  var rows: List<List<Text>> = [["Sponsor", "Owed", "Slots", "Forecast", "Uncovered"]]
+  var notes = ""
+  for sponsor, contract in signed {
+    outlook = proposed.outlooks[sponsor]
+    rows.push([
+      contract.sponsor,
+      seconds(outlook.owed),
+      "{proposed.rotation.bookings.count(booking => booking.sponsor == sponsor)}",
+      seconds(outlook.expected),
+      seconds(outlook.uncovered()),
+    ])
+  }
+
+  if proposed.outlooks.any(outlook => outlook.uncovered() > 0) {
+    notes.add("Note: this rotation isn't expected to cover all that's owed.\n")
+  }
+
+  if signed.any(contract => contract.min_seconds.units > proposed.periods.length) {
+    notes.add(
+      "Note: a contract's min_seconds is longer than a slot, so it got none. Raise --slot.\n"
+    )
+  }
+
+  section("Next match, in seconds", rows) + notes
 }
 
 fn section(title: Str, rows: [List<Text>]) -> Text {

@@ -1,0 +1,45 @@
+// Turns a match's shortfalls into a rotation for the next, which is taken to be as long.
+import ./contracts { Contract }
+import ./exposure { Exposure, Match }
+import ./forecast { Forecast }
+import ./planner { Debt }
+import ./rotation { Rotation }
+import ./timing { Milliseconds, Periods, duration }
+
+// A sponsor's milliseconds in the next match.
+pub data Outlook { owed: Int, expected: Int }
+
+pub fn Outlook.uncovered(self) -> Int { max(@owed - @expected, 0) }
+
+pub data Proposal { periods: Periods, rotation: Rotation, outlooks: List<Outlook> }
+
+pub data TooLong {}
+
+// `totals` has one item for each contract, and so do the result's outlooks.
+pub fn make(
+  played: Match,
+  signed: [Contract],
+  totals: [Exposure],
+  slot_length: Milliseconds,
+) -> Proposal {
+  match_length = Milliseconds.of(duration(played.footage.frame_count, played.rate))
+    else fail TooLong {}
+  periods = Periods { match_length, length: slot_length }
+  debts = List.filled_by(signed.size, sponsor => {
+    earned = duration(totals[sponsor].earned_frames, played.rate)
+    Debt {
+      promised: signed[sponsor].promised_seconds.units,
+      shortfall: signed[sponsor].shortfall(earned),
+    }
+  })
+
+  forecast = Forecast.new(played.footage, played.rate, periods, signed)
+  lineups = planner.plan(forecast, debts)
+
+  // These are worked out afresh from the plan, and don't rely on the search's running totals.
+  outlooks = List.filled_by(signed.size, sponsor => {
+    Outlook { owed: debts[sponsor].total(), expected: forecast.expected(sponsor, lineups) }
+  })
+
+  Proposal { periods, rotation: Rotation.of_lineups(periods, lineups), outlooks }
+}
