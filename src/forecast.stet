@@ -12,11 +12,14 @@ import ./rotation { Lineup }
 import ./shapes { Board }
 import ./timing { FrameRate, Periods, frames_before }
 
+// The frames of this match in which one board would have earned for a sponsor, and their count.
+pub data Earning { frames: BitSet, count: Size }
+
 pub type Forecast {
   pub readonly periods: Periods,
   pub readonly frame_count: Size,
   pub readonly boards: List<Board>,
-  earning: List<List<BitSet>>,  // by sponsor, and then by board number
+  earning: List<List<Earning>>,  // by sponsor, and then by board number
 }
 
 pub fn Forecast.new(
@@ -27,7 +30,7 @@ pub fn Forecast.new(
 ) -> Forecast {
   boards = filmed.boards()
   earning = parallel.map(signed, contract => {
-    var by_board = List.filled(256, BitSet.new())
+    var by_board = List.filled(256, Earning { frames: BitSet.new(), count: 0 })
     for board in boards {
       by_board[board] = earning_alone(filmed, rate, periods, contract, board)
     }
@@ -38,16 +41,15 @@ pub fn Forecast.new(
   Forecast { periods, frame_count: filmed.frame_count, boards, earning }
 }
 
-// The frames of this match in which the board would have earned for the sponsor.
-pub fn Forecast.board_frames(self, sponsor: Sponsor, board: Board) -> read BitSet {
+pub fn Forecast.alone(self, sponsor: Sponsor, board: Board) -> read Earning {
   @earning[sponsor][board]
 }
 
-// The same for all of the sponsor's boards in a lineup. It's a set, so no frame counts twice.
+// The frames in which any of the sponsor's boards would have earned. None can count twice.
 pub fn Forecast.lineup_frames(self, sponsor: Sponsor, lineup: Lineup) -> BitSet {
   var frames = BitSet.new()
   for board in @boards {
-    if lineup[board] == sponsor { frames.add_all(@earning[sponsor][board]) }
+    if lineup[board] == sponsor { frames.add_all(@alone(sponsor, board).frames) }
   }
 
   frames
@@ -71,7 +73,7 @@ fn earning_alone(
   periods: Periods,
   contract: Contract,
   board: Board,
-) -> BitSet {
+) -> Earning {
   min_pixels = contract.min_pixels(filmed.screen)
   min_frames = frames_before(contract.min_seconds.units, rate)
   var frames = BitSet.new()
@@ -85,5 +87,5 @@ fn earning_alone(
     }
   }
 
-  frames
+  Earning { count: frames.count(), frames }
 }

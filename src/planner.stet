@@ -97,28 +97,35 @@ fn Search.improve(edit self, period: Size) {
       earning[sponsor] = rest
     }
 
-    gains =
-      List.filled_by(@debts.size, sponsor => length * @new_frames(sponsor, board, earning[sponsor]))
-    winner = @most_helped(gains, holder) else continue
+    (winner, gain) = @most_helped(board, length, earning, holder) else continue
     @lineups[period][board] = winner
-    @scaled_times[winner] += gains[winner]
-    earning[winner].add_all(@forecast.board_frames(winner, board))
+    @scaled_times[winner] += gain
+    earning[winner].add_all(@forecast.alone(winner, board).frames)
   }
 }
 
-fn Search.new_frames(self, sponsor: Sponsor, board: Board, earning: BitSet) -> Int {
-  frames = @forecast.board_frames(sponsor, board)
-  frames.count() - frames.count_shared(earning)
-}
+// Returns who should get a free slot, and the scaled time that it adds for them, or none if it
+// helps nobody. The last holder goes first and so wins a tie, or a slot could change hands forever.
+fn Search.most_helped(
+  self,
+  board: Board,
+  length: Int,
+  earning: [BitSet],
+  holder: Sponsor?,
+) -> (Sponsor, Int)? {
+  var winner: (Sponsor, Int)? = none, most = no_need
+  for turn in 0..@debts.size {
+    sponsor = ((holder else 0) + turn) % @debts.size
+    alone = @forecast.alone(sponsor, board)
+    need = @need(sponsor, 0)
 
-// The holder wins a tie, or a slot could change hands forever. It's none if nobody would be helped.
-fn Search.most_helped(self, gains: [Int], holder: Sponsor?) -> Sponsor? {
-  var winner: Sponsor? = none, most = no_need
-  for sponsor, gain in gains {
-    relief = @need(sponsor, 0).minus(@need(sponsor, gain))
-    if relief > most or (relief == most and relief != no_need and holder == sponsor) {
-      (winner, most) = (sponsor, relief)
-    }
+    // Finding the overlap with the sponsor's other boards is most of the work, and can only lower
+    // the relief.
+    if need.minus(@need(sponsor, length * alone.count)) <= most { continue }
+
+    gain = length * (alone.count - alone.frames.count_shared(earning[sponsor]))
+    relief = need.minus(@need(sponsor, gain))
+    if relief > most { (winner, most) = ((sponsor, gain), relief) }
   }
 
   winner
