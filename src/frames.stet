@@ -1,4 +1,5 @@
 // Reads a match's frames, which are binary PGM pictures, one after another.
+import cores
 import io
 import ./shapes { Meter, Screen, Shape, Side }
 
@@ -20,23 +21,82 @@ data Header { screen: Screen, max_label: Int }
 // A band is small enough to stay in the cache, and holds at least one of the widest rows.
 const band_bytes = 1 << 16
 
+const frames_per_batch = 256
+
 // Passes each frame's boards to `visit`, in order. Reads standard input if there's no path.
 pub fn each_frame<E>(path: Path?, visit: fn(Screen, [Shape]) fails E) {
-  var reader = io.reader_or_stdin(path)
-  var screen: Screen? = none, frame = 0
-  while reader.fill(1) > 0 {
-    {
-      header = read_header(edit reader, screen)
-      screen = header.screen
-      visit(header.screen, measure_next(edit reader, header))
-    } catch Fault(fault) {
-      fail Damaged { frame, fault }
-    }
-
+  var frame = 0
+  each_measured(path, (screen, found) => {
+    visit(screen, found)
     frame += 1
+  }) catch Fault(fault) {
+    fail Damaged { frame, fault }
   }
 
   if frame == 0 { fail Damaged { frame, fault: :missing } }
+}
+
+fn each_measured<E>(path: Path?, visit: fn(Screen, [Shape]) fails E) {
+  named = path else return each_in_stream(io.stdin(), visit)
+  file = io.open(named)
+  if file.stat().kind is :file {
+    each_in_file(file, visit)
+  } else {
+    each_in_stream(file.reader(), visit)
+  }
+}
+
+fn each_in_stream<E>(take reader: io.Reader, visit: fn(Screen, [Shape]) fails E) {
+  var screen: Screen? = none
+  while reader.fill(1) > 0 {
+    header = read_header(edit reader, screen)
+    screen = header.screen
+    visit(header.screen, measure_next(edit reader, header))
+  }
+}
+
+// A frame whose pixels haven't been read yet.
+data Located { header: Header, offset: Size }
+
+type Measured = sound(List<Shape>) | damaged(Fault)
+
+// Copying the pixels in takes longer than measuring them, so one core hops from header to header,
+// and then all cores read the frames between. A fault waits for the frames before it to be visited.
+fn each_in_file<E>(file: io.File, visit: fn(Screen, [Shape]) fails E) {
+  var reader = file.reader(), screen: Screen? = none
+  while reader.fill(1) > 0 {
+    var batch = List<Located>(), last_fault: Fault? = none
+    while batch.size < frames_per_batch and reader.fill(1) > 0 {
+      header = read_header(edit reader, screen) catch Fault(fault) {
+        last_fault = fault
+        break
+      }
+
+      screen = header.screen
+      offset = reader.position()
+      if not reader.seek(offset + header.screen.pixels()) {
+        last_fault = :cut_short
+        break
+      }
+
+      batch.push(Located { header, offset })
+    }
+
+    for at, measured in cores.map(batch, located => measure_at(file, located)) {
+      match measured {
+        :sound(found) => visit(batch[at].header.screen, found)
+        :damaged(fault) => fail fault
+      }
+    }
+
+    if last_fault is some(fault) { fail fault }
+  }
+}
+
+fn measure_at(file: io.File, located: Located) -> Measured {
+  var reader = file.reader(located.offset, located.header.screen.pixels())
+  found = measure_next(edit reader, located.header) catch Fault(fault) { return :damaged(fault) }
+  :sound(found)
 }
 
 fn measure_next(edit reader: io.Reader, header: Header) -> List<Shape> {

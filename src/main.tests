@@ -35,6 +35,23 @@ test "a frame of several bands" with scenarios {
   })
 }
 
+test "frames stay in order across batches, up to the first fault" with scenarios {
+  count = each(255, 256, 257, 600)
+  var input = List<u8>(), stdout = copy columns
+  for frame in 0..count {
+    board = 1 + frame % 255
+    input.extend(concat(["P5 1 1 255\n", [u8(board)]]))
+    stdout.add("{frame},{board},1,0,0,0,0,0,0\n")
+  }
+
+  message = "frame {count}: it has a label above the largest that its header allows"
+  with_tool(() => {
+    expect measure_bytes(input) == CommandResult { stdout }
+    expect measure_bytes(concat([input, "P5 1 1 1\n\u{2}junk"]))
+      == CommandResult { ..refusal(message), stdout }
+  })
+}
+
 test "damaged frames are refused, by number" with scenarios {
   (input, message) = each(
     ("", "frame 0: there are no frames"),
