@@ -1,0 +1,94 @@
+#!/usr/bin/env python3
+"""Checks the built program's vector code and totals against plain Python, at real sizes."""
+import csv
+import itertools
+import os
+import random
+import subprocess
+import sys
+
+sys.dont_write_bytecode = True
+sys.path.insert(0, os.path.join(os.path.dirname(__file__), "..", "demo"))
+import film
+
+PROGRAM = os.environ["PROGRAM"]
+
+
+def run(*arguments):
+    return subprocess.run([PROGRAM, *arguments], stdout=subprocess.PIPE, check=True, text=True).stdout
+
+
+def write_csv(name, header, rows):
+    with open(name, "w", newline="") as file:
+        csv.writer(file).writerows([header.split(","), *rows])
+
+
+def plain_rows(number, pixels, width):
+    points = {}
+    for at, label in enumerate(pixels):
+        if label:
+            points.setdefault(label, []).append((at % width, at // width))
+    for board in sorted(points):
+        xs, ys = zip(*points[board])
+        cells = (number, board, len(xs), min(xs), min(ys), max(xs), max(ys), sum(xs), sum(ys))
+        yield ",".join(map(str, cells))
+
+
+def check_shapes(width, height):
+    frames = [film.frame(width, height, 24, number) for number in (0, 300, 500)]
+    frames.append(random.randbytes(width * height))
+    with open("shapes.pgm", "wb") as file:
+        file.writelines(b"P5 %d %d 255\n" % (width, height) + pixels for pixels in frames)
+    expected = [row for at, pixels in enumerate(frames) for row in plain_rows(at, pixels, width)]
+    assert run("measure", "shapes.pgm").splitlines()[1:] == expected
+
+
+def check_largest_frame():
+    side = 65535
+    with subprocess.Popen([PROGRAM, "measure", "-"], stdin=subprocess.PIPE, stdout=subprocess.PIPE) as tool:
+        tool.stdin.write(b"P5 %d %d 255\n" % (side, side))
+        tool.stdin.writelines(itertools.repeat(b"\xff" * side, side))
+        row = tool.communicate()[0].decode().splitlines()[1]
+    total = side * sum(range(side))
+    assert tool.returncode == 0
+    assert row == f"0,255,{side * side},0,0,{side - 1},{side - 1},{total},{total}"
+
+
+def check_whole_match():
+    """Ninety minutes at 25 frames a second, on a screen of 2,000 pixels."""
+    boards, sponsors, periods, period_frames = 12, 8, 180, 750
+    min_pixels = [random.choice([8, 16, 24]) for _ in range(sponsors)]
+    min_seconds = [random.choice([1, 2, 3]) for _ in range(sponsors)]
+    contracts = [(f"S{s}", 900, min_pixels[s] / 20, min_seconds[s]) for s in range(sponsors)]
+    write_csv("contracts.csv", "sponsor,promised_seconds,min_area_percent,min_seconds", contracts)
+    owners = {(b, p): random.randrange(sponsors) for b in range(1, boards + 1) for p in range(periods)}
+    bookings = [(b, 30 * p, 30 * p + 30, f"S{s}") for (b, p), s in owners.items()]
+    write_csv("rotation.csv", "board,from_seconds,to_seconds,sponsor", bookings)
+
+    readable = [[False] * (periods * period_frames) for _ in range(sponsors)]
+    with open("match.pgm", "wb") as file:
+        for number in range(periods * period_frames):
+            pixels = film.frame(100, 20, boards, number)
+            file.write(b"P5 100 20 255\n" + pixels)
+            for board in range(1, boards + 1):
+                sponsor = owners[board, number // period_frames]
+                readable[sponsor][number] |= pixels.count(board) >= min_pixels[sponsor]
+
+    options = "--contracts contracts.csv --rotation rotation.csv --fps 25 --out next.csv"
+    report = run("report", "match.pgm", *options.split())
+    rows = report.split("Qualifying appearances\n")[1].splitlines()[1:]
+    for sponsor in range(sponsors):
+        runs = [len(list(run)) for shown, run in itertools.groupby(readable[sponsor]) if shown]
+        earning = [length for length in runs if length >= 25 * min_seconds[sponsor]]
+        assert rows[sponsor].split()[:3] == [f"S{sponsor}", str(len(earning)), str(sum(earning))]
+
+    with open("next.csv") as file:
+        slots = [(row["board"], row["from_seconds"]) for row in csv.DictReader(file)]
+    assert 0 < len(slots) == len(set(slots))
+
+
+random.seed(1)
+check_shapes(1920, 1080)
+check_shapes(853, 480)
+check_largest_frame()
+check_whole_match()
