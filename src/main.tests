@@ -1,5 +1,5 @@
 // These tests run the real main on a simulated machine.
-import server/scenarios { CommandResult, read_file, run_command, write_file }
+import server/scenarios { CommandResult, check_all_or_nothing, read_file, run_command, write_file }
 
 fn with_tool(scene: fn()) { scenarios.run(main, autostart: false, scene) }
 
@@ -201,6 +201,13 @@ test "a saved proposal can be the next report's rotation" with scenarios {
     expect read_file("next.csv") == proposed_rotation
     replay = run_command(report_command.replace("rotation.csv", "next.csv"))
     expect replay.stdout.contains("Banco       3.000   5.000      0.000")
+  })
+}
+
+test "whatever fails, the saved proposal is the old one or the new one" with scenarios {
+  with_match(() => {
+    write_file("next.csv", shown)
+    check_all_or_nothing("{report_command} --out next.csv")
   })
 }
 
