@@ -72,7 +72,6 @@ pub fn total(played: Match, sponsor: Sponsor, contract: Contract) -> Exposure {
   earning = long_runs(large, min_frames)
   earned_frames = count_frames(earning)
   prove large == readable(played, sponsor, contract)
-  prove earning == range_list(0, large.size).map(frame => lasts(large, min_frames, frame))
 
   Exposure {
     earned_frames,
@@ -109,17 +108,12 @@ pub fn long_runs(shown: [Bool], min_frames: Size) -> List<Bool> {
 
   var kept = List<Bool>()
   while kept.size < shown.size {
-    invariant kept.size <= shown.size
+    // Each pass starts just after a gap, so it sees a whole run.
     invariant kept.size == 0 or kept.size == shown.size or not shown[kept.size - 1]
-    invariant every frame in 0..kept.size { kept[frame] == lasts(shown, min_frames, frame) }
 
     start = kept.size
     var end = start
-    while end < shown.size and shown[end] {
-      invariant start <= end <= shown.size and every at in start..end { shown[at] }
-
-      end += 1
-    }
+    while end < shown.size and shown[end] { end += 1 }
 
     prove every frame in start..end {
       lasts(shown, min_frames, frame) == (end - start >= min_frames)

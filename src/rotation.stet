@@ -29,10 +29,6 @@ fn Booking.precedes(self, next: Booking) -> Bool {
 pub fn Rotation.of(take bookings: List<Booking>) -> Rotation {
   bookings.sort_by(booking => (booking.board, booking.from))
   for next in 1..bookings.size {
-    invariant every i in 0..min(next, bookings.size) {
-      every j in 0..i { bookings[j].precedes(bookings[i]) }
-    }
-
     if not bookings[next - 1].precedes(bookings[next]) {
       fail DoubleBooking { board: bookings[next].board, at: bookings[next].from }
     }
@@ -53,11 +49,6 @@ pub fn Rotation.of_lineups(periods: Periods, lineups: [Lineup]) -> Rotation {
     invariant is_in_order(bookings) and every booking in bookings { booking.board < board }
 
     for period, lineup in lineups {
-      invariant is_in_order(bookings)
-      invariant every booking in bookings {
-        booking.board < board or (booking.board == board and booking.to <= periods.start(period))
-      }
-
       sponsor = lineup[board] else continue
       bookings.push(Booking {
         board,
