@@ -5,6 +5,7 @@
 - **Can small boards add up to the size minimum?** No. Each board has to reach it alone, since two unreadable boards don't make a readable one.
 - **Does closeness to the center change what's earned?** No. The spec gives contracts only a size and a duration minimum, so closeness is just reported.
 - **Is a promise for a match or a season?** For a match. The next match owes the promise again, plus this match's shortfall. A surplus isn't banked, and nothing is remembered between runs.
+- **Will the next match look like this one?** The plan takes it to be as long, with the same boards getting as much of the camera, though not at the same minutes.
 
 ## Rules that must always hold
 1. Pixel and frame counts are exactly what counting one pixel at a time gives.
@@ -14,3 +15,16 @@
 5. The proposed rotation never gives one slot to two sponsors.
 6. A shortfall is never hidden: not by rounding, and not by a plan that can't cover it.
 7. Damaged input is refused, and never turned into a report.
+
+## Other rules
+- Frame n is filmed at n / fps seconds, and belongs to the rotation's row with from <= that time < to.
+- Exactly the minimum size or duration qualifies. One frame below the size minimum ends an appearance.
+- Earned seconds are rounded down to the millisecond.
+- All of a board's pixels in a frame count as one shape, even if a player splits it.
+- Sponsors' names match whatever their case, but accents count. A sponsor in the rotation must have a contract.
+- A board with no row in the rotation earns for nobody. Every board that was seen may be proposed.
+- If the rotation runs past the last frame, the report says so, and counts only what was filmed.
+- When there isn't enough for all, the plan puts the next match's own promises before make-up time.
+- Spare slots are shared out as a margin. A slot that would add nothing for anyone is left out of the proposal.
+- `--out` may not be one of the inputs.
+- `measure` prints as it reads, so the rows before a damaged frame are printed, and then it fails.
