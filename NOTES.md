@@ -26,5 +26,5 @@
 - If the rotation runs past the last frame, the report says so, and counts only what was filmed.
 - When there isn't enough for all, the plan puts the next match's own promises before make-up time.
 - Spare slots are shared out as a margin. A slot that would add nothing for anyone is left out of the proposal.
-- `--out` may not be one of the inputs.
+- `--out` may not be one of the input files that the command names.
 - `measure` prints as it reads, so the rows before a damaged frame are printed, and then it fails.
