@@ -1,162 +1,178 @@
-// Reads a match's frames, which are binary PGM pictures, one after another.
+// Reads a match's frames from a file or a pipe.
 import cores
 import io
-import ./shapes { Meter, Screen, Shape, Side }
-
-pub table Fault  | message: LogLine {
-  missing        | "there are no frames"
-  not_pgm        | "it isn't a binary PGM picture, which begins with P5"
-  bad_header     | "its header should have a width, a height and a largest label"
-  bad_size       | "its width and height must be from 1 to 65535"
-  bad_max_label  | "its largest label must be from 1 to 255"
-  label_too_high | "it has a label above the largest that its header allows"
-  resized        | "its size isn't the first frame's"
-  cut_short      | "it's cut short"
-}
+import ./pgm { Decoder, Fault, Frames, HeaderParser }
+import ./shapes { Screen }
 
 pub data Damaged { frame: Int, fault: Fault }  // Frames count from 0.
 
-data Header { screen: Screen, max_label: Int }
+// Some frames of a match, beginning with frame number `first`.
+pub data Batch { screen: Screen, first: Int, frames: Frames }
 
-// A band is small enough to stay in the cache, and holds at least one of the widest rows.
-const band_bytes = 1 << 16
+// Each read is small enough that its pixels are still in the cache when they're measured.
+const read_bytes = 1 << 17
+const page_bytes = 4096
 
-const frames_per_batch = 256
+// A core takes as many frames at a time as are within both limits, or else just one.
+const span_bytes = 1 << 22
+const span_frames = 64
 
-// Passes each frame's boards to `visit`, in order. Reads standard input if there's no path.
-pub fn each_frame<E>(path: Path?, visit: fn(Screen, [Shape]) fails E) {
-  var frame = 0
-  each_measured(path, (screen, found) => {
-    visit(screen, found)
-    frame += 1
-  }) catch Fault(fault) {
-    fail Damaged { frame, fault }
+type Progress<S> { total: S, frame_count: Int = 0, offset: Int = 0 }
+
+// Adds every frame to the total, in order. Reads standard input if there's no path.
+pub fn fold<S: Owned, E: Copy>(
+  path: Path?,
+  take initial: S,
+  add: concurrent fn(edit S, Batch) fails E,
+) -> S {
+  opened: io.File? = if path is some(named) { io.open(named) } else { io.open_stdin() }
+  start = Progress { total: initial }
+  done = match opened {
+    none => fold_stream(io.stdin(), start, add)
+    some(file) if file.stat().kind is :file and file.size() > 0 => fold_file(file, start, add)
+    some(file) => fold_stream(file.reader(), start, add)
   }
 
-  if frame == 0 { fail Damaged { frame, fault: :missing } }
+  if done.frame_count == 0 { fail Damaged { frame: 0, fault: :missing } }
+  done.total
 }
 
-fn each_measured<E>(path: Path?, visit: fn(Screen, [Shape]) fails E) {
-  named = path else return each_in_stream(io.stdin(), visit)
-  file = io.open(named)
-  if file.stat().kind is :file {
-    each_in_file(file, visit)
-  } else {
-    each_in_stream(file.reader(), visit)
+// What a decoder made of some bytes. A fault comes after all of the frames.
+data Decoded { screen: Screen?, frames: Frames, fault: Fault? }
+
+fn Progress.add<S, E>(edit self, take decoded: Decoded, add: fn(edit S, Batch) fails E) {
+  Decoded { screen, frames, fault } = take decoded
+  count = frames.count()
+  if count > 0 and screen is some(known) {
+    add(edit @total, Batch { screen: known, first: @frame_count, frames })
+    @frame_count += count
   }
+
+  if fault is some(found) { fail Damaged { frame: @frame_count, fault: found } }
 }
 
-fn each_in_stream<E>(take reader: io.Reader, visit: fn(Screen, [Shape]) fails E) {
-  var screen: Screen? = none
+fn decode(edit decoder: Decoder, piece: [u8]) -> Fault? {
+  decoder.add(piece) catch fault { return fault }
+  none
+}
+
+// Measuring takes far less time than a pipe does, so one core is enough.
+fn fold_stream<S: Owned, E>(
+  take reader: io.Reader,
+  take progress: Progress<S>,
+  add: fn(edit S, Batch) fails E,
+) -> Progress<S> {
+  var decoder = Decoder.new(none)
   while reader.fill(1) > 0 {
-    header = read_header(edit reader, screen)
-    screen = header.screen
-    visit(header.screen, measure_next(edit reader, header))
+    fault = decode(edit decoder, reader.buffered())
+    reader.skip(reader.buffered().size)
+    progress.add(Decoded { screen: decoder.screen, frames: decoder.take_frames(), fault }, add)
   }
+
+  if decoder.is_inside_frame() {
+    fail Damaged { frame: progress.frame_count, fault: :cut_short }
+  }
+
+  progress
 }
 
-// A frame whose pixels haven't been read yet.
-data Located { header: Header, offset: Size }
+// A part of a file, from what may be the start of one frame to the start of another.
+data Span { start: Int, end: Int }
 
-type Measured = sound(List<Shape>) | damaged(Fault)
+// Copying the pixels in takes most of the time, so all cores read spans of the file. Headers are
+// nearly always of one length, and then the first frame says where all the others start. If that
+// guess turns out to be wrong, the rest of the frames are found by hopping from header to header.
+fn fold_file<S: Owned, E: Copy>(
+  file: io.File,
+  take progress: Progress<S>,
+  add: concurrent fn(edit S, Batch) fails E,
+) -> Progress<S> {
+  size = file.size()
+  (screen, first_end) = locate(file, 0, size) else return fold_stream(file.reader(), progress, add)
+  frames_each = (span_bytes / screen.pixels()).clamp(1, span_frames)
+  step = first_end * frames_each
+  guessed = List.filled_by(size.ceil_div(step), at => {
+    Span { start: at * step, end: min((at + 1) * step, size) }
+  })
 
-// Copying the pixels in takes longer than measuring them, so one core hops from header to header,
-// and then all cores read the frames between. A fault waits for the frames before it to be visited.
-fn each_in_file<E>(file: io.File, visit: fn(Screen, [Shape]) fails E) {
-  var reader = file.reader(), screen: Screen? = none
-  while reader.fill(1) > 0 {
-    var batch = List<Located>(), last_fault: Fault? = none
-    while batch.size < frames_per_batch and reader.fill(1) > 0 {
-      header = read_header(edit reader, screen) catch Fault(fault) {
-        last_fault = fault
-        break
+  progress = fold_spans(file, size, screen, guessed, progress, add)
+  if progress.offset < size {
+    found = locate_spans(file, progress.offset, size, frames_each)
+    progress = fold_spans(file, size, screen, found, progress, add)
+  }
+
+  if progress.offset < size { fail file.error(:busy) }  // It changed while it was being read.
+  progress
+}
+
+// A span only counts if it starts just where the last whole frame ended.
+fn fold_spans<S: Owned, E: Copy>(
+  file: io.File,
+  size: Int,
+  screen: Screen,
+  spans: [Span],
+  take progress: Progress<S>,
+  add: concurrent fn(edit S, Batch) fails E,
+) -> Progress<S> {
+  cores.fold(
+    spans,
+    :in_order,
+    progress,
+    span => decode_span(file, size, screen, span),
+    (edit so_far, take result) => {
+      (whole, decoded) = take result
+      if whole.start == so_far.offset {
+        so_far.add(decoded, add)
+        so_far.offset = whole.end
       }
+    },
+  )
+}
 
-      screen = header.screen
-      offset = reader.position()
-      if not reader.seek(offset + header.screen.pixels()) {
-        last_fault = :cut_short
-        break
-      }
+// Also returns the part of the span that holds whole frames.
+fn decode_span(file: io.File, size: Int, screen: Screen, span: Span) -> (Span, Decoded) {
+  var decoder = Decoder.new(screen), fault: Fault? = none
 
-      batch.push(Located { header, offset })
+  // The system copies faster from the start of a page.
+  var at = span.start - span.start % page_bytes
+  var buffer = List.filled(min(read_bytes, span.end - at), u8(0))
+  while at < span.end and fault is none {
+    count = min(buffer.size, span.end - at)
+    if file.read_at(at, edit buffer[..count]) < count { fail file.error(:busy) }
+    fault = decode(edit decoder, buffer[max(span.start - at, 0)..count])
+    at += count
+  }
+
+  if fault is none and span.end == size and decoder.is_inside_frame() { fault = :cut_short }
+  whole = Span { start: span.start, end: span.start + decoder.whole_bytes }
+  (whole, Decoded { screen, frames: decoder.take_frames(), fault })
+}
+
+// If a frame is damaged, the last span runs on from there, and decoding it finds the fault.
+fn locate_spans(file: io.File, from: Int, size: Int, frames_each: Int) -> List<Span> {
+  var spans = List<Span>(), end = from
+  while end < size {
+    start = end
+    for _ in 0..frames_each { end = locate(file, end, size)?.1 else size }
+    spans.push(Span { start, end })
+  }
+
+  spans
+}
+
+// Returns the size of the frame that starts here, and where it ends, or none if it's damaged.
+fn locate(file: io.File, start: Int, size: Int) -> (Screen, Int)? {
+  var parser = HeaderParser.new(), buffer = [u8(0); 256], at = start
+  while at < size {
+    count = file.read_at(at, edit buffer)
+    if count == 0 { return none }
+    for byte in buffer[..count] {
+      at += 1
+      header = (parser.add(byte) catch _ { return none }) else continue
+      end = at + header.screen.pixels()
+      return if end <= size { (header.screen, end) } else { none }
     }
-
-    for at, measured in cores.map(batch, located => measure_at(file, located)) {
-      match measured {
-        :sound(found) => visit(batch[at].header.screen, found)
-        :damaged(fault) => fail fault
-      }
-    }
-
-    if last_fault is some(fault) { fail fault }
-  }
-}
-
-fn measure_at(file: io.File, located: Located) -> Measured {
-  var reader = file.reader(located.offset, located.header.screen.pixels())
-  found = measure_next(edit reader, located.header) catch Fault(fault) { return :damaged(fault) }
-  :sound(found)
-}
-
-fn measure_next(edit reader: io.Reader, header: Header) -> List<Shape> {
-  Screen { width, height } = header.screen
-  var meter = Meter.new(width)
-  var bytes_left = width * height
-  while bytes_left > 0 {
-    size = min(bytes_left, band_bytes / width * width)
-    if reader.fill(size) < size { fail Fault.cut_short }
-    meter.add_rows(reader.buffered()[..size])
-    reader.skip(size)
-    bytes_left -= size
   }
 
-  found = meter.shapes()
-  if found.any(shape => shape.board > header.max_label) { fail Fault.label_too_high }
-  found
-}
-
-// Leaves the reader at the frame's first pixel.
-fn read_header(edit reader: io.Reader, expected: Screen?) -> Header {
-  if read_byte(edit reader) != 'P' or read_byte(edit reader) != '5' { fail Fault.not_pgm }
-  if not read_header_byte(edit reader).is_space() { fail Fault.not_pgm }
-
-  width = Side.of(read_number(edit reader)) else fail Fault.bad_size
-  height = Side.of(read_number(edit reader)) else fail Fault.bad_size
-  max_label = read_number(edit reader)
-  if not (1 <= max_label <= 255) { fail Fault.bad_max_label }
-
-  screen = Screen { width, height }
-  if expected is some(first) and screen != first { fail Fault.resized }
-  Header { screen, max_label }
-}
-
-// Reads a number and just one space after it, since the first pixel may look like another.
-fn read_number(edit reader: io.Reader) -> Int {
-  var byte = read_header_byte(edit reader), number = 0
-  while byte.is_space() { byte = read_header_byte(edit reader) }
-  while not byte.is_space() {
-    digit = byte.to_digit(10) else fail Fault.bad_header
-    number = number.checked_mul(10)?.checked_add(digit) else fail Fault.bad_header
-    byte = read_header_byte(edit reader)
-  }
-
-  number
-}
-
-// A comment runs from # to the end of its line, and counts as that line ending.
-fn read_header_byte(edit reader: io.Reader) -> u8 {
-  var byte = read_byte(edit reader)
-  if byte == '#' {
-    while byte is not '\n' | '\r' { byte = read_byte(edit reader) }
-  }
-
-  byte
-}
-
-fn read_byte(edit reader: io.Reader) -> u8 {
-  if reader.fill(1) < 1 { fail Fault.cut_short }
-  byte = reader.buffered()[0]
-  reader.skip(1)
-  byte
+  none
 }

@@ -1,7 +1,7 @@
 // Builds small matches for other modules' tests.
 import ./contracts { Contract, Percent }
 import ./footage { Footage }
-import ./shapes { Meter, Screen }
+import ./shapes { Meter, Screen, Shape }
 import ./timing { Seconds }
 
 // Each text is a frame of one row and ten pixels, so a pixel is 10% of the screen. A digit is a
@@ -9,9 +9,10 @@ import ./timing { Seconds }
 pub fn film(frames: [Text]) -> Footage {
   var filmed = Footage.new(Screen { width: 10, height: 1 })
   for frame in frames {
-    var meter = Meter.new(10)
-    meter.add_rows(frame.pad_end(10, '0').bytes.map(digit => digit - '0'))
-    filmed.add_frame(meter.shapes())
+    var meter = Meter.new(10), found = List<Shape>()
+    meter.add(frame.pad_end(10, '0').bytes.map(digit => digit - '0'))
+    meter.end_frame(edit found)
+    filmed.add_frame(found)
   }
 
   filmed

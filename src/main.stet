@@ -70,30 +70,32 @@ fn read_sheet<T: Owned>(file: cli.File, parse: fn([u8]) -> T fails sheets.Invali
 }
 
 fn read_footage(source: cli.FileOrDash) -> Footage {
-  var filmed: Footage? = none
-  frames.each_frame(source.path(), (screen, found) => {
-    if filmed is none { filmed = Footage.new(screen) }
-    if edit filmed is some(so_far) { so_far.add_frame(found) }
+  nothing: Footage? = none
+  filmed = frames.fold(source.path(), nothing, (edit so_far, batch) => {
+    if so_far is none { so_far = Footage.new(batch.screen) }
+    edit known = so_far else return
+    for frame in 0..batch.frames.count() { known.add_frame(batch.frames.shapes_in(frame)) }
   })
 
   filmed else panic("input with no frames is refused")
 }
 
 fn measure(source: cli.FileOrDash) {
-  io.with_stdout(add => {
-    var frame = 0
-    frames.each_frame(source.path(), (_, found) => {
-      if frame == 0 {
-        add("frame,board,pixels,left,top,right,bottom,sum_x,sum_y\n")
-      }
+  frames.fold(source.path(), (), (edit _, batch) => print_shapes(batch))
+}
 
-      for shape in found {
-        add("{frame},{shape.board},{shape.pixels},")
+fn print_shapes(batch: frames.Batch) {
+  io.with_stdout(add => {
+    if batch.first == 0 {
+      add("frame,board,pixels,left,top,right,bottom,sum_x,sum_y\n")
+    }
+
+    for at in 0..batch.frames.count() {
+      for shape in batch.frames.shapes_in(at) {
+        add("{batch.first + at},{shape.board},{shape.pixels},")
         add("{shape.left},{shape.top},{shape.right},{shape.bottom},{shape.sum_x},{shape.sum_y}\n")
       }
-
-      frame += 1
-    })
+    }
   })
 }
 

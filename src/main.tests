@@ -27,7 +27,7 @@ test "measure lists each frame's boards" with scenarios {
   })
 }
 
-test "a frame of several bands" with scenarios {
+test "a frame that takes several reads" with scenarios {
   frame = concat(["P5 300 500 255\n", List.filled(150_000, u8(9))])
   row = "9,150000,0,0,299,499,22425000,37425000\n"
   with_tool(() => {
@@ -49,6 +49,27 @@ test "frames stay in order across batches, up to the first fault" with scenarios
     expect measure_bytes(input) == CommandResult { stdout }
     expect measure_bytes(concat([input, "P5 1 1 1\n\u{2}junk"]))
       == CommandResult { ..refusal(message), stdout }
+  })
+}
+
+// Each frame's pixels spell a whole frame, so a wrong guess at where one starts can look right.
+test "headers may differ in length" with scenarios {
+  (first_padded, padding) = (each(0, 1, 63, 64, 130), each(1, 12, 24, 300))
+  is_alone = each(true, false)
+  decoy = "P5 24 1 255\n".repeat(2)
+  var input = List<u8>(), plain_input = List<u8>()
+  for frame in 0..200 {
+    is_padded = if is_alone { frame == first_padded } else { frame >= first_padded }
+    input.extend("P5 {" ".repeat(if is_padded { padding } else { 0 })}24 1 255\n{decoy}")
+    plain_input.extend("P5 24 1 255\n{decoy}")
+  }
+
+  with_tool(() => {
+    stdout = measure_bytes(plain_input).stdout
+    expect stdout.lines().last() == "199,80,2,0,0,12,0,12,0"
+    expect measure_bytes(input) == CommandResult { stdout }
+    expect measure_bytes(input + "P5 24 1 255\n1".bytes)
+      == CommandResult { ..refusal("frame 200: it's cut short"), stdout }
   })
 }
 

@@ -25,54 +25,56 @@ pub data Shape {
   sum_y: Int,
 }
 
-// Takes a frame a band of rows at a time, so that the pixels can stay in the processor's cache.
-pub type Meter { width: Side, rows_done: Size, by_label: [Shape; 256] }
+// Takes a frame a piece at a time, so that the pixels can stay in the processor's cache.
+pub type Meter { width: Side, pixels_done: Size, by_label: [Shape; 256] }
 
-pub fn Meter.new(width: Side) -> Meter {
-  unseen = Shape {
-    board: 1,
-    pixels: 0,
-    left: max_side,
-    top: max_side,
-    right: 0,
-    bottom: 0,
-    sum_x: 0,
-    sum_y: 0,
-  }
-
-  Meter { width, rows_done: 0, by_label: [unseen; 256] }
+const unseen = Shape {
+  board: 1,
+  pixels: 0,
+  left: max_side,
+  top: max_side,
+  right: 0,
+  bottom: 0,
+  sum_x: 0,
+  sum_y: 0,
 }
 
-// Adds the frame's next rows.
-pub simd fn Meter.add_rows(edit self, band: [u8]) {
-  require band.size % @width == 0
+pub fn Meter.new(width: Side) -> Meter { Meter { width, pixels_done: 0, by_label: [unseen; 256] } }
 
-  for row in band.chunks(@width) {
-    y = Coordinate.of(@rows_done) else panic("a frame has at most max_side rows")
+// Adds the frame's next pixels, which may start and end anywhere in a row.
+pub simd fn Meter.add(edit self, piece: [u8]) {
+  var at: Size = 0
+  while at < piece.size {
+    left = @pixels_done % @width
+    y = Coordinate.of(@pixels_done / @width) else panic("a frame has at most max_side rows")
+    row = piece[at..min(at + @width - left, piece.size)]
     var x: Size = 0
     while x + 64 <= row.size {
-      add_block(edit @by_label, row[x..x + 64], x, y)
+      add_block(edit @by_label, row[x..x + 64], left + x, y)
       x += 64
     }
 
     if x < row.size {
       var padded = [u8(0); 64]
       padded[..row.size - x].copy_from(row[x..])
-      add_block(edit @by_label, padded, x, y)
+      add_block(edit @by_label, padded, left + x, y)
     }
 
-    @rows_done += 1
+    at += row.size
+    @pixels_done += row.size
   }
 }
 
-// Returns the boards that were seen, in order of their numbers.
-pub fn Meter.shapes(self) -> List<Shape> {
-  var seen = List<Shape>()
+// Appends the boards that were seen, in order of their numbers, and starts on the next frame.
+pub fn Meter.end_frame(edit self, edit found: List<Shape>) {
   for board in 1..=255 {
-    if @by_label[board].pixels > 0 { seen.push(Shape { ..@by_label[board], board }) }
+    if @by_label[board].pixels > 0 {
+      found.push(Shape { ..@by_label[board], board })
+      @by_label[board] = unseen
+    }
   }
 
-  seen
+  @pixels_done = 0
 }
 
 // One vector comparison finds all of a board's pixels in the block, so this loops once for each

@@ -24,10 +24,11 @@ fn plain_shapes(pixels: [u8], width: Side) -> List<Shape> {
   })
 }
 
-fn fast_shapes(pixels: [u8], width: Side, rows_per_band: Side = max_side) -> List<Shape> {
-  var meter = Meter.new(width)
-  for band in pixels.chunks(width * rows_per_band) { meter.add_rows(band) }
-  meter.shapes()
+fn fast_shapes(pixels: [u8], width: Side, piece_size: Side = max_side) -> List<Shape> {
+  var meter = Meter.new(width), found = List<Shape>()
+  for piece in pixels.chunks(piece_size) { meter.add(piece) }
+  meter.end_frame(edit found)
+  found
 }
 
 test "a small frame, worked out by hand" {
@@ -49,7 +50,7 @@ test "a lone pixel is found in every lane, and in the padded end of a row" {
 test "every label at once, at widths around a block's" {
   width = each(1, 63, 64, 65, 127, 128, 129, 257)
   pixels = List.filled_by(width * 9, at => u8(at * 7 % 256))
-  expect fast_shapes(pixels, width, 2) == plain_shapes(pixels, width)
+  expect fast_shapes(pixels, width, 2 * width) == plain_shapes(pixels, width)
 }
 
 test "the widest and the tallest frame" {
@@ -68,16 +69,21 @@ table Paint | label: u8 {
 
 type Width = Int where 1 <= it <= 200
 type Rows = Int where 1 <= it <= 4
+type Piece = Int where 1 <= it <= 800
 
-test "runs of labels match the plain version" (runs: List<(Paint, u8)>, width: Width, band: Rows) {
+test "runs of labels match the plain version" (
+  runs: List<(Paint, u8)>,
+  width: Width,
+  piece: Piece,
+) {
   var pixels = List<u8>()
   for (paint, length) in runs { pixels.grow_by(length, paint.label) }
   pixels.grow_to(pixels.size.round_up(width), 0)
-  expect fast_shapes(pixels, width, band) == plain_shapes(pixels, width)
+  expect fast_shapes(pixels, width, piece) == plain_shapes(pixels, width)
 }
 
-test "noise matches the plain version" (noise: List<u8>, width: Width, height: Rows, band: Rows) {
+test "noise matches the plain version" (noise: List<u8>, width: Width, height: Rows, piece: Piece) {
   if noise.is_empty() { return }
   pixels = List.filled_by(width * height, at => noise[at % noise.size])
-  expect fast_shapes(pixels, width, band) == plain_shapes(pixels, width)
+  expect fast_shapes(pixels, width, piece) == plain_shapes(pixels, width)
 }
