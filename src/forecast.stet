@@ -3,89 +3,110 @@
 // The camera is expected to favor the same boards as in this match, but not at the same minutes. So
 // a set of boards earns, in any period, the share of this whole match in which it would have
 // earned.
-import bitset { BitSet }
-import parallel
-import ./contracts { Contract, Sponsor }
-import ./exposure
-import ./footage { Footage }
+import ./board_sets { BoardSet }
+import ./contracts { Sponsor }
 import ./rotation { Lineup }
 import ./shapes { Board }
-import ./timing { FrameRate, Periods, frames_before }
+import ./timing { Periods }
 
-// The frames of this match in which one board would have earned for a sponsor, and their count.
-pub data Earning { frames: BitSet, count: Size }
-
-pub type Forecast {
-  pub readonly periods: Periods,
-  pub readonly frame_count: Size,
-  pub readonly boards: List<Board>,
-  earning: List<List<Earning>>,  // by sponsor, and then by board number
+// The frames of this match in which each board would have earned for one sponsor. Their order
+// doesn't matter, so one bit stands for many frames in which just the same boards would have.
+pub type Earnings {
+  frames_per_bit: List<Int> = [],  // for each word
+  by_board: List<List<u64>> = [],  // Words that are left off the end are 0, and so are boards.
 }
 
-pub fn Forecast.new(
-  filmed: Footage,
-  rate: FrameRate,
-  periods: Periods,
-  signed: [Contract],
-) -> Forecast {
-  boards = filmed.boards()
-  earning = parallel.map(signed, contract => {
-    var by_board = List.filled(256, Earning { frames: BitSet.new(), count: 0 })
-    for board in boards {
-      by_board[board] = earning_alone(filmed, rate, periods, contract, board)
+pub fn Earnings.new() -> Earnings { Earnings {} }
+
+// Takes the count of frames in which each set of boards would have earned. A set gets a bit for
+// each binary digit of its count, so no more bits than it has frames.
+pub fn Earnings.add(edit self, groups: Map<BoardSet, Size>) {
+  var digits: u64 = 0
+  for _, frames in groups { digits |= u64(frames) }
+
+  for digit in 0..digits.bit_width() {
+    var bit = 0
+    for boards, frames in groups {
+      if (frames >> digit) & 1 == 0 { continue }
+      if bit == 0 { @frames_per_bit.push(1 << digit) }
+      boards.each(board => {
+        @by_board.grow_to(board + 1, [])
+        edit words = @by_board[board]
+        words.grow_to(@frames_per_bit.size, 0)
+        words[@frames_per_bit.size - 1] |= u64(1) << bit
+      })
+
+      bit = (bit + 1) % 64
     }
-
-    by_board
-  })
-
-  Forecast { periods, frame_count: filmed.frame_count, boards, earning }
+  }
 }
 
-pub fn Forecast.alone(self, sponsor: Sponsor, board: Board) -> read Earning {
-  @earning[sponsor][board]
+fn Earnings.words(self, board: Board) -> [u64] {
+  if board < @by_board.size { @by_board[board] } else { [] }
 }
 
-// The frames in which any of the sponsor's boards would have earned. None can count twice.
-pub fn Forecast.lineup_frames(self, sponsor: Sponsor, lineup: Lineup) -> BitSet {
-  var frames = BitSet.new()
-  for board in @boards {
-    if lineup[board] == sponsor { frames.add_all(@alone(sponsor, board).frames) }
+// Words are handled this many at a time, which is usually all of them.
+const chunk_words = 32
+
+// Counts the frames in which the board would have earned, and none of the other boards in `held`.
+simd fn Earnings.added_frames(self, board: Board, held: BoardSet) -> Int {
+  words = @words(board)
+  var frames = 0, chunk = [u64(0); chunk_words]
+  for start in 0..words.size by chunk_words {
+    size = min(chunk_words, words.size - start)
+    chunk[..size].copy_from(words[start..start + size])
+    held.each(other => {
+      shared = @words(other)
+      if other != board and start < shared.size {
+        for at, word in shared[start..min(start + size, shared.size)] { chunk[at] &= ~word }
+      }
+    })
+
+    for at in 0..size {
+      frames += chunk[at].count_ones() * @frames_per_bit[start + at]
+    }
   }
 
   frames
 }
 
-// The milliseconds that the sponsor can expect from a lineup for each period, rounded down.
+pub data Forecast {
+  periods: Periods,
+  frame_count: Size,
+  boards: List<Board>,       // that were ever on screen, in order
+  earnings: List<Earnings>,  // by sponsor
+}
+
+// The frames that a board adds to what the sponsor's other boards would earn.
+pub fn Forecast.added_frames(self, sponsor: Sponsor, board: Board, held: BoardSet) -> Int {
+  @earnings[sponsor].added_frames(board, held)
+}
+
+pub fn Forecast.frames_alone(self, sponsor: Sponsor, board: Board) -> Int {
+  @added_frames(sponsor, board, BoardSet {})
+}
+
+pub fn Forecast.boards_of(self, sponsor: Sponsor, lineup: Lineup) -> BoardSet {
+  var held = BoardSet {}
+  for board in @boards {
+    if lineup[board] == sponsor { held.toggle(board) }
+  }
+
+  held
+}
+
+// The milliseconds that the sponsor can expect from a lineup for each period, rounded down. No
+// frame can count twice.
 pub fn Forecast.expected(self, sponsor: Sponsor, lineups: [Lineup]) -> Int {
   var total = 0
   for period, lineup in lineups {
-    total += @periods.length_of(period) * @lineup_frames(sponsor, lineup).count()
-  }
-
-  total / @frame_count
-}
-
-// This is cautious. An appearance has to reach its minimum on this one board and within one period,
-// since the other boards and the next period may go to other sponsors.
-fn earning_alone(
-  filmed: Footage,
-  rate: FrameRate,
-  periods: Periods,
-  contract: Contract,
-  board: Board,
-) -> Earning {
-  min_pixels = contract.min_pixels(filmed.screen)
-  min_frames = frames_before(contract.min_seconds.units, rate)
-  var frames = BitSet.new()
-  for period in 0..periods.count() {
-    start = frames_before(periods.start(period), rate)
-    end = frames_before(periods.start(period + 1), rate)
-    large =
-      List.filled_by(end - start, at => filmed.sighting(board, start + at).pixels >= min_pixels)
-    for at, earns in exposure.long_runs(large, min_frames) {
-      if earns { frames.add(start + at) }
+    var counted = BoardSet {}
+    for board in @boards {
+      if lineup[board] != sponsor { continue }
+      total += @periods.length_of(period) * @added_frames(sponsor, board, counted)
+      counted.toggle(board)
     }
   }
 
-  Earning { count: frames.count(), frames }
+  total / @frame_count
 }

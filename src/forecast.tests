@@ -1,6 +1,6 @@
 import ./contracts { Percent }
 import ./exposure { Match }
-import ./helpers { contract, film }
+import ./helpers { contract, film, forecast_from, measure }
 import ./rotation { Rotation }
 import ./timing { Seconds }
 
@@ -14,19 +14,19 @@ fn lineup_of(boards: [Int]) -> Lineup {
 const two_periods = Periods { match_length: 4000, length: 2000 }
 
 test "boards that are seen together aren't counted twice" {
-  forecast = Forecast.new(film(["12", "12", "2", ""]), 1, two_periods, [contract(0, 0, 0)])
+  forecast = forecast_from(measure(["12", "12", "2", ""]), 1, two_periods, [contract(0, 0, 0)])
   expect forecast.expected(0, [lineup_of([1]), lineup_of([1])]) == 2000
   expect forecast.expected(0, [lineup_of([1, 2]), lineup_of([1, 2])]) == 3000
 }
 
 test "a board is worth the same in each period" {
-  forecast = Forecast.new(film(["1", "1", "", ""]), 1, two_periods, [contract(0, 0, 0)])
+  forecast = forecast_from(measure(["1", "1", "", ""]), 1, two_periods, [contract(0, 0, 0)])
   expect forecast.expected(0, [lineup_of([1]), lineup_of([])]) == 1000
   expect forecast.expected(0, [lineup_of([]), lineup_of([1])]) == 1000
 }
 
 test "nothing is expected of a board that's too small, or seen too briefly in a period" {
-  forecast = Forecast.new(film(["1", "122", "122", "1"]), 1, two_periods, [contract(0, 20, 2)])
+  forecast = forecast_from(measure(["1", "122", "122", "1"]), 1, two_periods, [contract(0, 20, 2)])
   expect forecast.expected(0, [lineup_of([1, 2]), lineup_of([1, 2])]) == 0
 }
 
@@ -39,7 +39,8 @@ test "a forecast is never above the mean of replays, and equals it with no durat
   min_pixels: Few,
   min_seconds: Few,
 ) {
-  filmed = film(sizes.map(((a, b)) => "1".repeat(a) + "2".repeat(b)))
+  frames = sizes.map(((a, b)) => "1".repeat(a) + "2".repeat(b))
+  filmed = film(frames)
   terms = contract(0, Percent.units(min_pixels * 100_000), Seconds.units(min_seconds * 1000))
   periods = Periods { match_length: 9000, length: 3000 }
   lineups = owned.map(
@@ -53,6 +54,6 @@ test "a forecast is never above the mean of replays, and equals it with no durat
       * exposure.total(Match { footage: filmed, rate: 1, rotation }, 0, terms).earned_frames
   }
 
-  expected = Forecast.new(filmed, 1, periods, [terms]).expected(0, lineups)
+  expected = forecast_from(measure(frames), 1, periods, [terms]).expected(0, lineups)
   if min_seconds <= 1 { expect expected == earned / 3 } else { expect expected <= earned / 3 }
 }

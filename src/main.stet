@@ -2,7 +2,7 @@
 import cli
 import io
 import system
-import ./contracts
+import ./contracts { Contract }
 import ./exposure { Match }
 import ./footage { Footage }
 import ./frames
@@ -10,6 +10,7 @@ import ./proposal
 import ./report
 import ./rotation
 import ./sheets
+import ./survey { Survey }
 import ./timing { FrameRate }
 
 // Measures how long and how large each sponsor's boards were on screen.
@@ -40,9 +41,10 @@ fn print_report(source: cli.FileOrDash, options: Options) {
   // The small files come first, so that a typo is found before a whole match is read.
   signed = read_sheet(options.contracts, bytes => contracts.parse(bytes))
   shown = read_sheet(options.rotation, bytes => rotation.parse(bytes, signed))
-  played = Match { footage: read_footage(source), rate: options.fps, rotation: shown }
+  (filmed, surveyed) = read_footage(source, options, signed)
+  played = Match { footage: filmed, rate: options.fps, rotation: shown }
   totals = List.filled_by(signed.size, sponsor => exposure.total(played, sponsor, signed[sponsor]))
-  proposed = proposal.make(played, signed, totals, options.slot * 1000)
+  proposed = proposal.make(played, signed, totals, surveyed)
   sheet = proposed.rotation.csv_text(signed)
 
   io.with_stdout(add => {
@@ -69,12 +71,19 @@ fn read_sheet<T: Owned>(file: cli.File, parse: fn([u8]) -> T fails sheets.Invali
   parse(bytes) catch e { fail Refused { message: "{file.text()}: {e.message}" } }
 }
 
-fn read_footage(source: cli.FileOrDash) -> Footage {
-  nothing: Footage? = none
+fn read_footage(source: cli.FileOrDash, options: Options, signed: [Contract]) -> (Footage, Survey) {
+  nothing: (Footage, Survey)? = none
   filmed = frames.fold(source.path(), nothing, (edit so_far, batch) => {
-    if so_far is none { so_far = Footage.new(batch.screen) }
+    if so_far is none {
+      surveyed = Survey.new(batch.screen, options.fps, options.slot * 1000, signed)
+      so_far = (Footage.new(batch.screen), surveyed)
+    }
+
     edit known = so_far else return
-    for frame in 0..batch.frames.count() { known.add_frame(batch.frames.shapes_in(frame)) }
+    for frame in 0..batch.frames.count() {
+      known.0.add_frame(batch.frames.shapes_in(frame))
+      known.1.add_frame(batch.frames.shapes_in(frame))
+    }
   })
 
   filmed else panic("input with no frames is refused")

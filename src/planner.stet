@@ -3,7 +3,7 @@
 // It goes over the slots again and again, and gives each to the sponsor that it helps most, until
 // none changes hands. Each change lowers the sponsors' total need or frees a slot that was no help,
 // so that has to happen. It's a local search, and can miss a plan that only just fits.
-import bitset { BitSet }
+import ./board_sets { BoardSet }
 import ./contracts { Sponsor }
 import ./forecast { Forecast }
 import ./rotation { Lineup }
@@ -87,20 +87,18 @@ fn Search.settle(edit self) {
 // Takes back each of the period's slots in turn, and gives it out again.
 fn Search.improve(edit self, period: Size) {
   length = @forecast.periods.length_of(period)
-  var earning =
-    List.filled_by(@debts.size, sponsor => @forecast.lineup_frames(sponsor, @lineups[period]))
+  var held = List.filled_by(@debts.size, sponsor => @forecast.boards_of(sponsor, @lineups[period]))
   for board in @forecast.boards {
     holder = @lineups[period][board].take()
     if holder is some(sponsor) {
-      rest = @forecast.lineup_frames(sponsor, @lineups[period])
-      @scaled_times[sponsor] -= length * (earning[sponsor].count() - rest.count())
-      earning[sponsor] = rest
+      held[sponsor].toggle(board)
+      @scaled_times[sponsor] -= length * @forecast.added_frames(sponsor, board, held[sponsor])
     }
 
-    (winner, gain) = @most_helped(board, length, earning, holder) else continue
+    (winner, gain) = @most_helped(board, length, held, holder) else continue
     @lineups[period][board] = winner
     @scaled_times[winner] += gain
-    earning[winner].add_all(@forecast.alone(winner, board).frames)
+    held[winner].toggle(board)
   }
 }
 
@@ -110,20 +108,20 @@ fn Search.most_helped(
   self,
   board: Board,
   length: Int,
-  earning: [BitSet],
+  held: [BoardSet],
   holder: Sponsor?,
 ) -> (Sponsor, Int)? {
   var winner: (Sponsor, Int)? = none, most = no_need
   for turn in 0..@debts.size {
     sponsor = ((holder else 0) + turn) % @debts.size
-    alone = @forecast.alone(sponsor, board)
+    alone = @forecast.frames_alone(sponsor, board)
     need = @need(sponsor, 0)
 
     // Finding the overlap with the sponsor's other boards is most of the work, and can only lower
     // the relief.
-    if need.minus(@need(sponsor, length * alone.count)) <= most { continue }
+    if need.minus(@need(sponsor, length * alone)) <= most { continue }
 
-    gain = length * (alone.count - alone.frames.count_shared(earning[sponsor]))
+    gain = length * @forecast.added_frames(sponsor, board, held[sponsor])
     relief = need.minus(@need(sponsor, gain))
     if relief > most { (winner, most) = ((sponsor, gain), relief) }
   }

@@ -1,13 +1,18 @@
 import random
 import ./contracts { Contract, Percent }
-import ./helpers { contract, film }
+import ./helpers { contract, forecast_from, measure }
 import ./rotation { Rotation }
 import ./timing { Periods }
 
 // Each frame is a second and a period. Each sponsor's size minimum is in pixels.
 fn forecast_of(frames: [Text], min_pixels: [Int]) -> Forecast {
   signed = min_pixels.map(pixels => contract(0, Percent.units(pixels * 100_000), 0))
-  Forecast.new(film(frames), 1, Periods { match_length: frames.size * 1000, length: 1000 }, signed)
+  forecast_from(
+    measure(frames),
+    1,
+    Periods { match_length: frames.size * 1000, length: 1000 },
+    signed,
+  )
 }
 
 fn debt(promised: Int, shortfall: Int) -> Debt {

@@ -1,9 +1,9 @@
 // Turns a match's shortfalls into a rotation for the next, which is taken to be as long.
 import ./contracts { Contract }
 import ./exposure { Exposure, Match }
-import ./forecast { Forecast }
 import ./planner { Debt }
 import ./rotation { Rotation }
+import ./survey { Survey }
 import ./timing { Milliseconds, Periods, duration }
 
 // A sponsor's milliseconds in the next match.
@@ -20,11 +20,11 @@ pub fn make(
   played: Match,
   signed: [Contract],
   totals: [Exposure],
-  slot_length: Milliseconds,
+  take surveyed: Survey,
 ) -> Proposal {
   match_length = Milliseconds.of(duration(played.footage.frame_count, played.rate))
     else fail TooLong {}
-  periods = Periods { match_length, length: slot_length }
+  periods = Periods { match_length, length: surveyed.slot_length }
   debts = List.filled_by(signed.size, sponsor => {
     earned = duration(totals[sponsor].earned_frames, played.rate)
     Debt {
@@ -33,7 +33,7 @@ pub fn make(
     }
   })
 
-  forecast = Forecast.new(played.footage, played.rate, periods, signed)
+  forecast = surveyed.into_forecast(periods)
   lineups = planner.plan(forecast, debts)
 
   // These are worked out afresh from the plan, and don't rely on the search's running totals.

@@ -38,12 +38,23 @@ pub fn Periods.start(self, period: Size) -> Milliseconds { min(period * @length,
 
 pub fn Periods.length_of(self, period: Size) -> Int { @start(period + 1) - @start(period) }
 
+// The first frame after this one that's in a later period, if the match goes on that long.
+pub fn period_end(frame: Size, length: Milliseconds, rate: FrameRate) -> Int {
+  require length > 0
+
+  scaled_length = length * rate.units
+  ((frame * scale / scaled_length + 1) * scaled_length).ceil_div(scale)
+}
+
 expect frames_before(0, 25) == 0
 expect frames_before(40, 25) == 1
 expect frames_before(41, 25) == 2
 expect frames_before(1000, 29.97) == 30
 expect duration(30, 29.97) == 1001
 expect duration(2, 3) == 666
+expect period_end(each(0, 29), 1000, 29.97) == 30
+expect period_end(30, 1000, 29.97) == 60
+expect period_end(7, 1000, 0.25) == 8
 expect seconds_text(90_000) == "90"
 expect seconds_text(1050) == "1.05"
 

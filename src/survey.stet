@@ -1,0 +1,136 @@
+// Watches a match, a frame at a time, for when each board would have earned for each sponsor.
+//
+// This is cautious. An appearance has to reach its minimum on one board and within one period,
+// since the other boards and the next period may go to other sponsors.
+import ./board_sets { BoardSet }
+import ./contracts { Contract, Sponsor }
+import ./forecast { Earnings, Forecast }
+import ./shapes { Board, Screen, Shape }
+import ./timing { FrameRate, Milliseconds, Periods, frames_before, period_end }
+
+// The frame at which a board would have started or stopped earning.
+data Change { frame: Size, board: Board }
+
+// What has been seen for one sponsor.
+type Prospect {
+  sponsor: Sponsor,
+  min_pixels: Int,
+  min_frames: Size,
+  changes: List<Change> = [],           // in this period
+  groups: Map<BoardSet, Size> = Map(),  // the frames in which just these boards would have earned
+  earnings: Earnings = Earnings.new(),
+}
+
+// Footage rarely has this many groups. If it does, they're packed into bits to save memory.
+const max_groups = 2048
+
+fn Prospect.add_run(edit self, board: Board, start: Size, end: Size) {
+  if end - start >= @min_frames {
+    @changes.push(Change { frame: start, board })
+    @changes.push(Change { frame: end, board })
+  }
+}
+
+fn Prospect.end_period(edit self) {
+  @changes.sort_by_int(change => change.frame)
+  var earning = BoardSet {}, since: Size = 0
+  for change in @changes {
+    if change.frame > since and earning != BoardSet {} {
+      @groups.get_or_insert(earning, 0) += change.frame - since
+    }
+
+    if @groups.size == max_groups {
+      @earnings.add(@groups)
+      @groups.clear()
+    }
+
+    earning.toggle(change.board)
+    since = change.frame
+  }
+
+  @changes.clear()
+}
+
+// A board is large enough for the first `level` prospects, and has been since the frames in
+// `large_since`. `seen_until` is the frame after the last that showed it.
+type Watch { level: Size = 0, large_since: List<Size> = [], seen_until: Size = 0 }
+
+// Ends the board's runs for all but the first `level` prospects.
+fn Watch.fall_to(edit self, level: Size, board: Board, edit prospects: [Prospect]) {
+  for at in level..@level { prospects[at].add_run(board, @large_since[at], @seen_until) }
+  @level = level
+}
+
+pub type Survey {
+  pub readonly slot_length: Milliseconds,
+  rate: FrameRate,
+  prospects: List<Prospect>,  // in order of their size minimums
+  watches: List<Watch>,       // by board number
+  frame_count: Size = 0,
+  period_end: Int = 0,
+} where watches.size == 256
+
+pub fn Survey.new(
+  screen: Screen,
+  rate: FrameRate,
+  slot_length: Milliseconds,
+  signed: [Contract],
+) -> Survey {
+  var prospects = List.filled_by(signed.size, sponsor => Prospect {
+    sponsor,
+    min_pixels: signed[sponsor].min_pixels(screen),
+    min_frames: frames_before(signed[sponsor].min_seconds.units, rate),
+  })
+
+  prospects.sort_by(prospect => prospect.min_pixels)
+  Survey { slot_length, rate, prospects, watches: List.filled(256, Watch {}) }
+}
+
+// A board seldom crosses a size minimum, so most shapes take just two comparisons.
+pub fn Survey.add_frame(edit self, found: [Shape]) {
+  frame = @frame_count
+  if frame == @period_end {
+    @end_period()
+    @period_end = period_end(frame, @slot_length, @rate)
+  }
+
+  for shape in found {
+    edit watch = @watches[shape.board]
+    if watch.seen_until < frame { watch.fall_to(0, shape.board, edit @prospects) }
+    while watch.level > 0 and shape.pixels < @prospects[watch.level - 1].min_pixels {
+      watch.fall_to(watch.level - 1, shape.board, edit @prospects)
+    }
+
+    while watch.level < @prospects.size and shape.pixels >= @prospects[watch.level].min_pixels {
+      watch.large_since.grow_to(@prospects.size, 0)
+      watch.large_since[watch.level] = frame
+      watch.level += 1
+    }
+
+    watch.seen_until = frame + 1
+  }
+
+  @frame_count += 1
+}
+
+fn Survey.end_period(edit self) {
+  for board in 1..=255 { @watches[board].fall_to(0, board, edit @prospects) }
+  for edit prospect in @prospects { prospect.end_period() }
+}
+
+// `periods` are the whole match's, with this survey's slot length.
+pub fn Survey.into_forecast(take self, periods: Periods) -> Forecast {
+  @end_period()
+  var boards = List<Board>()
+  for board in 1..=255 {
+    if @watches[board].seen_until > 0 { boards.push(board) }
+  }
+
+  var earnings = List.filled(@prospects.size, Earnings.new())
+  for edit prospect in @prospects {
+    prospect.earnings.add(prospect.groups)
+    swap(edit earnings[prospect.sponsor], edit prospect.earnings)
+  }
+
+  Forecast { periods, frame_count: @frame_count, boards, earnings }
+}

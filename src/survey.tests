@@ -1,0 +1,55 @@
+import random
+import sim
+import ./helpers { any_contracts, any_frames, contract, footage_of, forecast_from }
+import ./plain_plan
+import ./rotation { Lineup }
+import ./timing { duration }
+
+fn expect_plain_forecast(
+  frames: [List<Shape>],
+  rate: FrameRate,
+  slot_length: Milliseconds,
+  signed: [Contract],
+) {
+  periods = Periods { match_length: duration(frames.size, rate), length: slot_length }
+  fast = forecast_from(frames, rate, periods, signed)
+  plain = plain_plan.Forecast.new(footage_of(frames), rate, periods, signed)
+  expect (fast.boards, fast.frame_count) == (plain.boards, plain.frame_count)
+
+  for sponsor in 0..signed.size {
+    var lineup: Lineup = [none; 256], held = BoardSet {}
+    for board in fast.boards {
+      if Sim.below(3) == 0 {
+        lineup[board] = sponsor
+        held.toggle(board)
+      }
+    }
+
+    expect fast.expected(sponsor, [lineup]) == plain.expected(sponsor, [lineup])
+    for board in fast.boards {
+      var others = copy lineup
+      others[board] = none
+      alone = plain.alone(sponsor, board)
+      shared = alone.frames.count_shared(plain.lineup_frames(sponsor, others))
+      expect fast.added_frames(sponsor, board, held) == alone.count - shared
+    }
+  }
+}
+
+test "a forecast is the plain version's" (count: u8) {
+  rate = FrameRate.units(sim.one_of([250, 1000, 2997, 7500]))
+  frames = any_frames([1, 2, 63, 64, 200, 255], 1 + Int(count))
+  slot_length = sim.one_of([1000, 3000, 30_000, 1_000_000_000])
+  expect_plain_forecast(frames, rate, slot_length, any_contracts(Sim.below(5)))
+}
+
+test "flickering boards make more groups than are kept at once" {
+  var rng = random.new(1)
+  frames = List.filled_by(2 * max_groups + 500, _ => {
+    List.filled_by(16, at => at + 1).filter(_ => rng.below(2) == 0).map(board => {
+      Shape { board, pixels: 1, left: 0, top: 0, right: 0, bottom: 0, sum_x: 0, sum_y: 0 }
+    })
+  })
+
+  expect_plain_forecast(frames, 30, 30_000, [contract(0, 0, 0)])
+}
