@@ -1,6 +1,8 @@
-// Totals each sponsor's qualifying appearances.
+// Says what a sponsor earns from a match. `total` is the plain version, which the program doesn't
+// run. It uses ledger.stet, which is tested against this.
+import ./areas { Area }
 import ./contracts { Contract, Sponsor }
-import ./footage { Area, Footage }
+import ./footage { Footage }
 import ./rotation { Booking, Rotation }
 import ./timing { FrameRate, frames_before }
 
@@ -8,11 +10,11 @@ import ./timing { FrameRate, frames_before }
 pub data Match { footage: Footage, rate: FrameRate, rotation: Rotation }
 
 pub data Exposure {
-  earned_frames: Size,
-  too_small_frames: Size,  // on screen, but on no board that was large enough
-  too_short_frames: Size,  // large enough, but not for long enough
-  appearances: Int,
-  area: Area,  // of the boards that were large enough, in the frames that earned
+  earned_frames: Size = 0,
+  too_small_frames: Size = 0,  // on screen, but on no board that was large enough
+  too_short_frames: Size = 0,  // large enough, but not for long enough
+  appearances: Int = 0,
+  area: Area = Area {},  // of the boards that were large enough, in the frames that earned
 }
 
 // In this frame, some board shows the sponsor with at least this many pixels.

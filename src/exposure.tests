@@ -1,11 +1,23 @@
 import ./contracts { Percent }
-import ./helpers { contract, film }
+import ./helpers { contract, film, ledger_of, measure }
 import ./timing { Seconds }
+
+// Returns the first sponsor's total, on which the plain version and the ledger have to agree.
+fn both_totals(
+  frames: [Text],
+  rate: FrameRate,
+  rotation: Rotation,
+  signed: [Contract],
+) -> Exposure {
+  plain = total(Match { footage: film(frames), rate, rotation }, 0, signed[0])
+  expect ledger_of(measure(frames), rate, rotation, signed).totals()[0] == plain
+  plain
+}
 
 // At one frame a second, with the sponsor on boards 1 and 2 throughout.
 fn on_two_boards(frames: [Text], min_area: Percent, min_seconds: Seconds) -> Exposure {
   rotation = Rotation.of([1, 2].map(board => Booking { board, from: 0, to: 99_000, sponsor: 0 }))
-  total(Match { footage: film(frames), rate: 1, rotation }, 0, contract(0, min_area, min_seconds))
+  both_totals(frames, 1, rotation, [contract(0, min_area, min_seconds)])
 }
 
 test "exactly the minimums earn, and anything less doesn't" {
@@ -88,9 +100,8 @@ test "totals match a plain version" (
     run.clear()
   }
 
-  played = Match { footage: film(frames), rate: 7.5, rotation: Rotation.of(bookings) }
   terms = contract(0, Percent.units(min_pixels * 100_000), Seconds.units(min_tenths * 200))
-  found = total(played, 0, terms)
+  found = both_totals(frames, 7.5, Rotation.of(bookings), [terms, terms])
   expect (found.earned_frames, found.appearances, found.area.pixels) == (earned, appearances, area)
   expect (found.too_small_frames, found.too_short_frames) == (on_screen - large, large - earned)
 }

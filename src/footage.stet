@@ -1,7 +1,6 @@
-// What's kept of a match once its frames are measured: eight bytes for each board in each frame.
+// A whole match, for the plain versions to work from: eight bytes for each board in each frame.
+import ./areas { Sighting }
 import ./shapes { Board, Screen, Shape }
-
-pub data Sighting { pixels: u32, closeness: F32 }
 
 const off_screen = Sighting { pixels: 0, closeness: 0.0 }
 
@@ -20,7 +19,7 @@ pub fn Footage.new(screen: Screen) -> Footage {
 
 pub fn Footage.add_frame(edit self, found: [Shape]) {
   for shape in found {
-    sighting = Sighting { pixels: u32(shape.pixels), closeness: closeness(shape, @screen) }
+    sighting = Sighting.of(shape, @screen)
     edit track = @tracks[shape.board]
     track.sightings.grow_to(@frame_count, off_screen)
     track.sightings.push(sighting)
@@ -43,27 +42,4 @@ pub fn Footage.boards(self) -> List<Board> {
   }
 
   seen
-}
-
-// Falls evenly from 1, when the shape's centroid is at the screen's center, to 0 at a corner.
-fn closeness(shape: Shape, screen: Screen) -> F32 {
-  (half_width, half_height) = (F64(screen.width) / 2.0, F64(screen.height) / 2.0)
-
-  // A pixel's middle is half a pixel past its coordinates.
-  x = F64(shape.sum_x) / F64(shape.pixels) + 0.5 - half_width
-  y = F64(shape.sum_y) / F64(shape.pixels) + 0.5 - half_height
-  F32(1.0 - x.hypot(y) / half_width.hypot(half_height))
-}
-
-// The total of some sightings.
-pub data Area { pixels: Int = 0, weighted_closeness: F64 = 0.0 }
-
-pub fn Area.add(edit self, sighting: Sighting) {
-  @pixels += sighting.pixels
-  @weighted_closeness += F64(sighting.pixels) * F64(sighting.closeness)
-}
-
-// The mean closeness, in which a larger sighting counts for more.
-pub fn Area.closeness(self) -> F64? {
-  if @pixels == 0 { none } else { @weighted_closeness / F64(@pixels) }
 }

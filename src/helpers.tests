@@ -4,6 +4,8 @@ import sim
 import ./contracts { Contract, Percent }
 import ./footage { Footage }
 import ./forecast { Forecast }
+import ./ledger { Ledger }
+import ./rotation { Rotation }
 import ./shapes { Board, Meter, Screen, Shape }
 import ./survey { Survey }
 import ./timing { FrameRate, Periods, Seconds }
@@ -27,6 +29,17 @@ pub fn footage_of(frames: [List<Shape>]) -> Footage {
   var filmed = Footage.new(screen)
   for found in frames { filmed.add_frame(found) }
   filmed
+}
+
+pub fn ledger_of(
+  frames: [List<Shape>],
+  rate: FrameRate,
+  shown: Rotation,
+  signed: [Contract],
+) -> Ledger {
+  var ledger = Ledger.new(screen, rate, signed)
+  for found in frames { ledger.add_frame(found, shown) }
+  ledger
 }
 
 pub fn forecast_from(

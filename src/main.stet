@@ -3,12 +3,11 @@ import cli
 import io
 import system
 import ./contracts { Contract }
-import ./exposure { Match }
-import ./footage { Footage }
 import ./frames
+import ./ledger { Ledger }
 import ./proposal
 import ./report
-import ./rotation
+import ./rotation { Rotation }
 import ./sheets
 import ./survey { Survey }
 import ./timing { FrameRate }
@@ -41,16 +40,14 @@ fn print_report(source: cli.FileOrDash, options: Options) {
   // The small files come first, so that a typo is found before a whole match is read.
   signed = read_sheet(options.contracts, bytes => contracts.parse(bytes))
   shown = read_sheet(options.rotation, bytes => rotation.parse(bytes, signed))
-  (filmed, surveyed) = read_footage(source, options, signed)
-  played = Match { footage: filmed, rate: options.fps, rotation: shown }
-  totals = List.filled_by(signed.size, sponsor => exposure.total(played, sponsor, signed[sponsor]))
-  proposed = proposal.make(played, signed, totals, surveyed)
+  Watched { played, surveyed } = watch(source, options, signed, shown)
+  proposed = proposal.make(played, signed, surveyed)
   sheet = proposed.rotation.csv_text(signed)
 
   io.with_stdout(add => {
-    add(report.overview(played))
-    add(report.boards(played.footage))
-    add(report.sponsors(played, signed, totals))
+    add(report.overview(played, shown))
+    add(report.boards(played))
+    add(report.sponsors(played, signed))
     add(report.next_match(signed, proposed))
     if options.out is none { add("\nProposed rotation\n{sheet}") }
   })
@@ -71,22 +68,28 @@ fn read_sheet<T: Owned>(file: cli.File, parse: fn([u8]) -> T fails sheets.Invali
   parse(bytes) catch e { fail Refused { message: "{file.text()}: {e.message}" } }
 }
 
-fn read_footage(source: cli.FileOrDash, options: Options, signed: [Contract]) -> (Footage, Survey) {
-  nothing: (Footage, Survey)? = none
-  filmed = frames.fold(source.path(), nothing, (edit so_far, batch) => {
+// All that's kept of the frames.
+data Watched { played: Ledger, surveyed: Survey }
+
+fn watch(source: cli.FileOrDash, options: Options, signed: [Contract], shown: Rotation) -> Watched {
+  nothing: Watched? = none
+  watched = frames.fold(source.path(), nothing, (edit so_far, batch) => {
     if so_far is none {
-      surveyed = Survey.new(batch.screen, options.fps, options.slot * 1000, signed)
-      so_far = (Footage.new(batch.screen), surveyed)
+      so_far = Watched {
+        played: Ledger.new(batch.screen, options.fps, signed),
+        surveyed: Survey.new(batch.screen, options.fps, options.slot * 1000, signed),
+      }
     }
 
-    edit known = so_far else return
-    for frame in 0..batch.frames.count() {
-      known.0.add_frame(batch.frames.shapes_in(frame))
-      known.1.add_frame(batch.frames.shapes_in(frame))
+    edit known = so_far else panic("it was just made")
+    for at in 0..batch.frames.count() {
+      found = batch.frames.shapes_in(at)
+      known.played.add_frame(found, shown)
+      known.surveyed.add_frame(found)
     }
   })
 
-  filmed else panic("input with no frames is refused")
+  watched else panic("input with no frames is refused")
 }
 
 fn measure(source: cli.FileOrDash) {

@@ -1,6 +1,6 @@
 // Turns a match's shortfalls into a rotation for the next, which is taken to be as long.
 import ./contracts { Contract }
-import ./exposure { Exposure, Match }
+import ./ledger { Ledger }
 import ./planner { Debt }
 import ./rotation { Rotation }
 import ./survey { Survey }
@@ -15,16 +15,11 @@ pub data Proposal { periods: Periods, rotation: Rotation, outlooks: List<Outlook
 
 pub data TooLong {}
 
-// `totals` has one item for each contract, and so do the result's outlooks.
-pub fn make(
-  played: Match,
-  signed: [Contract],
-  totals: [Exposure],
-  take surveyed: Survey,
-) -> Proposal {
-  match_length = Milliseconds.of(duration(played.footage.frame_count, played.rate))
-    else fail TooLong {}
+// The result has an outlook for each contract.
+pub fn make(played: Ledger, signed: [Contract], take surveyed: Survey) -> Proposal {
+  match_length = Milliseconds.of(duration(played.frame_count, played.rate)) else fail TooLong {}
   periods = Periods { match_length, length: surveyed.slot_length }
+  totals = played.totals()
   debts = List.filled_by(signed.size, sponsor => {
     earned = duration(totals[sponsor].earned_frames, played.rate)
     Debt {

@@ -1,21 +1,22 @@
 // Lays out the report for people to read.
 import unicode
+import ./areas { Area }
 import ./contracts { Contract }
-import ./exposure { Exposure, Match }
-import ./footage { Area, Footage }
+import ./ledger { Ledger }
 import ./proposal { Proposal }
+import ./rotation { Rotation }
 import ./shapes { Screen }
 import ./timing { Thousandths, duration, frames_before, seconds_text }
 
-pub fn overview(played: Match) -> Text {
-  Footage { screen, frame_count, .. } = played.footage
+pub fn overview(played: Ledger, shown: Rotation) -> Text {
+  (screen, frame_count) = (played.screen, played.frame_count)
   length = seconds_text(duration(frame_count, played.rate))
   rate = played.rate.text().without_trailing_zeros()
   var text = "{frame_count.with_noun("frame", "frames")} of {screen.width}x{screen.height}"
   text.add(" at {rate} fps: {length} seconds\n")
 
   // Frames that stop early, as when the program that feeds them dies, look like a shortfall.
-  booked_until = played.rotation.bookings.map(booking => booking.to).max() else return text
+  booked_until = shown.bookings.map(booking => booking.to).max() else return text
   if frames_before(booked_until, played.rate) > frame_count {
     text.add(
       "Note: the rotation runs past the last frame, to {seconds_text(booked_until)} seconds.\n"
@@ -25,39 +26,35 @@ pub fn overview(played: Match) -> Text {
   text
 }
 
-pub fn boards(filmed: Footage) -> Text {
+pub fn boards(played: Ledger) -> Text {
   var rows: List<List<Text>> = [
     ["Board", "Frames", "Pixels", "Widest", "Tallest", "Area", "Closeness"],
   ]
-  for board in filmed.boards() {
-    track = filmed.tracks[board]
-    var area = Area {}
-    for sighting in track.sightings { area.add(sighting) }
-    frames = track.sightings.count(sighting => sighting.pixels > 0)
+  for board, total in played.boards {
+    if total.frames == 0 { continue }
     rows.push([
       "{board}",
-      "{frames}",
-      "{area.pixels}",
-      "{track.widest}",
-      "{track.tallest}",
-      mean_area(area, frames, filmed.screen),
-      mean_closeness(area),
+      "{total.frames}",
+      "{total.area.pixels}",
+      "{total.widest}",
+      "{total.tallest}",
+      mean_area(total.area, total.frames, played.screen),
+      mean_closeness(total.area),
     ])
   }
 
   section("Boards", rows)
 }
 
-// `totals` has one item for each contract.
-pub fn sponsors(played: Match, signed: [Contract], totals: [Exposure]) -> Text {
+pub fn sponsors(played: Ledger, signed: [Contract]) -> Text {
   var earnings: List<List<Text>> = [
     ["Sponsor", "Promised", "Earned", "Shortfall", "Too small", "Too short"],
   ]
   var sizes: List<List<Text>> = [
     ["Sponsor", "Appearances", "Frames", "Pixels", "Area", "Closeness"],
   ]
-  for sponsor, contract in signed {
-    total = totals[sponsor]
+  for sponsor, total in played.totals() {
+    contract = signed[sponsor]
     earned = duration(total.earned_frames, played.rate)
     earnings.push([
       contract.sponsor,
@@ -72,7 +69,7 @@ pub fn sponsors(played: Match, signed: [Contract], totals: [Exposure]) -> Text {
       "{total.appearances}",
       "{total.earned_frames}",
       "{total.area.pixels}",
-      mean_area(total.area, total.earned_frames, played.footage.screen),
+      mean_area(total.area, total.earned_frames, played.screen),
       mean_closeness(total.area),
     ])
   }

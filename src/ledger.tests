@@ -1,0 +1,45 @@
+import sim
+import ./exposure { Match }
+import ./helpers { any_contracts, any_frames, footage_of, ledger_of }
+import ./rotation { Booking }
+
+// Each board's bookings follow one another, with gaps, and some are shorter than a frame.
+fn any_rotation(boards: [Board], sponsors: Int) -> Rotation {
+  var bookings = List<Booking>()
+  for board in boards {
+    var from = 0
+    for _ in 0..Sim.below(12) {
+      to = from + 1 + Sim.below(sim.one_of([100, 3000, 40_000]))
+      if Sim.below(5) > 0 {
+        bookings.push(Booking { board, from, to, sponsor: Sim.below(sponsors) })
+      }
+
+      from = to
+    }
+  }
+
+  Rotation.of(bookings)
+}
+
+// Sums of so few sightings are exact, so their order can't change even a closeness.
+test "totals are the plain version's" (count: u8) {
+  boards: List<Board> = [1, 2, 3, 100, 255]
+  frames = any_frames(boards, count)
+  signed = any_contracts(1 + Sim.below(4))
+  rate = FrameRate.units(sim.one_of([250, 1000, 2997, 7500]))
+  played = Match { footage: footage_of(frames), rate, rotation: any_rotation(boards, signed.size) }
+  ledger = ledger_of(frames, rate, played.rotation, signed)
+
+  expect ledger.frame_count == frames.size
+  for sponsor, contract in signed {
+    expect ledger.totals()[sponsor] == exposure.total(played, sponsor, contract)
+  }
+
+  for board, track in played.footage.tracks {
+    var area = Area {}
+    for sighting in track.sightings { area.add(sighting) }
+    seen = track.sightings.count(sighting => sighting.pixels > 0)
+    expect ledger.boards[board]
+      == BoardTotal { frames: seen, area, widest: track.widest, tallest: track.tallest }
+  }
+}
