@@ -86,15 +86,6 @@ pub fn Forecast.frames_alone(self, sponsor: Sponsor, board: Board) -> Int {
   @added_frames(sponsor, board, BoardSet {})
 }
 
-pub fn Forecast.boards_of(self, sponsor: Sponsor, lineup: Lineup) -> BoardSet {
-  var held = BoardSet {}
-  for board in @boards {
-    if lineup[board] == sponsor { held.toggle(board) }
-  }
-
-  held
-}
-
 // The milliseconds that the sponsor can expect from a lineup for each period, rounded down. No
 // frame can count twice.
 pub fn Forecast.expected(self, sponsor: Sponsor, lineups: [Lineup]) -> Int {

@@ -6,7 +6,7 @@ import ./timing { Seconds }
 
 // Gives the boards to sponsor 0.
 fn lineup_of(boards: [Int]) -> Lineup {
-  var lineup: Lineup = [none; 256]
+  var lineup = Lineup.filled(256, none)
   for board in boards { lineup[board] = 0 }
   lineup
 }

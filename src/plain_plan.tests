@@ -4,7 +4,7 @@ import bitset { BitSet }
 import ./contracts { Contract, Sponsor }
 import ./exposure
 import ./footage { Footage }
-import ./planner { Debt }
+import ./needs { Debt }
 import ./rotation { Lineup }
 import ./shapes { Board }
 import ./timing { FrameRate, Periods, frames_before }
@@ -143,7 +143,7 @@ fn Search.new(forecast: Forecast, debts: [Debt]) -> Search {
   Search {
     forecast,
     debts,
-    lineups: List<Lineup>.filled(forecast.periods.count(), [none; 256]),
+    lineups: List<Lineup>.filled(forecast.periods.count(), Lineup.filled(256, none)),
     scaled_times: List.filled(debts.size, 0),
   }
 }

@@ -6,130 +6,154 @@
 import ./board_sets { BoardSet }
 import ./contracts { Sponsor }
 import ./forecast { Forecast }
+import ./needs { Ceiling, Debt, Relief, no_relief }
 import ./rotation { Lineup }
-import ./shapes { Board }
-import ./timing { Milliseconds }
 
-// What the next match owes a sponsor.
-pub data Debt { promised: Milliseconds, shortfall: Milliseconds }
-
-pub fn Debt.total(self) -> Int { @promised + @shortfall }
-
-// How badly a sponsor needs more time, with the most urgent part first. Each part falls more slowly
-// as the sponsor gets more, so slots flow to whoever has the smallest share of what they're owed.
-type Need { promise: i128, make_up: i128, margin: i128 }
-
-Need is Ordered
-
-const no_need = Need { promise: 0, make_up: 0, margin: 0 }
-
-fn Debt.need(self, expected: Int) -> Need {
-  owed = @total()
-  Need {
-    promise: square_over(max(@promised - expected, 0), @promised),
-    make_up: square_over(max(owed - expected, 0), owed),
-    // A forecast can be wrong, so spare time still helps.
-    margin: square_over(owed, owed + expected),
-  }
+// What the plan so far gives a sponsor.
+data Standing {
+  debt: Debt,
+  scaled_time: Int,  // its expected milliseconds, times the count of frames, which keeps them exact
+  expected: Int,
+  ceiling: Ceiling,
 }
 
-// The result has 40 bits of fraction, so that rounding can't outweigh a millisecond of any debt.
-fn square_over(amount: Int, whole: Int) -> i128 {
-  if amount == 0 { 0 } else { ((i128(amount) * amount) << 40) / whole }
+fn Standing.new(debt: Debt, scaled_time: Int, frame_count: Int) -> Standing {
+  expected = scaled_time / frame_count
+  Standing { debt, scaled_time, expected, ceiling: debt.ceiling(expected) }
 }
 
-fn Need.minus(self, other: Need) -> Need {
-  Need {
-    promise: @promise - other.promise,
-    make_up: @make_up - other.make_up,
-    margin: @margin - other.margin,
-  }
+// A sponsor's boards in one period, and the boards whose gains are exact for it.
+data Holding { boards: BoardSet = BoardSet {}, exact: BoardSet = BoardSet {} }
+
+// Few slots change hands after the first pass, so what a board would add for a sponsor is kept.
+type Period {
+  length: Int,
+  lineup: Lineup,
+  holdings: List<Holding>,  // by sponsor
+  // At least the frames that a board adds to a sponsor's others, by the board's place in the
+  // forecast and then by sponsor.
+  gains: List<u32>,
 }
 
 type Search {
   forecast: read Forecast,
-  debts: [Debt],
-  lineups: List<Lineup>,
-  // Each sponsor's expected milliseconds, times the count of frames, which keeps them exact.
-  scaled_times: List<Int>,
-  protects_promises: Bool = false,
+  standings: List<Standing>,  // by sponsor
+  periods: List<Period>,
+  frames_alone: List<u32>,  // laid out like a period's gains
 }
 
 // Returns a lineup for each period. `debts` has one item for each sponsor.
 pub fn plan(forecast: Forecast, debts: [Debt]) -> List<Lineup> {
-  var search = Search.new(forecast, debts)
-
   // Protecting the promises blocks trades that pass through a worse state, so it's left until the
   // search has done what it can with the totals alone.
-  search.settle()
-  search.protects_promises = true
-  search.settle()
-  search.lineups
+  var search = Search.new(forecast, debts.size)
+  search.settle(debts.map(debt => debt.unprotected()))
+  search.settle(debts)
+  search.periods.map(period => period.lineup)
 }
 
-fn Search.new(forecast: Forecast, debts: [Debt]) -> Search {
-  Search {
-    forecast,
-    debts,
-    lineups: List<Lineup>.filled(forecast.periods.count(), [none; 256]),
-    scaled_times: List.filled(debts.size, 0),
+fn Search.new(forecast: Forecast, sponsors: Size) -> Search {
+  frames_alone = forecast.boards.flat_map(board => {
+    List.filled_by(sponsors, sponsor => u32(forecast.frames_alone(sponsor, board)))
+  })
+
+  periods = List.filled_by(forecast.periods.count(), period => Period {
+    length: forecast.periods.length_of(period),
+    lineup: Lineup.filled((forecast.boards.last() else 0) + 1, none),
+    holdings: List.filled(sponsors, Holding {}),
+    gains: frames_alone,
+  })
+
+  empty = Standing.new(Debt { promised: 0, shortfall: 0 }, 0, forecast.frame_count)
+  Search { forecast, standings: List.filled(sponsors, empty), periods, frames_alone }
+}
+
+fn Search.settle(edit self, debts: [Debt]) {
+  for sponsor, edit standing in @standings {
+    standing = Standing.new(debts[sponsor], standing.scaled_time, @forecast.frame_count)
   }
-}
 
-fn Search.settle(edit self) {
-  loop {
-    before = copy @lineups
-    for period in 0..before.size { @improve(period) }
-    if @lineups == before { return }
-  }
-}
-
-// Takes back each of the period's slots in turn, and gives it out again.
-fn Search.improve(edit self, period: Size) {
-  length = @forecast.periods.length_of(period)
-  var held = List.filled_by(@debts.size, sponsor => @forecast.boards_of(sponsor, @lineups[period]))
-  for board in @forecast.boards {
-    holder = @lineups[period][board].take()
-    if holder is some(sponsor) {
-      held[sponsor].toggle(board)
-      @scaled_times[sponsor] -= length * @forecast.added_frames(sponsor, board, held[sponsor])
+  var period = 0, unchanged = 0
+  while unchanged < @periods.size {
+    unchanged += 1
+    for place in 0..@forecast.boards.size {
+      if @improve(period, place) { unchanged = 0 }
     }
 
-    (winner, gain) = @most_helped(board, length, held, holder) else continue
-    @lineups[period][board] = winner
-    @scaled_times[winner] += gain
-    held[winner].toggle(board)
+    period = (period + 1) % @periods.size
   }
 }
 
-// Returns who should get a free slot, and the scaled time that it adds for them, or none if it
-// helps nobody. The last holder goes first and so wins a tie, or a slot could change hands forever.
-fn Search.most_helped(
-  self,
-  board: Board,
-  length: Int,
-  held: [BoardSet],
-  holder: Sponsor?,
-) -> (Sponsor, Int)? {
-  var winner: (Sponsor, Int)? = none, most = no_need
-  for turn in 0..@debts.size {
-    sponsor = ((holder else 0) + turn) % @debts.size
-    alone = @forecast.frames_alone(sponsor, board)
-    need = @need(sponsor, 0)
-
-    // Finding the overlap with the sponsor's other boards is most of the work, and can only lower
-    // the relief.
-    if need.minus(@need(sponsor, length * alone)) <= most { continue }
-
-    gain = length * @forecast.added_frames(sponsor, board, held[sponsor])
-    relief = need.minus(@need(sponsor, gain))
-    if relief > most { (winner, most) = ((sponsor, gain), relief) }
+// Gives a slot to whoever it helps most, or to nobody, and returns whether it changed hands. Its
+// holder goes first and so wins a tie, or it could change hands forever.
+inline fn Search.improve(edit self, period: Size, place: Size) -> Bool {
+  board = @forecast.boards[place]
+  holder = @periods[period].lineup[board]
+  var winner: Sponsor? = none, most = no_relief
+  if holder is some(sponsor) {
+    gain = @scaled_gain(period, place, sponsor)
+    standing = @standings[sponsor]
+    without = (standing.scaled_time - gain) / @forecast.frame_count
+    relief = standing.debt.relief(without, standing.expected)
+    if relief.exceeds(no_relief) { (winner, most) = (sponsor, relief) }
   }
 
-  winner
+  count = @standings.size
+  time_per_frame = F64(@periods[period].length) / F64(@forecast.frame_count)
+  first = if holder is some(sponsor) { sponsor + 1 } else { 0 }
+  for turn in first..(holder else 0) + count {
+    sponsor = if turn < count { turn } else { turn - count }
+    frames = @periods[period].gains[place * count + sponsor]
+    if frames == 0 or @standings[sponsor].ceiling.at(F64(frames) * time_per_frame) <= most.low {
+      continue
+    }
+
+    gain = @scaled_gain(period, place, sponsor)
+    standing = @standings[sponsor]
+    with_slot = (standing.scaled_time + gain) / @forecast.frame_count
+    relief = standing.debt.relief(standing.expected, with_slot)
+    if relief.exceeds(most) { (winner, most) = (sponsor, relief) }
+  }
+
+  if winner == holder { return false }
+  if holder is some(sponsor) { @toggle(period, place, sponsor) }
+  if winner is some(sponsor) { @toggle(period, place, sponsor) }
+  @periods[period].lineup[board] = winner
+  true
 }
 
-fn Search.need(self, sponsor: Sponsor, gain: Int) -> Need {
-  need = @debts[sponsor].need((@scaled_times[sponsor] + gain) / @forecast.frame_count)
-  if @protects_promises { need } else { Need { ..need, promise: 0 } }
+// The scaled time that a slot adds to the sponsor's others.
+inline fn Search.scaled_gain(edit self, period: Size, place: Size, sponsor: Sponsor) -> Int {
+  board = @forecast.boards[place]
+  edit current = @periods[period]
+  edit holding = current.holdings[sponsor]
+  edit frames = current.gains[place * @standings.size + sponsor]
+  if not holding.exact.has(board) {
+    frames = u32(@forecast.added_frames(sponsor, board, holding.boards))
+    holding.exact.toggle(board)
+  }
+
+  current.length * frames
+}
+
+// Gives the slot to the sponsor, or takes it back.
+fn Search.toggle(edit self, period: Size, place: Size, sponsor: Sponsor) {
+  board = @forecast.boards[place]
+  gain = @scaled_gain(period, place, sponsor)
+  edit current = @periods[period]
+  edit holding = current.holdings[sponsor]
+  is_lost = holding.boards.has(board)
+  holding.boards.toggle(board)
+  holding.exact = BoardSet {}
+
+  // Winning a board can only lower the other boards' gains, but losing one can raise them.
+  if is_lost {
+    for at in sponsor..current.gains.size by @standings.size {
+      current.gains[at] = @frames_alone[at]
+    }
+  }
+
+  edit standing = @standings[sponsor]
+  scaled_time = standing.scaled_time + if is_lost { -gain } else { gain }
+  standing = Standing.new(standing.debt, scaled_time, @forecast.frame_count)
 }

@@ -1,8 +1,10 @@
 import random
+import sim
 import ./contracts { Contract, Percent }
-import ./helpers { contract, forecast_from, measure }
+import ./helpers { any_contracts, any_frames, contract, footage_of, forecast_from, measure }
+import ./plain_plan
 import ./rotation { Rotation }
-import ./timing { Periods }
+import ./timing { FrameRate, Periods, duration }
 
 // Each frame is a second and a period. Each sponsor's size minimum is in pixels.
 fn forecast_of(frames: [Text], min_pixels: [Int]) -> Forecast {
@@ -72,12 +74,13 @@ test "the search's running totals are the forecast's, and no free slot could cov
   frames = sizes.map(((a, b, c)) => "1".repeat(a) + "2".repeat(b) + "3".repeat(c))
   forecast = forecast_of(frames, terms.map(term => term.0))
   debts = terms.map(term => debt(term.1, term.2))
-  var search = Search.new(forecast, debts)
-  search.settle()
+  var search = Search.new(forecast, debts.size)
+  search.settle(debts.map(owed => owed.unprotected()))
+  settled = search.periods.map(period => period.lineup)
 
   lineups = plan(forecast, debts)
   for sponsor, owed in debts {
-    expect search.scaled_times[sponsor] / 5 == forecast.expected(sponsor, search.lineups)
+    expect search.standings[sponsor].scaled_time / 5 == forecast.expected(sponsor, settled)
     expected = forecast.expected(sponsor, lineups)
     if expected >= owed.total() { continue }
 
@@ -106,4 +109,19 @@ test "debts are covered if there's a tenth to spare" {
   owed = planned_seconds(forecast, oversold).map(seconds => seconds * 9 / 10)
   planned = planned_seconds(forecast, owed.map(seconds => debt(seconds - seconds / 3, seconds / 3)))
   for sponsor, seconds in owed { expect planned[sponsor] >= seconds }
+}
+
+// Sponsors are often alike, so that there are ties, and debts are of every order of size.
+test "the plan is the plain version's, slot for slot" (count: u8) {
+  rate = FrameRate.units(sim.one_of([1, 1000, 2997, 1_000_000]))
+  frames = any_frames([1, 2, 3, 64, 255], 1 + Int(count) / 4)
+  match_length = duration(frames.size, rate)
+  periods = Periods { match_length, length: 1 + match_length / (1 + Sim.below(6)) }
+  signed = any_contracts(Sim.below(6))
+  sizes = [0, 1, match_length / 10, match_length / 3, Sim.below(match_length), 1_000_000_000]
+  debts = signed.map(_ => Debt { promised: sim.one_of(sizes), shortfall: sim.one_of(sizes[..5]) })
+
+  fast = plan(forecast_from(frames, rate, periods, signed), debts)
+  plain = plain_plan.plan(plain_plan.Forecast.new(footage_of(frames), rate, periods, signed), debts)
+  expect Rotation.of_lineups(periods, fast).bookings == Rotation.of_lineups(periods, plain).bookings
 }

@@ -1,7 +1,8 @@
 // Turns a match's shortfalls into a rotation for the next, which is taken to be as long.
 import ./contracts { Contract }
 import ./ledger { Ledger }
-import ./planner { Debt }
+import ./needs { Debt }
+import ./planner
 import ./rotation { Rotation }
 import ./survey { Survey }
 import ./timing { Milliseconds, Periods, duration }

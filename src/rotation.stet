@@ -37,8 +37,8 @@ pub fn Rotation.of(take bookings: List<Booking>) -> Rotation {
   Rotation { bookings }
 }
 
-// What each board shows during one period, by board number.
-pub type Lineup = [Sponsor?; 256]
+// What each board shows during one period, by board number. It may stop before the last board.
+pub type Lineup = List<Sponsor?>
 
 // Makes a booking for each slot that has a sponsor. A slot is one board for one period.
 pub fn Rotation.of_lineups(periods: Periods, lineups: [Lineup]) -> Rotation {
@@ -49,6 +49,7 @@ pub fn Rotation.of_lineups(periods: Periods, lineups: [Lineup]) -> Rotation {
     invariant is_in_order(bookings) and every booking in bookings { booking.board < board }
 
     for period, lineup in lineups {
+      if board >= lineup.size { continue }
       sponsor = lineup[board] else continue
       bookings.push(Booking {
         board,

@@ -45,7 +45,7 @@ test "bookings are refused exactly when two share a moment" (rows: List<(Few, Fe
 }
 
 test "lineups become a row for each slot that has a sponsor" {
-  var lineups = List<Lineup>.filled(2, [none; 256])
+  var lineups = List<Lineup>.filled(2, Lineup.filled(256, none))
   lineups[0][255] = 0
   lineups[0][1] = 1
   lineups[1][1] = 0

@@ -17,7 +17,7 @@ fn expect_plain_forecast(
   expect (fast.boards, fast.frame_count) == (plain.boards, plain.frame_count)
 
   for sponsor in 0..signed.size {
-    var lineup: Lineup = [none; 256], held = BoardSet {}
+    var lineup = Lineup.filled(256, none), held = BoardSet {}
     for board in fast.boards {
       if Sim.below(3) == 0 {
         lineup[board] = sponsor
