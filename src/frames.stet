@@ -51,8 +51,8 @@ fn Progress.add<S, E>(edit self, take decoded: Decoded, add: fn(edit S, Batch) f
   if fault is some(found) { fail Damaged { frame: @frame_count, fault: found } }
 }
 
-fn decode(edit decoder: Decoder, piece: [u8]) -> Fault? {
-  decoder.add(piece) catch fault { return fault }
+fn decode(edit decoder: Decoder, piece: [u8], from: Size = 0) -> Fault? {
+  decoder.add(piece, from) catch fault { return fault }
   none
 }
 
@@ -139,7 +139,7 @@ fn decode_span(file: io.File, size: Int, screen: Screen, span: Span) -> (Span, D
   while at < span.end and fault is none {
     count = min(buffer.size, span.end - at)
     if file.read_at(at, edit buffer[..count]) < count { fail file.error(:busy) }
-    fault = decode(edit decoder, buffer[max(span.start - at, 0)..count])
+    fault = decode(edit decoder, buffer[..count], max(span.start - at, 0))
     at += count
   }
 

@@ -84,16 +84,17 @@ pub type Decoder {
   parser: HeaderParser = HeaderParser {},
   max_label: Int = 0,
   pixels_left: Int = 0,
-  meter: Meter? = none,
+  meter: Meter = Meter.new(1),
   measured: Frames = Frames {},
 }
 
 // `screen` is the size of the earlier frames, if there were any.
 pub fn Decoder.new(screen: Screen?) -> Decoder { Decoder { screen } }
 
-// Takes the next bytes, which may be cut anywhere. The frames before a fault are kept.
-pub fn Decoder.add(edit self, piece: [u8]) {
-  var at: Size = 0
+// Takes the next bytes, which are `piece[from..]` and may be cut anywhere. The frames before a
+// fault are kept.
+pub fn Decoder.add(edit self, piece: [u8], from: Size = 0) {
+  var at = from
   while at < piece.size {
     if @pixels_left == 0 {
       if @parser.add(piece[at]) is some(header) { @begin_frame(header) }
@@ -102,9 +103,8 @@ pub fn Decoder.add(edit self, piece: [u8]) {
       continue
     }
 
-    edit meter = @meter else panic("a header comes before its pixels")
     size = min(@pixels_left, piece.size - at)
-    meter.add(piece[at..at + size])
+    @meter.add(piece[at..at + size], at)
     @pixels_left -= size
     @partial_bytes += size
     at += size
@@ -114,16 +114,15 @@ pub fn Decoder.add(edit self, piece: [u8]) {
 
 fn Decoder.begin_frame(edit self, header: Header) {
   if @screen is some(first) and header.screen != first { fail Fault.resized }
-  if @meter is none { @meter = Meter.new(header.screen.width) }
+  @meter.set_width(header.screen.width)
   @screen = header.screen
   @max_label = header.max_label
   @pixels_left = header.screen.pixels()
 }
 
 fn Decoder.end_frame(edit self) {
-  edit meter = @meter else panic("a header comes before its pixels")
   start = @measured.shapes.size
-  meter.end_frame(edit @measured.shapes)
+  @meter.end_frame(edit @measured.shapes)
   if @measured.shapes[start..].last() is some(highest) and highest.board > @max_label {
     fail Fault.label_too_high
   }

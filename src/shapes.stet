@@ -1,12 +1,14 @@
-// Measures the boards in a frame, 64 pixels at a time.
+// Measures the boards in a frame, from its runs of pixels that have one label.
+import hint
 import masks
+import ./board_sets { BoardSet }
+import ./edges { Finder, max_batch }
 
 // A pixel's label is the number of the board that it shows, or 0 for anything else.
 pub type Board = Int where 1 <= it <= 255
 
 pub const max_side = 65_535  // This keeps a frame's count of pixels within 32 bits.
 pub type Side = Int where 1 <= it <= max_side
-type Coordinate = Int where 0 <= it < max_side
 
 pub data Screen { width: Side, height: Side }
 
@@ -25,89 +27,111 @@ pub data Shape {
   sum_y: Int,
 }
 
-// Takes a frame a piece at a time, so that the pixels can stay in the processor's cache.
-pub type Meter { width: Side, pixels_done: Size, by_label: [Shape; 256] }
-
-const unseen = Shape {
-  board: 1,
-  pixels: 0,
-  left: max_side,
-  top: max_side,
-  right: 0,
-  bottom: 0,
-  sum_x: 0,
-  sum_y: 0,
+// What has been seen of one label in this frame.
+data Sums {
+  pixels: Int = 0,
+  twice_sum_x: Int = 0,
+  sum_y: Int = 0,
+  left: Int = max_side,
+  top: Int = max_side,
+  right: Int = 0,
+  bottom: Int = 0,
 }
 
-pub fn Meter.new(width: Side) -> Meter { Meter { width, pixels_done: 0, by_label: [unseen; 256] } }
+// Adds the pixels from `left` to `right` of a row that's no higher than the rows before it.
+inline fn Sums.add(edit self, left: u16, right: u16, y: u16) {
+  count = Int(right) - left + 1
+  @pixels += count
+  @twice_sum_x += (Int(left) + right) * count
+  @sum_y += y * count
+  @left = min(@left, left)
+  @top = min(@top, y)
+  @right = max(@right, right)
+  @bottom = y
+}
 
-// Adds the frame's next pixels, which may start and end anywhere in a row.
-pub simd fn Meter.add(edit self, piece: [u8]) {
-  var at: Size = 0
-  while at < piece.size {
-    left = @pixels_done % @width
-    y = Coordinate.of(@pixels_done / @width) else panic("a frame has at most max_side rows")
-    row = piece[at..min(at + @width - left, piece.size)]
-    var x: Size = 0
-    while x + 64 <= row.size {
-      add_block(edit @by_label, row[x..x + 64], left + x, y)
-      x += 64
+// Adds a run that may go on from the end of one row to the start of the next.
+fn Sums.add_rows(edit self, first: Int, count: Int, width: Side) {
+  hint.no_inline()
+  var at = first
+  while at < first + count {
+    size = min(first + count - at, width - at % width)
+    @add(u16(at % width), u16(at % width + size - 1), u16(at / width))
+    at += size
+  }
+}
+
+// Takes a frame a piece at a time, so that the pixels can stay in the processor's cache.
+pub type Meter { finder: Finder = Finder.new(), tally: Tally }
+
+type Tally {
+  width: Side,
+  pixels_done: u32 = 0,
+  is_seen: [u8; 256] = [0; 256],  // 1 or 0, by label
+  by_label: [Sums; 256] = [Sums {}; 256],
+  labeled: [u16; max_batch] = [0; max_batch],  // room to work in
+}
+
+pub fn Meter.new(width: Side) -> Meter { Meter { tally: Tally { width } } }
+
+// This is only for between frames.
+pub fn Meter.set_width(edit self, width: Side) { @tally.width = width }
+
+// Adds the frame's next pixels, which may start and end anywhere in a row. It's a little faster if
+// it's told their offset in their buffer.
+pub simd fn Meter.add(edit self, piece: [u8], offset: Size = 0) {
+  if piece.is_empty() { return }
+  edit tally = @tally
+  @finder.each_batch(piece, offset, bounds => tally.add_runs(piece, bounds))
+  tally.pixels_done += u32(piece.size)
+}
+
+simd fn Tally.add_runs(edit self, piece: [u8], bounds: [u32]) {
+  require 1 <= bounds.size <= max_batch
+
+  hint.no_inline()
+
+  // About half of the runs are of 0. Listing the others first saves a branch that's hard to
+  // predict.
+  var count: Size = 0
+  for run in 0..bounds.size - 1 {
+    @labeled[count] = u16(run)
+    count += Int(piece[bounds[run]] != 0)
+  }
+
+  // Multiplying by this divides any position by the width.
+  (width, done) = (@width, @pixels_done)
+  reciprocal = u64.max_value() / u64(width)
+  for run in @labeled[..count] {
+    (start, end) = (bounds[run], bounds[Int(run) + 1])
+    (label, first) = (piece[start], Int(done) + start)
+    y = u16(reciprocal.mul_high(u64(first + 1)))
+    left = u16(first - y * width)
+    right = Int(left) + (end - start) - 1
+    @is_seen[label] = 1
+    if 0 <= right < width {
+      @by_label[label].add(left, u16(right), y)
+    } else {
+      hint.cold_path()
+      @by_label[label].add_rows(first, end - start, width)
     }
-
-    if x < row.size {
-      var padded = [u8(0); 64]
-      padded[..row.size - x].copy_from(row[x..])
-      add_block(edit @by_label, padded, left + x, y)
-    }
-
-    at += row.size
-    @pixels_done += row.size
   }
 }
 
 // Appends the boards that were seen, in order of their numbers, and starts on the next frame.
-pub fn Meter.end_frame(edit self, edit found: List<Shape>) {
-  for board in 1..=255 {
-    if @by_label[board].pixels > 0 {
-      found.push(Shape { ..@by_label[board], board })
-      @by_label[board] = unseen
-    }
+pub simd fn Meter.end_frame(edit self, edit found: List<Shape>) {
+  edit tally = @tally
+  var seen = BoardSet {}
+  for word in 0..4 {
+    seen.words[word] = masks.bitmask_x64(k => tally.is_seen[64 * word + k] != 0)
   }
 
-  @pixels_done = 0
-}
+  seen.each(board => {
+    Sums { pixels, twice_sum_x, sum_y, left, top, right, bottom } = tally.by_label[board]
+    found.push(Shape { board, pixels, left, top, right, bottom, sum_x: twice_sum_x / 2, sum_y })
+    tally.by_label[board] = Sums {}
+    tally.is_seen[board] = 0
+  })
 
-// One vector comparison finds all of a board's pixels in the block, so this loops once for each
-// board there. Most blocks have none.
-inline fn add_block(edit by_label: [Shape; 256], block: [u8], x: Coordinate, y: Coordinate) {
-  require block.size == 64
-
-  var remaining = masks.bitmask_x64(k => block[k] != 0)
-  while remaining != 0 {
-    first = masks.first_set_bit(remaining)
-    label = block[first]
-    lanes = masks.bitmask_x64(k => block[k] == label)
-    count = lanes.count_ones()
-
-    edit shape = by_label[label]
-    shape.pixels += count
-    shape.left = min(shape.left, x + first)
-    shape.right = max(shape.right, x + 63 - lanes.leading_zeros())
-    shape.top = min(shape.top, y)
-    shape.bottom = y
-    shape.sum_x += x * count + sum_of_positions(lanes)
-    shape.sum_y += y * count
-    remaining &= ~lanes
-  }
-}
-
-// Adds up the positions of the set bits. Each constant picks the positions that have one binary
-// digit set, so its count is weighted by that digit.
-inline fn sum_of_positions(lanes: u64) -> Int {
-  (lanes & 0xaaaa_aaaa_aaaa_aaaa).count_ones()
-    + 2 * (lanes & 0xcccc_cccc_cccc_cccc).count_ones()
-    + 4 * (lanes & 0xf0f0_f0f0_f0f0_f0f0).count_ones()
-    + 8 * (lanes & 0xff00_ff00_ff00_ff00).count_ones()
-    + 16 * (lanes & 0xffff_0000_ffff_0000).count_ones()
-    + 32 * (lanes & 0xffff_ffff_0000_0000).count_ones()
+  tally.pixels_done = 0
 }

@@ -87,3 +87,27 @@ test "noise matches the plain version" (noise: List<u8>, width: Width, height: R
   pixels = List.filled_by(width * height, at => noise[at % noise.size])
   expect fast_shapes(pixels, width, piece) == plain_shapes(pixels, width)
 }
+
+test "a frame leaves nothing behind for the next" (
+  first: List<u8>,
+  second: List<u8>,
+  width: Width,
+) {
+  var meter = Meter.new(width), found = List<Shape>()
+  for pixels in [first, second] {
+    meter.add(pixels)
+    meter.end_frame(edit found)
+  }
+
+  expect found == plain_shapes(first, width) + plain_shapes(second, width)
+}
+
+test "a run is placed exactly, anywhere in the largest frames" (width: Side, row: u16, x: u16) {
+  (y, left) = (Int(row) % max_side, Int(x) % width)
+  var meter = Meter.new(width), found = List<Shape>()
+  meter.tally.pixels_done = u32(y * width + left)
+  meter.add([7])
+  meter.end_frame(edit found)
+  expect found
+    == [Shape { board: 7, pixels: 1, left, top: y, right: left, bottom: y, sum_x: left, sum_y: y }]
+}
