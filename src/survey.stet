@@ -16,7 +16,9 @@ type Prospect {
   sponsor: Sponsor,
   min_pixels: Int,
   min_frames: Size,
-  changes: List<Change> = [],           // in this period
+  changes: List<Change> = [],       // that aren't in the groups yet
+  earning: BoardSet = BoardSet {},  // after the last change that is
+  since: Size = 0,
   groups: Map<BoardSet, Size> = Map(),  // the frames in which just these boards would have earned
   earnings: Earnings = Earnings.new(),
 }
@@ -24,19 +26,21 @@ type Prospect {
 // Footage rarely has this many groups. If it does, they're packed into bits to save memory.
 const max_groups = 2048
 
+// Changes wait no longer than this to be grouped, however long a period is.
+const max_wait_frames = 1024
+
 fn Prospect.add_run(edit self, board: Board, start: Size, end: Size) {
-  if end - start >= @min_frames {
-    @changes.push(Change { frame: start, board })
-    @changes.push(Change { frame: end, board })
-  }
+  @changes.push(Change { frame: start, board })
+  @changes.push(Change { frame: end, board })
 }
 
-fn Prospect.end_period(edit self) {
+// No change may be added afterward for a frame before `until`.
+fn Prospect.group_changes(edit self, until: Int) {
   @changes.sort_by_int(change => change.frame)
-  var earning = BoardSet {}, since: Size = 0
-  for change in @changes {
-    if change.frame > since and earning != BoardSet {} {
-      @groups.get_or_insert(earning, 0) += change.frame - since
+  count = @changes.partition_point(change => change.frame <= until)
+  for change in @changes[..count] {
+    if change.frame > @since and @earning != BoardSet {} {
+      @groups.get_or_insert(@earning, 0) += change.frame - @since
     }
 
     if @groups.size == max_groups {
@@ -44,11 +48,11 @@ fn Prospect.end_period(edit self) {
       @groups.clear()
     }
 
-    earning.toggle(change.board)
-    since = change.frame
+    @earning.toggle(change.board)
+    @since = change.frame
   }
 
-  @changes.clear()
+  @changes.remove_range(0, count)
 }
 
 // A board is large enough for the first `level` prospects, and has been since the frames in
@@ -57,7 +61,13 @@ type Watch { level: Size = 0, large_since: List<Size> = [], seen_until: Size = 0
 
 // Ends the board's runs for all but the first `level` prospects.
 fn Watch.fall_to(edit self, level: Size, board: Board, edit prospects: [Prospect]) {
-  for at in level..@level { prospects[at].add_run(board, @large_since[at], @seen_until) }
+  for at in level..@level {
+    edit prospect = prospects[at]
+    if @seen_until - @large_since[at] >= prospect.min_frames {
+      prospect.add_run(board, @large_since[at], @seen_until)
+    }
+  }
+
   @level = level
 }
 
@@ -92,6 +102,8 @@ pub fn Survey.add_frame(edit self, found: [Shape]) {
   if frame == @period_end {
     @end_period()
     @period_end = period_end(frame, @slot_length, @rate)
+  } else if (@period_end - frame) % max_wait_frames == 0 {
+    @catch_up()
   }
 
   for shape in found {
@@ -115,7 +127,25 @@ pub fn Survey.add_frame(edit self, found: [Shape]) {
 
 fn Survey.end_period(edit self) {
   for board in 1..=255 { @watches[board].fall_to(0, board, edit @prospects) }
-  for edit prospect in @prospects { prospect.end_period() }
+  for edit prospect in @prospects { prospect.group_changes(@frame_count) }
+}
+
+// Groups what later frames can't alter. A run that's still going is cut so that its last part is
+// just long enough to earn.
+fn Survey.catch_up(edit self) {
+  for board in 1..=255 {
+    edit watch = @watches[board]
+    if watch.seen_until < @frame_count { watch.fall_to(0, board, edit @prospects) }
+    for at in 0..watch.level {
+      cut = @frame_count - @prospects[at].min_frames
+      if watch.large_since[at] < cut {
+        @prospects[at].add_run(board, watch.large_since[at], cut)
+        watch.large_since[at] = cut
+      }
+    }
+  }
+
+  for edit prospect in @prospects { prospect.group_changes(@frame_count - prospect.min_frames) }
 }
 
 // `periods` are the whole match's, with this survey's slot length.

@@ -1,9 +1,9 @@
 import random
 import sim
-import ./helpers { any_contracts, any_frames, contract, footage_of, forecast_from }
+import ./helpers { any_contracts, any_frames, contract, footage_of, forecast_from, measure }
 import ./plain_plan
 import ./rotation { Lineup }
-import ./timing { duration }
+import ./timing { Seconds, duration }
 
 fn expect_plain_forecast(
   frames: [List<Shape>],
@@ -52,4 +52,21 @@ test "flickering boards make more groups than are kept at once" {
   })
 
   expect_plain_forecast(frames, 30, 30_000, [contract(0, 0, 0)])
+}
+
+test "a long period is grouped as it goes" (slot_seconds: u8) {
+  frames = any_frames([1, 2, 3], max_wait_frames + Sim.below(max_wait_frames))
+  expect_plain_forecast(frames, 7.5, 1000 * (140 + Int(slot_seconds)), any_contracts(2))
+}
+
+test "a run may be longer than changes wait" {
+  length = 2 * max_wait_frames
+  frames = measure(List.filled_by(3 * max_wait_frames, at => if 5 <= at < 5 + length {
+    "12"
+  } else {
+    "2"
+  }))
+
+  min_seconds = Seconds.units(1000 * (length + each(-1500, 0, 1)))
+  expect_plain_forecast(frames, 1, 1_000_000_000, [contract(0, 0, min_seconds)])
 }
