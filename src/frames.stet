@@ -7,7 +7,7 @@ import ./shapes { Screen }
 pub data Damaged { frame: Int, fault: Fault }  // Frames count from 0.
 
 // Some frames of a match, beginning with frame number `first`.
-pub data Batch { screen: Screen, first: Int, frames: Frames }
+pub data Batch { screen: Screen, first: Int, frames: read Frames }
 
 // Each read is small enough that its pixels are still in the cache when they're measured.
 const read_bytes = 1 << 17
@@ -40,15 +40,20 @@ pub fn fold<S: Owned, E: Copy>(
 // What a decoder made of some bytes. A fault comes after all of the frames.
 data Decoded { screen: Screen?, frames: Frames, fault: Fault? }
 
-fn Progress.add<S, E>(edit self, take decoded: Decoded, add: fn(edit S, Batch) fails E) {
-  Decoded { screen, frames, fault } = take decoded
-  count = frames.count()
-  if count > 0 and screen is some(known) {
-    add(edit @total, Batch { screen: known, first: @frame_count, frames })
+// Returns the frames, for their memory.
+fn Progress.add<S, E>(
+  edit self,
+  take decoded: Decoded,
+  add: fn(edit S, Batch) fails E,
+) -> ignorable Frames {
+  count = decoded.frames.count()
+  if count > 0 and decoded.screen is some(screen) {
+    add(edit @total, Batch { screen, first: @frame_count, frames: decoded.frames })
     @frame_count += count
   }
 
-  if fault is some(found) { fail Damaged { frame: @frame_count, fault: found } }
+  if decoded.fault is some(fault) { fail Damaged { frame: @frame_count, fault } }
+  take decoded.frames
 }
 
 fn decode(edit decoder: Decoder, piece: [u8], from: Size = 0) -> Fault? {
@@ -105,6 +110,20 @@ fn fold_file<S: Owned, E: Copy>(
   progress
 }
 
+// Lists that one core fills and another frees take megabytes to come back into use, so they're
+// passed around instead.
+locked type SpareFrames { kept: List<Frames> = [] }
+
+port Spares {
+  get() -> Frames
+  put(take frames: Frames)
+}
+
+SpareFrames is Spares {
+  fn get(edit self) -> Frames { @kept.pop() else Frames.new() }
+  fn put(edit self, take frames: Frames) { @kept.push(frames) }
+}
+
 // A span only counts if it starts just where the last whole frame ended.
 fn fold_spans<S: Owned, E: Copy>(
   file: io.File,
@@ -114,24 +133,26 @@ fn fold_spans<S: Owned, E: Copy>(
   take progress: Progress<S>,
   add: concurrent fn(edit S, Batch) fails E,
 ) -> Progress<S> {
-  cores.fold(
-    spans,
-    :in_order,
-    progress,
-    span => decode_span(file, size, screen, span),
-    (edit so_far, take result) => {
-      (whole, decoded) = take result
-      if whole.start == so_far.offset {
-        so_far.add(decoded, add)
-        so_far.offset = whole.end
-      }
-    },
-  )
+  with Spares = SpareFrames {} {
+    cores.fold(
+      spans,
+      :in_order,
+      progress,
+      span => decode_span(file, size, screen, span),
+      (edit so_far, take result) => {
+        (whole, decoded) = take result
+        if whole.start == so_far.offset {
+          Spares.put(so_far.add(decoded, add))
+          so_far.offset = whole.end
+        }
+      },
+    )
+  }
 }
 
 // Also returns the part of the span that holds whole frames.
 fn decode_span(file: io.File, size: Int, screen: Screen, span: Span) -> (Span, Decoded) {
-  var decoder = Decoder.new(screen), fault: Fault? = none
+  var decoder = Decoder.new(screen, Spares.get()), fault: Fault? = none
 
   // The system copies faster from the start of a page.
   var at = span.start - span.start % page_bytes

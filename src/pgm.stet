@@ -70,6 +70,8 @@ fn HeaderParser.end_number(edit self, number: Int) -> Header? {
 // Some frames in a row. Their shapes share one list, and `ends` says where each frame's stop.
 pub type Frames { shapes: List<Shape> = [], ends: List<Size> = [] }
 
+pub fn Frames.new() -> Frames { Frames {} }
+
 pub fn Frames.count(self) -> Size { @ends.size }
 
 // The boards in one frame, in order of their numbers.
@@ -88,8 +90,13 @@ pub type Decoder {
   measured: Frames = Frames {},
 }
 
-// `screen` is the size of the earlier frames, if there were any.
-pub fn Decoder.new(screen: Screen?) -> Decoder { Decoder { screen } }
+// `screen` is the size of the earlier frames, if there were any. Only the memory of `spare` is
+// used.
+pub fn Decoder.new(screen: Screen?, take spare: Frames = Frames {}) -> Decoder {
+  spare.shapes.clear()
+  spare.ends.clear()
+  Decoder { screen, measured: spare }
+}
 
 // Takes the next bytes, which are `piece[from..]` and may be cut anywhere. The frames before a
 // fault are kept.
