@@ -1,4 +1,5 @@
 // How large and how central a board is, in one frame and in total.
+import hint
 import ./shapes { Screen, Shape }
 
 pub data Sighting { pixels: u32, closeness: F32 }
@@ -14,6 +15,12 @@ fn closeness(shape: Shape, screen: Screen) -> F32 {
   // A pixel's middle is half a pixel past its coordinates.
   x = F64(shape.sum_x) / F64(shape.pixels) + 0.5 - half_width
   y = F64(shape.sum_y) / F64(shape.pixels) + 0.5 - half_height
+
+  // One square root is far quicker than two calls of hypot, and within 1e-15 of them. That's nearly
+  // always close enough to say which F32 they would give.
+  quick = 1.0 - ((x * x + y * y) / (half_width * half_width + half_height * half_height)).sqrt()
+  if F32(quick - 1e-14) == F32(quick + 1e-14) { return F32(quick) }
+  hint.cold_path()
   F32(1.0 - x.hypot(y) / half_width.hypot(half_height))
 }
 

@@ -42,6 +42,9 @@ pub fn Contract.shortfall(self, earned: Int) -> Int {
 
 // Finds a sponsor's contract, whatever the case of its name.
 pub fn find(contracts: [Contract], name: Str) -> Sponsor? {
+  // Names are usually spelled the same way, and then there's no need to fold them.
+  if contracts.find_where(contract => contract.sponsor == name) is some(sponsor) { return sponsor }
+
   key = unicode.name_key(name)
   contracts.find_where(contract => unicode.name_key(contract.sponsor) == key)
 }
