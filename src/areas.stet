@@ -5,7 +5,7 @@ import ./shapes { Screen, Shape }
 pub data Sighting { pixels: u32, closeness: F32 }
 
 pub fn Sighting.of(shape: Shape, screen: Screen) -> Sighting {
-  Sighting { pixels: u32(shape.pixels), closeness: closeness(shape, screen) }
+  Sighting { pixels: shape.pixels, closeness: closeness(shape, screen) }
 }
 
 // Falls evenly from 1, when the shape's centroid is at the screen's center, to 0 at a corner.

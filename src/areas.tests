@@ -1,6 +1,6 @@
 import sim
 
-fn dot(x: Int, y: Int) -> Shape {
+fn dot(x: u16, y: u16) -> Shape {
   Shape { board: 1, pixels: 1, left: x, top: y, right: x, bottom: y, sum_x: x, sum_y: y }
 }
 
@@ -32,7 +32,7 @@ test "closeness is the plain version's, to the last bit" (screen: Screen) {
     pixels = 1 + Sim.below(min(screen.pixels(), 1000))
     sum_x = Sim.below(pixels * (screen.width - 1) + 1)
     sum_y = Sim.below(pixels * (screen.height - 1) + 1)
-    shape = Shape { ..dot(0, 0), pixels, sum_x, sum_y }
+    shape = Shape { ..dot(0, 0), pixels: u32(pixels), sum_x, sum_y }
     expect closeness(shape, screen) == plain_closeness(shape, screen)
   }
 }

@@ -71,7 +71,16 @@ pub fn any_frames(boards: [Board], count: Int) -> List<List<Shape>> {
 fn row_of(board: Board, left: Int, pixels: Int) -> Shape {
   right = left + pixels - 1
   sum_x = (left + right) * pixels / 2
-  Shape { board, pixels, left, top: 0, right, bottom: 0, sum_x, sum_y: 0 }
+  Shape {
+    board,
+    pixels: u32(pixels),
+    left: u16(left),
+    top: 0,
+    right: u16(right),
+    bottom: 0,
+    sum_x,
+    sum_y: 0,
+  }
 }
 
 pub fn any_contracts(count: Int) -> List<Contract> {

@@ -18,30 +18,30 @@ pub fn Screen.pixels(self) -> Int { @width * @height }
 // are inclusive.
 pub data Shape {
   board: Board,
-  pixels: Int,
-  left: Int,
-  top: Int,
-  right: Int,
-  bottom: Int,
+  pixels: u32,
+  left: u16,
+  top: u16,
+  right: u16,
+  bottom: u16,
   sum_x: Int,
   sum_y: Int,
 }
 
 // What has been seen of one label in this frame.
 data Sums {
-  pixels: Int = 0,
+  pixels: u32 = 0,
   twice_sum_x: Int = 0,
   sum_y: Int = 0,
-  left: Int = max_side,
-  top: Int = max_side,
-  right: Int = 0,
-  bottom: Int = 0,
+  left: u16 = max_side,
+  top: u16 = max_side,
+  right: u16 = 0,
+  bottom: u16 = 0,
 }
 
 // Adds the pixels from `left` to `right` of a row that's no higher than the rows before it.
 inline fn Sums.add(edit self, left: u16, right: u16, y: u16) {
   count = Int(right) - left + 1
-  @pixels += count
+  @pixels += u32(count)
   @twice_sum_x += (Int(left) + right) * count
   @sum_y += y * count
   @left = min(@left, left)

@@ -13,11 +13,11 @@ fn plain_shapes(pixels: [u8], width: Side) -> List<Shape> {
     ys = own.map(point => point.1).sorted()
     Shape {
       board,
-      pixels: own.size,
-      left: xs[0],
-      top: ys[0],
-      right: xs[xs.size - 1],
-      bottom: ys[ys.size - 1],
+      pixels: u32(own.size),
+      left: u16(xs[0]),
+      top: u16(ys[0]),
+      right: u16(xs[xs.size - 1]),
+      bottom: u16(ys[ys.size - 1]),
       sum_x: xs.sum(),
       sum_y: ys.sum(),
     }
@@ -103,9 +103,9 @@ test "a frame leaves nothing behind for the next" (
 }
 
 test "a run is placed exactly, anywhere in the largest frames" (width: Side, row: u16, x: u16) {
-  (y, left) = (Int(row) % max_side, Int(x) % width)
+  (y, left) = (row % max_side, x % u16(width))
   var meter = Meter.new(width), found = List<Shape>()
-  meter.tally.pixels_done = u32(y * width + left)
+  meter.tally.pixels_done = u32(width * y + left)
   meter.add([7])
   meter.end_frame(edit found)
   expect found
