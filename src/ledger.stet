@@ -105,7 +105,6 @@ pub fn Ledger.add_frame(edit self, found: [Shape], shown: Rotation) {
   @frame_count += 1
 }
 
-// A rotation is in order of board and then time.
 fn look_up(shown: Rotation, rate: FrameRate, board: Board, frame: Size) -> Showing {
   next = shown.bookings.partition_point(booking => {
     booking.board < board or (booking.board == board and frames_before(booking.to, rate) <= frame)

@@ -19,6 +19,9 @@ pub type Rotation { pub readonly bookings: List<Booking> }
     }
   }
 
+  // The bookings are in order of board and then time, which the ledger's search relies on.
+  claim is_in_order(@bookings)
+
 pub data DoubleBooking { board: Board, at: Milliseconds }
 
 fn Booking.precedes(self, next: Booking) -> Bool {
