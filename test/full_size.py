@@ -43,6 +43,21 @@ def check_shapes(width, height):
     assert run("measure", "shapes.pgm").splitlines()[1:] == expected
 
 
+def check_ways_of_reading():
+    """All cores read a file, whether or not its headers are of one length, and agree with a pipe."""
+    frames = [film.frame(320, 180, 24, number) for number in range(1500)]
+    outputs = set()
+    for first_comment in (0, 700, len(frames)):
+        with open("ways.pgm", "wb") as file:
+            for number, pixels in enumerate(frames):
+                comment = b"# %d\n" % number**2 if number >= first_comment else b""
+                file.write(b"P5\n" + comment + b"320 180\n255\n" + pixels)
+        for command in ('"$PROGRAM" measure ways.pgm', '"$PROGRAM" measure - < ways.pgm', 'cat ways.pgm | "$PROGRAM" measure -'):
+            outputs.add(subprocess.check_output(command, shell=True))
+    assert len(outputs) == 1
+    assert outputs.pop().splitlines()[-1].startswith(b"1499,")
+
+
 def check_largest_frame():
     side = 65535
     with subprocess.Popen([PROGRAM, "measure", "-"], stdin=subprocess.PIPE, stdout=subprocess.PIPE) as tool:
@@ -90,5 +105,6 @@ def check_whole_match():
 random.seed(1)
 check_shapes(1920, 1080)
 check_shapes(853, 480)
+check_ways_of_reading()
 check_largest_frame()
 check_whole_match()
