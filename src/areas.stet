@@ -1,5 +1,4 @@
 // How large and how central a board is, in one frame and in total.
-import hint
 import ./shapes { Screen, Shape }
 
 pub data Sighting { pixels: u32, closeness: F32 }
@@ -20,7 +19,6 @@ fn closeness(shape: Shape, screen: Screen) -> F32 {
   // always close enough to say which F32 they would give.
   quick = 1.0 - ((x * x + y * y) / (half_width * half_width + half_height * half_height)).sqrt()
   if F32(quick - 1e-14) == F32(quick + 1e-14) { return F32(quick) }
-  hint.cold_path()
   F32(1.0 - x.hypot(y) / half_width.hypot(half_height))
 }
 

@@ -1,5 +1,4 @@
 // Measures the boards in a frame, from its runs of pixels that have one label.
-import hint
 import masks
 import ./board_sets { BoardSet }
 import ./edges { Finder, max_batch }
@@ -52,7 +51,6 @@ inline fn Sums.add(edit self, left: u16, right: u16, y: u16) {
 
 // Adds a run that may go on from the end of one row to the start of the next.
 fn Sums.add_rows(edit self, first: Int, count: Int, width: Side) {
-  hint.no_inline()
   var at = first
   while at < first + count {
     size = min(first + count - at, width - at % width)
@@ -89,8 +87,6 @@ pub simd fn Meter.add(edit self, piece: [u8], offset: Size = 0) {
 simd fn Tally.add_runs(edit self, piece: [u8], bounds: [u32]) {
   require 1 <= bounds.size <= max_batch
 
-  hint.no_inline()
-
   // About half of the runs are of 0. Listing the others first saves a branch that's hard to
   // predict.
   var count: Size = 0
@@ -112,7 +108,6 @@ simd fn Tally.add_runs(edit self, piece: [u8], bounds: [u32]) {
     if 0 <= right < width {
       @by_label[label].add(left, u16(right), y)
     } else {
-      hint.cold_path()
       @by_label[label].add_rows(first, end - start, width)
     }
   }
