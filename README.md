@@ -46,23 +46,25 @@ Both are UTF-8 CSV, with commas and decimal points, or with semicolons and decim
 [NOTES.md](NOTES.md) has the finer rules and the open questions.
 
 ## What's proved
-- Given each board's pixel count in each frame, a sponsor earns exactly the frames of its appearances that meet both minimums. Each counts once, however many boards show the sponsor.
 - Minimums and times convert to pixels and frames exactly. Frames convert to seconds by rounding down, and a shortfall is exactly what those seconds leave of the promise.
 - No rotation, whether read or proposed, books a board twice at any moment.
+- In a plain version of the totals, given each board's pixel count in each frame, a sponsor earns exactly the frames of its appearances that meet both minimums. Each counts once, however many boards show the sponsor. **The program doesn't run that version,** and is only tested against it.
 
 ## What's only tested
-- The vector code's counts, bounds and sums match a plain version: in generated tests, and in the built program against Python. So do the totals of a whole 90-minute match.
-- Reading frames and CSV, refusing damaged input, keeping the counts by frame, areas, closeness, and writing the report and the proposal.
-- The forecast, against replays, and that the planner covers the debts in sample matches with a tenth to spare.
+- The program's totals, which it keeps as the frames arrive, match that plain version's. So do those of a whole 90-minute match in the built program, against Python.
+- The vector code's counts, bounds and sums match a plain version: in generated tests, and in the built program against Python.
+- The forecast and the plan match plain versions, slot for slot. The forecast is also tested against replays, and the planner covers the debts in sample matches with a tenth to spare.
+- Reading frames and CSV, refusing damaged input, finding where a slot's frames end, areas, closeness, and writing the report and the proposal.
 
 ## Speed
-On four cores of a Xeon with AVX-512:
+These are whole reports, with their proposals, for 24 boards and 15 sponsors at 30 fps. They're from four cores of a Xeon with AVX-512, with the files cached.
 
-| Job | Time |
-|-|-|
-| Measuring a typical 1920x1080 frame on one core | 0.05 ms, where a pixel at a time takes 0.8 ms |
-| The same for pure noise, the worst case | 15 ms, where a pixel at a time takes 4 ms |
-| 2,500 such typical frames from a cached file | 0.24 s |
-| A whole match of them (135,000 frames, 280 GB) through a pipe | 100 s, mostly the pipe's, in 33 MB |
-| Planning 90 minutes for 24 boards and 15 sponsors | 3 s |
-| The same for 255 boards and 50 sponsors | 76 s, in 535 MB |
+| Frames | Time | Memory | Just reading them takes |
+|-|-|-|-|
+| 90 minutes at 320x180 (9.3 GB), from a file | 0.58 s | 6 MB | 0.42 s |
+| 3 minutes at 1920x1080 (11.2 GB), from a file | 0.57 s | 3.8 MB | 0.5 s |
+| The same through a pipe from `cat` | 6 s | 2.9 MB | nearly all of that |
+
+To make such a match, run `python3 bench/broadcast.py FOLDER 320 180 162000`.
+
+Name a file or redirect one with `<` if you can, since all cores read that. The worst case is a frame whose label changes at every pixel, as in noise, which takes a core about 20 ms at 1920x1080.
