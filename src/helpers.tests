@@ -37,8 +37,8 @@ pub fn ledger_of(
   shown: Rotation,
   signed: [Contract],
 ) -> Ledger {
-  var ledger = Ledger.new(screen, rate, signed)
-  for found in frames { ledger.add_frame(found, shown) }
+  var ledger = Ledger.new(screen, rate, signed, shown)
+  for found in frames { ledger.add_frame(found) }
   ledger
 }
 

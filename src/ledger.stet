@@ -1,10 +1,10 @@
 // Totals each board's size and each sponsor's appearances, a frame at a time, and keeps no frames.
 // It has to agree with the plain version in exposure.stet, which has the whole match at hand.
 import ./areas { Area, Sighting }
-import ./contracts { Contract, Sponsor }
+import ./contracts { Contract }
 import ./exposure { Exposure }
-import ./rotation { Rotation }
-import ./shapes { Board, Screen, Shape }
+import ./rotation { Rotation, Showing }
+import ./shapes { Screen, Shape }
 import ./timing { FrameRate, frames_before }
 
 // One board through the match.
@@ -65,19 +65,35 @@ fn Account.total(self) -> Exposure {
   total
 }
 
-// What a board shows up to, but not including, some frame.
-data Showing { sponsor: Sponsor? = none, until: Int = 0 }
-
 pub type Ledger {
   pub readonly screen: Screen,
   pub readonly rate: FrameRate,
+  pub readonly signed: List<Contract>,
+  pub readonly rotation: Rotation,
   pub readonly frame_count: Size = 0,
   pub readonly boards: List<BoardTotal>,  // by board number
   showing: List<Showing>,                 // likewise
   accounts: List<Account>,                // by sponsor
 } where boards.size == 256 and showing.size == 256
+  // What was looked up for a board is never out of date.
+  claim every board, showing in @showing { @rotation.agrees(@rate, board, @frame_count, showing) }
 
-pub fn Ledger.new(screen: Screen, rate: FrameRate, signed: [Contract]) -> Ledger {
+  claim every method {
+    @screen == old @screen
+      and @rate == old @rate
+      and @signed == old @signed
+      and @rotation == old @rotation
+  }
+
+pub fn Ledger.new(
+  screen: Screen,
+  rate: FrameRate,
+  take signed: List<Contract>,
+  take rotation: Rotation,
+) -> Ledger {
+  claim result.screen == screen, result.rate == rate
+  claim result.signed == signed, result.rotation == rotation
+
   accounts = signed.map(contract => Account {
     min_pixels: contract.min_pixels(screen),
     min_frames: frames_before(contract.min_seconds.units, rate),
@@ -86,37 +102,27 @@ pub fn Ledger.new(screen: Screen, rate: FrameRate, signed: [Contract]) -> Ledger
   Ledger {
     screen,
     rate,
+    signed,
+    rotation,
     boards: List.filled(256, BoardTotal {}),
     showing: List.filled(256, Showing {}),
     accounts,
   }
 }
 
-// Every call has to pass the same rotation.
-pub fn Ledger.add_frame(edit self, found: [Shape], shown: Rotation) {
+pub fn Ledger.add_frame(edit self, found: [Shape]) {
+  frame = @frame_count
   for shape in found {
+    invariant every board, showing in @showing { @rotation.agrees(@rate, board, frame, showing) }
+
     sighting = Sighting.of(shape, @screen)
     @boards[shape.board].add(shape, sighting)
     edit showing = @showing[shape.board]
-    if showing.until <= @frame_count { showing = look_up(shown, @rate, shape.board, @frame_count) }
-    if showing.sponsor is some(sponsor) { @accounts[sponsor].add(@frame_count, sighting) }
+    if showing.until <= frame { showing = @rotation.look_up(@rate, shape.board, frame) }
+    if showing.sponsor is some(sponsor) { @accounts[sponsor].add(frame, sighting) }
   }
 
   @frame_count += 1
-}
-
-fn look_up(shown: Rotation, rate: FrameRate, board: Board, frame: Size) -> Showing {
-  next = shown.bookings.partition_point(booking => {
-    booking.board < board or (booking.board == board and frames_before(booking.to, rate) <= frame)
-  })
-
-  if shown.bookings.get(next) is some(booking) and booking.board == board {
-    start = frames_before(booking.from, rate)
-    if frame < start { return Showing { until: start } }
-    return Showing { sponsor: booking.sponsor, until: frames_before(booking.to, rate) }
-  }
-
-  Showing { until: Int.max_value() }
 }
 
 // Returns each sponsor's totals so far.

@@ -2,6 +2,7 @@ import sim
 import ./exposure { Match }
 import ./helpers { any_contracts, any_frames, footage_of, ledger_of }
 import ./rotation { Booking }
+import ./shapes { Board }
 
 // Each board's bookings follow one another, with gaps, and some are shorter than a frame.
 fn any_rotation(boards: [Board], sponsors: Int) -> Rotation {

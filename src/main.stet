@@ -41,13 +41,13 @@ fn print_report(source: cli.FileOrDash, options: Options) {
   signed = read_sheet(options.contracts, bytes => contracts.parse(bytes))
   shown = read_sheet(options.rotation, bytes => rotation.parse(bytes, signed))
   Watched { played, surveyed } = watch(source, options, signed, shown)
-  proposed = proposal.make(played, signed, surveyed)
+  proposed = proposal.make(played, surveyed)
   sheet = proposed.rotation.csv_text(signed)
 
   io.with_stdout(add => {
-    add(report.overview(played, shown))
+    add(report.overview(played))
     add(report.boards(played))
-    add(report.sponsors(played, signed))
+    add(report.sponsors(played))
     add(report.next_match(signed, proposed))
     if options.out is none { add("\nProposed rotation\n{sheet}") }
   })
@@ -76,7 +76,7 @@ fn watch(source: cli.FileOrDash, options: Options, signed: [Contract], shown: Ro
   watched = frames.fold(source.path(), nothing, (edit so_far, batch) => {
     if so_far is none {
       so_far = Watched {
-        played: Ledger.new(batch.screen, options.fps, signed),
+        played: Ledger.new(batch.screen, options.fps, signed, shown),
         surveyed: Survey.new(batch.screen, options.fps, options.slot * 1000, signed),
       }
     }
@@ -84,7 +84,7 @@ fn watch(source: cli.FileOrDash, options: Options, signed: [Contract], shown: Ro
     edit known = so_far else panic("it was just made")
     for at in 0..batch.frames.count() {
       found = batch.frames.shapes_in(at)
-      known.played.add_frame(found, shown)
+      known.played.add_frame(found)
       known.surveyed.add_frame(found)
     }
   })

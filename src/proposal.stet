@@ -1,5 +1,4 @@
 // Turns a match's shortfalls into a rotation for the next, which is taken to be as long.
-import ./contracts { Contract }
 import ./ledger { Ledger }
 import ./needs { Debt }
 import ./planner
@@ -17,7 +16,8 @@ pub data Proposal { periods: Periods, rotation: Rotation, outlooks: List<Outlook
 pub data TooLong {}
 
 // The result has an outlook for each contract.
-pub fn make(played: Ledger, signed: [Contract], take surveyed: Survey) -> Proposal {
+pub fn make(played: Ledger, take surveyed: Survey) -> Proposal {
+  signed = played.signed
   match_length = Milliseconds.of(duration(played.frame_count, played.rate)) else fail TooLong {}
   periods = Periods { match_length, length: surveyed.slot_length }
   totals = played.totals()

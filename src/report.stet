@@ -4,11 +4,10 @@ import ./areas { Area }
 import ./contracts { Contract }
 import ./ledger { Ledger }
 import ./proposal { Proposal }
-import ./rotation { Rotation }
 import ./shapes { Screen }
 import ./timing { Thousandths, duration, frames_before, seconds_text }
 
-pub fn overview(played: Ledger, shown: Rotation) -> Text {
+pub fn overview(played: Ledger) -> Text {
   (screen, frame_count) = (played.screen, played.frame_count)
   length = seconds_text(duration(frame_count, played.rate))
   rate = played.rate.text().without_trailing_zeros()
@@ -16,7 +15,7 @@ pub fn overview(played: Ledger, shown: Rotation) -> Text {
   text.add(" at {rate} fps: {length} seconds\n")
 
   // Frames that stop early, as when the program that feeds them dies, look like a shortfall.
-  booked_until = shown.bookings.map(booking => booking.to).max() else return text
+  booked_until = played.rotation.bookings.map(booking => booking.to).max() else return text
   if frames_before(booked_until, played.rate) > frame_count {
     text.add(
       "Note: the rotation runs past the last frame, to {seconds_text(booked_until)} seconds.\n"
@@ -46,7 +45,7 @@ pub fn boards(played: Ledger) -> Text {
   section("Boards", rows)
 }
 
-pub fn sponsors(played: Ledger, signed: [Contract]) -> Text {
+pub fn sponsors(played: Ledger) -> Text {
   var earnings: List<List<Text>> = [
     ["Sponsor", "Promised", "Earned", "Shortfall", "Too small", "Too short"],
   ]
@@ -54,7 +53,7 @@ pub fn sponsors(played: Ledger, signed: [Contract]) -> Text {
     ["Sponsor", "Appearances", "Frames", "Pixels", "Area", "Closeness"],
   ]
   for sponsor, total in played.totals() {
-    contract = signed[sponsor]
+    contract = played.signed[sponsor]
     earned = duration(total.earned_frames, played.rate)
     earnings.push([
       contract.sponsor,

@@ -3,7 +3,7 @@ import csv
 import ./contracts { Contract, Sponsor }
 import ./shapes { Board }
 import ./sheets { Invalid }
-import ./timing { Milliseconds, Periods, Seconds, seconds_text }
+import ./timing { FrameRate, Milliseconds, Periods, Seconds, frames_before, seconds_text }
 
 // A board shows a sponsor from one time up to, but not including, another.
 pub data Booking { board: Board, from: Milliseconds, to: Milliseconds, sponsor: Sponsor }
@@ -19,7 +19,7 @@ pub type Rotation { pub readonly bookings: List<Booking> }
     }
   }
 
-  // The bookings are in order of board and then time, which the ledger's search relies on.
+  // The bookings are in order of board and then time, which `look_up` relies on.
   claim is_in_order(@bookings)
 
 pub data DoubleBooking { board: Board, at: Milliseconds }
@@ -30,6 +30,8 @@ fn Booking.precedes(self, next: Booking) -> Bool {
 
 // Puts the bookings in order of board and then time, and fails if any two overlap.
 pub fn Rotation.of(take bookings: List<Booking>) -> Rotation {
+  claim if succeeds { is_permutation(result.bookings, bookings) }
+
   bookings.sort_by(booking => (booking.board, booking.from))
   for next in 1..bookings.size {
     if not bookings[next - 1].precedes(bookings[next]) {
@@ -38,6 +40,55 @@ pub fn Rotation.of(take bookings: List<Booking>) -> Rotation {
   }
 
   Rotation { bookings }
+}
+
+// The board shows the sponsor at the moment when this frame is filmed.
+pub spec fn Rotation.shows(self, rate: FrameRate, board: Int, frame: Int, sponsor: Int) -> Bool {
+  any booking in @bookings {
+    booking.board == board
+      and booking.sponsor == sponsor
+      and frames_before(booking.from, rate) <= frame < frames_before(booking.to, rate)
+  }
+}
+
+// What a board shows up to, but not including, some frame.
+pub data Showing { sponsor: Sponsor? = none, until: Int = 0 }
+
+// From this frame until it runs out, `showing` is just what the rotation has on the board.
+pub spec fn Rotation.agrees(
+  self,
+  rate: FrameRate,
+  board: Int,
+  from: Int,
+  showing: Showing,
+) -> Bool {
+  every frame in from..showing.until {
+    every sponsor: Sponsor {
+      @shows(rate, board, frame, sponsor) == (showing.sponsor == sponsor)
+    }
+  }
+}
+
+pub fn Rotation.look_up(self, rate: FrameRate, board: Board, frame: Size) -> Showing {
+  claim result.until > frame, @agrees(rate, board, frame, result)
+
+  prove every early: Milliseconds {
+    every late: Milliseconds {
+      if early <= late { frames_before(early, rate) <= frames_before(late, rate) }
+    }
+  }
+
+  next = @bookings.partition_point(booking => {
+    booking.board < board or (booking.board == board and frames_before(booking.to, rate) <= frame)
+  })
+
+  if @bookings.get(next) is some(booking) and booking.board == board {
+    start = frames_before(booking.from, rate)
+    if frame < start { return Showing { until: start } }
+    return Showing { sponsor: booking.sponsor, until: frames_before(booking.to, rate) }
+  }
+
+  Showing { until: Int.max_value() }
 }
 
 // What each board shows during one period, by board number. It may stop before the last board.
