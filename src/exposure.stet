@@ -1,7 +1,9 @@
 // Says what a sponsor earns from a match. `total` is the plain version, which the program doesn't
-// run. It uses ledger.stet, which is tested against this.
+// run. It uses ledger.stet, which earns the same frames by proof, and is tested against this for
+// the rest.
 import ./areas { Area }
 import ./contracts { Contract, Sponsor }
+import ./earning { lasts, whole_run_decides }
 import ./footage { Footage }
 import ./rotation { Booking, Rotation }
 import ./timing { FrameRate, frames_before }
@@ -32,20 +34,6 @@ spec fn shows(
   booking.sponsor == sponsor
     and frames_before(booking.from, played.rate) <= frame < frames_before(booking.to, played.rate)
     and played.footage.sighting(booking.board, frame).pixels >= min_pixels
-}
-
-// The frame is in an unbroken run of at least `min_frames` that are shown.
-spec fn lasts(shown: [Bool], min_frames: Int, frame: Int) -> Bool {
-  any start in 0..frame + 1 {
-    any end in frame + 1..shown.size + 1 { is_long_run(shown, min_frames, start, end) }
-  }
-}
-
-spec fn is_long_run(shown: [Bool], min_frames: Int, start: Int, end: Int) -> Bool {
-  0 <= start
-    and end <= shown.size
-    and end - start >= min_frames
-    and every at in start..end { shown[at] }
 }
 
 // For each frame, whether the sponsor is on a board that's large enough for its contract.
@@ -128,15 +116,6 @@ pub fn long_runs(shown: [Bool], min_frames: Size) -> List<Bool> {
   }
 
   kept
-}
-
-// Any run through a frame lies inside the longest one, so only that one's length matters.
-proof fn whole_run_decides(shown: [Bool], min_frames: Int, start: Int, end: Int, frame: Int) {
-  require 0 <= start <= frame < end <= shown.size, every at in start..end { shown[at] }
-  require start == 0 or not shown[start - 1], end == shown.size or not shown[end]
-  claim lasts(shown, min_frames, frame) == (end - start >= min_frames)
-
-  prove is_long_run(shown, min_frames, start, end) == (end - start >= min_frames)
 }
 
 fn earning_area(played: Match, sponsor: Sponsor, min_pixels: Int, earning: [Bool]) -> Area {

@@ -10,7 +10,7 @@ fn both_totals(
   signed: [Contract],
 ) -> Exposure {
   plain = total(Match { footage: film(frames), rate, rotation }, 0, signed[0])
-  expect ledger_of(measure(frames), rate, rotation, signed).totals()[0] == plain
+  expect ledger_of(measure(frames), rate, rotation, signed).total(0) == plain
   plain
 }
 

@@ -1,7 +1,9 @@
 // Totals each board's size and each sponsor's appearances, a frame at a time, and keeps no frames.
-// It has to agree with the plain version in exposure.stet, which has the whole match at hand.
+part proofs/ledger
+
 import ./areas { Area, Sighting }
-import ./contracts { Contract }
+import ./contracts { Contract, Sponsor }
+import ./earning { count_lasting, is_last_run, last_run_adds, shown_in }
 import ./exposure { Exposure }
 import ./rotation { Rotation, Showing }
 import ./shapes { Screen, Shape }
@@ -29,13 +31,23 @@ type Account {
   earlier: Exposure = Exposure {},  // without `latest`, or the frames that were too small
 }
 
-// A second board in the same frame adds its area, but moves no count on.
-fn Account.add(edit self, frame: Size, sighting: Sighting) {
+// A second board in the same frame adds its area, but moves no count on. `flags` ends with this
+// frame, as far as its earlier boards go.
+fn Account.add(edit self, frame: Size, sighting: Sighting, flags: ProofOnly<Flags>) {
+  proved require flags.visible.size == frame + 1, flags.readable.size == frame + 1, @is_of(flags)
+  claim @is_of(flags.with_board(frame, sighting.pixels >= @min_pixels))
+  claim @min_pixels == old @min_pixels, @min_frames == old @min_frames
+
+  spec next = flags.with_board(frame, sighting.pixels >= @min_pixels)
+  prove next.readable[..@latest.start] == flags.readable[..@latest.start]
   @shown_frames += Int(@shown_until <= frame)
   @shown_until = frame + 1
   if sighting.pixels < @min_pixels { return }
 
   if @latest.end < frame {
+    proof last_run_adds(flags.readable[..frame], @min_frames, @latest.start, @latest.end)
+    prove flags.readable[..frame][..@latest.start] == flags.readable[..@latest.start]
+    prove next.readable[..frame] == flags.readable[..frame]
     @earlier = @with_latest()
     @latest = Appearance { start: frame }
   }
@@ -59,7 +71,13 @@ fn Account.with_latest(self) -> Exposure {
   total
 }
 
-fn Account.total(self) -> Exposure {
+fn Account.total(self, flags: ProofOnly<Flags>) -> Exposure {
+  proved require @is_of(flags)
+  claim result.earned_frames == count_lasting(flags.readable, @min_frames)
+  claim result.earned_frames + result.too_short_frames == flags.readable.count_of(true)
+  claim result.too_small_frames == flags.visible.count_of(true) - flags.readable.count_of(true)
+
+  proof last_run_adds(flags.readable, @min_frames, @latest.start, @latest.end)
   var total = @with_latest()
   total.too_small_frames = @shown_frames - total.earned_frames - total.too_short_frames
   total
@@ -71,10 +89,19 @@ pub type Ledger {
   pub readonly signed: List<Contract>,
   pub readonly rotation: Rotation,
   pub readonly frame_count: Size = 0,
-  pub readonly boards: List<BoardTotal>,  // by board number
-  showing: List<Showing>,                 // likewise
-  accounts: List<Account>,                // by sponsor
+  pub readonly boards: List<BoardTotal>,                               // by board number
+  showing: List<Showing>,                                              // likewise
+  accounts: List<Account>,                                             // by sponsor
+  pub readonly frames: ProofOnly<List<List<Shape>>> = proof_only([]),  // all that were added
 } where boards.size == 256 and showing.size == 256
+  claim @frames.size == @frame_count, @accounts.size == @signed.size
+
+  claim every sponsor, account in @accounts {
+    account.min_pixels == @signed[sponsor].min_pixels(@screen)
+      and account.min_frames == frames_before(@signed[sponsor].min_seconds.units, @rate)
+      and account.is_of(flags_of(@frames, @rate, @rotation, sponsor, account.min_pixels))
+  }
+
   // What was looked up for a board is never out of date.
   claim every board, showing in @showing { @rotation.agrees(@rate, board, @frame_count, showing) }
 
@@ -92,7 +119,7 @@ pub fn Ledger.new(
   take rotation: Rotation,
 ) -> Ledger {
   claim result.screen == screen, result.rate == rate
-  claim result.signed == signed, result.rotation == rotation
+  claim result.signed == signed, result.rotation == rotation, result.frames.is_empty()
 
   accounts = signed.map(contract => Account {
     min_pixels: contract.min_pixels(screen),
@@ -111,19 +138,89 @@ pub fn Ledger.new(
 }
 
 pub fn Ledger.add_frame(edit self, found: [Shape]) {
+  claim @frames == old @frames + [found]
+
   frame = @frame_count
-  for shape in found {
+  prove every sponsor, account in @accounts {
+    account.is_of(flags_of(@frames + [[]], @rate, @rotation, sponsor, account.min_pixels))
+  } by {
+    frame_starts_blank(account, @frames, @rate, @rotation, sponsor)
+  }
+
+  for at, shape in found {
     invariant every board, showing in @showing { @rotation.agrees(@rate, board, frame, showing) }
+    invariant @accounts.size == @signed.size
+    invariant every sponsor, account in @accounts {
+      account.min_pixels == (old @accounts)[sponsor].min_pixels
+        and account.min_frames == (old @accounts)[sponsor].min_frames
+        and account.is_of(
+          flags_of(@frames + [found[..at]], @rate, @rotation, sponsor, account.min_pixels)
+        )
+    }
 
     sighting = Sighting.of(shape, @screen)
     @boards[shape.board].add(shape, sighting)
     edit showing = @showing[shape.board]
     if showing.until <= frame { showing = @rotation.look_up(@rate, shape.board, frame) }
-    if showing.sponsor is some(sponsor) { @accounts[sponsor].add(frame, sighting) }
+    prove found[..at + 1] == found[..at] + [shape]
+    prove every sponsor, account in @accounts {
+      before = flags_of(@frames + [found[..at]], @rate, @rotation, sponsor, account.min_pixels)
+      flags_of(@frames + [found[..at + 1]], @rate, @rotation, sponsor, account.min_pixels)
+        == if showing.sponsor == sponsor {
+          before.with_board(frame, shape.pixels >= account.min_pixels)
+        } else {
+          before
+        }
+    } by {
+      shape_sets_flags(@frames, found[..at], shape, @rate, @rotation, sponsor, account.min_pixels)
+    }
+
+    if showing.sponsor is some(sponsor) {
+      edit account = @accounts[sponsor]
+      account.add(
+        frame,
+        sighting,
+        proof_only(
+          flags_of(@frames + [found[..at]], @rate, @rotation, sponsor, account.min_pixels)
+        ),
+      )
+    }
   }
 
   @frame_count += 1
+  @frames = proof_only(@frames + [found])
 }
 
-// Returns each sponsor's totals so far.
-pub fn Ledger.totals(self) -> List<Exposure> { @accounts.map(account => account.total()) }
+// For each frame, whether the sponsor is on a board that's large enough for its contract.
+pub spec fn Ledger.readable(self, sponsor: Sponsor) -> [Bool] {
+  require sponsor < @signed.size
+
+  shown_in(@frames, @rate, @rotation, sponsor, @signed[sponsor].min_pixels(@screen))
+}
+
+// The frames of the sponsor's appearances that meet both minimums.
+pub spec fn Ledger.earned_frames(self, sponsor: Sponsor) -> Int {
+  require sponsor < @signed.size
+
+  count_lasting(@readable(sponsor), frames_before(@signed[sponsor].min_seconds.units, @rate))
+}
+
+// Returns the sponsor's totals so far.
+pub fn Ledger.total(self, sponsor: Sponsor) -> Exposure {
+  require sponsor < @signed.size
+
+  // The frames that earn are exactly those of the appearances that meet both minimums.
+  claim result.earned_frames == @earned_frames(sponsor)
+
+  // The sponsor's other frames on screen were too short if a board was large enough, or else too
+  // small.
+  claim result.earned_frames + result.too_short_frames == @readable(sponsor).count_of(true)
+  claim result.earned_frames + result.too_short_frames + result.too_small_frames
+    == shown_in(@frames, @rate, @rotation, sponsor, 1).count_of(true)
+
+  // However many boards a sponsor has, it can't be given more time than there was.
+  claim result.earned_frames + result.too_short_frames + result.too_small_frames <= @frame_count
+
+  account = @accounts[sponsor]
+  account.total(proof_only(flags_of(@frames, @rate, @rotation, sponsor, account.min_pixels)))
+}

@@ -33,7 +33,7 @@ test "totals are the plain version's" (count: u8) {
 
   expect ledger.frame_count == frames.size
   for sponsor, contract in signed {
-    expect ledger.totals()[sponsor] == exposure.total(played, sponsor, contract)
+    expect ledger.total(sponsor) == exposure.total(played, sponsor, contract)
   }
 
   for board, track in played.footage.tracks {

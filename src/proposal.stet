@@ -20,9 +20,8 @@ pub fn make(played: Ledger, take surveyed: Survey) -> Proposal {
   signed = played.signed
   match_length = Milliseconds.of(duration(played.frame_count, played.rate)) else fail TooLong {}
   periods = Periods { match_length, length: surveyed.slot_length }
-  totals = played.totals()
   debts = List.filled_by(signed.size, sponsor => {
-    earned = duration(totals[sponsor].earned_frames, played.rate)
+    earned = duration(played.total(sponsor).earned_frames, played.rate)
     Debt {
       promised: signed[sponsor].promised_seconds.units,
       shortfall: signed[sponsor].shortfall(earned),

@@ -52,8 +52,8 @@ pub fn sponsors(played: Ledger) -> Text {
   var sizes: List<List<Text>> = [
     ["Sponsor", "Appearances", "Frames", "Pixels", "Area", "Closeness"],
   ]
-  for sponsor, total in played.totals() {
-    contract = played.signed[sponsor]
+  for sponsor, contract in played.signed {
+    total = played.total(sponsor)
     earned = duration(total.earned_frames, played.rate)
     earnings.push([
       contract.sponsor,

@@ -24,7 +24,7 @@ pub data Shape {
   bottom: u16,
   sum_x: Int,
   sum_y: Int,
-}
+} where pixels > 0
 
 // What has been seen of one label in this frame.
 data Sums {

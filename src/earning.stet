@@ -1,0 +1,99 @@
+// The rules for what a sponsor earns, as claims state them. Nothing here runs.
+import ./rotation { Rotation }
+import ./shapes { Shape }
+import ./timing { FrameRate }
+
+// For each frame, whether some board shows the sponsor with at least this many pixels. There's one
+// flag for a frame, however many boards do.
+pub spec fn shown_in(
+  frames: [List<Shape>],
+  rate: FrameRate,
+  rotation: Rotation,
+  sponsor: Int,
+  min_pixels: Int,
+) -> [Bool] {
+  range_list(0, frames.size).map(frame => {
+    any shape in frames[frame] {
+      rotation.shows(rate, shape.board, frame, sponsor) and shape.pixels >= min_pixels
+    }
+  })
+}
+
+// The frame is in an unbroken run of at least `min_frames` that are shown.
+pub spec fn lasts(shown: [Bool], min_frames: Int, frame: Int) -> Bool {
+  any start in 0..frame + 1 {
+    any end in frame + 1..shown.size + 1 { is_long_run(shown, min_frames, start, end) }
+  }
+}
+
+spec fn is_long_run(shown: [Bool], min_frames: Int, start: Int, end: Int) -> Bool {
+  0 <= start
+    and end <= shown.size
+    and end - start >= min_frames
+    and every at in start..end { shown[at] }
+}
+
+// How many frames are in such runs.
+pub spec fn count_lasting(shown: [Bool], min_frames: Int) -> Int {
+  range_list(0, shown.size).count(frame => lasts(shown, min_frames, frame))
+}
+
+// Any run through a frame lies inside the longest one, so only that one's length matters.
+pub proof fn whole_run_decides(shown: [Bool], min_frames: Int, start: Int, end: Int, frame: Int) {
+  require 0 <= start <= frame < end <= shown.size, every at in start..end { shown[at] }
+  require start == 0 or not shown[start - 1], end == shown.size or not shown[end]
+  claim lasts(shown, min_frames, frame) == (end - start >= min_frames)
+
+  prove is_long_run(shown, min_frames, start, end) == (end - start >= min_frames)
+}
+
+// The frames from `start` up to `end` are the last whole run, which may be empty.
+pub spec fn is_last_run(shown: [Bool], start: Int, end: Int) -> Bool {
+  0 <= start <= end <= shown.size
+    and (start == 0 or not shown[start - 1])
+    and every at in start..shown.size { shown[at] == (at < end) }
+}
+
+// So the last run can be counted apart from those before it.
+pub proof fn last_run_adds(shown: [Bool], min_frames: Int, start: Int, end: Int) {
+  require is_last_run(shown, start, end)
+  claim count_lasting(shown, min_frames)
+    == count_lasting(shown[..start], min_frames)
+      + if end - start >= min_frames { end - start } else { 0 }
+  claim shown.count_of(true) == shown[..start].count_of(true) + end - start
+
+  prove every frame in 0..start {
+    lasts(shown, min_frames, frame) == lasts(shown[..start], min_frames, frame)
+  } by {
+    gap_ends_runs(shown, min_frames, start, frame)
+  }
+
+  prove every frame in start..end {
+    lasts(shown, min_frames, frame) == (end - start >= min_frames)
+  } by {
+    whole_run_decides(shown, min_frames, start, end, frame)
+  }
+
+  prove every frame in end..shown.size { not lasts(shown, min_frames, frame) }
+  prove every n in start..shown.size + 1 {
+    range_list(0, n).count(frame => lasts(shown, min_frames, frame))
+      == count_lasting(shown[..start], min_frames)
+        + if end - start >= min_frames { min(n, end) - start } else { 0 }
+  }
+
+  prove every n in start..shown.size + 1 {
+    shown[..n].count_of(true) == shown[..start].count_of(true) + min(n, end) - start
+  }
+}
+
+proof fn gap_ends_runs(shown: [Bool], min_frames: Int, cut: Int, frame: Int) {
+  require 0 <= frame < cut <= shown.size, not shown[cut - 1]
+  claim lasts(shown, min_frames, frame) == lasts(shown[..cut], min_frames, frame)
+
+  prove every start in 0..frame + 1 {
+    every end in frame + 1..shown.size + 1 {
+      is_long_run(shown, min_frames, start, end)
+        == is_long_run(shown[..cut], min_frames, start, end)
+    }
+  }
+}
