@@ -4,25 +4,47 @@ import ./shapes { Board }
 
 pub data BoardSet { words: [u64; 4] = [0; 4] }
 
-pub fn BoardSet.has(self, board: Board) -> Bool { (@words[board / 64] >> (board % 64)) & 1 == 1 }
+pub spec fn BoardSet.holds(self, board: Int) -> Bool {
+  0 <= board < 256 and has_bit(@words[board / 64], board % 64)
+}
 
-pub fn BoardSet.toggle(edit self, board: Board) { @words[board / 64] ^= u64(1) << (board % 64) }
+pub fn BoardSet.has(self, board: Board) -> Bool {
+  claim result == @holds(board)
 
-// Visits the boards in order of their numbers.
-pub inline fn BoardSet.each(self, visit: fn(Board)) {
-  for at, word in @words {
-    var remaining = word
-    while remaining != 0 {
-      visit(64 * at + masks.first_set_bit(remaining))
-      remaining = masks.clear_first_set_bit(remaining)
-    }
+  (@words[board / 64] >> (board % 64)) & 1 == 1
+}
+
+pub fn BoardSet.toggle(edit self, board: Board) {
+  claim every other in 0..256 {
+    @holds(other) == ((old self).holds(other) != (other == board))
   }
+
+  @words[board / 64] ^= u64(1) << (board % 64)
+}
+
+// Removes the board with the lowest number, and returns it.
+pub inline fn BoardSet.pop(edit self) -> Board? {
+  claim if result is some(board) { (old self).holds(board) }
+  claim every lower in 0..(result else 256) { not (old self).holds(lower) }
+  claim every other in 0..256 {
+    @holds(other) == ((old self).holds(other) and result != other)
+  }
+
+  for at in 0..4 {
+    word = @words[at]
+    if word == 0 { continue }
+    @words[at] = masks.clear_first_set_bit(word)
+    return 64 * at + masks.first_set_bit(word)
+  }
+
+  none
 }
 
 test "a set holds the boards that were toggled an odd number of times" (toggled: List<Board>) {
   var set = BoardSet {}, visited = List<Board>()
   for board in toggled { set.toggle(board) }
-  set.each(board => visited.push(board))
+  var rest = copy set
+  while rest.pop() is some(board) { visited.push(board) }
   expect visited == Set.of(toggled)
     .keys()
     .sorted()

@@ -3,6 +3,8 @@
 // The camera is expected to favor the same boards as in this match, but not at the same minutes. So
 // a set of boards earns, in any period, the share of this whole match in which it would have
 // earned.
+part proofs/forecast
+
 import ./board_sets { BoardSet }
 import ./contracts { Sponsor }
 import ./rotation { Lineup }
@@ -15,6 +17,7 @@ pub type Earnings {
   frames_per_bit: List<Int> = [],  // for each word
   by_board: List<List<u64>> = [],  // Words that are left off the end are 0, and so are boards.
 }
+  claim every words in @by_board { words.size <= @frames_per_bit.size }
 
 pub fn Earnings.new() -> Earnings { Earnings {} }
 
@@ -29,12 +32,13 @@ pub fn Earnings.add(edit self, groups: Map<BoardSet, Size>) {
     for boards, frames in groups {
       if (frames >> digit) & 1 == 0 { continue }
       if bit == 0 { @frames_per_bit.push(1 << digit) }
-      boards.each(board => {
+      var rest = copy boards
+      while rest.pop() is some(board) {
         @by_board.grow_to(board + 1, [])
         edit words = @by_board[board]
         words.grow_to(@frames_per_bit.size, 0)
         words[@frames_per_bit.size - 1] |= u64(1) << bit
-      })
+      }
 
       bit = (bit + 1) % 64
     }
@@ -45,24 +49,62 @@ fn Earnings.words(self, board: Board) -> [u64] {
   if board < @by_board.size { @by_board[board] } else { [] }
 }
 
+spec fn Earnings.word(self, board: Board, at: Int) -> u64 { @words(board).get(at) else 0 }
+
+// The frames in which any of these boards would have earned. Each counts once, however many would.
+spec fn Earnings.frames_of(self, boards: [Board]) -> Int {
+  range_list(0, @frames_per_bit.size).sum(at => {
+    range_list(0, 64).count(bit => any board in boards { has_bit(@word(board, at), bit) })
+      * @frames_per_bit[at]
+  })
+}
+
 // Words are handled this many at a time, which is usually all of them.
 const chunk_words = 32
 
 // Counts the frames in which the board would have earned, and none of the other boards in `held`.
 simd fn Earnings.added_frames(self, board: Board, held: BoardSet) -> Int {
+  claim result == @frames_added(board, held, @words(board).size)
+
   words = @words(board)
   var frames = 0, chunk = [u64(0); chunk_words]
   for start in 0..words.size by chunk_words {
+    invariant frames == @frames_added(board, held, min(start, words.size))
+
     size = min(chunk_words, words.size - start)
     chunk[..size].copy_from(words[start..start + size])
-    held.each(other => {
+    var rest = copy held
+    spec var done = 1
+    while rest.pop() is some(other) {
+      invariant 1 <= done <= 256
+      invariant every each in 1..256 { rest.holds(each) == (each >= done and held.holds(each)) }
+      invariant every at in 0..size { chunk[at] == @unshared(board, held, done, start + at) }
+
       shared = @words(other)
-      if other != board and start < shared.size {
-        for at, word in shared[start..min(start + size, shared.size)] { chunk[at] &= ~word }
+      prove every at in 0..size { chunk[at] == @unshared(board, held, other, start + at) } by {
+        @skips_absent(board, held, done, other, start + at)
       }
-    })
+
+      if other != board and start < shared.size {
+        for at, word in shared[start..min(start + size, shared.size)] {
+          invariant every k in 0..size {
+            chunk[k] == @unshared(board, held, if k < at { other + 1 } else { other }, start + k)
+          }
+
+          chunk[at] &= ~word
+        }
+      }
+
+      spec done = other + 1
+    }
+
+    prove every at in 0..size { chunk[at] == @unshared(board, held, 256, start + at) } by {
+      @skips_absent(board, held, done, 256, start + at)
+    }
 
     for at in 0..size {
+      invariant frames == @frames_added(board, held, start + at)
+
       frames += chunk[at].count_ones() * @frames_per_bit[start + at]
     }
   }
@@ -75,7 +117,7 @@ pub data Forecast {
   frame_count: Size,
   boards: List<Board>,       // that were ever on screen, in order
   earnings: List<Earnings>,  // by sponsor
-}
+} where frame_count > 0 and every at in 1..boards.size { boards[at - 1] < boards[at] }
 
 // The frames that a board adds to what the sponsor's other boards would earn.
 pub fn Forecast.added_frames(self, sponsor: Sponsor, board: Board, held: BoardSet) -> Int {
@@ -86,18 +128,56 @@ pub fn Forecast.frames_alone(self, sponsor: Sponsor, board: Board) -> Int {
   @added_frames(sponsor, board, BoardSet {})
 }
 
-// The milliseconds that the sponsor can expect from a lineup for each period, rounded down. No
-// frame can count twice.
+// The milliseconds that the sponsor can expect from these boards in each period, rounded down.
+pub spec fn Forecast.worth(self, sponsor: Sponsor, boards: [List<Board>]) -> Int {
+  require sponsor < @earnings.size, @frame_count > 0, boards.size <= @periods.count()
+
+  range_list(0, boards.size).sum(period => {
+    @periods.length_of(period) * @earnings[sponsor].frames_of(boards[period])
+  }) / @frame_count
+}
+
+pub spec fn Forecast.given(self, sponsor: Sponsor, lineup: Lineup) -> List<Board> {
+  @boards.filter(board => lineup.get(board) is some(holder) and holder == sponsor)
+}
+
+// The milliseconds that the sponsor can expect from a lineup for each period.
 pub fn Forecast.expected(self, sponsor: Sponsor, lineups: [Lineup]) -> Int {
+  require sponsor < @earnings.size, lineups.size <= @periods.count()
+  claim result == @worth(sponsor, lineups.map(lineup => @given(sponsor, lineup)))
+
+  spec given = lineups.map(lineup => @given(sponsor, lineup))
   var total = 0
   for period, lineup in lineups {
-    var counted = BoardSet {}
-    for board in @boards {
-      if lineup[board] != sponsor { continue }
-      total += @periods.length_of(period) * @added_frames(sponsor, board, counted)
-      counted.toggle(board)
-    }
+    invariant total == range_list(0, period).sum(done => {
+      @periods.length_of(done) * @earnings[sponsor].frames_of(given[done])
+    })
+
+    total += @periods.length_of(period) * @frames_in(sponsor, lineup)
   }
 
   total / @frame_count
+}
+
+fn Forecast.frames_in(self, sponsor: Sponsor, lineup: Lineup) -> Int {
+  require sponsor < @earnings.size
+  claim result == @earnings[sponsor].frames_of(@given(sponsor, lineup))
+
+  var frames = 0, counted = BoardSet {}
+  spec var given = List<Board>()
+  for at, board in @boards {
+    invariant given
+      == @boards[..at].filter(each => lineup.get(each) is some(holder) and holder == sponsor)
+    invariant every each in 1..256 { counted.holds(each) == given.has(each) }
+    invariant every each in given { at > 0 and each <= @boards[at - 1] }
+    invariant frames == @earnings[sponsor].frames_of(given)
+
+    if lineup[board] != sponsor { continue }
+    proof @earnings[sponsor].one_more_board(given, counted, board)
+    frames += @added_frames(sponsor, board, counted)
+    counted.toggle(board)
+    spec given = given + [board]
+  }
+
+  frames
 }

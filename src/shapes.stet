@@ -121,12 +121,12 @@ pub simd fn Meter.end_frame(edit self, edit found: List<Shape>) {
     seen.words[word] = masks.bitmask_x64(k => tally.is_seen[64 * word + k] != 0)
   }
 
-  seen.each(board => {
+  while seen.pop() is some(board) {
     Sums { pixels, twice_sum_x, sum_y, left, top, right, bottom } = tally.by_label[board]
     found.push(Shape { board, pixels, left, top, right, bottom, sum_x: twice_sum_x / 2, sum_y })
     tally.by_label[board] = Sums {}
     tally.is_seen[board] = 0
-  })
+  }
 
   tally.pixels_done = 0
 }
