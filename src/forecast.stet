@@ -7,7 +7,7 @@ part proofs/forecast
 
 import ./board_sets { BoardSet }
 import ./contracts { Sponsor }
-import ./rotation { Lineup }
+import ./rotation { Lineup, lists }
 import ./shapes { Board }
 import ./timing { Periods }
 
@@ -133,12 +133,12 @@ pub spec fn Forecast.worth(self, sponsor: Sponsor, boards: [List<Board>]) -> Int
   require sponsor < @earnings.size, @frame_count > 0, boards.size <= @periods.count()
 
   range_list(0, boards.size).sum(period => {
-    @periods.length_of(period) * @earnings[sponsor].frames_of(boards[period])
+    @periods.exact_length(period) * @earnings[sponsor].frames_of(boards[period])
   }) / @frame_count
 }
 
 pub spec fn Forecast.given(self, sponsor: Sponsor, lineup: Lineup) -> List<Board> {
-  @boards.filter(board => lineup.get(board) is some(holder) and holder == sponsor)
+  @boards.filter(board => lists(lineup, board, sponsor))
 }
 
 // The milliseconds that the sponsor can expect from a lineup for each period.
@@ -150,7 +150,7 @@ pub fn Forecast.expected(self, sponsor: Sponsor, lineups: [Lineup]) -> Int {
   var total = 0
   for period, lineup in lineups {
     invariant total == range_list(0, period).sum(done => {
-      @periods.length_of(done) * @earnings[sponsor].frames_of(given[done])
+      @periods.exact_length(done) * @earnings[sponsor].frames_of(given[done])
     })
 
     total += @periods.length_of(period) * @frames_in(sponsor, lineup)
@@ -166,8 +166,7 @@ fn Forecast.frames_in(self, sponsor: Sponsor, lineup: Lineup) -> Int {
   var frames = 0, counted = BoardSet {}
   spec var given = List<Board>()
   for at, board in @boards {
-    invariant given
-      == @boards[..at].filter(each => lineup.get(each) is some(holder) and holder == sponsor)
+    invariant given == @boards[..at].filter(each => lists(lineup, each, sponsor))
     invariant every each in 1..256 { counted.holds(each) == given.has(each) }
     invariant every each in given { at > 0 and each <= @boards[at - 1] }
     invariant frames == @earnings[sponsor].frames_of(given)

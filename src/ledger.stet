@@ -7,7 +7,7 @@ import ./earning { count_lasting, is_last_run, last_run_adds, shown_in }
 import ./exposure { Exposure }
 import ./rotation { Rotation, Showing }
 import ./shapes { Screen, Shape }
-import ./timing { FrameRate, frames_before }
+import ./timing { FrameRate, Milliseconds, duration, frames_before }
 
 // One board through the match.
 pub data BoardTotal { frames: Size = 0, area: Area = Area {}, widest: Int = 0, tallest: Int = 0 }
@@ -223,4 +223,39 @@ pub fn Ledger.total(self, sponsor: Sponsor) -> Exposure {
 
   account = @accounts[sponsor]
   account.total(proof_only(flags_of(@frames, @rate, @rotation, sponsor, account.min_pixels)))
+}
+
+// The milliseconds that the sponsor has earned, rounded down.
+pub fn Ledger.earned(self, sponsor: Sponsor) -> Size {
+  require sponsor < @signed.size
+  claim result == @earned_time(sponsor)
+
+  duration(@total(sponsor).earned_frames, @rate)
+}
+
+pub spec fn Ledger.earned_time(self, sponsor: Sponsor) -> Int {
+  require sponsor < @signed.size
+
+  @earned_frames(sponsor) * 1000 * 1000 / @rate.units
+}
+
+pub spec fn Ledger.missing_time(self, sponsor: Sponsor) -> Int {
+  require sponsor < @signed.size
+
+  max(@signed[sponsor].promised_seconds.units - @earned_time(sponsor), 0)
+}
+
+pub fn Ledger.shortfall(self, sponsor: Sponsor) -> Milliseconds {
+  require sponsor < @signed.size
+  claim result == @missing_time(sponsor)
+
+  // Rounding hides nothing: with the shortfall, the earned frames' exact time keeps the promise.
+  claim @earned_frames(sponsor) * 1000 * 1000 + result * @rate.units
+    >= @signed[sponsor].promised_seconds.units * @rate.units
+
+  // Nor does it make one up for a promise that was kept.
+  claim result == 0
+    or @earned_frames(sponsor) * 1000 * 1000 < @signed[sponsor].promised_seconds.units * @rate.units
+
+  @signed[sponsor].shortfall(@earned(sponsor))
 }

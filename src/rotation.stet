@@ -94,15 +94,50 @@ pub fn Rotation.look_up(self, rate: FrameRate, board: Board, frame: Size) -> Sho
 // What each board shows during one period, by board number. It may stop before the last board.
 pub type Lineup = List<Sponsor?>
 
-// Makes a booking for each slot that has a sponsor. A slot is one board for one period.
+// A slot is one board for one period.
+spec fn Booking.fills(self, periods: Periods, period: Int) -> Bool {
+  @from == period * periods.length
+    and @to == min((period + 1) * periods.length, periods.match_length)
+}
+
+pub spec fn Rotation.gives(self, periods: Periods, period: Int, board: Int, sponsor: Int) -> Bool {
+  any booking in @bookings {
+    booking.board == board and booking.sponsor == sponsor and booking.fills(periods, period)
+  }
+}
+
+pub spec fn lists(lineup: Lineup, board: Int, sponsor: Int) -> Bool {
+  0 <= board < lineup.size and lineup[board] is some(holder) and holder == sponsor
+}
+
+// Makes a booking for each slot that has a sponsor.
 pub fn Rotation.of_lineups(periods: Periods, lineups: [Lineup]) -> Rotation {
   require lineups.size == periods.count()
+  claim every period, lineup in lineups {
+    every board in 1..256 {
+      every sponsor: Sponsor {
+        result.gives(periods, period, board, sponsor) == lists(lineup, board, sponsor)
+      }
+    }
+  }
+
+  // It books nothing but whole slots.
+  claim every booking in result.bookings { is_listed(booking, periods, lineups) }
 
   var bookings = List<Booking>()
   for board in 1..256 {
     invariant is_in_order(bookings) and every booking in bookings { booking.board < board }
+    invariant every booking in bookings { is_listed(booking, periods, lineups) }
+    invariant every period, lineup in lineups {
+      every done in 1..board { is_booked(bookings, periods, period, lineup, done) }
+    }
 
+    spec before = bookings
     for period, lineup in lineups {
+      invariant every booking in bookings { is_listed(booking, periods, lineups) }
+      invariant before.is_prefix_of(bookings)
+      invariant every done in 0..period { is_booked(bookings, periods, done, lineups[done], board) }
+
       if board >= lineup.size { continue }
       sponsor = lineup[board] else continue
       bookings.push(Booking {
@@ -111,10 +146,35 @@ pub fn Rotation.of_lineups(periods: Periods, lineups: [Lineup]) -> Rotation {
         to: periods.start(period + 1),
         sponsor,
       })
+
+      prove bookings[bookings.size - 1].fills(periods, period)
     }
   }
 
   Rotation { bookings }
+}
+
+spec fn is_listed(booking: Booking, periods: Periods, lineups: [Lineup]) -> Bool {
+  any period, lineup in lineups {
+    booking.fills(periods, period) and lists(lineup, booking.board, booking.sponsor)
+  }
+}
+
+// If the lineup has a sponsor for this board, so do the bookings.
+spec fn is_booked(
+  bookings: [Booking],
+  periods: Periods,
+  period: Int,
+  lineup: Lineup,
+  board: Int,
+) -> Bool {
+  if 0 <= board < lineup.size and lineup[board] is some(sponsor) {
+    any booking in bookings {
+      booking.board == board and booking.sponsor == sponsor and booking.fills(periods, period)
+    }
+  } else {
+    true
+  }
 }
 
 spec fn is_in_order(bookings: [Booking]) -> Bool {

@@ -96,6 +96,8 @@ pub fn Survey.new(
   Survey { slot_length, rate, prospects, watches: List.filled(256, Watch {}) }
 }
 
+pub fn Survey.sponsor_count(self) -> Size { @prospects.size }
+
 // A board seldom crosses a size minimum, so most shapes take just two comparisons.
 pub fn Survey.add_frame(edit self, found: [Shape]) {
   frame = @frame_count
@@ -150,6 +152,8 @@ fn Survey.catch_up(edit self) {
 
 // `periods` are the whole match's, with this survey's slot length.
 pub fn Survey.into_forecast(take self, periods: Periods) -> Forecast {
+  claim result.periods == periods, result.earnings.size == @sponsor_count()
+
   @end_period()
   var boards = List<Board>()
   for board in 1..=255 {

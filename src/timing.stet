@@ -31,12 +31,24 @@ pub fn seconds_text(milliseconds: Int) -> Text {
 // A match that's cut into periods of equal length, apart from the last, which may be shorter.
 pub data Periods { match_length: Milliseconds, length: Milliseconds } where length > 0
 
-pub fn Periods.count(self) -> Size { @match_length.ceil_div(@length) }
+pub fn Periods.count(self) -> Size {
+  claim (result - 1) * @length < @match_length <= result * @length
+
+  @match_length.ceil_div(@length)
+}
 
 // Where a period starts, which is also where the one before it ends.
 pub fn Periods.start(self, period: Size) -> Milliseconds { min(period * @length, @match_length) }
 
-pub fn Periods.length_of(self, period: Size) -> Int { @start(period + 1) - @start(period) }
+pub spec fn Periods.exact_length(self, period: Int) -> Int {
+  min((period + 1) * @length, @match_length) - min(period * @length, @match_length)
+}
+
+pub fn Periods.length_of(self, period: Size) -> Int {
+  claim result == @exact_length(period)
+
+  @start(period + 1) - @start(period)
+}
 
 // The first frame after this one that's in a later period, if the match goes on that long.
 pub fn period_end(frame: Size, length: Milliseconds, rate: FrameRate) -> Int {
