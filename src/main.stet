@@ -5,7 +5,7 @@ import system
 import ./contracts { Contract }
 import ./frames
 import ./ledger { Ledger }
-import ./proposal
+import ./proposal { Proposal }
 import ./report
 import ./rotation { Rotation }
 import ./sheets
@@ -41,19 +41,40 @@ fn print_report(source: cli.FileOrDash, options: Options) {
   signed = read_sheet(options.contracts, bytes => contracts.parse(bytes))
   shown = read_sheet(options.rotation, bytes => rotation.parse(bytes, signed))
   Watched { played, surveyed } = watch(source, options, signed, shown)
-  proposed = proposal.make(played, surveyed)
-  sheet = proposed.rotation.csv_text(signed)
-
-  io.with_stdout(add => {
-    add(report.overview(played))
-    add(report.boards(played))
-    add(report.sponsors(played))
-    add(report.next_match(signed, proposed))
-    if options.out is none { add("\nProposed rotation\n{sheet}") }
-  })
-
-  if options.out is some(out) { io.save_or_print(out.path(), add => add(sheet)) }
+  publish(played, proposal.make(played, surveyed), options.out)
 }
+
+// The rotation that's printed or saved is the very one that the report forecasts.
+fn publish(played: Ledger, proposed: Proposal, out: cli.File?) {
+  proved require proposed.follows(played)
+  spec sheet = proposed.rotation.csv_text(played.signed)
+  spec summary = report.text(played, proposed)
+  claim before print(text) {
+    text == if out is none { summary + "\nProposed rotation\n" + sheet } else { summary }
+  }
+
+  claim before save(file, text) {
+    out is some(named) and identical(file, named) and text == sheet
+  }
+
+  claim if succeeds { print returned _ and (out is none or save returned _) }
+
+  (text, csv) = (report.text(played, proposed), proposed.rotation.csv_text(played.signed))
+  if out is some(file) {
+    print(text)
+    save(file, csv)
+  } else {
+    print("{text}\nProposed rotation\n{csv}")
+  }
+}
+
+fn print(text: Str) {
+  claim if succeeds { io.printed() == text.bytes }
+
+  io.with_stdout(add => add(text))
+}
+
+fn save(file: cli.File, text: Str) { io.save_or_print(file.path(), add => add(text)) }
 
 fn refuse_to_overwrite(out: cli.File, inputs: [cli.File?]) {
   for input in inputs {

@@ -1,34 +1,71 @@
 // Lays out the report for people to read.
 import unicode
 import ./areas { Area }
-import ./contracts { Contract }
 import ./ledger { Ledger }
 import ./proposal { Proposal }
 import ./shapes { Screen }
 import ./timing { Thousandths, duration, frames_before, seconds_text }
 
-pub fn overview(played: Ledger) -> Text {
+// The whole report, apart from the proposed rotation itself.
+pub fn text(played: Ledger, proposed: Proposal) -> Text {
+  proved require proposed.follows(played)
+
+  // It has each of the parts that the claims below are about.
+  claim result.contains(boards(played).text()), result.contains(appearances(played).text())
+  claim result.contains(screen_time(played).text())
+  claim result.contains(next_match(played, proposed).text())
+  claim result.contains(uncovered_note(proposed))
+
+  tables = overview(played)
+    + boards(played).text()
+    + appearances(played).text()
+    + screen_time(played).text()
+    + next_match(played, proposed).text()
+  whole = tables + uncovered_note(proposed) + short_slot_note(played, proposed)
+  prove appears_at(whole, uncovered_note(proposed), tables.size)
+  whole
+}
+
+type Table { title: Text, headings: List<Text>, rows: List<List<Text>> }
+
+// This row has this text under this heading.
+spec fn Table.has(self, row: Int, heading: [u8], cell: [u8]) -> Bool {
+  0 <= row < @rows.size
+    and @rows[row].size == @headings.size
+    and @headings.find_where(each => each.bytes == heading) is some(column)
+    and @rows[row][column].bytes == cell
+}
+
+spec fn Table.has_seconds(self, row: Int, heading: [u8], milliseconds: Int) -> Bool {
+  @has(row, heading, fixed_point_text(milliseconds, 3))
+}
+
+fn Table.text(self) -> Text {
+  alignments: List<unicode.Align> =
+    List.filled_by(@headings.size, column => if column == 0 { :left } else { :right })
+  "\n{@title}\n{unicode.format_table([@headings].list() + @rows, alignments)}"
+}
+
+fn overview(played: Ledger) -> Text {
   (screen, frame_count) = (played.screen, played.frame_count)
   length = seconds_text(duration(frame_count, played.rate))
   rate = played.rate.text().without_trailing_zeros()
-  var text = "{frame_count.with_noun("frame", "frames")} of {screen.width}x{screen.height}"
-  text.add(" at {rate} fps: {length} seconds\n")
+  var lines = "{frame_count.with_noun("frame", "frames")} of {screen.width}x{screen.height}"
+  lines.add(" at {rate} fps: {length} seconds\n")
 
   // Frames that stop early, as when the program that feeds them dies, look like a shortfall.
-  booked_until = played.rotation.bookings.map(booking => booking.to).max() else return text
+  booked_until = played.rotation.bookings.map(booking => booking.to).max() else return lines
   if frames_before(booked_until, played.rate) > frame_count {
-    text.add(
+    lines.add(
       "Note: the rotation runs past the last frame, to {seconds_text(booked_until)} seconds.\n"
     )
   }
 
-  text
+  lines
 }
 
-pub fn boards(played: Ledger) -> Text {
-  var rows: List<List<Text>> = [
-    ["Board", "Frames", "Pixels", "Widest", "Tallest", "Area", "Closeness"],
-  ]
+fn boards(played: Ledger) -> Table {
+  var rows = List<List<Text>>()
   for board, total in played.boards {
     if total.frames == 0 { continue }
     rows.push([
@@ -42,71 +79,98 @@ pub fn boards(played: Ledger) -> Text {
     ])
   }
 
-  section("Boards", rows)
+  headings: List<Text> = ["Board", "Frames", "Pixels", "Widest", "Tallest", "Area", "Closeness"]
+  Table { title: "Boards", headings, rows }
 }
 
-pub fn sponsors(played: Ledger) -> Text {
-  var earnings: List<List<Text>> = [
-    ["Sponsor", "Promised", "Earned", "Shortfall", "Too small", "Too short"],
-  ]
-  var sizes: List<List<Text>> = [
-    ["Sponsor", "Appearances", "Frames", "Pixels", "Area", "Closeness"],
-  ]
-  for sponsor, contract in played.signed {
-    total = played.total(sponsor)
-    earned = duration(total.earned_frames, played.rate)
-    earnings.push([
-      contract.sponsor,
-      seconds(contract.promised_seconds.units),
-      seconds(earned),
-      seconds(contract.shortfall(earned)),
-      seconds(duration(total.too_small_frames, played.rate)),
-      seconds(duration(total.too_short_frames, played.rate)),
-    ])
-    sizes.push([
-      contract.sponsor,
-      "{total.appearances}",
-      "{total.earned_frames}",
-      "{total.area.pixels}",
-      mean_area(total.area, total.earned_frames, played.screen),
-      mean_closeness(total.area),
-    ])
+fn appearances(played: Ledger) -> Table {
+  claim every sponsor, contract in played.signed {
+    result.has(sponsor, "Sponsor", contract.sponsor)
+      and result.has(sponsor, "Frames", signed_decimal(played.earned_frames(sponsor)))
   }
 
-  section("Qualifying appearances", sizes) + section("Screen time, in seconds", earnings)
+  Table {
+    title: "Qualifying appearances",
+    headings: ["Sponsor", "Appearances", "Frames", "Pixels", "Area", "Closeness"],
+    rows: List.filled_by(played.signed.size, sponsor => {
+      total = played.total(sponsor)
+      [
+        played.signed[sponsor].sponsor,
+        "{total.appearances}",
+        "{total.earned_frames}",
+        "{total.area.pixels}",
+        mean_area(total.area, total.earned_frames, played.screen),
+        mean_closeness(total.area),
+      ]
+    }),
+  }
 }
 
-pub fn next_match(signed: [Contract], proposed: Proposal) -> Text {
-  var rows: List<List<Text>> = [["Sponsor", "Owed", "Slots", "Forecast", "Uncovered"]]
-  var notes = ""
-  for sponsor, contract in signed {
-    outlook = proposed.outlooks[sponsor]
-    rows.push([
-      contract.sponsor,
-      seconds(outlook.owed),
-      "{proposed.rotation.bookings.count(booking => booking.sponsor == sponsor)}",
-      seconds(outlook.expected),
-      seconds(outlook.uncovered()),
-    ])
+fn screen_time(played: Ledger) -> Table {
+  claim every sponsor, contract in played.signed {
+    result.has(sponsor, "Sponsor", contract.sponsor)
+      and result.has_seconds(sponsor, "Promised", contract.promised_seconds.units)
+      and result.has_seconds(sponsor, "Earned", played.earned_time(sponsor))
+      and result.has_seconds(sponsor, "Shortfall", played.missing_time(sponsor))
   }
 
-  if proposed.outlooks.any(outlook => outlook.uncovered() > 0) {
-    notes.add("Note: this rotation isn't expected to cover all that's owed.\n")
+  Table {
+    title: "Screen time, in seconds",
+    headings: ["Sponsor", "Promised", "Earned", "Shortfall", "Too small", "Too short"],
+    rows: List.filled_by(played.signed.size, sponsor => {
+      (contract, total) = (played.signed[sponsor], played.total(sponsor))
+      [
+        contract.sponsor,
+        seconds(contract.promised_seconds.units),
+        seconds(played.earned(sponsor)),
+        seconds(played.shortfall(sponsor)),
+        seconds(duration(total.too_small_frames, played.rate)),
+        seconds(duration(total.too_short_frames, played.rate)),
+      ]
+    }),
   }
-
-  if signed.any(contract => contract.min_seconds.units > proposed.periods.length) {
-    notes.add(
-      "Note: a contract's min_seconds is longer than a slot, so it got none. Raise --slot.\n"
-    )
-  }
-
-  section("Next match, in seconds", rows) + notes
 }
 
-fn section(title: Str, rows: [List<Text>]) -> Text {
-  alignments: List<unicode.Align> =
-    List.filled_by(rows[0].size, column => if column == 0 { :left } else { :right })
-  "\n{title}\n{unicode.format_table(rows, alignments)}"
+fn next_match(played: Ledger, proposed: Proposal) -> Table {
+  proved require proposed.follows(played)
+  claim every sponsor, contract in played.signed {
+    owed = contract.promised_seconds.units + played.missing_time(sponsor)
+    expected = proposed.outlooks[sponsor].expected
+    result.has(sponsor, "Sponsor", contract.sponsor)
+      and result.has_seconds(sponsor, "Owed", owed)
+      and result.has_seconds(sponsor, "Forecast", expected)
+      and result.has_seconds(sponsor, "Uncovered", max(owed - expected, 0))
+  }
+
+  Table {
+    title: "Next match, in seconds",
+    headings: ["Sponsor", "Owed", "Slots", "Forecast", "Uncovered"],
+    rows: List.filled_by(played.signed.size, sponsor => {
+      outlook = proposed.outlooks[sponsor]
+      [
+        played.signed[sponsor].sponsor,
+        seconds(outlook.owed),
+        "{proposed.rotation.bookings.count(booking => booking.sponsor == sponsor)}",
+        seconds(outlook.expected),
+        seconds(outlook.uncovered()),
+      ]
+    }),
+  }
+}
+
+fn uncovered_note(proposed: Proposal) -> Text {
+  claim result.is_empty() == every outlook in proposed.outlooks { outlook.expected >= outlook.owed }
+
+  if proposed.outlooks.all(outlook => outlook.uncovered() == 0) { return "" }
+  "Note: this rotation isn't expected to cover all that's owed.\n"
+}
+
+fn short_slot_note(played: Ledger, proposed: Proposal) -> Text {
+  if played.signed.all(contract => contract.min_seconds.units <= proposed.periods.length) {
+    return ""
+  }
+
+  "Note: a contract's min_seconds is longer than a slot, so it got none. Raise --slot.\n"
 }
 
 fn seconds(milliseconds: Int) -> Text { Thousandths.units(milliseconds).text() }
