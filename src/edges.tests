@@ -8,10 +8,12 @@ fn plain_bounds(pixels: [u8]) -> List<u32> {
 
 fn fast_bounds(pixels: [u8], offset: Size) -> List<u32> {
   var finder = Finder.new(), found: List<u32> = [0]
-  finder.each_batch(pixels, offset, bounds => {
-    expect bounds.first() == found.last()
-    found.extend(bounds[1..])
-  })
+  finder.start(pixels, offset)
+  while found.last() is some(from) and from < pixels.size {
+    count = finder.next_batch(pixels, from)
+    expect finder.bounds[0] == from
+    found.extend(finder.bounds[1..count])
+  }
 
   found
 }

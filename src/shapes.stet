@@ -80,7 +80,16 @@ pub fn Meter.set_width(edit self, width: Side) { @tally.width = width }
 pub simd fn Meter.add(edit self, piece: [u8], offset: Size = 0) {
   if piece.is_empty() { return }
   edit tally = @tally
-  @finder.each_batch(piece, offset, bounds => tally.add_runs(piece, bounds))
+  @finder.start(piece, offset)
+  var from: Size = 0
+  while from < piece.size {
+    invariant from == piece.size or @finder.is_at(piece, from)
+
+    count = @finder.next_batch(piece, from)
+    tally.add_runs(piece, @finder.bounds[..count])
+    from = @finder.bounds[count - 1]
+  }
+
   tally.pixels_done += u32(piece.size)
 }
 
