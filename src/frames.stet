@@ -57,6 +57,8 @@ fn Progress.add<S, E>(
 }
 
 fn decode(edit decoder: Decoder, piece: [u8], from: Size = 0) -> Fault? {
+  proved require decoder.is_ready()
+
   decoder.add(piece, from) catch fault { return fault }
   none
 }
@@ -69,6 +71,8 @@ fn fold_stream<S: Owned, E>(
 ) -> Progress<S> {
   var decoder = Decoder.new(none)
   while reader.fill(1) > 0 {
+    invariant decoder.is_ready()
+
     fault = decode(edit decoder, reader.buffered())
     reader.skip(reader.buffered().size)
     progress.add(Decoded { screen: decoder.screen, frames: decoder.take_frames(), fault }, add)
@@ -158,6 +162,8 @@ fn decode_span(file: io.File, size: Int, screen: Screen, span: Span) -> (Span, D
   var at = span.start - span.start % page_bytes
   var buffer = List.filled(min(read_bytes, span.end - at), u8(0))
   while at < span.end and fault is none {
+    invariant fault is not none or decoder.is_ready()
+
     count = min(buffer.size, span.end - at)
     if file.read_at(at, edit buffer[..count]) < count { fail file.error(:busy) }
     fault = decode(edit decoder, buffer[..count], max(span.start - at, 0))

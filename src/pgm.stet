@@ -1,4 +1,7 @@
 // Parses binary PGM pictures, one after another, and measures them as their bytes arrive.
+part proofs/pgm
+
+import ./counting { are_shapes_of, counted }
 import ./shapes { Meter, Screen, Shape, Side }
 
 pub table Fault  | message: LogLine {
@@ -67,16 +70,94 @@ fn HeaderParser.end_number(edit self, number: Int) -> Header? {
   none
 }
 
+spec type Reading = partway(HeaderParser) | whole(Header) | broken
+
+// What the parser makes of just these bytes. Whether it reads them rightly is only tested.
+spec fn read_header(bytes: [u8]) -> Reading {
+  if bytes.is_empty() { return :partway(HeaderParser {}) }
+  :partway(before) = read_header(bytes[..bytes.size - 1]) else return :broken
+  var parser = before
+  found = parser.add(bytes[bytes.size - 1]) catch _ { return :broken }
+  if found is some(header) { :whole(header) } else { :partway(parser) }
+}
+
+// A frame as the input has it.
+pub spec data Picture { screen: Screen, header: List<u8>, pixels: List<u8> }
+
+pub spec fn Picture.is_valid(self) -> Bool {
+  read_header(@header) is :whole(header)
+    and header.screen == @screen
+    and @pixels.size == @screen.width * @screen.height
+    and every label in @pixels { label <= header.max_label }
+}
+
+pub spec fn Picture.has_shapes(self, found: [Shape]) -> Bool {
+  opaque
+
+  @is_valid() and are_shapes_of(found, @pixels, @screen.width)
+}
+
+pub spec fn bytes_of(pictures: [Picture]) -> [u8] {
+  pictures.flat_map(picture => picture.header + picture.pixels)
+}
+
 // Some frames in a row. Their shapes share one list, and `ends` says where each frame's stop.
-pub type Frames { shapes: List<Shape> = [], ends: List<Size> = [] }
+pub type Frames {
+  shapes: List<Shape> = [],
+  ends: List<Size> = [],
+  pub readonly pictures: ProofOnly<List<Picture>> = proof_only([]),
+}
+  claim @pictures.size == @ends.size, @shapes.size == start_of(@ends, @ends.size)
+  claim every frame, end in @ends {
+    start_of(@ends, frame) <= end <= @shapes.size
+      and @pictures[frame].has_shapes(@shapes[start_of(@ends, frame)..end])
+  }
+
+spec fn start_of(ends: [Size], frame: Int) -> Int { ends.get(frame - 1) else 0 }
 
 pub fn Frames.new() -> Frames { Frames {} }
 
-pub fn Frames.count(self) -> Size { @ends.size }
+pub fn Frames.count(self) -> Size {
+  claim result == @pictures.size
+
+  @ends.size
+}
 
 // The boards in one frame, in order of their numbers.
 pub fn Frames.shapes_in(self, frame: Size) -> [Shape] {
+  require frame < @count()
+  claim @pictures[frame].has_shapes(result)
+
   @shapes[(if frame == 0 { 0 } else { @ends[frame - 1] })..@ends[frame]]
+}
+
+// Adds the frame that the meter has just been through.
+fn Frames.add(edit self, edit meter: Meter, max_label: Int, picture: ProofOnly<Picture>) {
+  proved require picture.pixels == meter.pixels, picture.screen.width == meter.width()
+  proved require picture.pixels.size == picture.screen.width * picture.screen.height
+  proved require max_label >= 0,
+    read_header(picture.header) is :whole(header)
+      and header.screen == picture.screen
+      and header.max_label == max_label
+  claim @pictures == if succeeds { old @pictures + [picture] } else { old @pictures }
+  claim meter.pixels.is_empty()
+
+  start = @shapes.size
+  meter.end_frame(edit @shapes)
+  proof last_shape_is_highest(@shapes[start..], picture.pixels, picture.screen.width)
+  if @shapes[start..].last() is some(highest) and highest.board > max_label {
+    @shapes.truncate(start)
+    prove @shapes == old @shapes
+    fail Fault.label_too_high
+  }
+
+  prove picture.has_shapes(@shapes[start..])
+  prove every frame, end in @ends {
+    @shapes[start_of(@ends, frame)..end] == (old @shapes)[start_of(@ends, frame)..end]
+  }
+
+  @ends.push(@shapes.size)
+  @pictures = proof_only(@pictures + [picture])
 }
 
 pub type Decoder {
@@ -84,61 +165,107 @@ pub type Decoder {
   pub readonly whole_bytes: Int = 0,  // in the frames that have been measured
   partial_bytes: Int = 0,             // in the frame after those
   parser: HeaderParser = HeaderParser {},
-  max_label: Int = 0,
+  header: ProofOnly<List<u8>> = proof_only([]),  // of that frame, so far
+  max_label: u8 = 0,
   pixels_left: Int = 0,
   meter: Meter = Meter.new(1),
-  measured: Frames = Frames {},
+  pub readonly measured: Frames = Frames {},
 }
+  // All the frames are of one size.
+  claim every picture in @measured.pictures { @screen == picture.screen }
+  claim every method { old @screen is none or @screen == old @screen }
 
 // `screen` is the size of the earlier frames, if there were any. Only the memory of `spare` is
 // used.
 pub fn Decoder.new(screen: Screen?, take spare: Frames = Frames {}) -> Decoder {
+  claim result.is_ready(), result.pending().is_empty(), result.measured.pictures.is_empty()
+  claim result.screen == screen, result.whole_bytes == 0
+
   spare.shapes.clear()
   spare.ends.clear()
+  spare.pictures = proof_only([])
   Decoder { screen, measured: spare }
 }
+
+// All the bytes that have been added, apart from the frames that were taken.
+pub spec fn Decoder.held(self) -> [u8] { bytes_of(@measured.pictures) + @pending() }
+
+pub spec fn Decoder.taken_bytes(self) -> Int { @whole_bytes - bytes_of(@measured.pictures).size }
 
 // Takes the next bytes, which are `piece[from..]` and may be cut anywhere. The frames before a
 // fault are kept.
 pub fn Decoder.add(edit self, piece: [u8], from: Size = 0) {
+  require from <= piece.size
+  proved require @is_ready()
+
+  // No byte is lost, repeated or moved.
+  claim if succeeds { @is_ready() and @held() == (old self).held() + piece[from..] }
+  claim @taken_bytes() == (old self).taken_bytes()
+
   var at = from
   while at < piece.size {
+    invariant from <= at <= piece.size, @is_ready(), @held() == (old self).held() + piece[from..at]
+    invariant @taken_bytes() == (old self).taken_bytes(),
+      old @screen is none or @screen == old @screen
+
     if @pixels_left == 0 {
-      if @parser.add(piece[at]) is some(header) { @begin_frame(header) }
-      @partial_bytes += 1
+      @add_to_header(piece[at])
+      prove piece[from..at + 1] == piece[from..at] + [piece[at]]
       at += 1
-      continue
+    } else {
+      size = min(@pixels_left, piece.size - at)
+      @add_pixels(piece[at..at + size], at)
+      prove piece[from..at + size] == piece[from..at] + piece[at..at + size]
+      at += size
     }
-
-    size = min(@pixels_left, piece.size - at)
-    @meter.add(piece[at..at + size], at)
-    @pixels_left -= size
-    @partial_bytes += size
-    at += size
-    if @pixels_left == 0 { @end_frame() }
   }
 }
 
-fn Decoder.begin_frame(edit self, header: Header) {
-  if @screen is some(first) and header.screen != first { fail Fault.resized }
-  @meter.set_width(header.screen.width)
-  @screen = header.screen
-  @max_label = header.max_label
-  @pixels_left = header.screen.pixels()
-}
+inline fn Decoder.add_to_header(edit self, byte: u8) {
+  proved require @is_ready(), @pixels_left == 0
+  claim if succeeds { @is_ready() and @held() == (old self).held() + [byte] }
 
-fn Decoder.end_frame(edit self) {
-  start = @measured.shapes.size
-  @meter.end_frame(edit @measured.shapes)
-  if @measured.shapes[start..].last() is some(highest) and highest.board > @max_label {
-    fail Fault.label_too_high
+  prove (@header + [byte])[..@header.size] == @header
+  if @parser.add(byte) is some(header) {
+    if @screen is some(first) and header.screen != first { fail Fault.resized }
+    @meter.set_width(header.screen.width)
+    @screen = header.screen
+    @max_label = u8(header.max_label)
+    @pixels_left = header.screen.pixels()
   }
 
-  @measured.ends.push(@measured.shapes.size)
+  @partial_bytes += 1
+  @header = proof_only(@header + [byte])
+}
+
+inline fn Decoder.add_pixels(edit self, pixels: [u8], offset: Size) {
+  proved require @is_ready(), 0 < pixels.size <= @pixels_left
+  claim if succeeds { @is_ready() and @held() == (old self).held() + pixels }
+  claim @taken_bytes() == (old self).taken_bytes()
+
+  @meter.add(pixels, offset)
+  @pixels_left -= pixels.size
+  @partial_bytes += pixels.size
+  if @pixels_left > 0 { return }
+
+  spec picture = Picture { screen: @screen else never, header: @header, pixels: @meter.pixels }
+  @measured.add(edit @meter, @max_label, proof_only(picture))
+  prove bytes_of(@measured.pictures)
+    == bytes_of(old @measured.pictures) + picture.header + picture.pixels
   @whole_bytes += replace(edit @partial_bytes, 0)
+  @header = proof_only([])
 }
 
-pub fn Decoder.is_inside_frame(self) -> Bool { @partial_bytes > 0 }
+pub fn Decoder.is_inside_frame(self) -> Bool {
+  claim if @is_ready() { result == not @pending().is_empty() }
+
+  @partial_bytes > 0
+}
 
 // Returns the frames that have been measured since the last call.
-pub fn Decoder.take_frames(edit self) -> Frames { replace(edit @measured, Frames {}) }
+pub fn Decoder.take_frames(edit self) -> Frames {
+  claim result.pictures == old @measured.pictures, @measured.pictures.is_empty()
+  claim @pending() == (old self).pending(), @is_ready() == (old self).is_ready()
+
+  replace(edit @measured, Frames {})
+}

@@ -1,0 +1,85 @@
+// What a decoder remembers between pieces, and why the cuts make no difference.
+part of pgm
+
+// The decoder is partway through a header or its pixels, as `pending` is, and has met no fault.
+pub spec fn Decoder.is_ready(self) -> Bool {
+  @partial_bytes == @pending().size and match read_header(@header) {
+    :partway(parser) => @parser == parser and @pixels_left == 0 and @meter.pixels.is_empty()
+    :whole(header) => @pixels_left > 0 and @is_reading(header)
+    :broken => false
+  }
+}
+
+spec fn Decoder.is_reading(self, header: Header) -> Bool {
+  @parser == HeaderParser {}
+    and @screen == header.screen
+    and @max_label == header.max_label
+    and @meter.width() == header.screen.width
+    and @meter.pixels.size + @pixels_left == header.screen.width * header.screen.height
+}
+
+// The bytes of the frame that isn't whole yet.
+pub spec fn Decoder.pending(self) -> [u8] { @header + @meter.pixels }
+
+proof fn last_shape_is_highest(found: [Shape], pixels: [u8], width: Side) {
+  require are_shapes_of(found, pixels, width)
+  claim every label in pixels {
+    label == 0 or (found.size > 0 and label <= found[found.size - 1].board)
+  } by {
+    prove label == 0 or counted(pixels, width, label).pixels > 0
+  }
+}
+
+proof fn header_ends_once(header: [u8], longer: [u8]) {
+  require read_header(header) is :whole(_), header.is_prefix_of(longer), header.size < longer.size
+  decreases longer.size
+  claim read_header(longer) is :broken
+
+  shorter = longer[..longer.size - 1]
+  if header.size < shorter.size {
+    header_ends_once(header, shorter)
+  } else {
+    prove shorter == header
+  }
+}
+
+// Some bytes can only be split into pictures in one way, so how they were cut can't matter.
+pub proof fn splits_one_way(some_way: [Picture], another: [Picture]) {
+  require every picture in some_way + another { picture.is_valid() }
+  require bytes_of(some_way) == bytes_of(another)
+  decreases some_way.size
+  claim some_way == another
+
+  prove every pictures in [some_way, another] {
+    pictures.is_empty() or pictures == [pictures[0]] + pictures[1..]
+  }
+
+  if some_way.size > 0 {
+    prove (some_way + another)[0].is_valid()
+    prove bytes_of(some_way) == some_way[0].header + some_way[0].pixels + bytes_of(some_way[1..])
+  }
+
+  if another.size > 0 {
+    prove (some_way + another)[some_way.size].is_valid()
+    prove bytes_of(another) == another[0].header + another[0].pixels + bytes_of(another[1..])
+  }
+
+  if some_way.size > 0 and another.size > 0 {
+    starts_one_way(some_way[0], bytes_of(some_way[1..]), another[0], bytes_of(another[1..]))
+    splits_one_way(some_way[1..], another[1..])
+  }
+}
+
+proof fn starts_one_way(a: Picture, after_a: [u8], b: Picture, after_b: [u8]) {
+  require a.is_valid(), b.is_valid(), a.header + a.pixels + after_a == b.header + b.pixels + after_b
+  claim a == b, after_a == after_b
+
+  whole = a.header + a.pixels + after_a
+  prove a.header == whole[..a.header.size], b.header == whole[..b.header.size]
+  if a.header.size < b.header.size { header_ends_once(a.header, b.header) }
+  if b.header.size < a.header.size { header_ends_once(b.header, a.header) }
+  prove a.header == b.header
+  prove a.pixels.size == b.pixels.size
+  prove a.pixels == whole[a.header.size..a.header.size + a.pixels.size]
+  prove after_a == whole[a.header.size + a.pixels.size..]
+}
