@@ -1,7 +1,8 @@
 // Reads a match's frames from a file or a pipe.
 import cores
 import io
-import ./pgm { Decoder, Fault, Frames, HeaderParser }
+import system
+import ./pgm { Decoder, Fault, Frames, HeaderParser, Picture, bytes_of }
 import ./shapes { Screen }
 
 pub data Damaged { frame: Int, fault: Fault }  // Frames count from 0.
@@ -17,39 +18,98 @@ const page_bytes = 4096
 const span_bytes = 1 << 22
 const span_frames = 64
 
-type Progress<S> { total: S, frame_count: Int = 0, offset: Int = 0 }
+// Whatever is done with a match's frames.
+pub trait Viewer: Owned {
+  type Terms
 
-// Adds every frame to the total, in order. Reads standard input if there's no path.
-pub fn fold<S: Owned, E: Copy>(
-  path: Path?,
-  take initial: S,
-  add: concurrent fn(edit S, Batch) fails E,
-) -> S {
+  spec terms(self) -> Self.Terms  // what it was made with
+  spec seen(self) -> [Picture]
+
+  add(edit self, batch: Batch) fails io.Error
+    proved require batch.first == @seen().size, batch.frames.pictures.size > 0
+    proved require every picture in @seen() + batch.frames.pictures {
+      picture.screen == batch.screen
+    }
+    claim @seen()
+      == if succeeds { (old self).seen() + batch.frames.pictures } else { (old self).seen() }
+    claim identical(@terms(), (old self).terms())
+}
+
+type Progress<V: Viewer> {
+  viewer: V,
+  screen: Screen? = none,
+  frame_count: Int = 0,
+  offset: Int = 0,
+}
+  claim @frame_count == @viewer.seen().size, @offset == bytes_of(@viewer.seen()).size
+  claim every picture in @viewer.seen() { @screen == picture.screen }
+
+spec fn Progress.bytes<V: Viewer>(self) -> [u8] { bytes_of(@viewer.seen()) }
+
+// Every read so far, of whichever file or stream, agreed with these bytes.
+pub spec fn reads_gave(contents: [u8]) -> Bool {
+  every name: Text { io.holds(name, contents) }
+}
+
+// Shows the viewer every frame, in order. Reads standard input if there's no path.
+pub fn fold<V: Viewer>(path: Path?, take viewer: V) -> V {
+  proved require viewer.seen().is_empty()
+  claim if succeeds {
+    identical(result.terms(), viewer.terms()) and result.seen().size > 0
+  }
+
+  // If the input doesn't change meanwhile, the pictures that were seen are just its bytes, however
+  // it was cut into pieces and spans.
+  claim never uses files except [files.read]
+  claim every contents: List<u8> {
+    if succeeds and reads_gave(contents) { bytes_of(result.seen()) == contents }
+  }
+
   opened: io.File? = if path is some(named) { io.open(named) } else { io.open_stdin() }
-  start = Progress { total: initial }
+  start = Progress { viewer }
+  spec var name: Text = if opened is some(file) { file.name } else { "" }
   done = match opened {
-    none => fold_stream(io.stdin(), start, add)
-    some(file) if file.stat().kind is :file and file.size() > 0 => fold_file(file, start, add)
-    some(file) => fold_stream(file.reader(), start, add)
+    none => {
+      reader = io.stdin()
+      spec name = reader.name
+      fold_stream(reader, start)
+    }
+    some(file) if file.stat().kind is :file and file.size() > 0 => fold_file(file, start)
+    some(file) => fold_stream(file.reader(), start)
+  }
+
+  prove every contents: List<u8> {
+    if io.holds(name, contents) { done.bytes() == contents }
+  }
+
+  prove every contents: List<u8> {
+    if reads_gave(contents) { io.holds(name, contents) }
   }
 
   if done.frame_count == 0 { fail Damaged { frame: 0, fault: :missing } }
-  done.total
+  done.viewer
 }
 
-// What a decoder made of some bytes. A fault comes after all of the frames.
-data Decoded { screen: Screen?, frames: Frames, fault: Fault? }
+// What a decoder made of the input from `start` to `end`. A fault comes after all of the frames.
+type Decoded { start: Int, end: Int, screen: Screen?, frames: Frames, fault: Fault? }
+  claim @end - @start == bytes_of(@frames.pictures).size
+  claim every picture in @frames.pictures { @screen == picture.screen }
 
 // Returns the frames, for their memory.
-fn Progress.add<S, E>(
-  edit self,
-  take decoded: Decoded,
-  add: fn(edit S, Batch) fails E,
-) -> ignorable Frames {
+fn Progress.add<V: Viewer>(edit self, take decoded: Decoded) -> ignorable Frames {
+  proved require decoded.start == @offset
+  claim if succeeds {
+    decoded.fault is none and @bytes() == (old self).bytes() + bytes_of(decoded.frames.pictures)
+  }
+
+  claim identical(@viewer.terms(), (old @viewer).terms())
+
   count = decoded.frames.count()
-  if count > 0 and decoded.screen is some(screen) {
-    add(edit @total, Batch { screen, first: @frame_count, frames: decoded.frames })
-    @frame_count += count
+  if count > 0 {
+    screen = decoded.screen else panic("a frame has a size")
+    if @screen is some(first) and screen != first { panic("every decoder is told the first size") }
+    @viewer.add(Batch { screen, first: @frame_count, frames: decoded.frames })
+    (@screen, @frame_count, @offset) = (screen, @frame_count + count, decoded.end)
   }
 
   if decoded.fault is some(fault) { fail Damaged { frame: @frame_count, fault } }
@@ -64,18 +124,45 @@ fn decode(edit decoder: Decoder, piece: [u8], from: Size = 0) -> Fault? {
 }
 
 // Measuring takes far less time than a pipe does, so one core is enough.
-fn fold_stream<S: Owned, E>(
-  take reader: io.Reader,
-  take progress: Progress<S>,
-  add: fn(edit S, Batch) fails E,
-) -> Progress<S> {
+fn fold_stream<V: Viewer>(take reader: io.Reader, take progress: Progress<V>) -> Progress<V> {
+  proved require progress.viewer.seen().is_empty()
+  claim if succeeds { identical(result.viewer.terms(), progress.viewer.terms()) }
+
+  // The frames are all of the input, from where the reader was.
+  claim every contents: List<u8> {
+    if succeeds and reader.end == system.no_limit and io.holds(reader.name, contents) {
+      result.bytes() == contents[min(reader.position(), contents.size)..]
+    }
+  }
+
+  spec (name, start, end, terms) =
+    (reader.name, reader.position(), reader.end, progress.viewer.terms())
   var decoder = Decoder.new(none)
   while reader.fill(1) > 0 {
-    invariant decoder.is_ready()
+    invariant decoder.is_ready(),
+      decoder.measured.pictures.is_empty(),
+      decoder.whole_bytes == progress.offset
+    invariant reader.name == name, reader.end == end, identical(progress.viewer.terms(), terms)
+    invariant start <= reader.position()
+    invariant every contents: List<u8> {
+      if end == system.no_limit and io.holds(name, contents) and start < reader.position() {
+        reader.position() <= contents.size
+          and progress.bytes() + decoder.pending() == contents[start..reader.position()]
+      }
+    }
+
+    invariant start < reader.position() or (progress.bytes() + decoder.pending()).is_empty()
 
     fault = decode(edit decoder, reader.buffered())
     reader.skip(reader.buffered().size)
-    progress.add(Decoded { screen: decoder.screen, frames: decoder.take_frames(), fault }, add)
+    frames = decoder.take_frames()
+    progress.add(Decoded {
+      start: progress.offset,
+      end: decoder.whole_bytes,
+      screen: decoder.screen,
+      frames,
+      fault,
+    })
   }
 
   if decoder.is_inside_frame() {
@@ -86,28 +173,30 @@ fn fold_stream<S: Owned, E>(
 }
 
 // A part of a file, from what may be the start of one frame to the start of another.
-data Span { start: Int, end: Int }
+data Span { start: Size, end: Size }
 
 // Copying the pixels in takes most of the time, so all cores read spans of the file. Headers are
 // nearly always of one length, and then the first frame says where all the others start. If that
 // guess turns out to be wrong, the rest of the frames are found by hopping from header to header.
-fn fold_file<S: Owned, E: Copy>(
-  file: io.File,
-  take progress: Progress<S>,
-  add: concurrent fn(edit S, Batch) fails E,
-) -> Progress<S> {
+fn fold_file<V: Viewer>(file: io.File, take progress: Progress<V>) -> Progress<V> {
+  proved require progress.viewer.seen().is_empty()
+  claim if succeeds { identical(result.viewer.terms(), progress.viewer.terms()) }
+  claim every contents: List<u8> {
+    if succeeds and io.holds(file.name, contents) { result.bytes() == contents }
+  }
+
   size = file.size()
-  (screen, first_end) = locate(file, 0, size) else return fold_stream(file.reader(), progress, add)
+  (screen, first_end) = locate(file, 0, size) else return fold_stream(file.reader(), progress)
   frames_each = (span_bytes / screen.pixels()).clamp(1, span_frames)
   step = first_end * frames_each
   guessed = List.filled_by(size.ceil_div(step), at => {
     Span { start: at * step, end: min((at + 1) * step, size) }
   })
 
-  progress = fold_spans(file, size, screen, guessed, progress, add)
+  progress = fold_spans(file, size, screen, guessed, progress)
   if progress.offset < size {
     found = locate_spans(file, progress.offset, size, frames_each)
-    progress = fold_spans(file, size, screen, found, progress, add)
+    progress = fold_spans(file, size, screen, found, progress)
   }
 
   if progress.offset < size { fail file.error(:busy) }  // It changed while it was being read.
@@ -129,40 +218,58 @@ SpareFrames is Spares {
 }
 
 // A span only counts if it starts just where the last whole frame ended.
-fn fold_spans<S: Owned, E: Copy>(
+fn fold_spans<V: Viewer>(
   file: io.File,
   size: Int,
   screen: Screen,
   spans: [Span],
-  take progress: Progress<S>,
-  add: concurrent fn(edit S, Batch) fails E,
-) -> Progress<S> {
+  take progress: Progress<V>,
+) -> Progress<V> {
+  claim if succeeds { identical(result.viewer.terms(), progress.viewer.terms()) }
+  claim every contents: List<u8> {
+    if succeeds and io.holds(file.name, contents) and progress.bytes().is_prefix_of(contents) {
+      result.bytes().is_prefix_of(contents)
+    }
+  }
+
   with Spares = SpareFrames {} {
     cores.fold(
       spans,
       :in_order,
       progress,
       span => decode_span(file, size, screen, span),
-      (edit so_far, take result) => {
-        (whole, decoded) = take result
-        if whole.start == so_far.offset {
-          Spares.put(so_far.add(decoded, add))
-          so_far.offset = whole.end
-        }
+      (edit so_far, take decoded) => {
+        if decoded.start == so_far.offset { Spares.put(so_far.add(decoded)) }
       },
     )
   }
 }
 
-// Also returns the part of the span that holds whole frames.
-fn decode_span(file: io.File, size: Int, screen: Screen, span: Span) -> (Span, Decoded) {
+// The result ends with the span's last whole frame.
+fn decode_span(file: io.File, size: Int, screen: Screen, span: Span) -> Decoded {
+  claim every contents: List<u8> {
+    if succeeds
+        and io.holds(file.name, contents)
+        and result.fault is none
+        and result.start < result.end {
+      appears_at(contents, bytes_of(result.frames.pictures), result.start)
+    }
+  }
+
   var decoder = Decoder.new(screen, Spares.get()), fault: Fault? = none
 
   // The system copies faster from the start of a page.
   var at = span.start - span.start % page_bytes
   var buffer = List.filled(min(read_bytes, span.end - at), u8(0))
   while at < span.end and fault is none {
-    invariant fault is not none or decoder.is_ready()
+    invariant decoder.taken_bytes() == 0, decoder.screen == screen
+    invariant fault is not none
+      or (decoder.is_ready() and decoder.held().size == max(at - span.start, 0))
+    invariant every contents: List<u8> {
+      if io.holds(file.name, contents) and fault is none and at > span.start {
+        at <= contents.size and decoder.held() == contents[span.start..at]
+      }
+    }
 
     count = min(buffer.size, span.end - at)
     if file.read_at(at, edit buffer[..count]) < count { fail file.error(:busy) }
@@ -171,8 +278,8 @@ fn decode_span(file: io.File, size: Int, screen: Screen, span: Span) -> (Span, D
   }
 
   if fault is none and span.end == size and decoder.is_inside_frame() { fault = :cut_short }
-  whole = Span { start: span.start, end: span.start + decoder.whole_bytes }
-  (whole, Decoded { screen, frames: decoder.take_frames(), fault })
+  end = span.start + decoder.whole_bytes
+  Decoded { start: span.start, end, screen, frames: decoder.take_frames(), fault }
 }
 
 // If a frame is damaged, the last span runs on from there, and decoding it finds the fault.

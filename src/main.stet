@@ -2,15 +2,16 @@
 import cli
 import io
 import system
-import ./contracts { Contract }
+import ./contracts
 import ./frames
 import ./ledger { Ledger }
+import ./pgm { Picture }
 import ./proposal { Proposal }
 import ./report
-import ./rotation { Rotation }
+import ./rotation
 import ./sheets
-import ./survey { Survey }
 import ./timing { FrameRate }
+import ./watching { Terms }
 
 // Measures how long and how large each sponsor's boards were on screen.
 type Command =
@@ -33,6 +34,23 @@ Options is cli.Cli { slot as "--slot SECONDS" }
 data Refused { message: Text }
 
 fn print_report(source: cli.FileOrDash, options: Options) {
+  // The report is of the match that was watched, under the terms that were read.
+  claim before publish(played, proposed, out) {
+    last watching.watch(path, terms) returned watched
+      and path == source.path()
+      and identical(played, watched.played)
+      and terms.rate == options.fps
+      and terms.slot_length == options.slot * 1000
+      and identical(out, options.out)
+      and proposed.forecast == watched.surveyed.into_forecast(proposed.periods)
+  }
+
+  claim before watching.watch(_, terms) {
+    contracts.parse returned terms.signed and rotation.parse returned terms.rotation
+  }
+
+  claim if succeeds { publish returned _ }
+
   if options.out is some(out) {
     refuse_to_overwrite(out, [source.file(), options.contracts, options.rotation])
   }
@@ -40,7 +58,8 @@ fn print_report(source: cli.FileOrDash, options: Options) {
   // The small files come first, so that a typo is found before a whole match is read.
   signed = read_sheet(options.contracts, bytes => contracts.parse(bytes))
   shown = read_sheet(options.rotation, bytes => rotation.parse(bytes, signed))
-  Watched { played, surveyed } = watch(source, options, signed, shown)
+  terms = Terms { rate: options.fps, slot_length: options.slot * 1000, signed, rotation: shown }
+  (played, surveyed) = watching.watch(source.path(), terms).into_parts()
   publish(played, proposal.make(played, surveyed), options.out)
 }
 
@@ -89,32 +108,21 @@ fn read_sheet<T: Owned>(file: cli.File, parse: fn([u8]) -> T fails sheets.Invali
   parse(bytes) catch e { fail Refused { message: "{file.text()}: {e.message}" } }
 }
 
-// All that's kept of the frames.
-data Watched { played: Ledger, surveyed: Survey }
+fn measure(source: cli.FileOrDash) { _ = frames.fold(source.path(), Printer {}) }
 
-fn watch(source: cli.FileOrDash, options: Options, signed: [Contract], shown: Rotation) -> Watched {
-  nothing: Watched? = none
-  watched = frames.fold(source.path(), nothing, (edit so_far, batch) => {
-    if so_far is none {
-      so_far = Watched {
-        played: Ledger.new(batch.screen, options.fps, signed, shown),
-        surveyed: Survey.new(batch.screen, options.fps, options.slot * 1000, signed),
-      }
-    }
+data NoTerms {}
+type Printer { printed: ProofOnly<List<Picture>> = proof_only([]) }
 
-    edit known = so_far else panic("it was just made")
-    for at in 0..batch.frames.count() {
-      found = batch.frames.shapes_in(at)
-      known.played.add_frame(found)
-      known.surveyed.add_frame(found)
-    }
-  })
+Printer is frames.Viewer {
+  Terms = NoTerms
 
-  watched else panic("input with no frames is refused")
-}
+  spec fn terms(self) -> NoTerms { NoTerms {} }
+  spec fn seen(self) -> [Picture] { @printed }
 
-fn measure(source: cli.FileOrDash) {
-  frames.fold(source.path(), (), (edit _, batch) => print_shapes(batch))
+  fn add(edit self, batch: frames.Batch) {
+    print_shapes(batch)
+    @printed = proof_only(@printed + batch.frames.pictures)
+  }
 }
 
 fn print_shapes(batch: frames.Batch) {

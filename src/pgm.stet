@@ -70,25 +70,50 @@ fn HeaderParser.end_number(edit self, number: Int) -> Header? {
   none
 }
 
-spec type Reading = partway(HeaderParser) | whole(Header) | broken
+// What the start of a header has said. `number` is the one whose digits haven't ended yet.
+spec data Fields {
+  numbers: List<Int> = [],
+  number: Int? = none,
+  has_space: Bool = false,
+  is_in_comment: Bool = false,
+}
 
-// What the parser makes of just these bytes. Whether it reads them rightly is only tested.
-spec fn read_header(bytes: [u8]) -> Reading {
-  if bytes.is_empty() { return :partway(HeaderParser {}) }
-  :partway(before) = read_header(bytes[..bytes.size - 1]) else return :broken
-  var parser = before
-  found = parser.add(bytes[bytes.size - 1]) catch _ { return :broken }
-  if found is some(header) { :whole(header) } else { :partway(parser) }
+// It's none unless the bytes are the start of a header, or just a whole one.
+spec fn fields_of(bytes: [u8]) -> Fields? {
+  if bytes.size <= 2 {
+    return if bytes.is_prefix_of("P5") { Fields {} } else { none }
+  }
+
+  (before, byte) = (try fields_of(bytes[..bytes.size - 1]), bytes[bytes.size - 1])
+  if before.numbers.size == 3 { return none }
+  if byte == '#' or (before.is_in_comment and byte is not '\n' | '\r') {
+    Fields { ..before, is_in_comment: true }
+  } else if byte.is_space() {
+    Fields {
+      numbers: before.numbers + if before.number is some(last) { [last] } else { [] },
+      has_space: true,
+    }
+  } else if before.has_space and byte is '0'..='9' {
+    Fields { ..before, number: 10 * (before.number else 0) + byte - '0' }
+  } else {
+    none
+  }
+}
+
+spec fn numbers_in(header: [u8]) -> [Int] {
+  if fields_of(header) is some(fields) { fields.numbers } else { [] }
 }
 
 // A frame as the input has it.
 pub spec data Picture { screen: Screen, header: List<u8>, pixels: List<u8> }
 
 pub spec fn Picture.is_valid(self) -> Bool {
-  read_header(@header) is :whole(header)
-    and header.screen == @screen
+  numbers_in(@header) is [width, height, max_label]
+    and width == @screen.width
+    and height == @screen.height
+    and 1 <= max_label <= 255
     and @pixels.size == @screen.width * @screen.height
-    and every label in @pixels { label <= header.max_label }
+    and every label in @pixels { label <= max_label }
 }
 
 pub spec fn Picture.has_shapes(self, found: [Shape]) -> Bool {
@@ -135,10 +160,8 @@ pub fn Frames.shapes_in(self, frame: Size) -> [Shape] {
 fn Frames.add(edit self, edit meter: Meter, max_label: Int, picture: ProofOnly<Picture>) {
   proved require picture.pixels == meter.pixels, picture.screen.width == meter.width()
   proved require picture.pixels.size == picture.screen.width * picture.screen.height
-  proved require max_label >= 0,
-    read_header(picture.header) is :whole(header)
-      and header.screen == picture.screen
-      and header.max_label == max_label
+  proved require 1 <= max_label <= 255,
+    numbers_in(picture.header) == [picture.screen.width, picture.screen.height, max_label]
   claim @pictures == if succeeds { old @pictures + [picture] } else { old @pictures }
   claim meter.pixels.is_empty()
 

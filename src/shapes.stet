@@ -104,7 +104,7 @@ pub fn Meter.new(width: Side) -> Meter {
   Meter { tally: Tally { width } }
 }
 
-pub fn Meter.width(self) -> Side { @tally.width }
+pub spec fn Meter.width(self) -> Side { @tally.width }
 
 pub fn Meter.set_width(edit self, width: Side) {
   proved require @pixels.is_empty()

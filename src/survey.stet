@@ -76,7 +76,7 @@ pub type Survey {
   rate: FrameRate,
   prospects: List<Prospect>,  // in order of their size minimums
   watches: List<Watch>,       // by board number
-  frame_count: Size = 0,
+  pub readonly frame_count: Size = 0,
   period_end: Int = 0,
 } where watches.size == 256
 

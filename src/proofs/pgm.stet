@@ -3,19 +3,37 @@ part of pgm
 
 // The decoder is partway through a header or its pixels, as `pending` is, and has met no fault.
 pub spec fn Decoder.is_ready(self) -> Bool {
-  @partial_bytes == @pending().size and match read_header(@header) {
-    :partway(parser) => @parser == parser and @pixels_left == 0 and @meter.pixels.is_empty()
-    :whole(header) => @pixels_left > 0 and @is_reading(header)
-    :broken => false
-  }
+  @partial_bytes == @pending().size
+    and if @pixels_left == 0 {
+      @parser.has_read(@header) and @meter.pixels.is_empty()
+    } else {
+      @is_in_pixels()
+    }
 }
 
-spec fn Decoder.is_reading(self, header: Header) -> Bool {
-  @parser == HeaderParser {}
-    and @screen == header.screen
-    and @max_label == header.max_label
-    and @meter.width() == header.screen.width
-    and @meter.pixels.size + @pixels_left == header.screen.width * header.screen.height
+spec fn HeaderParser.has_read(self, bytes: [u8]) -> Bool {
+  fields_of(bytes) is some(fields)
+    and fields.number == @number
+    and fields.is_in_comment == @is_in_comment
+    and fields.has_space == (@part is not :letter_p | :digit_5 | :space)
+    and (fields.has_space or @number is none)
+    and match @part {
+      :letter_p => bytes.size == 0
+      :digit_5 => bytes.size == 1
+      :space | :width => bytes.size >= 2 and fields.numbers.is_empty()
+      :height(width) => fields.numbers == [width]
+      :max_label(screen) => fields.numbers == [screen.width, screen.height]
+    }
+}
+
+spec fn Decoder.is_in_pixels(self) -> Bool {
+  @screen is some(screen)
+    and @parser == HeaderParser {}
+    and numbers_in(@header) == [screen.width, screen.height, @max_label]
+    and @max_label >= 1
+    and @pixels_left > 0
+    and @meter.width() == screen.width
+    and @meter.pixels.size + @pixels_left == screen.width * screen.height
 }
 
 // The bytes of the frame that isn't whole yet.
@@ -31,9 +49,9 @@ proof fn last_shape_is_highest(found: [Shape], pixels: [u8], width: Side) {
 }
 
 proof fn header_ends_once(header: [u8], longer: [u8]) {
-  require read_header(header) is :whole(_), header.is_prefix_of(longer), header.size < longer.size
+  require numbers_in(header).size == 3, header.is_prefix_of(longer), header.size < longer.size
   decreases longer.size
-  claim read_header(longer) is :broken
+  claim fields_of(longer) is none
 
   shorter = longer[..longer.size - 1]
   if header.size < shorter.size {
