@@ -83,3 +83,18 @@ pub proof fn count_is_bounded(pixels: [u8], width: Side, height: Side, board: In
     count_is_bounded(pixels[..pixels.size - 1], width, height, board)
   }
 }
+
+// A board's one shape has all of its pixels, so adding up the shapes counts none twice.
+pub proof fn shapes_add_up(found: [Shape], pixels: [u8], width: Side, board: Int) {
+  require are_shapes_of(found, pixels, width), 1 <= board <= 255
+
+  spec own = pixels.count(label => label == board)
+  claim (any shape in found { shape.board == board }) == (own > 0)
+  claim found.sum(shape => if shape.board == board { shape.pixels } else { 0 }) == own
+
+  prove counted(pixels, width, board).pixels == own
+  prove every end in 0..found.size + 1 {
+    found[..end].sum(shape => if shape.board == board { shape.pixels } else { 0 })
+      == if any at in 0..end { found[at].board == board } { own } else { 0 }
+  }
+}

@@ -3,6 +3,7 @@ part proofs/ledger
 
 import ./areas { Area, Sighting }
 import ./contracts { Contract, Sponsor }
+import ./counting { is_by_board }
 import ./earning { count_lasting, is_last_run, last_run_adds, shown_in }
 import ./exposure { Exposure }
 import ./rotation { Rotation, Showing }
@@ -11,6 +12,14 @@ import ./timing { FrameRate, Milliseconds, duration, frames_before }
 
 // One board through the match.
 pub data BoardTotal { frames: Size = 0, area: Area = Area {}, widest: Int = 0, tallest: Int = 0 }
+
+// The total is the one before, with the board's shape if the frame has one.
+pub spec fn BoardTotal.follows(self, before: BoardTotal, board: Int, found: [Shape]) -> Bool {
+  @frames == before.frames + Int(any shape in found { shape.board == board })
+    and @area.pixels
+      == before.area.pixels
+        + found.sum(shape => if shape.board == board { shape.pixels } else { 0 })
+}
 
 fn BoardTotal.add(edit self, shape: Shape, sighting: Sighting) {
   @frames += 1
@@ -120,6 +129,7 @@ pub fn Ledger.new(
 ) -> Ledger {
   claim result.screen == screen, result.rate == rate
   claim result.signed == signed, result.rotation == rotation, result.frames.is_empty()
+  claim every total in result.boards { total.frames == 0 and total.area.pixels == 0 }
 
   accounts = signed.map(contract => Account {
     min_pixels: contract.min_pixels(screen),
@@ -138,7 +148,9 @@ pub fn Ledger.new(
 }
 
 pub fn Ledger.add_frame(edit self, found: [Shape]) {
+  proved require is_by_board(found)
   claim @frames == old @frames + [found]
+  claim every board in 1..256 { @boards[board].follows((old @boards)[board], board, found) }
 
   frame = @frame_count
   prove every sponsor, account in @accounts {
@@ -149,6 +161,10 @@ pub fn Ledger.add_frame(edit self, found: [Shape]) {
 
   for at, shape in found {
     invariant every board, showing in @showing { @rotation.agrees(@rate, board, frame, showing) }
+    invariant every board in 1..256 {
+      @boards[board].follows((old @boards)[board], board, found[..at])
+    }
+
     invariant @accounts.size == @signed.size
     invariant every sponsor, account in @accounts {
       account.min_pixels == (old @accounts)[sponsor].min_pixels

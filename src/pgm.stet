@@ -116,6 +116,8 @@ pub spec fn Picture.is_valid(self) -> Bool {
     and every label in @pixels { label <= max_label }
 }
 
+pub spec fn Picture.pixels_of(self, board: Int) -> Int { @pixels.count(label => label == board) }
+
 pub spec fn Picture.has_shapes(self, found: [Shape]) -> Bool {
   opaque
 

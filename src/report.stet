@@ -65,22 +65,32 @@ fn overview(played: Ledger) -> Text {
 }
 
 fn boards(played: Ledger) -> Table {
-  var rows = List<List<Text>>()
-  for board, total in played.boards {
-    if total.frames == 0 { continue }
-    rows.push([
-      "{board}",
-      "{total.frames}",
-      "{total.area.pixels}",
-      "{total.widest}",
-      "{total.tallest}",
-      mean_area(total.area, total.frames, played.screen),
-      mean_closeness(total.area),
-    ])
+  spec shown = range_list(1, 256).filter(board => played.boards[board].frames > 0)
+  claim result.rows.size == shown.size
+  claim every row, board in shown {
+    result.has(row, "Board", signed_decimal(board))
+      and result.has(row, "Frames", signed_decimal(played.boards[board].frames))
+      and result.has(row, "Pixels", signed_decimal(played.boards[board].area.pixels))
   }
 
-  headings: List<Text> = ["Board", "Frames", "Pixels", "Widest", "Tallest", "Area", "Closeness"]
-  Table { title: "Boards", headings, rows }
+  seen = List.filled_by(255, at => at + 1).filter(board => played.boards[board].frames > 0)
+  prove seen == shown
+  Table {
+    title: "Boards",
+    headings: ["Board", "Frames", "Pixels", "Widest", "Tallest", "Area", "Closeness"],
+    rows: seen.map(board => {
+      total = played.boards[board]
+      [
+        "{board}",
+        "{total.frames}",
+        "{total.area.pixels}",
+        "{total.widest}",
+        "{total.tallest}",
+        mean_area(total.area, total.frames, played.screen),
+        mean_closeness(total.area),
+      ]
+    }),
+  }
 }
 
 fn appearances(played: Ledger) -> Table {

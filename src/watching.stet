@@ -1,5 +1,6 @@
 // Passes each frame of a match to the ledger and the survey.
-import ./contracts { Contract }
+import ./contracts { Contract, Sponsor }
+import ./counting { are_shapes_of, counted, shapes_add_up }
 import ./frames { Batch, Viewer }
 import ./ledger { Ledger }
 import ./pgm { Picture, bytes_of }
@@ -27,6 +28,30 @@ pub type Watched {
     picture.screen == @played.screen and picture.has_shapes(@played.frames[frame])
   }
 
+  // Each board's frames and pixels are what counting one pixel at a time gives.
+  claim every board in 1..256 {
+    @played.boards[board].frames == @pictures.count(picture => picture.pixels_of(board) > 0)
+      and @played.boards[board].area.pixels == @pictures.sum(picture => picture.pixels_of(board))
+  }
+
+// So the frames that a sponsor's earnings are worked out from can be told from the pixels alone.
+pub proof fn readable_in_pixels(watched: Watched, sponsor: Sponsor, frame: Size) {
+  require sponsor < watched.played.signed.size, frame < watched.pictures.size
+
+  spec played = watched.played
+  claim played.readable(sponsor)[frame] == any board in 1..256 {
+    played.rotation.shows(played.rate, board, frame, sponsor)
+      and watched.pictures[frame].pixels_of(board)
+        >= played.signed[sponsor].min_pixels(played.screen)
+  }
+
+  picture = watched.pictures[frame]
+  prove are_shapes_of(played.frames[frame], picture.pixels, picture.screen.width)
+  prove every board in 1..256 {
+    picture.pixels_of(board) == counted(picture.pixels, picture.screen.width, board).pixels
+  }
+}
+
 pub spec fn Watched.terms(self) -> Terms {
   Terms {
     rate: @played.rate,
@@ -49,6 +74,15 @@ fn Watched.add_frame(edit self, found: [Shape], picture: ProofOnly<Picture>) {
   proved require picture.screen == @played.screen, picture.has_shapes(found)
   claim @pictures == old @pictures + [picture]
   claim @terms() == (old self).terms(), @played.screen == old @played.screen
+
+  prove are_shapes_of(found, picture.pixels, picture.screen.width)
+  prove every board in 1..256 {
+    (any shape in found { shape.board == board }) == (picture.pixels_of(board) > 0)
+      and found.sum(shape => if shape.board == board { shape.pixels } else { 0 })
+        == picture.pixels_of(board)
+  } by {
+    shapes_add_up(found, picture.pixels, picture.screen.width, board)
+  }
 
   @played.add_frame(found)
   @surveyed.add_frame(found)
