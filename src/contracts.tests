@@ -17,6 +17,14 @@ test "plain CSV and a Brazilian spreadsheet's read the same" {
   expect parse("\u{feff}{header.replace(",", ";")}Guaraná;600;0,5;1,5\r\n;;;\r\n") == [guarana]
 }
 
+test "the header says what the separator is" {
+  separator = each(",", ";", "\t", "|")
+  sheet = "{header}\"A;\n;7\",1,0,0\n".replace(",", separator)
+  expect parse(sheet).map(contract => contract.sponsor) == ["A;\n;7"]
+  expect refusal("sponsor{separator}promised_seconds\n")
+    == "it has no column named min_area_percent"
+}
+
 test "a thousands mark isn't taken for a decimal point" {
   expect refusal(header.replace(",", ";") + "A;1.500;1;1\n")
     == "promised_seconds: has a point, but its decimal mark should be a comma, on line 2"

@@ -58,3 +58,51 @@ test "a written rotation reads back, whatever the sponsor's name" {
   rotation = Rotation.of([Booking { board: 3, from: 1, to: 1_500_000, sponsor: 0 }])
   expect parse(rotation.csv_text(named), named) == rotation
 }
+
+test "semicolons in a name aren't taken for the separator" {
+  named = [Contract { ..signed[0], sponsor: "'" }, Contract { ..signed[0], sponsor: ";\n;7" }]
+  rotation = Rotation.of([1, 2].map(board => Booking { board, from: 0, to: 1, sponsor: 1 }))
+  expect parse(rotation.csv_text(named), named) == rotation
+}
+
+// Names are made of what CSV and spreadsheets treat specially.
+table Mark   | text: Str {
+  letter     | "a"
+  accent     | "é"
+  digit      | "7"
+  space      | " "
+  hard_space | "\u{a0}"
+  tab        | "\t"
+  newline    | "\n"
+  return_key | "\r"
+  comma      | ","
+  semicolon  | ";"
+  quote      | "\""
+  apostrophe | "'"
+  equals     | "="
+  minus      | "-"
+}
+
+type Marks = List<Mark> where it.size <= 5
+
+// A forecast is proved of a Rotation, so the text has to mean the same one.
+test "any rotation reads back, for any contracts that can be read" (
+  names: (Marks, Marks),
+  slots: [(Board, u8, Bool); 6],
+  length: Milliseconds,
+) {
+  var sheet = "sponsor,promised_seconds,min_area_percent,min_seconds\n"
+  for marks in [names.0, names.1] {
+    sheet.add("\"{marks.map(mark => mark.text).join("").replace("\"", "\"\"")}\",1,0,0\n")
+  }
+
+  named = contracts.parse(sheet) catch _ { return }
+  periods = Periods { match_length: max(length, 1), length: 1 + length / 3 }
+  var lineups = List<Lineup>.filled(periods.count(), Lineup.filled(256, none))
+  for (board, period, is_second) in slots {
+    lineups[Int(period) % lineups.size][board] = Int(is_second)
+  }
+
+  rotation = Rotation.of_lineups(periods, lineups)
+  expect parse(rotation.csv_text(named), named) == rotation
+}

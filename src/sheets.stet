@@ -7,7 +7,7 @@ pub data Invalid { message: Text }
 // up for Brazil saves semicolons and decimal commas, so those are accepted together.
 pub fn each_row<T: csv.Csv + Owned>(bytes: [u8], visit: fn(T) fails Invalid) {
   text = bytes.utf8() else fail Invalid { message: "it isn't UTF-8, so save it as CSV UTF-8" }
-  separator = csv.guess_separator(text)
+  separator = separator_of<T>(text)
   options = csv.RecordOptions {
     trim_cells: true,
     unescape_formulas: true,
@@ -15,10 +15,8 @@ pub fn each_row<T: csv.Csv + Owned>(bytes: [u8], visit: fn(T) fails Invalid) {
   }
 
   var reader = csv.named_reader(text, separator) catch e { fail Invalid { message: "{e}" } }
-  for column in csv.column_names<T>() {
-    if not reader.names.any(name => name.trim() == column) {
-      fail Invalid { message: "it has no column named {column}" }
-    }
+  if missing_column<T>(reader.names) is some(column) {
+    fail Invalid { message: "it has no column named {column}" }
   }
 
   while reader.next() catch e { fail Invalid { message: "{e}" } } {
@@ -28,4 +26,24 @@ pub fn each_row<T: csv.Csv + Owned>(bytes: [u8], visit: fn(T) fails Invalid) {
       fail Invalid { message: "{e.message}, on line {reader.line}" }
     }
   }
+}
+
+// The header decides, since names in the rows can mislead a guess. A guess only serves to say
+// what's wrong with a header.
+fn separator_of<T: csv.Csv>(text: Str) -> csv.Separator {
+  separators: List<csv.Separator> = [',', ';', '\t', '|']
+  for separator in separators {
+    reader = csv.named_reader(text, separator) catch _ { continue }
+    if missing_column<T>(reader.names) is none { return separator }
+  }
+
+  csv.guess_separator(text)
+}
+
+fn missing_column<T: csv.Csv>(names: [Text]) -> Text? {
+  for column in csv.column_names<T>() {
+    if not names.any(name => name.trim() == column) { return column }
+  }
+
+  none
 }
