@@ -285,3 +285,128 @@ test "a frame rate has to be above 0" with scenarios {
     expect run_command(report_command.replace("--fps 1", "--fps 0")).exit_code == 2
   })
 }
+
+// The proofs say that input which is accepted was counted rightly, but not that any is accepted.
+test "any headers are accepted, in whatever order the cores finish" (
+  paddings: [(u8, u8); 3],
+  width: Few,
+) with scenarios {
+  var input = List<u8>(), stdout = copy columns
+  for frame in 0..260 {
+    padding = paddings.filter(((from, _)) => frame >= from).sum(((_, size)) => Int(size) % 40)
+    input.extend("P5 {" ".repeat(padding)}{width + 1} 1 255\n")
+    input.grow_by(width, 0)
+    input.push(u8(1 + frame % 255))
+    stdout.add("{frame},{1 + frame % 255},1,{width},0,{width},0,{width},0\n")
+  }
+
+  with_tool(() => {
+    write_file("match.pgm", input)
+    simulate(only: [], () => {
+      expect run_command("measure match.pgm") == CommandResult { stdout }
+    })
+  })
+}
+
+type Few = Int where 0 <= it <= 3
+
+// A match at three frames a second, so that times have to be rounded. Each item is for a frame, and
+// has the pixels of boards 1 and 2.
+type Sizes = List<[Few; 2]> where 1 <= it.size <= 18
+
+data Deal { promised: u8, min_pixels: Few, min_frames: Few }
+
+fn Deal.promised_time(self) -> Int { 37 * Int(@promised) }
+
+// Keeps the runs that are long enough.
+fn Deal.earning(self, large: [Bool]) -> List<Bool> {
+  large.chunks_by(flag => flag).flat_map(run => run.map(flag => flag and run.size >= @min_frames))
+}
+
+fn seconds(milliseconds: Int) -> Text {
+  "{milliseconds / 1000}.{(milliseconds % 1000).zero_pad(3)}"
+}
+
+fn row_of(report: Str, title: Str, sponsor: Int) -> List<Text> {
+  (_, some(section)) = report.cut_text("\n{title}") else panic("the report has no {title}")
+  section.lines()[2 + sponsor].words().map(word => copy word)
+}
+
+// What the saved rotation is worth to the sponsor, with slots of a second.
+fn plain_forecast(sizes: Sizes, deal: Deal, sponsor: Int, saved: Str) -> Int {
+  var total = 0
+  match_length = sizes.size * 1000 / 3
+  for second in 0..match_length.ceil_div(1000) {
+    var earns = List.filled(sizes.size, false)
+    for board in 1..=2 {
+      if not saved.lines()
+          .any(row => row.starts_with("{board},{second},") and row.ends_with(",S{sponsor}")) {
+        continue
+      }
+
+      large = sizes.map(pixels => pixels[board - 1] >= max(deal.min_pixels, 1))
+      for frame, flag in large.chunks(3).list().flat_map(slot => deal.earning(slot)) {
+        earns[frame] = earns[frame] or flag
+      }
+    }
+
+    total += min(1000, match_length - 1000 * second) * earns.count(flag => flag)
+  }
+
+  total / sizes.size
+}
+
+// This shares no code with the program, and reads only what it prints and saves.
+test "a report's figures follow from its inputs and the rotation that it saves" (
+  sizes: Sizes,
+  deals: [Deal; 2],
+  owners: [[Bool; 2]; 6],
+) with scenarios {
+  frames = sizes.flat_map(pixels => {
+    row = "{"\u{1}".repeat(pixels[0])}{"\u{2}".repeat(pixels[1])}".pad_end(10, '\0')
+    concat(["P5 5 2 255\n", row])
+  })
+
+  var contracts_csv = "sponsor,promised_seconds,min_area_percent,min_seconds\n"
+  for sponsor, deal in deals {
+    contracts_csv.add("S{sponsor},{seconds(deal.promised_time())},{10 * deal.min_pixels},")
+    contracts_csv.add("{seconds(deal.min_frames * 1000 / 3)}\n")
+  }
+
+  var rotation_csv = "board,from_seconds,to_seconds,sponsor\n"
+  for second, lineup in owners {
+    for at, owner in lineup {
+      rotation_csv.add("{at + 1},{second},{second + 1},S{Int(owner)}\n")
+    }
+  }
+
+  with_tool(() => {
+    write_file("match.pgm", frames)
+    write_file("contracts.csv", contracts_csv)
+    write_file("rotation.csv", rotation_csv)
+    outcome = run_command("{report_command.replace("--fps 1", "--fps 3")} --slot 1 --out next.csv")
+    expect (outcome.exit_code, outcome.stderr) == (0, "")
+    saved = read_file("next.csv") else panic("nothing was saved")
+
+    var is_covered = true
+    for sponsor, deal in deals {
+      large = List.filled_by(sizes.size, frame => [0, 1].any(at => {
+        Int(owners[frame / 3][at]) == sponsor and sizes[frame][at] >= max(deal.min_pixels, 1)
+      }))
+
+      (promised, earned) =
+        (deal.promised_time(), deal.earning(large).count(flag => flag) * 1000 / 3)
+      shortfall = max(promised - earned, 0)
+      expect row_of(outcome.stdout, "Screen time", sponsor)[1..4]
+        == [promised, earned, shortfall].map(time => seconds(time))
+
+      (owed, expected) = (promised + shortfall, plain_forecast(sizes, deal, sponsor, saved))
+      slots = saved.count(",S{sponsor}\n")
+      expect row_of(outcome.stdout, "Next match", sponsor).join(" ")
+        == "S{sponsor} {seconds(owed)} {slots} {seconds(expected)} {seconds(max(owed - expected, 0))}"
+      is_covered = is_covered and expected >= owed
+    }
+
+    expect outcome.stdout.contains("isn't expected to cover") == not is_covered
+  })
+}
