@@ -49,7 +49,7 @@ fn Earnings.words(self, board: Board) -> [u64] {
   if board < @by_board.size { @by_board[board] } else { [] }
 }
 
-spec fn Earnings.word(self, board: Board, at: Int) -> u64 { @words(board).get(at) else 0 }
+spec fn Earnings.word(self, board: Board, at: Int) -> u64 { @by_board.get(board)?.get(at) else 0 }
 
 // The frames in which any of these boards would have earned. Each counts once, however many would.
 spec fn Earnings.frames_of(self, boards: [Board]) -> Int {

@@ -61,6 +61,7 @@ pub fn fold<V: Viewer>(path: Path?, take viewer: V) -> V {
   // If the input doesn't change meanwhile, the pictures that were seen are just its bytes, however
   // it was cut into pieces and spans.
   claim never uses files except [files.read]
+  claim before io.open(named) { path == named }
   claim every contents: List<u8> {
     if succeeds and reads_gave(contents) { bytes_of(result.seen()) == contents }
   }
