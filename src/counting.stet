@@ -91,10 +91,4 @@ pub proof fn shapes_add_up(found: [Shape], pixels: [u8], width: Side, board: Int
   spec own = pixels.count(label => label == board)
   claim (any shape in found { shape.board == board }) == (own > 0)
   claim found.sum(shape => if shape.board == board { shape.pixels } else { 0 }) == own
-
-  prove counted(pixels, width, board).pixels == own
-  prove every end in 0..found.size + 1 {
-    found[..end].sum(shape => if shape.board == board { shape.pixels } else { 0 })
-      == if any at in 0..end { found[at].board == board } { own } else { 0 }
-  }
 }

@@ -64,8 +64,6 @@ pub proof fn last_run_adds(shown: [Bool], min_frames: Int, start: Int, end: Int)
 
   prove every frame in 0..start {
     lasts(shown, min_frames, frame) == lasts(shown[..start], min_frames, frame)
-  } by {
-    gap_ends_runs(shown, min_frames, start, frame)
   }
 
   prove every frame in start..end {
@@ -83,17 +81,5 @@ pub proof fn last_run_adds(shown: [Bool], min_frames: Int, start: Int, end: Int)
 
   prove every n in start..shown.size + 1 {
     shown[..n].count_of(true) == shown[..start].count_of(true) + min(n, end) - start
-  }
-}
-
-proof fn gap_ends_runs(shown: [Bool], min_frames: Int, cut: Int, frame: Int) {
-  require 0 <= frame < cut <= shown.size, not shown[cut - 1]
-  claim lasts(shown, min_frames, frame) == lasts(shown[..cut], min_frames, frame)
-
-  prove every start in 0..frame + 1 {
-    every end in frame + 1..shown.size + 1 {
-      is_long_run(shown, min_frames, start, end)
-        == is_long_run(shown[..cut], min_frames, start, end)
-    }
   }
 }

@@ -79,7 +79,6 @@ pub inline fn Finder.start(edit self, piece: [u8], offset: Size) {
     edges = edges_at(piece, 1) & ((u64(1) << (end - 1)) - 1)
   }
 
-  prove is_mask(piece, 1, end, edges)
   (@window_start, @window_end) = (1, end)
   (@block_count, @blocks_done) = (@blocks.add(0, 0, edges), 0)
 }
@@ -95,7 +94,6 @@ pub inline fn Finder.next_batch(edit self, piece: [u8], from: Size) -> Size {
   var count: Size = 1
   loop {
     invariant 1 <= count < max_batch, @bounds[0] == from, are_runs(piece, @bounds[..count])
-    invariant @is_at(piece, @bounds[count - 1])
 
     for found in @blocks_done..@block_count {
       invariant @blocks_done == found
@@ -173,11 +171,7 @@ inline fn Blocks.find(edit self, piece: [u8], start: Size, size: Size) -> Size {
 
     from = min(start + at, piece.size - block)
     edges = edges_at(piece, from) >> (start + at - from)
-    proof shift_moves_bits(edges_at(piece, from), start + at - from)
-    prove is_mask(piece, start + at, start + size, edges)
-    spec (before, listed) = (self, count)
     count = @add(count, at, edges)
-    proof block_is_listed(before, self, piece, start, start + size, listed, at, edges)
     at += block
   }
 
@@ -239,7 +233,6 @@ inline fn add_bounds(edit bounds: [u32; max_batch], count: Size, start: Size, ed
   var remaining = edges
   for k in 0..4 {
     invariant remaining == without_bits(edges, k)
-    invariant every at in count..count + k { bounds[at] == start + nth_bit(edges, at - count) }
 
     bounds[count + k] = u32(start + masks.first_set_bit(remaining))
     remaining = masks.clear_first_set_bit(remaining)

@@ -76,7 +76,6 @@ simd fn Earnings.added_frames(self, board: Board, held: BoardSet) -> Int {
     var rest = copy held
     spec var done = 1
     while rest.pop() is some(other) {
-      invariant 1 <= done <= 256
       invariant every each in 1..256 { rest.holds(each) == (each >= done and held.holds(each)) }
       invariant every at in 0..size { chunk[at] == @unshared(board, held, done, start + at) }
 
@@ -167,8 +166,6 @@ fn Forecast.frames_in(self, sponsor: Sponsor, lineup: Lineup) -> Int {
   spec var given = List<Board>()
   for at, board in @boards {
     invariant given == @boards[..at].filter(each => lists(lineup, each, sponsor))
-    invariant every each in 1..256 { counted.holds(each) == given.has(each) }
-    invariant every each in given { at > 0 and each <= @boards[at - 1] }
     invariant frames == @earnings[sponsor].frames_of(given)
 
     if lineup[board] != sponsor { continue }

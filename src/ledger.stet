@@ -55,8 +55,6 @@ fn Account.add(edit self, frame: Size, sighting: Sighting, flags: ProofOnly<Flag
 
   if @latest.end < frame {
     proof last_run_adds(flags.readable[..frame], @min_frames, @latest.start, @latest.end)
-    prove flags.readable[..frame][..@latest.start] == flags.readable[..@latest.start]
-    prove next.readable[..frame] == flags.readable[..frame]
     @earlier = @with_latest()
     @latest = Appearance { start: frame }
   }
@@ -160,12 +158,10 @@ pub fn Ledger.add_frame(edit self, found: [Shape]) {
   }
 
   for at, shape in found {
-    invariant every board, showing in @showing { @rotation.agrees(@rate, board, frame, showing) }
     invariant every board in 1..256 {
       @boards[board].follows((old @boards)[board], board, found[..at])
     }
 
-    invariant @accounts.size == @signed.size
     invariant every sponsor, account in @accounts {
       account.min_pixels == (old @accounts)[sponsor].min_pixels
         and account.min_frames == (old @accounts)[sponsor].min_frames

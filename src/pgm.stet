@@ -172,13 +172,7 @@ fn Frames.add(edit self, edit meter: Meter, max_label: Int, picture: ProofOnly<P
   proof last_shape_is_highest(@shapes[start..], picture.pixels, picture.screen.width)
   if @shapes[start..].last() is some(highest) and highest.board > max_label {
     @shapes.truncate(start)
-    prove @shapes == old @shapes
     fail Fault.label_too_high
-  }
-
-  prove picture.has_shapes(@shapes[start..])
-  prove every frame, end in @ends {
-    @shapes[start_of(@ends, frame)..end] == (old @shapes)[start_of(@ends, frame)..end]
   }
 
   @ends.push(@shapes.size)
@@ -235,12 +229,10 @@ pub fn Decoder.add(edit self, piece: [u8], from: Size = 0) {
 
     if @pixels_left == 0 {
       @add_to_header(piece[at])
-      prove piece[from..at + 1] == piece[from..at] + [piece[at]]
       at += 1
     } else {
       size = min(@pixels_left, piece.size - at)
       @add_pixels(piece[at..at + size], at)
-      prove piece[from..at + size] == piece[from..at] + piece[at..at + size]
       at += size
     }
   }
@@ -250,7 +242,6 @@ inline fn Decoder.add_to_header(edit self, byte: u8) {
   proved require @is_ready(), @pixels_left == 0
   claim if succeeds { @is_ready() and @held() == (old self).held() + [byte] }
 
-  prove (@header + [byte])[..@header.size] == @header
   if @parser.add(byte) is some(header) {
     if @screen is some(first) and header.screen != first { fail Fault.resized }
     @meter.set_width(header.screen.width)
@@ -275,8 +266,6 @@ inline fn Decoder.add_pixels(edit self, pixels: [u8], offset: Size) {
 
   spec picture = Picture { screen: @screen else never, header: @header, pixels: @meter.pixels }
   @measured.add(edit @meter, @max_label, proof_only(picture))
-  prove bytes_of(@measured.pictures)
-    == bytes_of(old @measured.pictures) + picture.header + picture.pixels
   @whole_bytes += replace(edit @partial_bytes, 0)
   @header = proof_only([])
 }

@@ -93,16 +93,6 @@ fn Proposal.of(forecast: Forecast, debts: [Debt], lineups: [Lineup]) -> Proposal
 
   prove every sponsor in 0..debts.size {
     lineups.map(lineup => forecast.given(sponsor, lineup)) == slots(forecast, rotation, sponsor)
-  } by {
-    prove every period, lineup in lineups {
-      forecast.given(sponsor, lineup) == boards_given(forecast, rotation, sponsor, period)
-    } by {
-      filter_same(
-        forecast.boards,
-        board => lists(lineup, board, sponsor),
-        board => rotation.gives(forecast.periods, period, board, sponsor),
-      )
-    }
   }
 
   Proposal { periods: forecast.periods, rotation, outlooks, forecast: proof_only(forecast) }

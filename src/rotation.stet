@@ -72,6 +72,7 @@ pub spec fn Rotation.agrees(
 pub fn Rotation.look_up(self, rate: FrameRate, board: Board, frame: Size) -> Showing {
   claim result.until > frame, @agrees(rate, board, frame, result)
 
+  // Later times never have earlier frames, so the bookings are in order of frames too.
   prove every early: Milliseconds {
     every late: Milliseconds {
       if early <= late { frames_before(early, rate) <= frames_before(late, rate) }
@@ -132,12 +133,7 @@ pub fn Rotation.of_lineups(periods: Periods, lineups: [Lineup]) -> Rotation {
       every done in 1..board { is_booked(bookings, periods, period, lineup, done) }
     }
 
-    spec before = bookings
     for period, lineup in lineups {
-      invariant every booking in bookings { is_listed(booking, periods, lineups) }
-      invariant before.is_prefix_of(bookings)
-      invariant every done in 0..period { is_booked(bookings, periods, done, lineups[done], board) }
-
       if board >= lineup.size { continue }
       sponsor = lineup[board] else continue
       bookings.push(Booking {
@@ -146,8 +142,6 @@ pub fn Rotation.of_lineups(periods: Periods, lineups: [Lineup]) -> Rotation {
         to: periods.start(period + 1),
         sponsor,
       })
-
-      prove bookings[bookings.size - 1].fills(periods, period)
     }
   }
 

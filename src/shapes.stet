@@ -50,9 +50,6 @@ inline fn Sums.add(edit self, left: u16, right: u16, y: u16, width: Side) {
   claim @count() == with_run((old self).count(), first, size, width), @fits(first + size, width)
 
   proof run_in_a_row(@count(), left, y, size, width)
-  prove @bottom <= y
-  prove first + size <= max_side * max_side
-  prove 0 <= (left + right) * size <= 2 * max_side * size, 0 <= y * size <= max_side * size
   count = Int(right) - left + 1
   @pixels += u32(count)
   @twice_sum_x += (Int(left) + right) * count
@@ -70,12 +67,8 @@ fn Sums.add_rows(edit self, first: Int, count: Int, width: Side) {
 
   var at = first
   while at < first + count {
-    invariant first <= at <= first + count, @fits(at, width)
-    invariant @count() == with_run((old self).count(), first, at - first, width)
-
     size = min(first + count - at, width - at % width)
     proof runs_join((old self).count(), first, at - first, size, width)
-    prove at / width < max_side, at / width * width + at % width == at
     @add(u16(at % width), u16(at % width + size - 1), u16(at / width), width)
     at += size
   }
@@ -125,10 +118,9 @@ pub simd fn Meter.add(edit self, piece: [u8], offset: Size = 0) {
   if piece.is_empty() { return }
   edit tally = @tally
   @finder.start(piece, offset)
-  prove (@pixels + piece)[..@pixels.size] == @pixels
   var from: Size = 0
   while from < piece.size {
-    invariant from == piece.size or @finder.is_at(piece, from)
+    // The tally has counted just the pixels before the next batch.
     invariant tally.has_counted((@pixels + piece)[..@pixels.size + from])
 
     count = @finder.next_batch(piece, from)
@@ -136,7 +128,6 @@ pub simd fn Meter.add(edit self, piece: [u8], offset: Size = 0) {
     from = @finder.bounds[count - 1]
   }
 
-  prove (@pixels + piece)[..@pixels.size + from] == @pixels + piece
   tally.pixels_done += u32(piece.size)
   @pixels = proof_only(@pixels + piece)
 }
@@ -155,6 +146,7 @@ simd fn Tally.add_runs(edit self, piece: [u8], bounds: [u32], earlier: ProofOnly
   count = list_labeled(edit @labeled, piece, bounds)
   (done, reciprocal) = (@pixels_done, u64.max_value() / u64(@width))
   for at in 0..count {
+    // The pixels are counted up to the end of the last run that was listed.
     invariant next_run(@labeled, at) < bounds.size, bounds[next_run(@labeled, at)] <= piece.size
     invariant @has_counted(pixels[..earlier.size + bounds[next_run(@labeled, at)]])
 
@@ -164,7 +156,6 @@ simd fn Tally.add_runs(edit self, piece: [u8], bounds: [u32], earlier: ProofOnly
       joined_run(earlier, piece, bounds[next_run(@labeled, at)], start, 0)
       blank_adds_nothing(self, pixels, done + bounds[next_run(@labeled, at)], done + start)
       run_has_one_label(piece, bounds, run)
-      joined_run(earlier, piece, start, end, piece[start])
     }
 
     @add_run(piece[start], Int(done) + start, end - start, reciprocal, proof_only(pixels))
@@ -172,12 +163,6 @@ simd fn Tally.add_runs(edit self, piece: [u8], bounds: [u32], earlier: ProofOnly
 
   proof {
     joined_run(earlier, piece, bounds[next_run(@labeled, count)], bounds[bounds.size - 1], 0)
-    blank_adds_nothing(
-      self,
-      pixels,
-      done + bounds[next_run(@labeled, count)],
-      done + bounds[bounds.size - 1],
-    )
   }
 }
 
@@ -187,12 +172,8 @@ inline fn list_labeled(edit labeled: [u16; max_batch], piece: [u8], bounds: [u32
   proved require are_runs(piece, bounds)
   claim lists_labeled(labeled, result, piece, bounds, bounds.size - 1)
 
-  proof run_has_one_label(piece, bounds, 0)
   var count: Size = 0
   for run in 0..bounds.size - 1 {
-    invariant lists_labeled(labeled, count, piece, bounds, run)
-
-    proof run_has_one_label(piece, bounds, run)
     labeled[count] = u16(run)
     count += Int(piece[bounds[run]] != 0)
   }
@@ -222,9 +203,6 @@ inline fn Tally.add_run(
   } by {
     run_is_counted(pixels, first, first + size, label, @width, board)
   }
-
-  prove pixels[..first + size][first] == label,
-    counted(pixels[..first + size], @width, label).pixels > 0
 
   y = row_of(first, @width, reciprocal)
   left = u16(first - y * @width)

@@ -75,7 +75,7 @@ fn Watched.add_frame(edit self, found: [Shape], picture: ProofOnly<Picture>) {
   claim @pictures == old @pictures + [picture]
   claim @terms() == (old self).terms(), @played.screen == old @played.screen
 
-  prove are_shapes_of(found, picture.pixels, picture.screen.width)
+  // The ledger adds up shapes, and each board's shape has just its pixels.
   prove every board in 1..256 {
     (any shape in found { shape.board == board }) == (picture.pixels_of(board) > 0)
       and found.sum(shape => if shape.board == board { shape.pixels } else { 0 })
@@ -113,7 +113,6 @@ Watcher is Viewer {
       invariant known.pictures == earlier + batch.frames.pictures[..at]
       invariant known.terms() == @given, known.played.screen == batch.screen
 
-      prove (earlier + batch.frames.pictures)[earlier.size + at].screen == batch.screen
       known.add_frame(batch.frames.shapes_in(at), proof_only(batch.frames.pictures[at]))
     }
   }

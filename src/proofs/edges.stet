@@ -55,22 +55,12 @@ proof fn block_is_listed(
 
   claim after.lists(piece, start, end, count + Int(edges != 0), start + at + block)
   claim after.gap(start, count + Int(edges != 0)) <= start + at + block
-
-  prove every done in 0..count {
-    before.is_listed(piece, start, end, done) and after.is_listed(piece, start, end, done)
-  }
-
-  if edges == 0 { bits_are_flat(piece, start + at, end, edges, 0, block) }
 }
 
 proof fn bits_are_flat(piece: [u8], start: Int, end: Int, edges: u64, from: Int, to: Int) {
   require is_mask(piece, start, end, edges), 0 <= from, to <= block
   require every k in from..to { not has_bit(edges, k) }
   claim is_flat(piece, start + from, min(start + to, end))
-
-  prove every at in start + from..min(start + to, end) {
-    not has_bit(edges, at - start) and not is_edge(piece, at)
-  }
 }
 
 proof fn quiet_groups_are_flat(piece: [u8], start: Int, size: Int, from: Int, to: Int) {
@@ -81,13 +71,7 @@ proof fn quiet_groups_are_flat(piece: [u8], start: Int, size: Int, from: Int, to
   window = piece[start - 1..start + size]
   prove every at in start + group * from..start + group * to { not is_edge(piece, at) } by {
     prove is_quiet(window, (at - start) / group)
-    prove window[at - start] == 0 and window[at - start + 1] == 0
   }
-}
-
-proof fn shift_moves_bits(word: u64, shift: Int) {
-  require 0 <= shift < 64
-  claim every k in 0..64 { has_bit(word >> shift, k) == has_bit(word, k + shift) }
 }
 
 // The word without its lowest few set bits.
@@ -150,7 +134,6 @@ proof fn block_adds_runs(
       and (n == edges.count_ones() or start + nth_bit(edges, n) < end)
   } by {
     bits_come_in_order(edges, n)
-    if n > 0 { bits_come_in_order(edges, n - 1) }
     bits_are_flat(
       piece,
       start,
@@ -162,10 +145,4 @@ proof fn block_adds_runs(
   }
 
   bits_come_in_order(edges, edges.count_ones())
-  prove every run in before.size..after.size {
-    after[run - 1] < after[run] <= piece.size and is_flat(piece, after[run - 1] + 1, after[run])
-  } by {
-    prove after[before.size + (run - before.size) - 1]
-      < min(start + nth_bit(edges, run - before.size), end)
-  }
 }

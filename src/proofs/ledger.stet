@@ -56,7 +56,6 @@ proof fn frame_starts_blank(
   before = flags_of(frames, rate, rotation, sponsor, account.min_pixels)
   after = flags_of(frames + [[]], rate, rotation, sponsor, account.min_pixels)
   prove after.visible == before.visible + [false]
-  prove after.readable == before.readable + [false]
   prove after.readable[..account.latest.start] == before.readable[..account.latest.start]
 }
 

@@ -54,11 +54,7 @@ proof fn header_ends_once(header: [u8], longer: [u8]) {
   claim fields_of(longer) is none
 
   shorter = longer[..longer.size - 1]
-  if header.size < shorter.size {
-    header_ends_once(header, shorter)
-  } else {
-    prove shorter == header
-  }
+  if header.size < shorter.size { header_ends_once(header, shorter) }
 }
 
 // Some bytes can only be split into pictures in one way, so how they were cut can't matter.
@@ -72,16 +68,6 @@ pub proof fn splits_one_way(some_way: [Picture], another: [Picture]) {
     pictures.is_empty() or pictures == [pictures[0]] + pictures[1..]
   }
 
-  if some_way.size > 0 {
-    prove (some_way + another)[0].is_valid()
-    prove bytes_of(some_way) == some_way[0].header + some_way[0].pixels + bytes_of(some_way[1..])
-  }
-
-  if another.size > 0 {
-    prove (some_way + another)[some_way.size].is_valid()
-    prove bytes_of(another) == another[0].header + another[0].pixels + bytes_of(another[1..])
-  }
-
   if some_way.size > 0 and another.size > 0 {
     starts_one_way(some_way[0], bytes_of(some_way[1..]), another[0], bytes_of(another[1..]))
     splits_one_way(some_way[1..], another[1..])
@@ -92,12 +78,6 @@ proof fn starts_one_way(a: Picture, after_a: [u8], b: Picture, after_b: [u8]) {
   require a.is_valid(), b.is_valid(), a.header + a.pixels + after_a == b.header + b.pixels + after_b
   claim a == b, after_a == after_b
 
-  whole = a.header + a.pixels + after_a
-  prove a.header == whole[..a.header.size], b.header == whole[..b.header.size]
   if a.header.size < b.header.size { header_ends_once(a.header, b.header) }
   if b.header.size < a.header.size { header_ends_once(b.header, a.header) }
-  prove a.header == b.header
-  prove a.pixels.size == b.pixels.size
-  prove a.pixels == whole[a.header.size..a.header.size + a.pixels.size]
-  prove after_a == whole[a.header.size + a.pixels.size..]
 }

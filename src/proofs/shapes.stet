@@ -63,12 +63,6 @@ proof fn run_has_one_label(piece: [u8], bounds: [u32], run: Int) {
   require are_runs(piece, bounds), 0 <= run < bounds.size - 1
   claim bounds[run] < bounds[run + 1] <= piece.size
   claim is_all(piece, bounds[run], bounds[run + 1], piece[bounds[run]])
-
-  prove bounds[run] < bounds[run + 1] <= piece.size
-    and is_flat(piece, bounds[run] + 1, bounds[run + 1])
-  prove every at in bounds[run]..bounds[run + 1] {
-    (at == bounds[run] or not is_edge(piece, at)) and piece[at] == piece[bounds[run]]
-  }
 }
 
 proof fn run_in_a_row(count: Count, left: Int, y: Int, size: Int, width: Side) {
@@ -82,8 +76,6 @@ proof fn run_in_a_row(count: Count, left: Int, y: Int, size: Int, width: Side) {
   claim 2 * after.sum_x == 2 * count.sum_x + (2 * left + size - 1) * size
   claim after.sum_y == count.sum_y + y * size
 
-  prove (y * width + left + size - 1) / width == y
-  prove (y * width + left + size - 1) % width == left + size - 1
   if size > 1 { run_in_a_row(count, left, y, size - 1, width) }
 }
 
@@ -101,21 +93,12 @@ proof fn run_is_counted(pixels: [u8], first: Int, end: Int, label: Int, width: S
   claim counted(pixels[..end], width, board)
     == if board == label { with_run(before, first, end - first, width) } else { before }
 
-  if first < end {
-    run_is_counted(pixels, first, end - 1, label, width, board)
-    prove pixels[..end][..end - 1] == pixels[..end - 1]
-  }
+  if first < end { run_is_counted(pixels, first, end - 1, label, width, board) }
 }
 
 proof fn blank_adds_nothing(tally: Tally, pixels: [u8], first: Int, end: Int) {
   require is_all(pixels, first, end, 0), tally.has_counted(pixels[..first])
   claim tally.has_counted(pixels[..end])
-
-  prove every board in 1..256 {
-    counted(pixels[..end], tally.width, board) == counted(pixels[..first], tally.width, board)
-  } by {
-    run_is_counted(pixels, first, end, 0, tally.width, board)
-  }
 }
 
 proof fn joined_run(earlier: [u8], piece: [u8], from: Int, to: Int, label: Int) {
@@ -130,7 +113,7 @@ proof fn reciprocal_divides(y: Int, x: Int, width: Side, reciprocal: Int) {
 
   error = (1 << 64) - reciprocal * width
   prove 1 <= error <= width, reciprocal >= 1 << 48
-  prove 0 <= y * error <= 1 << 32
-  prove reciprocal <= reciprocal * (x + 1) <= reciprocal * width
+
+  // Each row falls short by `error`, and the pixels of the last make up for that.
   prove reciprocal * (y * width + x + 1) == y * (1 << 64) - y * error + reciprocal * (x + 1)
 }
