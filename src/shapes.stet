@@ -144,7 +144,8 @@ simd fn Tally.add_runs(edit self, piece: [u8], bounds: [u32], earlier: ProofOnly
     @has_counted(pixels[..earlier.size + bounds[bounds.size - 1]])
 
   count = list_labeled(edit @labeled, piece, bounds)
-  (done, reciprocal) = (@pixels_done, u64.max_value() / u64(@width))
+  (width, done) = (@width, @pixels_done)
+  reciprocal = u64.max_value() / u64(width)
   for at in 0..count {
     // The pixels are counted up to the end of the last run that was listed.
     invariant next_run(@labeled, at) < bounds.size, bounds[next_run(@labeled, at)] <= piece.size
@@ -158,7 +159,7 @@ simd fn Tally.add_runs(edit self, piece: [u8], bounds: [u32], earlier: ProofOnly
       run_has_one_label(piece, bounds, run)
     }
 
-    @add_run(piece[start], Int(done) + start, end - start, reciprocal, proof_only(pixels))
+    @add_run(piece[start], Int(done) + start, end - start, width, reciprocal, proof_only(pixels))
   }
 
   proof {
@@ -185,7 +186,8 @@ inline fn Tally.add_run(
   edit self,
   label: u8,
   first: Int,
-  size: Int,
+  size: u32,
+  width: Side,
   reciprocal: u64,
   pixels: ProofOnly<List<u8>>,
 ) {
@@ -193,7 +195,9 @@ inline fn Tally.add_run(
     size > 0,
     is_all(pixels, first, first + size, label),
     pixels.size <= @width * max_side
-  proved require reciprocal == u64.max_value() / @width, @has_counted(pixels[..first])
+  proved require width == @width,
+    reciprocal == u64.max_value() / width,
+    @has_counted(pixels[..first])
   claim @has_counted(pixels[..first + size])
 
   prove every board in 1..256 {
@@ -204,14 +208,14 @@ inline fn Tally.add_run(
     run_is_counted(pixels, first, first + size, label, @width, board)
   }
 
-  y = row_of(first, @width, reciprocal)
-  left = u16(first - y * @width)
+  y = row_of(first, width, reciprocal)
+  left = u16(first - y * width)
   right = Int(left) + size - 1
   @is_seen[label] = 1
-  if 0 <= right < @width {
-    @by_label[label].add(left, u16(right), y, @width)
+  if 0 <= right < width {
+    @by_label[label].add(left, u16(right), y, width)
   } else {
-    @by_label[label].add_rows(first, size, @width)
+    @by_label[label].add_rows(first, size, width)
   }
 }
 
