@@ -22,6 +22,7 @@
 - Earned seconds are rounded down to the millisecond.
 - All of a board's pixels in a frame count as one shape, even if a player splits it.
 - Sponsors' names match whatever their case, but accents count. A sponsor in the rotation must have a contract.
+- A CSV file's separator is the one that splits its header into the right columns: a comma, a semicolon, a tab or a bar.
 - A board with no row in the rotation earns for nobody. Every board that was seen may be proposed.
 - If the rotation runs past the last frame, the report says so, and counts only what was filmed.
 - When there isn't enough for all, the plan puts the next match's own promises before make-up time.

@@ -46,15 +46,27 @@ Both are UTF-8 CSV, with commas and decimal points, or with semicolons and decim
 [NOTES.md](NOTES.md) has the finer rules and the open questions.
 
 ## What's proved
-- Minimums and times convert to pixels and frames exactly. Frames convert to seconds by rounding down, and a shortfall is exactly what those seconds leave of the promise.
-- No rotation, whether read or proposed, books a board twice at any moment.
-- In a plain version of the totals, given each board's pixel count in each frame, a sponsor earns exactly the frames of its appearances that meet both minimums. Each counts once, however many boards show the sponsor. **The program doesn't run that version,** and is only tested against it.
+These are about the code that runs, from the frames' bytes to the cells of the report's tables. The rules are defined in [src/counting.stet](src/counting.stet) and [src/earning.stet](src/earning.stet).
+
+- **Every frame counts once, in order,** from a pipe or a file, however it's cut into pieces and shared among cores. This supposes that the file doesn't change while it's read.
+- **Damaged frames never become a report.** Input that gets one is nothing but whole frames, with well-formed headers and no label above their largest. That they're all of one size is proved within each span of a file, and checked at run time between spans.
+- **Each board's pixel count, bounds and coordinate sums** in a frame are what counting one pixel at a time gives, and measuring can't overflow. A frame lists just the boards that have pixels, each once, and their bounds lie on the screen. The report's Frames and Pixels for each board add those up exactly.
+- **A sponsor earns exactly the frames of its appearances that meet both minimums,** going by the pixels and by what the rotation has on each board in each frame. A frame counts once, however many boards show the sponsor, so it never earns more frames than there were. Its other frames on screen are counted as too small or too short.
+- **Rounding never hides a shortfall.** Minimums and times convert to pixels and frames exactly. Earned is those frames' time, rounded down, and Shortfall is what that leaves of the promise.
+- **Nor does a plan.** Owed is the promise plus the shortfall, and Uncovered is what the Forecast leaves of that. The report has a note if any is uncovered.
+- **The Forecast is for just the slots of the rotation that's printed or saved,** and counts a frame once however many of a sponsor's boards have it. Finding the frames in which each board would have earned is only tested.
+- **No rotation, whether read or proposed, books a board twice** at any moment.
+
+The proofs are about runs that finish. Only measuring a frame's pixels is proved never to panic, and other indexes and sums are checked at run time.
 
 ## What's only tested
-- The program's totals, which it keeps as the frames arrive, match that plain version's. So do those of a whole 90-minute match in the built program, against Python.
-- The vector code's counts, bounds and sums match a plain version: in generated tests, and in the built program against Python.
-- The forecast and the plan match plain versions, slot for slot. The forecast is also tested against replays, and the planner covers the debts in sample matches with a tenth to spare.
-- Reading frames and CSV, refusing damaged input, finding where a slot's frames end, areas, closeness, and writing the report and the proposal.
+- That valid input is accepted, which fault is named for damaged input, and the command line.
+- Reading the contracts and the rotation from CSV, and refusing mistakes in them. The proofs start from what was read.
+- Turning the figures into text: laying out the tables, the rows of `measure`, and writing and saving the proposal's CSV, which has to read back as the same rotation.
+- The report's other columns: Widest, Tallest, Area, Closeness, Appearances, Slots, a sponsor's Pixels, and the seconds under Too small and Too short. Most are compared with a plain version.
+- Which frames each board would have earned in, and the plan, which match plain versions slot for slot. The forecast is also tested against replays, and the planner covers the debts in sample matches with a tenth to spare.
+
+Whole reports are also compared with a separate model, and the built program with Python, on the largest frame and a 90-minute match.
 
 ## Speed
 These are whole reports, with their proposals, for 24 boards and 15 sponsors at 30 fps. They're from four cores of a Xeon with AVX-512, with the files cached.
