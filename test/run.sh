@@ -27,3 +27,12 @@ expect_text err 'no such file or folder'
 
 expect_exit 0 "$PROGRAM" --help
 expect_text out usage
+
+# The frames are never replaced by the proposal, even if only the shell knows their file's name.
+printf 'sponsor,promised_seconds,min_area_percent,min_seconds\nA,1,0,0\n' > contracts.csv
+printf 'board,from_seconds,to_seconds,sponsor\n7,0,1,A\n' > rotation.csv
+report() { "$PROGRAM" report - --fps 1 --contracts contracts.csv --rotation rotation.csv "$@"; }
+
+cp frame.pgm match.pgm
+expect_exit 2 report --out match.pgm < match.pgm
+cmp frame.pgm match.pgm
