@@ -1,5 +1,7 @@
 // These tests run the real main on a simulated machine.
-import server/scenarios { CommandResult, check_all_or_nothing, read_file, run_command, write_file }
+import server/scenarios {
+  CommandResult, check_all_or_nothing, read_file, read_file_bytes, run_command, write_file,
+}
 
 fn with_tool(scene: fn()) { scenarios.run(main, autostart: false, scene) }
 
@@ -239,6 +241,30 @@ test "the proposal never replaces an input" with scenarios {
     outcome = run_command("{report_command} --out {name}")
     expect outcome.exit_code == 2 and outcome.stderr.contains("--out is one of the inputs")
     expect read_file(name.trim_prefix("./")) == before
+  })
+}
+
+// Whichever file the frames came from, and however they got here, it may be the only copy.
+test "the proposal replaces any file but one of frames" (width: Few, label: u8) with scenarios {
+  source = each("match.pgm", "-")
+  gap = each(" ", "\n", "# camera 2\n")
+  footage = concat(["P5{gap}{width + 1} 1 255\n", List.filled(width + 1, label)])
+  command = "{report_command.replace("match.pgm", source)} --out"
+  with_match(() => {
+    write_file("match.pgm", footage)
+    write_file("last_match.pgm", footage)
+    for name in ["match.pgm", "last_match.pgm"] {
+      outcome = run_command("{command} {name}", input: footage)
+      expect (outcome.exit_code, outcome.stdout) == (2, "")
+      expect read_file_bytes(name) == footage
+    }
+
+    expect run_command("{command} new.csv", input: footage).exit_code == 0
+    for stale in ["", "P", shown] {
+      write_file("next.csv", stale)
+      expect run_command("{command} next.csv", input: footage).exit_code == 0
+      expect read_file("next.csv") == read_file("new.csv")
+    }
   })
 }
 
