@@ -27,5 +27,5 @@
 - If the rotation runs past the last frame, the report says so, and counts only what was filmed.
 - When there isn't enough for all, the plan puts the next match's own promises before make-up time.
 - Spare slots are shared out as a margin. A slot that would add nothing for anyone is left out of the proposal.
-- `--out` may not be one of the input files that the command names.
+- `--out` may not be one of the input files that the command names, or any file that begins as frames do, with `P5`. The file behind any other pipe, such as compressed frames, can't be recognized.
 - `measure` prints as it reads, so the rows before a damaged frame are printed, and then it fails.

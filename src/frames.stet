@@ -91,6 +91,13 @@ pub fn fold<V: Viewer>(path: Path?, take viewer: V) -> V {
   done.viewer
 }
 
+// Whether this is a file that begins as frames do. A pipe or a terminal is left unread.
+pub fn are_in(path: Path) -> Bool {
+  if io.stat(path)?.kind != :file { return false }
+  file = io.open(path) catch io.Error { reason: :denied, .. } { return false }  // It's no input.
+  file.read_exact(0, 2) == "P5".bytes
+}
+
 // What a decoder made of the input from `start` to `end`. A fault comes after all of the frames.
 type Decoded { start: Int, end: Int, screen: Screen?, frames: Frames, fault: Fault? }
   claim @end - @start == bytes_of(@frames.pictures).size

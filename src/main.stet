@@ -101,6 +101,11 @@ fn refuse_to_overwrite(out: cli.File, inputs: [cli.File?]) {
       fail cli.invalid("sponsor-board", "--out is one of the inputs")
     }
   }
+
+  // Frames that are piped or redirected have no name to compare.
+  if frames.are_in(out.path()) {
+    fail cli.invalid("sponsor-board", "--out is a file of frames")
+  }
 }
 
 fn read_sheet<T: Owned>(file: cli.File, parse: fn([u8]) -> T fails sheets.Invalid) -> T {
