@@ -277,6 +277,33 @@ test "the report says what a plan can't cover" with scenarios {
   })
 }
 
+// Board 1 fills the screen in every frame.
+fn report_on_still(frame_count: Int, contract_rows: Str, rotation_rows: Str, options: Str) -> Text {
+  write_file("match.pgm", "P5 1 1 255\n\u{1}".repeat(frame_count))
+  write_file("contracts.csv", "{signed.lines()[0]}\n{contract_rows}")
+  write_file("rotation.csv", "{shown.lines()[0]}\n{rotation_rows}")
+  outcome = run_command(report_command.replace("--fps 1", options))
+  expect (outcome.exit_code, outcome.stderr) == (0, "")
+  outcome.stdout
+}
+
+test "a last slot that's shorter than a sponsor's minimum covers nothing" with scenarios {
+  with_tool(() => {
+    stdout = report_on_still(40, "A,20,0,1\nB,4,0,15", "1,0,20,A\n1,20,40,B", "--fps 1")
+    expect row_of(stdout, "Next match", 1) == ["B", "4.000", "0", "0.000", "4.000"]
+    expect stdout.ends_with("\n1,0,30,A\n1,30,40,A\n")
+  })
+}
+
+// The two slots have two frames and one, and each frame lasts two seconds.
+test "a slot covers no more time than its frames last" with scenarios {
+  with_tool(() => {
+    stdout = report_on_still(3, "A,3,0,0\nB,1.5,0,0", "1,0,6,A", "--fps 0.5 --slot 3")
+    expect row_of(stdout, "Next match", 0) == ["A", "3.000", "1", "4.000", "0.000"]
+    expect row_of(stdout, "Next match", 1) == ["B", "3.000", "1", "2.000", "1.000"]
+  })
+}
+
 test "a match that's too long for a rotation's times is refused" with scenarios {
   with_match(() => {
     write_file("match.pgm", "P5 1 1 255\n\0".repeat(1001))
