@@ -1,8 +1,9 @@
+import sim
 import ./contracts { Percent }
 import ./exposure { Match }
-import ./helpers { contract, film, forecast_from, measure }
+import ./helpers { any_contracts, any_frames, contract, film, forecast_from, ledger_of, measure }
 import ./rotation { Rotation }
-import ./timing { Seconds }
+import ./timing { FrameRate, Seconds, duration }
 
 // Gives the boards to sponsor 0.
 fn lineup_of(boards: [Int]) -> Lineup {
@@ -56,4 +57,29 @@ test "a forecast is never above the mean of replays, and equals it with no durat
 
   expected = forecast_from(measure(frames), 1, periods, [terms]).expected(0, lineups)
   if min_seconds <= 1 { expect expected == earned / 3 } else { expect expected <= earned / 3 }
+}
+
+// This doesn't say how a slot is valued. The ledger judges it, in the best match there could be.
+test "a forecast is never above what its slots earn on boards that never leave the screen" (
+  count: u8,
+) {
+  rate = FrameRate.units(sim.one_of([250, 500, 1000, 2997, 7500, 29_970]))
+  best = measure(List<Text>.filled(1 + Int(count) / 2, "1111122222"))
+  periods = Periods { match_length: duration(best.size, rate), length: 1000 * (1 + Sim.below(4)) }
+  signed = any_contracts(2)
+  lineups = List.filled_by(periods.count(), _ => {
+    Lineup.filled_by(3, board => if board == 0 { none } else { sim.one_of<Sponsor?>([0, 1, none]) })
+  })
+
+  replay = ledger_of(best, rate, Rotation.of_lineups(periods, lineups), signed)
+  for sponsor, terms in signed {
+    usual = forecast_from(any_frames([1, 2], best.size), rate, periods, signed)
+    expect usual.expected(sponsor, lineups) <= replay.earned(sponsor)
+
+    // With no duration minimum, all it may lose of that match is a millisecond for each period.
+    lost =
+      replay.earned(sponsor) - forecast_from(best, rate, periods, signed).expected(sponsor, lineups)
+    expect lost >= 0
+    if terms.min_seconds == 0 { expect lost <= periods.count() }
+  }
 }
