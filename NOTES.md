@@ -25,6 +25,7 @@
 - A CSV file's separator is the one that splits its header into the right columns: a comma, a semicolon, a tab or a bar.
 - A board with no row in the rotation earns for nobody. Every board that was seen may be proposed.
 - If the rotation runs past the last frame, the report says so, and counts only what was filmed.
+- In the forecast, a slot lasts as long as its own frames do. It's worth nothing to a sponsor whose duration minimum takes more frames than it has, as can happen at the end of the match.
 - When there isn't enough for all, the plan puts the next match's own promises before make-up time.
 - Spare slots are shared out as a margin. A slot that would add nothing for anyone is left out of the proposal.
 - `--out` may not be one of the input files that the command names, or any file that begins as frames do, with `P5`. The file behind any other pipe, such as compressed frames, can't be recognized.

@@ -1,15 +1,15 @@
 // Estimates what boards would earn a sponsor in the next match.
 //
 // The camera is expected to favor the same boards as in this match, but not at the same minutes. So
-// a set of boards earns, in any period, the share of this whole match in which it would have
-// earned.
+// a set of boards earns, of any period's frames, the share of this whole match in which it would
+// have earned. It earns nothing in a period that's too short for an appearance.
 part proofs/forecast
 
 import ./board_sets { BoardSet }
 import ./contracts { Sponsor }
 import ./rotation { Lineup, lists }
 import ./shapes { Board }
-import ./timing { Periods }
+import ./timing { FrameRate, Periods, duration }
 
 // The frames of this match in which each board would have earned for one sponsor. Their order
 // doesn't matter, so one bit stands for many frames in which just the same boards would have.
@@ -113,10 +113,15 @@ simd fn Earnings.added_frames(self, board: Board, held: BoardSet) -> Int {
 
 pub data Forecast {
   periods: Periods,
+  rate: FrameRate,
   frame_count: Size,
   boards: List<Board>,       // that were ever on screen, in order
   earnings: List<Earnings>,  // by sponsor
-} where frame_count > 0 and every at in 1..boards.size { boards[at - 1] < boards[at] }
+  min_frames: List<Size>,    // likewise
+}
+  where frame_count > 0
+    and min_frames.size == earnings.size
+    and every at in 1..boards.size { boards[at - 1] < boards[at] }
 
 // The frames that a board adds to what the sponsor's other boards would earn.
 pub fn Forecast.added_frames(self, sponsor: Sponsor, board: Board, held: BoardSet) -> Int {
@@ -127,12 +132,28 @@ pub fn Forecast.frames_alone(self, sponsor: Sponsor, board: Board) -> Int {
   @added_frames(sponsor, board, BoardSet {})
 }
 
+// The milliseconds that the period would earn the sponsor on a board that never left the screen.
+spec fn Forecast.best_time(self, sponsor: Sponsor, period: Int) -> Int {
+  require sponsor < @min_frames.size
+
+  frames = @periods.exact_frames(period, @rate)
+  if frames < @min_frames[sponsor] { 0 } else { frames * 1000 * 1000 / @rate.units }
+}
+
+pub fn Forecast.usable_time(self, sponsor: Sponsor, period: Size) -> Int {
+  require sponsor < @min_frames.size
+  claim result == @best_time(sponsor, period)
+
+  frames = @periods.frames_in(period, @rate)
+  if frames < @min_frames[sponsor] { 0 } else { duration(frames, @rate) }
+}
+
 // The milliseconds that the sponsor can expect from these boards in each period, rounded down.
 pub spec fn Forecast.worth(self, sponsor: Sponsor, boards: [List<Board>]) -> Int {
   require sponsor < @earnings.size, @frame_count > 0, boards.size <= @periods.count()
 
   range_list(0, boards.size).sum(period => {
-    @periods.exact_length(period) * @earnings[sponsor].frames_of(boards[period])
+    @best_time(sponsor, period) * @earnings[sponsor].frames_of(boards[period])
   }) / @frame_count
 }
 
@@ -149,10 +170,10 @@ pub fn Forecast.expected(self, sponsor: Sponsor, lineups: [Lineup]) -> Int {
   var total = 0
   for period, lineup in lineups {
     invariant total == range_list(0, period).sum(done => {
-      @periods.exact_length(done) * @earnings[sponsor].frames_of(given[done])
+      @best_time(sponsor, done) * @earnings[sponsor].frames_of(given[done])
     })
 
-    total += @periods.length_of(period) * @frames_in(sponsor, lineup)
+    total += @usable_time(sponsor, period) * @frames_in(sponsor, lineup)
   }
 
   total / @frame_count

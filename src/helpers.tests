@@ -50,7 +50,7 @@ pub fn forecast_from(
 ) -> Forecast {
   var surveyed = Survey.new(screen, rate, periods.length, signed)
   for found in frames { surveyed.add_frame(found) }
-  surveyed.into_forecast(periods)
+  surveyed.into_forecast(periods, signed)
 }
 
 // Some of these boards come and go, and change their sizes now and then.

@@ -42,7 +42,7 @@ fn print_report(source: cli.FileOrDash, options: Options) {
       and terms.rate == options.fps
       and terms.slot_length == options.slot * 1000
       and identical(out, options.out)
-      and proposed.forecast == watched.surveyed.into_forecast(proposed.periods)
+      and proposed.forecast == watched.surveyed.into_forecast(proposed.periods, terms.signed)
   }
 
   claim before watching.watch(_, terms) {

@@ -390,6 +390,7 @@ fn plain_forecast(sizes: Sizes, deal: Deal, sponsor: Int, saved: Str) -> Int {
   var total = 0
   match_length = sizes.size * 1000 / 3
   for second in 0..match_length.ceil_div(1000) {
+    if sizes.size - 3 * second < deal.min_frames { continue }
     var earns = List.filled(sizes.size, false)
     for board in 1..=2 {
       if not saved.lines()

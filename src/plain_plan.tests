@@ -7,7 +7,7 @@ import ./footage { Footage }
 import ./needs { Debt }
 import ./rotation { Lineup }
 import ./shapes { Board }
-import ./timing { FrameRate, Periods, frames_before }
+import ./timing { FrameRate, Periods, duration, frames_before }
 
 // The frames of this match in which one board would have earned for a sponsor, and their count.
 pub data Earning { frames: BitSet, count: Size }
@@ -17,6 +17,7 @@ pub type Forecast {
   pub readonly frame_count: Size,
   pub readonly boards: List<Board>,
   earning: List<List<Earning>>,  // by sponsor, and then by board number
+  times: List<List<Int>>,        // by sponsor, and then by period
 }
 
 pub fn Forecast.new(
@@ -35,7 +36,18 @@ pub fn Forecast.new(
     by_board
   })
 
-  Forecast { periods, frame_count: filmed.frame_count, boards, earning }
+  times = signed.map(contract => {
+    List.filled_by(periods.count(), period => time_if_always_seen(rate, periods, contract, period))
+  })
+
+  Forecast { periods, frame_count: filmed.frame_count, boards, earning, times }
+}
+
+fn time_if_always_seen(rate: FrameRate, periods: Periods, contract: Contract, period: Size) -> Int {
+  frames =
+    frames_before(periods.start(period + 1), rate) - frames_before(periods.start(period), rate)
+  time = duration(frames, rate)
+  if time >= contract.min_seconds.units { time } else { 0 }
 }
 
 pub fn Forecast.alone(self, sponsor: Sponsor, board: Board) -> read Earning {
@@ -56,7 +68,7 @@ pub fn Forecast.lineup_frames(self, sponsor: Sponsor, lineup: Lineup) -> BitSet 
 pub fn Forecast.expected(self, sponsor: Sponsor, lineups: [Lineup]) -> Int {
   var total = 0
   for period, lineup in lineups {
-    total += @periods.length_of(period) * @lineup_frames(sponsor, lineup).count()
+    total += @times[sponsor][period] * @lineup_frames(sponsor, lineup).count()
   }
 
   total / @frame_count
@@ -158,18 +170,18 @@ fn Search.settle(edit self) {
 
 // Takes back each of the period's slots in turn, and gives it out again.
 fn Search.improve(edit self, period: Size) {
-  length = @forecast.periods.length_of(period)
+  lengths = @forecast.times.map(by_period => by_period[period])
   var earning =
     List.filled_by(@debts.size, sponsor => @forecast.lineup_frames(sponsor, @lineups[period]))
   for board in @forecast.boards {
     holder = @lineups[period][board].take()
     if holder is some(sponsor) {
       rest = @forecast.lineup_frames(sponsor, @lineups[period])
-      @scaled_times[sponsor] -= length * (earning[sponsor].count() - rest.count())
+      @scaled_times[sponsor] -= lengths[sponsor] * (earning[sponsor].count() - rest.count())
       earning[sponsor] = rest
     }
 
-    (winner, gain) = @most_helped(board, length, earning, holder) else continue
+    (winner, gain) = @most_helped(board, lengths, earning, holder) else continue
     @lineups[period][board] = winner
     @scaled_times[winner] += gain
     earning[winner].add_all(@forecast.alone(winner, board).frames)
@@ -181,7 +193,7 @@ fn Search.improve(edit self, period: Size) {
 fn Search.most_helped(
   self,
   board: Board,
-  length: Int,
+  lengths: [Int],
   earning: [BitSet],
   holder: Sponsor?,
 ) -> (Sponsor, Int)? {
@@ -193,9 +205,9 @@ fn Search.most_helped(
 
     // Finding the overlap with the sponsor's other boards is most of the work, and can only lower
     // the relief.
-    if need.minus(@need(sponsor, length * alone.count)) <= most { continue }
+    if need.minus(@need(sponsor, lengths[sponsor] * alone.count)) <= most { continue }
 
-    gain = length * (alone.count - alone.frames.count_shared(earning[sponsor]))
+    gain = lengths[sponsor] * (alone.count - alone.frames.count_shared(earning[sponsor]))
     relief = need.minus(@need(sponsor, gain))
     if relief > most { (winner, most) = ((sponsor, gain), relief) }
   }

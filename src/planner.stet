@@ -22,12 +22,12 @@ fn Standing.new(debt: Debt, scaled_time: Int, frame_count: Int) -> Standing {
   Standing { debt, scaled_time, expected, ceiling: debt.ceiling(expected) }
 }
 
-// A sponsor's boards in one period, and the boards whose gains are exact for it.
-data Holding { boards: BoardSet = BoardSet {}, exact: BoardSet = BoardSet {} }
+// A sponsor's usable time and boards in one period, and the boards whose gains are exact for it.
+data Holding { time: Int, boards: BoardSet = BoardSet {}, exact: BoardSet = BoardSet {} }
 
 // Few slots change hands after the first pass, so what a board would add for a sponsor is kept.
 type Period {
-  length: Int,
+  most_time: Int,  // that any sponsor can use
   lineup: Lineup,
   holdings: List<Holding>,  // by sponsor
   // At least the frames that a board adds to a sponsor's others, by the board's place in the
@@ -57,11 +57,14 @@ fn Search.new(forecast: Forecast, sponsors: Size) -> Search {
     List.filled_by(sponsors, sponsor => u32(forecast.frames_alone(sponsor, board)))
   })
 
-  periods = List.filled_by(forecast.periods.count(), period => Period {
-    length: forecast.periods.length_of(period),
-    lineup: Lineup.filled((forecast.boards.last() else 0) + 1, none),
-    holdings: List.filled(sponsors, Holding {}),
-    gains: frames_alone,
+  periods = List.filled_by(forecast.periods.count(), period => {
+    times = List.filled_by(sponsors, sponsor => forecast.usable_time(sponsor, period))
+    Period {
+      most_time: times.max() else 0,
+      lineup: Lineup.filled((forecast.boards.last() else 0) + 1, none),
+      holdings: times.map(time => Holding { time }),
+      gains: frames_alone,
+    }
   })
 
   empty = Standing.new(Debt { promised: 0, shortfall: 0 }, 0, forecast.frame_count)
@@ -99,7 +102,7 @@ inline fn Search.improve(edit self, period: Size, place: Size) -> Bool {
   }
 
   count = @standings.size
-  time_per_frame = F64(@periods[period].length) / F64(@forecast.frame_count)
+  time_per_frame = F64(@periods[period].most_time) / F64(@forecast.frame_count)
   first = if holder is some(sponsor) { sponsor + 1 } else { 0 }
   for turn in first..(holder else 0) + count {
     sponsor = if turn < count { turn } else { turn - count }
@@ -133,7 +136,7 @@ inline fn Search.scaled_gain(edit self, period: Size, place: Size, sponsor: Spon
     holding.exact.toggle(board)
   }
 
-  current.length * frames
+  holding.time * frames
 }
 
 // Gives the slot to the sponsor, or takes it back.

@@ -64,7 +64,7 @@ pub fn make(played: Ledger, take surveyed: Survey) -> Proposal {
     result.follows(played)
       and result.periods.match_length == played_time
       and result.periods.length == surveyed.slot_length
-      and result.forecast == surveyed.into_forecast(result.periods)
+      and result.forecast == surveyed.into_forecast(result.periods, played.signed)
   }
 
   match_length = Milliseconds.of(duration(played.frame_count, played.rate)) else fail TooLong {}
@@ -74,7 +74,7 @@ pub fn make(played: Ledger, take surveyed: Survey) -> Proposal {
     shortfall: played.shortfall(sponsor),
   })
 
-  forecast = surveyed.into_forecast(periods)
+  forecast = surveyed.into_forecast(periods, played.signed)
   Proposal.of(forecast, debts, planner.plan(forecast, debts))
 }
 

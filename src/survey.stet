@@ -73,7 +73,7 @@ fn Watch.fall_to(edit self, level: Size, board: Board, edit prospects: [Prospect
 
 pub type Survey {
   pub readonly slot_length: Milliseconds,
-  rate: FrameRate,
+  pub readonly rate: FrameRate,
   prospects: List<Prospect>,  // in order of their size minimums
   watches: List<Watch>,       // by board number
   pub readonly frame_count: Size = 0,
@@ -150,9 +150,13 @@ fn Survey.catch_up(edit self) {
   for edit prospect in @prospects { prospect.group_changes(@frame_count - prospect.min_frames) }
 }
 
-// `periods` are the whole match's, with this survey's slot length.
-pub fn Survey.into_forecast(take self, periods: Periods) -> Forecast {
+// `periods` are the whole match's, with this survey's slot length, and `signed` are its contracts.
+pub fn Survey.into_forecast(take self, periods: Periods, signed: [Contract]) -> Forecast {
   claim result.periods == periods, result.earnings.size == @sponsor_count()
+  claim result.rate == @rate, result.min_frames.size == signed.size
+  claim every sponsor, contract in signed {
+    result.min_frames[sponsor] == frames_before(contract.min_seconds.units, @rate)
+  }
 
   @end_period()
   var boards = List<Board>()
@@ -166,5 +170,6 @@ pub fn Survey.into_forecast(take self, periods: Periods) -> Forecast {
     swap(edit earnings[prospect.sponsor], edit prospect.earnings)
   }
 
-  Forecast { periods, frame_count: @frame_count, boards, earnings }
+  min_frames = signed.map(contract => frames_before(contract.min_seconds.units, @rate))
+  Forecast { periods, rate: @rate, frame_count: @frame_count, boards, earnings, min_frames }
 }

@@ -40,14 +40,16 @@ pub fn Periods.count(self) -> Size {
 // Where a period starts, which is also where the one before it ends.
 pub fn Periods.start(self, period: Size) -> Milliseconds { min(period * @length, @match_length) }
 
-pub spec fn Periods.exact_length(self, period: Int) -> Int {
-  min((period + 1) * @length, @match_length) - min(period * @length, @match_length)
+pub spec fn Periods.exact_frames(self, period: Int, rate: FrameRate) -> Int {
+  (min((period + 1) * @length, @match_length) * rate.units).ceil_div(1000 * 1000)
+    - (min(period * @length, @match_length) * rate.units).ceil_div(1000 * 1000)
 }
 
-pub fn Periods.length_of(self, period: Size) -> Int {
-  claim result == @exact_length(period)
+// Counts the frames that are filmed in a period. Periods of one length may differ by a frame.
+pub fn Periods.frames_in(self, period: Size, rate: FrameRate) -> Size {
+  claim result == @exact_frames(period, rate)
 
-  @start(period + 1) - @start(period)
+  frames_before(@start(period + 1), rate) - frames_before(@start(period), rate)
 }
 
 // The first frame after this one that's in a later period, if the match goes on that long.
@@ -73,5 +75,5 @@ expect seconds_text(1050) == "1.05"
 test "the last period may be short" {
   periods = Periods { match_length: 70, length: 30 }
   expect List.filled_by(periods.count() + 1, period => periods.start(period)) == [0, 30, 60, 70]
-  expect periods.length_of(2) == 10
+  expect periods.frames_in(2, 1000) == 10
 }

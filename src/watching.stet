@@ -28,6 +28,9 @@ pub type Watched {
     picture.screen == @played.screen and picture.has_shapes(@played.frames[frame])
   }
 
+  // The forecast goes by the same clock as the ledger.
+  claim @surveyed.rate == @played.rate
+
   // Each board's frames and pixels are what counting one pixel at a time gives.
   claim every board in 1..256 {
     @played.boards[board].frames == @pictures.count(picture => picture.pixels_of(board) > 0)
