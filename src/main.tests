@@ -304,6 +304,17 @@ test "a slot covers no more time than its frames last" with scenarios {
   })
 }
 
+const short_slot_note =
+  "Note: a contract's min_seconds is longer than a slot, so it got none. Raise --slot.\n"
+
+// The first slot has two frames, which last four seconds.
+test "a sponsor that got a slot isn't said to have none" with scenarios {
+  with_tool(() => {
+    stdout = report_on_still(3, "A,1,0,3.5", "", "--fps 0.5 --slot 3")
+    expect stdout.ends_with("\n1,0,3,A\n") and not stdout.contains(short_slot_note)
+  })
+}
+
 test "a match that's too long for a rotation's times is refused" with scenarios {
   with_match(() => {
     write_file("match.pgm", "P5 1 1 255\n\0".repeat(1001))
