@@ -315,6 +315,17 @@ test "a sponsor that got a slot isn't said to have none" with scenarios {
   })
 }
 
+// With the one board to itself for several slots, nothing else could leave the sponsor without any.
+test "the note on short slots appears just when a sponsor gets none" (slot: Few, tenths: u8)
+    with scenarios {
+  fps = each("0.25", "0.5", "1", "2.997")
+  contract_row = "A,1,0,{seconds(100 * (Int(tenths) % 60))}"
+  with_tool(() => {
+    stdout = report_on_still(30, contract_row, "", "--fps {fps} --slot {slot + 1}")
+    expect stdout.contains(short_slot_note) == (row_of(stdout, "Next match", 0)[2] == "0")
+  })
+}
+
 test "a match that's too long for a rotation's times is refused" with scenarios {
   with_match(() => {
     write_file("match.pgm", "P5 1 1 255\n\0".repeat(1001))
