@@ -176,7 +176,10 @@ fn uncovered_note(proposed: Proposal) -> Text {
 }
 
 fn short_slot_note(played: Ledger, proposed: Proposal) -> Text {
-  if played.signed.all(contract => contract.min_seconds.units <= proposed.periods.length) {
+  most_frames = frames_before(proposed.periods.length, played.rate)  // in any slot
+  if played.signed.all(
+    contract => frames_before(contract.min_seconds.units, played.rate) <= most_frames
+  ) {
     return ""
   }
 
