@@ -62,6 +62,7 @@ pub fn fold<V: Viewer>(path: Path?, take viewer: V) -> V {
   // it was cut into pieces and spans.
   claim never uses files except [files.read]
   claim before io.open(named) { path == named }
+  claim if path is not none { io.open_stdin never called and io.stdin never called }
   claim every contents: List<u8> {
     if succeeds and reads_gave(contents) { bytes_of(result.seen()) == contents }
   }

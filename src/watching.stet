@@ -125,6 +125,7 @@ Watcher is Viewer {
 pub fn watch(path: Path?, terms: Terms) -> Watched {
   claim if succeeds { result.terms() == terms }
   claim never uses files except [files.read]
+  claim before frames.fold<Watcher>(source, _) { source == path }
   claim every contents: List<u8> {
     if succeeds and frames.reads_gave(contents) { bytes_of(result.pictures) == contents }
   }
