@@ -5,7 +5,11 @@
 - **Can small boards add up to the size minimum?** No. Each board has to reach it alone, since two unreadable boards don't make a readable one.
 - **Does closeness to the center change what's earned?** No. The spec gives contracts only a size and a duration minimum, so closeness is just reported.
 - **Is a promise for a match or a season?** For a match. The next match owes the promise again, plus this match's shortfall. A surplus isn't banked, and nothing is remembered between runs.
-- **Will the next match look like this one?** The plan takes it to be as long, with the same boards getting as much of the camera, though not at the same minutes.
+- **Will the next match look like this one?** The plan takes it to be as long, with the same boards getting as much of the camera, though not at the same minutes. It doesn't allow for chance, so a sponsor that's only just covered may still fall short. The alternative is to plan for some percentage more than is owed.
+- **Must the plan cover everyone whenever that's possible?** It doesn't always. With one slot a board, if A needs the large board and B could use either, B may get the large one, while the small one stays free and A is shown as uncovered. Finding that plan would take a search that trades several slots at once.
+- **May an appearance be planned across slots?** No, so a sponsor whose duration minimum takes more frames than a slot has gets none, and the report says to raise `--slot`. The alternative is to book slots in a row.
+- **Should the proposal be saved for a Brazilian spreadsheet?** It's UTF-8 with commas, decimal points and no byte-order mark, whatever was read, so such a spreadsheet has to import it. The alternative is to follow the rotation's separator.
+- **Should tabs and bars take decimal commas?** They take points, as commas do, so `1.500` there is one and a half. Only a file with semicolons refuses that as a thousands mark.
 
 ## Rules that must always hold
 1. Pixel and frame counts are exactly what counting one pixel at a time gives.

@@ -23,7 +23,7 @@ It prints [demo/report.txt](demo/report.txt), which ends:
     Café Serra Azul   90.000     16   166.304      0.000
     Guaraná Sabiá     68.120     20    84.192      0.000
 
-The proposal is saved in the rotation's own format, or printed if there's no `--out`. To audit the figures, list each board's pixel count, bounds and coordinate sums in each frame:
+The proposal is saved as a rotation, always with commas and decimal points, or printed if there's no `--out`. To audit the figures, list each board's pixel count, bounds and coordinate sums in each frame:
 
     tmp/sponsor-board measure tmp/match.pgm > tmp/shapes.csv
 
@@ -41,7 +41,8 @@ Both are UTF-8 CSV, with commas and decimal points, or with semicolons and decim
 - **Area** is the mean share of the screen, in the frames counted. A sponsor's boards add their areas, but not their seconds.
 - **Closeness** is 1 for a board whose centroid is at the screen's center, and 0 at a corner. The mean is weighted by area.
 - A **slot** is one board for 30 seconds, or what `--slot` says. **Owed** is the promise plus this match's shortfall.
-- The **forecast** supposes that boards get the same share of the camera as in this match. It's cautious, and only counts appearances that fit on one board in one slot. The planner is a local search, so it can miss a plan that only just fits. What it doesn't cover is shown as **Uncovered**.
+- The **forecast** supposes that boards get the same share of the camera as in this match. It only counts appearances that fit on one board in one slot. It's an average, and a match can fall short of it: replayed on the very same frames, one of the 15 sponsors in a sample match earned a tenth less.
+- The planner is a local search that moves one slot at a time. It can miss a plan that only just fits, or, if a board has only a few slots, one that fits easily. What it doesn't cover is shown as **Uncovered**.
 
 [NOTES.md](NOTES.md) has the finer rules and the open questions.
 
@@ -53,18 +54,18 @@ These are about the code that runs, from the frames' bytes to the cells of the r
 - **Each board's pixel count, bounds and coordinate sums** in a frame are what counting one pixel at a time gives, and measuring can't overflow. A frame lists just the boards that have pixels, each once, and their bounds lie on the screen. The report's Frames and Pixels for each board add those up exactly.
 - **A sponsor earns exactly the frames of its appearances that meet both minimums,** going by the pixels and by what the rotation has on each board in each frame. A frame counts once, however many boards show the sponsor, so it never earns more frames than there were. Its other frames on screen are counted as too small or too short.
 - **Rounding never hides a shortfall.** Minimums and times convert to pixels and frames exactly. Earned is those frames' time, rounded down, and Shortfall is what that leaves of the promise.
-- **Nor does a plan.** Owed is the promise plus the shortfall, and Uncovered is what the Forecast leaves of that. The report has a note if any is uncovered.
-- **The Forecast is for just the slots of the rotation that's printed or saved,** and counts a frame once however many of a sponsor's boards have it. Finding the frames in which each board would have earned is only tested.
+- **All that's owed is either forecast or shown as uncovered.** Owed is the promise plus the shortfall, and Uncovered is what the Forecast leaves of that. The report has a note if any is uncovered.
+- **The Forecast is for just the slots of the rotation that's printed or saved,** and a slot with fewer frames than the sponsor's duration minimum adds nothing. It counts a stored frame once however many of a sponsor's boards have it. Finding and storing the frames in which each board would have earned is only tested, so a Forecast isn't proved to be attainable.
 - **No rotation, whether read or proposed, books a board twice** at any moment.
 
 The proofs are about runs that finish. Only measuring a frame's pixels is proved never to panic, and other indexes and sums are checked at run time.
 
 ## What's only tested
-- That valid input is accepted, which fault is named for damaged input, and the command line.
+- That valid input is accepted, which fault is named for damaged input, and the command line, including that `--out` replaces no input.
 - Reading the contracts and the rotation from CSV, and refusing mistakes in them. The proofs start from what was read.
 - Turning the figures into text: laying out the tables, the rows of `measure`, and writing and saving the proposal's CSV, which has to read back as the same rotation.
-- The report's other columns: Widest, Tallest, Area, Closeness, Appearances, Slots, a sponsor's Pixels, and the seconds under Too small and Too short. Most are compared with a plain version.
-- Which frames each board would have earned in, and the plan, which match plain versions slot for slot. The forecast is also tested against replays, and the planner covers the debts in sample matches with a tenth to spare.
+- The report's other columns: Widest, Tallest, Area, Closeness, Appearances, Slots, a sponsor's Pixels, and the seconds under Too small and Too short. Most are compared with a plain version. Its first line and its other notes are only tested too.
+- Which frames each board would have earned in, and the plan, which match plain versions slot for slot. The forecast is also tested against replays, and never to be above what its slots would earn on boards that never left the screen. The planner covers the debts in sample matches of 60 slots a board, with a tenth to spare.
 
 Whole reports are also compared with a separate model, and the built program with Python, on the largest frame and a 90-minute match.
 
@@ -79,4 +80,4 @@ These are whole reports, with their proposals, for 24 boards and 15 sponsors at 
 
 To make such a match, run `python3 bench/broadcast.py FOLDER 320 180 162000`.
 
-Name a file or redirect one with `<` if you can, since all cores read that. The worst case is a frame whose label changes at every pixel, as in noise, which takes a core about 20 ms at 1920x1080.
+Name a file or redirect one with `<` if you can, since all cores read that. The worst case is a frame whose label changes at every pixel, as in noise, which takes a core about 20 ms at 1920x1080. Planning is slowest when many boards come and go at random, and then grows with the square of the match's length: 90 minutes of 255 such boards and 15 sponsors takes about 40 s.
