@@ -78,6 +78,7 @@ test "runs of labels match the plain version" (
 ) {
   var pixels = List<u8>()
   for (paint, length) in runs { pixels.grow_by(length, paint.label) }
+  pixels.truncate(width * max_side)  // A taller frame is refused at its header.
   pixels.grow_to(pixels.size.round_up(width), 0)
   expect fast_shapes(pixels, width, piece) == plain_shapes(pixels, width)
 }
