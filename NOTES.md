@@ -1,15 +1,7 @@
 # Notes
 
 ## Open questions about the spec
-- **Is an appearance a sponsor's or a board's?** It's taken to be the sponsor's: an unbroken run of frames in which some board of theirs is large enough. So a pan from one of their boards to the next is one appearance.
-- **Can small boards add up to the size minimum?** No. Each board has to reach it alone, since two unreadable boards don't make a readable one.
-- **Does closeness to the center change what's earned?** No. The spec gives contracts only a size and a duration minimum, so closeness is just reported.
-- **Is a promise for a match or a season?** For a match. The next match owes the promise again, plus this match's shortfall. A surplus isn't banked, and nothing is remembered between runs.
-- **Will the next match look like this one?** The plan takes it to be as long, with the same boards getting as much of the camera, though not at the same minutes. It doesn't allow for chance, so a sponsor that's only just covered may still fall short. The alternative is to plan for some percentage more than is owed.
-- **Must the plan cover everyone whenever that's possible?** It doesn't always. With one slot a board, if A needs the large board and B could use either, B may get the large one, while the small one stays free and A is shown as uncovered. Finding that plan would take a search that trades several slots at once.
-- **May an appearance be planned across slots?** No, so a sponsor whose duration minimum takes more frames than a slot has gets none, and the report says to raise `--slot`. The alternative is to book slots in a row.
-- **Should the proposal be saved for a Brazilian spreadsheet?** It's UTF-8 with commas, decimal points and no byte-order mark, whatever was read, so such a spreadsheet has to import it. The alternative is to follow the rotation's separator.
-- **Should tabs and bars take decimal commas?** They take points, as commas do, so `1.500` there is one and a half. Only a file with semicolons refuses that as a thousands mark.
+- **Should running an old match again warn about the rows that it drops?** It replaces them all, as the ticket says. So if it's run with today's contracts, a sponsor that has since left loses that match's row, and its shortfall with it. Run a match with the contracts that it was played under.
 
 ## Rules that must always hold
 1. Pixel and frame counts are exactly what counting one pixel at a time gives.
@@ -19,18 +11,39 @@
 5. The proposed rotation never gives one slot to two sponsors.
 6. A shortfall is never hidden: not by rounding, and not by a plan that can't cover it.
 7. Damaged input is refused, and never turned into a report.
+8. Every second of shortfall in a season is either made up by a later match or shown in arrears, even after the sponsor has left.
+9. Running a match again never counts it twice, and the order in which different matches are run never changes the arrears.
+10. A run that fails leaves the season file as it was, and runs at the same time never lose each other's matches.
 
 ## Other rules
 - Frame n is filmed at n / fps seconds, and belongs to the rotation's row with from <= that time < to.
+- An appearance is a sponsor's, and not a board's, so a pan from one of its boards to the next is one appearance.
+- Each board has to reach the size minimum alone. Small boards don't add up to it.
+- Closeness to the center is only reported, and doesn't change what's earned.
 - Exactly the minimum size or duration qualifies. One frame below the size minimum ends an appearance.
 - Earned seconds are rounded down to the millisecond.
 - All of a board's pixels in a frame count as one shape, even if a player splits it.
 - Sponsors' names match whatever their case, but accents count. A sponsor in the rotation must have a contract.
 - A CSV file's separator is the one that splits its header into the right columns: a comma, a semicolon, a tab or a bar.
+- Only a file with semicolons takes decimal commas, and refuses `1.500` as having a thousands mark. With commas, tabs or bars, that's one and a half.
+- The proposal and the season are saved as UTF-8 with commas, decimal points and no byte-order mark, whatever was read.
 - A board with no row in the rotation earns for nobody. Every board that was seen may be proposed.
 - If the rotation runs past the last frame, the report says so, and counts only what was filmed.
+- The plan takes the next match to be as long as this one, with the same boards getting as much of the camera, though not at the same minutes. It doesn't allow for chance.
+- The plan needn't cover everyone whenever that's possible. What it misses is shown as uncovered.
+- No appearance is planned across slots. A sponsor whose duration minimum takes more frames than a slot has gets none, and the report says to raise `--slot`.
 - In the forecast, a slot lasts as long as its own frames do. It's worth nothing to a sponsor whose duration minimum takes more frames than it has, as can happen at the end of the match.
 - When there isn't enough for all, the plan puts the next match's own promises before make-up time.
 - Spare slots are shared out as a margin. A slot that would add nothing for anyone is left out of the proposal.
 - `--out` may not be one of the input files that the command names, or any file that begins as frames do, with `P5`. The file behind any other pipe, such as compressed frames, can't be recognized.
 - `measure` prints as it reads, so the rows before a damaged frame are printed, and then it fails.
+
+## The season's rules
+- A promise is for one match. Without `--season`, the next match owes the promise and this match's shortfall. With it, the next match owes the promise and the arrears.
+- `--season` and `--match` come together, and the match is from 1 to 9999. The season file has to exist, and can't be `--out` or another input.
+- A run replaces all of its match's rows with one for each contract. Other matches keep their names and figures. The file is saved in order of match.
+- A sponsor's matches count in order of number. A shortfall adds to its arrears, and time above a match's promise makes up arrears as far as there are any. The rest isn't banked.
+- A season is refused if it has any other column, even one with no name, or a sponsor twice in one match, or if a sponsor's arrears ever pass 1,000,000 seconds. That goes for the file as it's read, even if the run would replace the rows at fault, and for the season with the new match in it.
+- The Season table covers every recorded match, even later ones. Former sponsors come last, ordered and spelled by their first rows in the statement. They get no slots, so all of their arrears are uncovered.
+- The season file is checked before the frames are read. Once they have been, runs take turns to read it again, report and save it, so each report has every match that was recorded before it.
+- The season is saved last, after the report and the proposal. So a run that can't save it may have given both, and still fails. If someone edits the file during a run's turn, the run fails with exit 2 and the edit stays.
