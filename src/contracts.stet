@@ -7,7 +7,7 @@ import ./timing { Seconds }
 
 pub type TenThousandths = Decimal(4)
 pub type Percent = TenThousandths where 0 <= it <= 100
-type Name = Text where not it.is_blank(), "can't be blank"
+pub type Name = Text where not it.is_blank(), "can't be blank"
 
 pub data Contract {
   sponsor: Name,

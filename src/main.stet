@@ -9,6 +9,7 @@ import ./pgm { Picture }
 import ./proposal { Proposal }
 import ./report
 import ./rotation
+import ./season
 import ./sheets
 import ./timing { FrameRate }
 import ./watching { Terms }
@@ -16,7 +17,8 @@ import ./watching { Terms }
 // Measures how long and how large each sponsor's boards were on screen.
 type Command =
   | report(frames: cli.FileOrDash, Options)  // report on a match, and plan the next
-  | measure(frames: cli.FileOrDash)          // list the boards in each frame, as CSV
+  | measure(frames: cli.FileOrDash)  // list the boards in each frame, as CSV
+  | season(file: cli.File)  // list a season's matches with each sponsor's arrears, as CSV
 
 data Options {
   contracts: cli.File,     // CSV of sponsor, promised_seconds, min_area_percent, min_seconds
@@ -113,6 +115,10 @@ fn read_sheet<T: Owned>(file: cli.File, parse: fn([u8]) -> T fails sheets.Invali
   parse(bytes) catch e { fail Refused { message: "{file.text()}: {e.message}" } }
 }
 
+fn print_statement(file: cli.File) {
+  print(read_sheet(file, bytes => season.parse(bytes)).statement())
+}
+
 fn measure(source: cli.FileOrDash) { _ = frames.fold(source.path(), Printer {}) }
 
 data NoTerms {}
@@ -151,6 +157,7 @@ fn main() -> u8 {
     match command {
       :report(source, options) => print_report(source, options)
       :measure(source) => measure(source)
+      :season(file) => print_statement(file)
     }
   } catch failure {
     return match failure {

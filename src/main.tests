@@ -486,3 +486,26 @@ test "a report's figures follow from its inputs and the rotation that it saves" 
     expect outcome.stdout.contains("isn't expected to cover") == not is_covered
   })
 }
+
+const season_header = "match,sponsor,promised_seconds,earned_seconds\n"
+
+const statement_header =
+  "match,sponsor,promised_seconds,earned_seconds,made_up_seconds,arrears_seconds\n"
+
+test "the statement changes nothing" with scenarios {
+  sheet = season_header + "3,Tucano,5,6\n1,Tucano,5,2\n"
+  stdout = statement_header + "1,Tucano,5.000,2.000,0.000,3.000\n3,Tucano,5.000,6.000,1.000,2.000\n"
+  with_tool(() => {
+    write_file("season.csv", sheet)
+    expect run_command("season season.csv") == CommandResult { stdout }
+    expect read_file("season.csv") == sheet
+  })
+}
+
+test "a missing or bad season gives no statement" with scenarios {
+  with_tool(() => {
+    expect run_command("season season.csv").exit_code == 2
+    write_file("season.csv", season_header + "1,Tucano,5,3\n2,Tucano,5,5\n1,TUCANO,5,4\n")
+    expect run_command("season season.csv") == refusal("season.csv: TUCANO is in match 1 twice")
+  })
+}

@@ -3,9 +3,16 @@ import csv
 
 pub data Invalid { message: Text }
 
+// A file that will be saved again can't have other columns, since they'd be lost.
+pub type OtherColumns = ignored | refused
+
 // Passes each row to `visit`, and adds the line's number to its failure. A spreadsheet that's set
 // up for Brazil saves semicolons and decimal commas, so those are accepted together.
-pub fn each_row<T: csv.Csv + Owned>(bytes: [u8], visit: fn(T) fails Invalid) {
+pub fn each_row<T: csv.Csv + Owned>(
+  bytes: [u8],
+  others: OtherColumns = :ignored,
+  visit: fn(T) fails Invalid,
+) {
   text = bytes.utf8() else fail Invalid { message: "it isn't UTF-8, so save it as CSV UTF-8" }
   separator = separator_of<T>(text)
   options = csv.RecordOptions {
@@ -17,6 +24,11 @@ pub fn each_row<T: csv.Csv + Owned>(bytes: [u8], visit: fn(T) fails Invalid) {
   var reader = csv.named_reader(text, separator) catch e { fail Invalid { message: "{e}" } }
   if missing_column<T>(reader.names) is some(column) {
     fail Invalid { message: "it has no column named {column}" }
+  }
+
+  columns = csv.column_names<T>()
+  if others is :refused and reader.names.size > columns.size {
+    fail Invalid { message: "it may only have the columns {columns.join(", ")}" }
   }
 
   while reader.next() catch e { fail Invalid { message: "{e}" } } {
