@@ -1,5 +1,6 @@
 // The command line: reads the files, calls the other modules and prints what they return.
 import cli
+import file_changes
 import io
 import system
 import ./contracts
@@ -9,8 +10,9 @@ import ./pgm { Picture }
 import ./proposal { Proposal }
 import ./report
 import ./rotation
-import ./season
+import ./season { MatchNumber }
 import ./sheets
+import ./survey { Survey }
 import ./timing { FrameRate }
 import ./watching { Terms }
 
@@ -21,17 +23,19 @@ type Command =
   | season(file: cli.File)  // list a season's matches with each sponsor's arrears, as CSV
 
 data Options {
-  contracts: cli.File,     // CSV of sponsor, promised_seconds, min_area_percent, min_seconds
-  rotation: cli.File,      // CSV of board, from_seconds, to_seconds, sponsor
-  fps: FrameRate,          // frames in a second, such as 25 or 29.97
-  slot: SlotSeconds = 30,  // seconds in each slot of the proposed rotation
-  out: cli.File?,          // save the proposed rotation here, instead of printing it
-}
+  contracts: cli.File,         // CSV of sponsor, promised_seconds, min_area_percent, min_seconds
+  rotation: cli.File,          // CSV of board, from_seconds, to_seconds, sponsor
+  fps: FrameRate,              // frames in a second, such as 25 or 29.97
+  slot: SlotSeconds = 30,      // seconds in each slot of the proposed rotation
+  out: cli.File?,              // save the proposed rotation here, instead of printing it
+  season: cli.File?,           // record the match in this CSV, and plan for the season's arrears
+  match_number: MatchNumber?,  // the match's place in the season's playing order
+} where (season is none) == (match_number is none), "--season and --match go together"
 
 type SlotSeconds = Int where 1 <= it <= 1_000_000
 
 Command is cli.Cli
-Options is cli.Cli { slot as "--slot SECONDS" }
+Options is cli.Cli { slot as "--slot SECONDS", match_number as "--match N" }
 
 data Refused { message: Text }
 
@@ -54,15 +58,62 @@ fn print_report(source: cli.FileOrDash, options: Options) {
   claim if succeeds { publish returned _ }
 
   if options.out is some(out) {
-    refuse_to_overwrite(out, [source.file(), options.contracts, options.rotation])
+    refuse_to_overwrite("--out", out, [
+      source.file(),
+      options.contracts,
+      options.rotation,
+      options.season,
+    ])
+  }
+
+  if options.season is some(file) {
+    refuse_to_overwrite("--season", file, [source.file(), options.contracts, options.rotation])
+    if source.file() is none and is_standard_input(file) {
+      fail cli.invalid("sponsor-board", "--season is one of the inputs")
+    }
   }
 
   // The small files come first, so that a typo is found before a whole match is read.
   signed = read_sheet(options.contracts, bytes => contracts.parse(bytes))
   shown = read_sheet(options.rotation, bytes => rotation.parse(bytes, signed))
+  if options.season is some(file) { _ = read_sheet(file, bytes => season.parse(bytes)) }
   terms = Terms { rate: options.fps, slot_length: options.slot * 1000, signed, rotation: shown }
   (played, surveyed) = watching.watch(source.path(), terms).into_parts()
-  publish(played, proposal.make(played, surveyed), options.out)
+  if options.season is some(file) and options.match_number is some(number) {
+    record(file, number, played, surveyed, options.out)
+  } else {
+    publish(played, proposal.make(played, surveyed), options.out)
+  }
+}
+
+// The season is read afresh, since other runs may have added to it while the frames were read. It's
+// saved last, so that any other failure leaves it as it was.
+fn record(
+  file: cli.File,
+  number: MatchNumber,
+  played: Ledger,
+  take surveyed: Survey,
+  out: cli.File?,
+) {
+  _turn = wait_for_turn(file.path())
+  found = file_changes.snapshot(file.path())
+  bytes = found.bytes else fail io.error(file.path(), :missing)
+  recorded = season.parse(bytes).with_match(number, played) catch sheets.Invalid(mistake) {
+    fail refused_sheet(file, mistake)
+  }
+
+  publish(played, proposal.make(played, surveyed), out)
+  found.replace_if_unchanged(file.path(), recorded.csv_text())
+}
+
+// Keeps other runs waiting until the result is dropped. A save puts a new file at the path, so a
+// lock only counts if its file is still the one there.
+fn wait_for_turn(path: Path) -> io.File {
+  loop {
+    file = io.open_to_write(path, create: false)
+    file.lock()
+    if io.stat(path) is some(current) and current.is_same_file(file.stat()) { return file }
+  }
 }
 
 // The rotation that's printed or saved is the very one that the report forecasts.
@@ -97,22 +148,31 @@ fn print(text: Str) {
 
 fn save(file: cli.File, text: Str) { io.save_or_print(file.path(), add => add(text)) }
 
-fn refuse_to_overwrite(out: cli.File, inputs: [cli.File?]) {
+fn refuse_to_overwrite(option: Literal, out: cli.File, inputs: [cli.File?]) {
   for input in inputs {
     if input is some(file) and io.is_same_file(file.path(), out.path()) {
-      fail cli.invalid("sponsor-board", "--out is one of the inputs")
+      fail cli.invalid("sponsor-board", "{option} is one of the inputs")
     }
   }
 
   // Frames that are piped or redirected have no name to compare.
   if frames.are_in(out.path()) {
-    fail cli.invalid("sponsor-board", "--out is a file of frames")
+    fail cli.invalid("sponsor-board", "{option} is a file of frames")
   }
+}
+
+fn is_standard_input(file: cli.File) -> Bool {
+  :ok(input) = Stdin.stat_file() else return false
+  io.stat(file.path()) is some(named) and named.is_same_file(input)
 }
 
 fn read_sheet<T: Owned>(file: cli.File, parse: fn([u8]) -> T fails sheets.Invalid) -> T {
   bytes = io.reader(file.path()).read_all()
-  parse(bytes) catch e { fail Refused { message: "{file.text()}: {e.message}" } }
+  parse(bytes) catch e { fail refused_sheet(file, e) }
+}
+
+fn refused_sheet(file: cli.File, mistake: sheets.Invalid) -> Refused {
+  Refused { message: "{file.text()}: {mistake.message}" }
 }
 
 fn print_statement(file: cli.File) {
@@ -163,7 +223,7 @@ fn main() -> u8 {
     return match failure {
       Refused(refused) => report_error(1, refused.message)
       frames.Damaged(damage) => report_error(1, "frame {damage.frame}: {damage.fault.message}")
-      proposal.TooLong(_) => report_error(1, "the frames last over 1000000 seconds, so check --fps")
+      timing.TooLong(_) => report_error(1, "the frames last over 1000000 seconds, so check --fps")
       cli.Error(mistake) => cli.report(mistake)
       io.Error(reason) => report_error(2, "{reason}")
     }

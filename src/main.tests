@@ -1,6 +1,8 @@
 // These tests run the real main on a simulated machine.
+import sim
 import server/scenarios {
-  CommandResult, check_all_or_nothing, read_file, read_file_bytes, run_command, write_file,
+  CommandResult, check_all_or_nothing, check_concurrent, read_file, read_file_bytes, run_command,
+  start_command, write_file,
 }
 
 fn with_tool(scene: fn()) { scenarios.run(main, autostart: false, scene) }
@@ -507,5 +509,159 @@ test "a missing or bad season gives no statement" with scenarios {
     expect run_command("season season.csv").exit_code == 2
     write_file("season.csv", season_header + "1,Tucano,5,3\n2,Tucano,5,5\n1,TUCANO,5,4\n")
     expect run_command("season season.csv") == refusal("season.csv: TUCANO is in match 1 twice")
+  })
+}
+
+// Ten seconds on a screen of four pixels. Each text has a mark for each frame that shows its board.
+fn two_boards(first: Str, second: Str) -> Text {
+  List
+    .filled_by(10, frame => {
+      large = if first[frame] == 'x' { "\u{1}" } else { "\0" }
+      "P5 4 1 255\n{large.repeat(3)}{if second[frame] == 'x' { "\u{2}" } else { "\0" }}"
+    })
+    .join("")
+}
+
+const first_match = two_boards("xxx.......", "xxxxx.....")
+const third_match = two_boards("xxx.xxx...", "xxxxxxxxxx")
+
+fn with_season(rows: Str, scene: fn()) {
+  with_tool(() => {
+    write_file("contracts.csv", "{signed.lines()[0]}\nTucano,5,50,1\nSabiá,6,25,4\n")
+    write_file("rotation.csv", "{shown.lines()[0]}\n1,0,10,Tucano\n2,0,10,Sabiá\n")
+    write_file("season.csv", season_header + rows)
+    write_file("first.pgm", first_match)
+    write_file("third.pgm", third_match)
+    write_file("corrected.pgm", two_boards("xx........", "xxxxxxx..."))
+    write_file("cut.pgm", first_match[..first_match.size - 2])
+    scene()
+  })
+}
+
+fn recording(footage: Str, number: Int) -> Text {
+  "{report_command.replace("match.pgm", footage)} --season season.csv --match {number}"
+}
+
+const first_rows = "1,Tucano,5,3\n1,Sabiá,6,5\n"
+const third_rows = "3,Tucano,5,6\n3,Sabiá,6,10\n"
+
+test "late and corrected footage can be run at any time" with scenarios {
+  runs = each(
+    [("first.pgm", 1), ("third.pgm", 3), ("corrected.pgm", 1)],
+    [("third.pgm", 3), ("corrected.pgm", 1), ("third.pgm", 3)],
+  )
+
+  statement = """
+    1,Tucano,5.000,2.000,0.000,3.000
+    1,Sabiá,6.000,7.000,0.000,0.000
+    3,Tucano,5.000,6.000,1.000,2.000
+    3,Sabiá,6.000,10.000,0.000,0.000
+
+    """
+  with_season("", () => {
+    for (footage, number) in runs {
+      expect run_command(recording(footage, number)).exit_code == 0
+    }
+
+    expect run_command(recording("cut.pgm", 3)) == refusal("frame 9: it's cut short")
+    expect run_command("season season.csv")
+      == CommandResult { stdout: statement_header + statement }
+    expect read_file("season.csv") == "{season_header}1,Tucano,5,2\n1,Sabiá,6,7\n{third_rows}"
+  })
+}
+
+test "a wrong option for the season exits with 2, and changes nothing" with scenarios {
+  (options, message) = each(
+    ("--season season.csv", "--season and --match go together"),
+    ("--match 1", "--season and --match go together"),
+    ("--season season.csv --match 0", "--match"),
+    ("--season season.csv --match 10000", "--match"),
+    ("--season season.csv --match 1.5", "--match"),
+    ("--season typo.csv --match 1", "no such file"),
+    ("--season typo.csv --match 1 --out typo.csv", "no such file"),
+    ("--season season.csv --match 1 --out ./season.csv", "--out is one of the inputs"),
+    ("--season ./contracts.csv --match 1", "--season is one of the inputs"),
+    ("--season rotation.csv --match 1", "--season is one of the inputs"),
+    ("--season first.pgm --match 1", "--season is one of the inputs"),
+    ("--season third.pgm --match 1", "--season is a file of frames"),
+  )
+
+  with_season(third_rows, () => {
+    outcome = run_command("{report_command.replace("match.pgm", "first.pgm")} {options}")
+    expect (outcome.exit_code, outcome.stdout) == (2, "") and outcome.stderr.contains(message)
+    expect read_file("season.csv") == season_header + third_rows and read_file("typo.csv") is none
+  })
+}
+
+test "a bad season is refused before the frames, even in the match that's run" with scenarios {
+  with_season("1,Loja,1,1\n1,LOJA,1,1\n", () => {
+    expect run_command(recording("cut.pgm", 1)) == refusal("season.csv: LOJA is in match 1 twice")
+  })
+}
+
+test "a match that takes arrears past the limit gives no report or proposal" with scenarios {
+  rows = "2,Tucano,999998.001,0\n"
+  with_season(rows, () => {
+    expect run_command("{recording("first.pgm", 1)} --out next.csv")
+      == refusal("season.csv: Tucano's arrears pass 1000000 seconds in match 2")
+    expect read_file("season.csv") == season_header + rows and read_file("next.csv") is none
+  })
+}
+
+test "a match that's too long isn't recorded" with scenarios {
+  with_season("", () => {
+    write_file("long.pgm", "P5 1 1 255\n\u{1}".repeat(1001))
+    write_file("rotation.csv", "{shown.lines()[0]}\n1,0,1000000,Tucano\n")
+    expect run_command(recording("long.pgm", 1).replace("--fps 1", "--fps 0.001"))
+      == refusal("the frames last over 1000000 seconds, so check --fps")
+    expect read_file("season.csv") == season_header
+  })
+}
+
+test "a proposal that can't be saved leaves the season as it was" with scenarios {
+  with_season(third_rows, () => {
+    expect run_command("{recording("first.pgm", 1)} --out nowhere/next.csv").exit_code == 2
+    expect read_file("season.csv") == season_header + third_rows
+  })
+}
+
+test "whatever fails, the season is the old one or the new one" with scenarios {
+  with_season(third_rows, () => check_all_or_nothing(recording("first.pgm", 1)))
+}
+
+test "two runs at once do what one after the other would" with scenarios {
+  number = each(1, 3)
+  with_season("", () => {
+    check_concurrent(
+      "{recording("first.pgm", 1)} --out next.csv",
+      "{recording("third.pgm", number)} --out next.csv",
+    )
+  })
+}
+
+test "a run that's waiting for frames holds up no other, and loses nothing" with scenarios {
+  with_season("", () => {
+    slow = start_command(recording("-", 1))
+    slow.type_text(first_match[..20])
+    expect slow.wait_for_exit(1s) is none
+    expect run_command(recording("third.pgm", 3)).exit_code == 0
+    slow.type_text(first_match[20..])
+    slow.close_input()
+    expect slow.wait_for_exit(1s) == 0
+    expect read_file("season.csv") == season_header + first_rows + third_rows
+  })
+}
+
+test "several runs at once all record their matches" with scenarios {
+  with_season("", () => {
+    simulate(only: [], () => {
+      sim.set_max_delay(1s)
+      for run in [1, 2, 3].map(number => start_command(recording("first.pgm", number))) {
+        expect run.wait_for_exit(10m) == 0
+      }
+    })
+
+    expect read_file("season.csv")
+      == season_header + [1, 2, 3].map(number => first_rows.replace("1,", "{number},")).join("")
   })
 }

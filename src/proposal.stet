@@ -6,7 +6,7 @@ import ./planner
 import ./rotation { Lineup, Rotation, lists }
 import ./shapes { Board }
 import ./survey { Survey }
-import ./timing { Milliseconds, Periods, duration }
+import ./timing { Milliseconds, Periods, TooLong, duration }
 
 // A sponsor's milliseconds in the next match.
 pub data Outlook { owed: Int, expected: Int }
@@ -53,8 +53,6 @@ pub spec fn Proposal.follows(self, played: Ledger) -> Bool {
     @outlooks[sponsor].owed == contract.promised_seconds.units + played.missing_time(sponsor)
   }
 }
-
-pub data TooLong {}
 
 pub fn make(played: Ledger, take surveyed: Survey) -> Proposal {
   require surveyed.sponsor_count() == played.signed.size

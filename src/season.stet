@@ -2,8 +2,9 @@
 import csv
 import unicode
 import ./contracts { Name }
+import ./ledger { Ledger }
 import ./sheets { Invalid }
-import ./timing { Milliseconds, Seconds, Thousandths }
+import ./timing { Milliseconds, Seconds, Thousandths, TooLong, seconds_text }
 
 pub type MatchNumber = Int where 1 <= it <= 9999
 
@@ -78,6 +79,38 @@ pub fn parse(bytes: [u8]) -> Season {
   sheets.each_row<Entry>(bytes, others: :refused, entry => entries.push(entry))
   entries.sort_by(entry => entry.match_number)
   Season.of(entries)
+}
+
+// The season with this match's figures, in place of any that it had under that number.
+pub fn Season.with_match(self, match_number: MatchNumber, played: Ledger) -> Season {
+  var entries = @entries.filter(entry => entry.match_number < match_number)
+  for sponsor, contract in played.signed {
+    earned = Milliseconds.of(played.earned(sponsor)) else fail TooLong {}
+    entries.push(Entry {
+      match_number,
+      sponsor: contract.sponsor,
+      promised_seconds: contract.promised_seconds,
+      earned_seconds: Seconds.units(earned),
+    })
+  }
+
+  Season.of(entries + @entries.filter(entry => entry.match_number > match_number))
+}
+
+// Writes the CSV that `parse` reads.
+pub fn Season.csv_text(self) -> Text {
+  var sheet = csv.Writer.for_people(',', line_ending: :lf)
+  sheet.write_header<Entry>()
+  for entry in @entries {
+    sheet.write_row([
+      "{entry.match_number}",
+      entry.sponsor,
+      seconds_text(entry.promised_seconds.units),
+      seconds_text(entry.earned_seconds.units),
+    ])
+  }
+
+  sheet.take_text()
 }
 
 // Lists each entry with its balance, as CSV.

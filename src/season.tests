@@ -1,3 +1,7 @@
+import ./contracts { Contract }
+import ./helpers { contract, ledger_of, measure }
+import ./rotation { Rotation }
+
 const header = "match,sponsor,promised_seconds,earned_seconds\n"
 
 fn statement_rows(sheet: Str) -> List<Text> {
@@ -53,4 +57,26 @@ test "arrears may reach a million seconds, but never pass it" {
   expect refusal(full + "2,A,0,1\n3,A,1,0") == "accepted"
   expect refusal(full + "3,A,0,1000000\n2,A,0.001,0")
     == "A's arrears pass 1000000 seconds in match 2"
+}
+
+// Staff may type any name, and a spreadsheet has to be kept from running some.
+test "a saved season reads back the same" (pieces: List<u8>, promised: Seconds, earned: Seconds) {
+  awkward = ["A", "é", " ", "\t", "\n", "\r", "'", "\"", ",", ";", "|", "=", "-", "+", "@", "7"]
+  name = pieces.map(piece => awkward[Int(piece) % awkward.size]).join("")
+  sheet = "{header}9999,\"{name.replace("\"", "\"\"")}\",{promised},{earned}"
+  if name.is_blank() {
+    expect refusal(sheet) == "sponsor: can't be blank, on line 2"
+    return
+  }
+
+  read = parse(sheet)
+  expect parse(read.csv_text()).entries == read.entries
+}
+
+test "a match's rows are replaced by one for each contract, and the others are kept" {
+  signed = [contract(2.5, 0, 0), Contract { ..contract(1, 0, 0), sponsor: "Banco" }]
+  played = ledger_of(measure([""]), 1, Rotation.of([]), signed)
+  before = parse(header + "3,café,9,0.25\n2,Banco,7,7\n2,Engano,7,0\n1,Loja,1.125,0")
+  expect before.with_match(2, played).csv_text()
+    == header + "1,Loja,1.125,0\n2,Café,2.5,0\n2,Banco,1,0\n3,café,9,0.25\n"
 }

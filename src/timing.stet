@@ -7,6 +7,8 @@ pub type Seconds = Thousandths where 0 <= it <= 1_000_000
 pub type FrameRate = Thousandths where 0 < it <= 1000
 pub type Milliseconds = Int where 0 <= it <= 1_000_000_000
 
+pub data TooLong {}  // The frames last longer than that.
+
 // Both a time in milliseconds and a rate's units are a thousand times too large.
 const scale = 1_000_000
 

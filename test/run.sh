@@ -36,3 +36,22 @@ report() { "$PROGRAM" report - --fps 1 --contracts contracts.csv --rotation rota
 cp frame.pgm match.pgm
 expect_exit 2 report --out match.pgm < match.pgm
 cmp frame.pgm match.pgm
+
+# The season can't be the frames either.
+echo match,sponsor,promised_seconds,earned_seconds > season.csv
+expect_exit 2 report --season season.csv --match 1 < season.csv
+
+# A report that can't be printed records nothing.
+cp season.csv empty.csv
+if report --season season.csv --match 1 < frame.pgm > /dev/full 2> err; then exit 1; fi
+cmp empty.csv season.csv
+
+# Forty runs at once, half of them through a link.
+ln -s season.csv link.csv
+for number in $(seq 20); do
+  report --season season.csv --match "$number" < frame.pgm > "report.$number" &
+  report --season link.csv --match "10$number" < frame.pgm > "report.10$number" &
+done
+wait
+expect_exit 0 "$PROGRAM" season season.csv
+[ "$(grep -c ',A,1.000,1.000,' out)" = 40 ] || { cat out; exit 1; }
