@@ -10,7 +10,7 @@ import ./pgm { Picture }
 import ./proposal { Proposal }
 import ./report
 import ./rotation
-import ./season { MatchNumber }
+import ./season { MatchNumber, Season }
 import ./sheets
 import ./survey { Survey }
 import ./timing { FrameRate }
@@ -41,7 +41,7 @@ data Refused { message: Text }
 
 fn print_report(source: cli.FileOrDash, options: Options) {
   // The report is of the match that was watched, under the terms that were read.
-  claim before publish(played, proposed, out) {
+  claim before publish(played, _, proposed, out) {
     last watching.watch(path, terms) returned watched
       and path == source.path()
       and identical(played, watched.played)
@@ -82,7 +82,7 @@ fn print_report(source: cli.FileOrDash, options: Options) {
   if options.season is some(file) and options.match_number is some(number) {
     record(file, number, played, surveyed, options.out)
   } else {
-    publish(played, proposal.make(played, surveyed), options.out)
+    publish(played, none, proposal.make(played, surveyed), options.out)
   }
 }
 
@@ -102,7 +102,7 @@ fn record(
     fail refused_sheet(file, mistake)
   }
 
-  publish(played, proposal.make(played, surveyed), out)
+  publish(played, recorded, proposal.make(played, surveyed), out)
   found.replace_if_unchanged(file.path(), recorded.csv_text())
 }
 
@@ -117,10 +117,10 @@ fn wait_for_turn(path: Path) -> io.File {
 }
 
 // The rotation that's printed or saved is the very one that the report forecasts.
-fn publish(played: Ledger, proposed: Proposal, out: cli.File?) {
+fn publish(played: Ledger, recorded: Season?, proposed: Proposal, out: cli.File?) {
   proved require proposed.follows(played)
   spec sheet = proposed.rotation.csv_text(played.signed)
-  spec summary = report.text(played, proposed)
+  spec summary = report.text(played, recorded, proposed)
   claim before print(text) {
     text == if out is none { summary + "\nProposed rotation\n" + sheet } else { summary }
   }
@@ -131,7 +131,7 @@ fn publish(played: Ledger, proposed: Proposal, out: cli.File?) {
 
   claim if succeeds { print returned _ and (out is none or save returned _) }
 
-  (text, csv) = (report.text(played, proposed), proposed.rotation.csv_text(played.signed))
+  (text, csv) = (report.text(played, recorded, proposed), proposed.rotation.csv_text(played.signed))
   if out is some(file) {
     print(text)
     save(file, csv)

@@ -665,3 +665,54 @@ test "several runs at once all record their matches" with scenarios {
       == season_header + [1, 2, 3].map(number => first_rows.replace("1,", "{number},")).join("")
   })
 }
+
+// The rows of a report's table, each with single spaces.
+fn table_of(report: Str, title: Str) -> List<Text> {
+  (_, some(section)) = report.cut_text("\n{title}") else panic("the report has no {title}")
+  section.cut_text("\n\n").0.lines()[2..].map(line => line.words().list().join(" "))
+}
+
+test "the season's totals take in later matches, and count a corrected one once" with scenarios {
+  with_season("", () => {
+    expect table_of(run_command(recording("first.pgm", 1)).stdout, "Season")
+      == ["Tucano 1 5.000 3.000 2.000 0.000 2.000", "Sabiá 1 6.000 5.000 1.000 0.000 1.000"]
+    expect table_of(run_command(recording("third.pgm", 3)).stdout, "Season")
+      == ["Tucano 2 10.000 9.000 2.000 1.000 1.000", "Sabiá 2 12.000 15.000 1.000 1.000 0.000"]
+    expect table_of(run_command(recording("corrected.pgm", 1)).stdout, "Season")
+      == ["Tucano 2 10.000 8.000 3.000 1.000 2.000", "Sabiá 2 12.000 17.000 0.000 0.000 0.000"]
+  })
+}
+
+const edited_season = """
+  match;sponsor;promised_seconds;earned_seconds
+  10;TUCANO;5;4,25
+  10;loja azul;3;3,5
+  9;Engano;7;0
+  9;tucano;5;0
+  2;Tucano;8;20
+  2;Rádio Sul;2;2
+  2;Loja Azul;3;1
+  2;SABIÁ;6;1,5
+  """
+
+test "former sponsors follow the others, as the statement first has them" with scenarios {
+  tables = """
+    Screen time, in seconds
+    Sponsor  Promised  Earned  Shortfall  Too small  Too short
+    Tucano      5.000   6.000      0.000      0.000      0.000
+    Sabiá       6.000  10.000      0.000      0.000      0.000
+
+    Season, in seconds
+    Sponsor    Matches  Promised  Earned  Shortfall  Made up  Arrears
+    Tucano           3    18.000  30.250      0.750    0.000    0.750
+    Sabiá            2    12.000  11.500      4.500    4.000    0.500
+    Rádio Sul        1     2.000   2.000      0.000    0.000    0.000
+    Loja Azul        2     6.000   4.500      2.000    0.500    1.500
+
+    Next match, in seconds
+    """
+  with_season("", () => {
+    write_file("season.csv", edited_season)
+    expect run_command(recording("-", 9), input: third_match).stdout.contains(tables)
+  })
+}

@@ -1,13 +1,15 @@
 // Lays out the report for people to read.
 import unicode
 import ./areas { Area }
+import ./contracts { Contract }
 import ./ledger { Ledger }
 import ./proposal { Proposal }
+import ./season { Account, Season }
 import ./shapes { Screen }
 import ./timing { Thousandths, duration, frames_before, seconds_text }
 
 // The whole report, apart from the proposed rotation itself.
-pub fn text(played: Ledger, proposed: Proposal) -> Text {
+pub fn text(played: Ledger, recorded: Season?, proposed: Proposal) -> Text {
   proved require proposed.follows(played)
 
   // It has each of the parts that the claims below are about.
@@ -20,6 +22,7 @@ pub fn text(played: Ledger, proposed: Proposal) -> Text {
     + boards(played).text()
     + appearances(played).text()
     + screen_time(played).text()
+    + (recorded.map(kept => season_totals(kept, played.signed).text()) else "")
     + next_match(played, proposed).text()
   whole = tables + uncovered_note(proposed) + short_slot_note(played, proposed)
   prove appears_at(whole, uncovered_note(proposed), tables.size)
@@ -139,6 +142,27 @@ fn screen_time(played: Ledger) -> Table {
       ]
     }),
   }
+}
+
+fn season_totals(recorded: Season, signed: [Contract]) -> Table {
+  Table {
+    title: "Season, in seconds",
+    headings: ["Sponsor", "Matches", "Promised", "Earned", "Shortfall", "Made up", "Arrears"],
+    rows: signed.map(contract => totals_row(contract.sponsor, recorded.account(contract.sponsor)))
+      + recorded.former(signed).map(account => totals_row(account.sponsor, account)),
+  }
+}
+
+fn totals_row(sponsor: Str, account: Account) -> List<Text> {
+  [
+    sponsor,
+    "{account.matches}",
+    seconds(account.promised),
+    seconds(account.earned),
+    seconds(account.shortfall),
+    seconds(account.made_up),
+    seconds(account.arrears),
+  ]
 }
 
 fn next_match(played: Ledger, proposed: Proposal) -> Table {

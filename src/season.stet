@@ -1,7 +1,7 @@
 // Keeps each sponsor's account across a season's matches.
 import csv
 import unicode
-import ./contracts { Name }
+import ./contracts { Contract, Name }
 import ./ledger { Ledger }
 import ./sheets { Invalid }
 import ./timing { Milliseconds, Seconds, Thousandths, TooLong, seconds_text }
@@ -95,6 +95,17 @@ pub fn Season.with_match(self, match_number: MatchNumber, played: Ledger) -> Sea
   }
 
   Season.of(entries + @entries.filter(entry => entry.match_number > match_number))
+}
+
+// A sponsor that has no entries has an empty account.
+pub fn Season.account(self, sponsor: Str) -> Account {
+  @accounts.get(unicode.name_key(sponsor)) else Account { sponsor }
+}
+
+// The accounts of the sponsors that have entries but no contract.
+pub fn Season.former(self, signed: [Contract]) -> List<Account> {
+  keys = signed.map(contract => unicode.name_key(contract.sponsor))
+  @accounts.filter_map((key, account) => if keys.has(key) { none } else { account })
 }
 
 // Writes the CSV that `parse` reads.
