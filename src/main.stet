@@ -82,7 +82,7 @@ fn print_report(source: cli.FileOrDash, options: Options) {
   if options.season is some(file) and options.match_number is some(number) {
     record(file, number, played, surveyed, options.out)
   } else {
-    publish(played, none, proposal.make(played, surveyed), options.out)
+    publish(played, none, proposal.make(played, none, surveyed), options.out)
   }
 }
 
@@ -102,7 +102,7 @@ fn record(
     fail refused_sheet(file, mistake)
   }
 
-  publish(played, recorded, proposal.make(played, surveyed), out)
+  publish(played, recorded, proposal.make(played, recorded, surveyed), out)
   found.replace_if_unchanged(file.path(), recorded.csv_text())
 }
 
@@ -118,7 +118,7 @@ fn wait_for_turn(path: Path) -> io.File {
 
 // The rotation that's printed or saved is the very one that the report forecasts.
 fn publish(played: Ledger, recorded: Season?, proposed: Proposal, out: cli.File?) {
-  proved require proposed.follows(played)
+  proved require proposed.follows(played, recorded)
   spec sheet = proposed.rotation.csv_text(played.signed)
   spec summary = report.text(played, recorded, proposed)
   claim before print(text) {

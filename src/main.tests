@@ -710,9 +710,100 @@ test "former sponsors follow the others, as the statement first has them" with s
     Loja Azul        2     6.000   4.500      2.000    0.500    1.500
 
     Next match, in seconds
+    Sponsor     Owed  Slots  Forecast  Uncovered
+    Tucano     5.750      1     6.000      0.000
+    Sabiá      6.500      1    10.000      0.000
+    Loja Azul  1.500      0     0.000      1.500
+    Note: this rotation isn't expected to cover all that's owed.
+
+    Proposed rotation
+    board,from_seconds,to_seconds,sponsor
+    1,0,10,Tucano
+    2,0,10,Sabiá
+
     """
   with_season("", () => {
     write_file("season.csv", edited_season)
-    expect run_command(recording("-", 9), input: third_match).stdout.contains(tables)
+    expect run_command(recording("-", 9), input: third_match).stdout.ends_with(tables)
+  })
+}
+
+test "the next match owes the arrears that are left after every match" with scenarios {
+  with_season("", () => {
+    expect table_of(run_command(recording("first.pgm", 1)).stdout, "Next match")
+      == ["Tucano 7.000 1 3.000 4.000", "Sabiá 7.000 1 5.000 2.000", uncovered_note]
+    expect table_of(run_command(recording("third.pgm", 3)).stdout, "Next match")
+      == ["Tucano 6.000 1 6.000 0.000", "Sabiá 6.000 1 10.000 0.000"]
+    expect table_of(run_command(recording("corrected.pgm", 1)).stdout, "Next match")
+      == ["Tucano 7.000 1 2.000 5.000", "Sabiá 6.000 1 7.000 0.000", uncovered_note]
+  })
+}
+
+const uncovered_note = "Note: this rotation isn't expected to cover all that's owed."
+
+test "the plan aims at the arrears, but not at the cost of a promise" with scenarios {
+  (rows, outlook) = each(
+    ("1,Tucano,2,0\n2,Tucano,4,0\n", "Tucano 8.000 8 8.000 0.000"),
+    ("1,Tucano,1000000,0\n", "Tucano 1000002.000 8 8.000 999994.000"),
+  )
+
+  options = "--fps 1 --slot 1 --season season.csv --match 3"
+  with_season(rows, () => {
+    stdout = report_on_still(10, "Tucano,2,0,0\nSabiá,2,0,0", "1,0,2,Tucano\n1,2,10,Sabiá", options)
+    expect table_of(stdout, "Next match")[..2] == [outlook, "Sabiá 2.000 2 2.000 0.000"]
+  })
+}
+
+// A match in which each of three sponsors may have a contract, with its promise and what it earns.
+data Fixture { number: Few, deals: [(Few, Few)?; 3] }
+
+// This shares no code with the program. Arrears are the most that's missing from any run of matches
+// that ends with the last, which is another way to say that no surplus is banked.
+test "a season's figures follow from the last run of each match" (fixtures: [Fixture; 5])
+    with scenarios {
+  with_season("", () => {
+    var latest: [[(Few, Few)?; 3]; 4] = [[none; 3]; 4]
+    for fixture in fixtures {
+      latest[fixture.number] = fixture.deals
+      var contract_rows = "", rotation_rows = ""
+      for sponsor, deal in fixture.deals {
+        (promised, earned) = deal else continue
+        contract_rows.add("S{sponsor},{promised},0,0\n")
+        if earned > 0 {
+          rotation_rows.add("1,{3 * sponsor},{3 * sponsor + earned},S{sponsor}\n")
+        }
+      }
+
+      options = "--fps 1 --season season.csv --match {9 + fixture.number}"
+      stdout = report_on_still(9, contract_rows, rotation_rows, options)
+      var totals = List<Text>(), owed = List<Text>()
+      for sponsor in 0..3 {
+        played = latest.filter_map(deals => deals[sponsor])
+        missing = played.map(deal => deal.0 - deal.1)
+        arrears = List.filled_by(played.size + 1, from => missing[from..].sum()).max() else 0
+        shortfall = missing.sum(time => max(time, 0))
+        times = [
+          played.sum(deal => deal.0),
+          played.sum(deal => deal.1),
+          shortfall,
+          shortfall - arrears,
+          arrears,
+        ]
+        if not played.is_empty() {
+          totals.push("S{sponsor} {played.size} {times.map(time => "{time}.000").join(" ")}")
+        }
+
+        if fixture.deals[sponsor] is some(deal) {
+          owed.push("S{sponsor} {deal.0 + arrears}.000")
+        } else if arrears > 0 {
+          owed.push("S{sponsor} {arrears}.000")
+        }
+      }
+
+      expect table_of(stdout, "Season").sorted() == totals
+      outlooks = table_of(stdout, "Next match").filter(row => row != uncovered_note)
+      expect outlooks.map(row => row.words().list()[..2].join(" ")).sorted() == owed
+      expect stdout.contains(uncovered_note) == outlooks.any(row => not row.ends_with(" 0.000"))
+    }
   })
 }

@@ -1,9 +1,11 @@
-// Turns a match's shortfalls into a rotation for the next, which is taken to be as long.
+// Turns what's owed into a rotation for the next match, which is taken to be as long as this one.
+import ./contracts { Sponsor }
 import ./forecast { Forecast }
 import ./ledger { Ledger }
 import ./needs { Debt }
 import ./planner
 import ./rotation { Lineup, Rotation, lists }
+import ./season { Season }
 import ./shapes { Board }
 import ./survey { Survey }
 import ./timing { Milliseconds, Periods, TooLong, duration }
@@ -47,19 +49,29 @@ spec fn boards_given(
   forecast.boards.filter(board => rotation.gives(forecast.periods, period, board, sponsor))
 }
 
-// Each sponsor is owed its promise again, and all of this match's shortfall.
-pub spec fn Proposal.follows(self, played: Ledger) -> Bool {
-  @outlooks.size == played.signed.size and every sponsor, contract in played.signed {
-    @outlooks[sponsor].owed == contract.promised_seconds.units + played.missing_time(sponsor)
+// A sponsor is owed its promise again, and all of its arrears. With no season, those are this
+// match's shortfall.
+pub spec fn owed_time(played: Ledger, recorded: Season?, sponsor: Sponsor) -> Int {
+  require sponsor < played.signed.size
+
+  contract = played.signed[sponsor]
+  contract.promised_seconds.units + match recorded {
+    some(kept) => kept.account(contract.sponsor).arrears
+    none => played.missing_time(sponsor)
   }
 }
 
-pub fn make(played: Ledger, take surveyed: Survey) -> Proposal {
+pub spec fn Proposal.follows(self, played: Ledger, recorded: Season?) -> Bool {
+  @outlooks.size == played.signed.size
+    and every sponsor, outlook in @outlooks { outlook.owed == owed_time(played, recorded, sponsor) }
+}
+
+pub fn make(played: Ledger, recorded: Season?, take surveyed: Survey) -> Proposal {
   require surveyed.sponsor_count() == played.signed.size
   spec played_time = played.frame_count * 1000 * 1000 / played.rate.units
   claim fails == (played_time > 1_000_000_000)
   claim if succeeds {
-    result.follows(played)
+    result.follows(played, recorded)
       and result.periods.match_length == played_time
       and result.periods.length == surveyed.slot_length
       and result.forecast == surveyed.into_forecast(result.periods, played.signed)
@@ -69,7 +81,10 @@ pub fn make(played: Ledger, take surveyed: Survey) -> Proposal {
   periods = Periods { match_length, length: surveyed.slot_length }
   debts = List.filled_by(played.signed.size, sponsor => Debt {
     promised: played.signed[sponsor].promised_seconds.units,
-    shortfall: played.shortfall(sponsor),
+    shortfall: match recorded {
+      some(kept) => kept.account(played.signed[sponsor].sponsor).arrears
+      none => played.shortfall(sponsor)
+    },
   })
 
   forecast = surveyed.into_forecast(periods, played.signed)

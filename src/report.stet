@@ -3,29 +3,29 @@ import unicode
 import ./areas { Area }
 import ./contracts { Contract }
 import ./ledger { Ledger }
-import ./proposal { Proposal }
+import ./proposal { Outlook, Proposal, owed_time }
 import ./season { Account, Season }
 import ./shapes { Screen }
 import ./timing { Thousandths, duration, frames_before, seconds_text }
 
 // The whole report, apart from the proposed rotation itself.
 pub fn text(played: Ledger, recorded: Season?, proposed: Proposal) -> Text {
-  proved require proposed.follows(played)
+  proved require proposed.follows(played, recorded)
 
   // It has each of the parts that the claims below are about.
   claim result.contains(boards(played).text()), result.contains(appearances(played).text())
   claim result.contains(screen_time(played).text())
-  claim result.contains(next_match(played, proposed).text())
-  claim result.contains(uncovered_note(proposed))
+  claim result.contains(next_match(played, recorded, proposed).text())
+  claim result.contains(uncovered_note(played, recorded, proposed))
 
   tables = overview(played)
     + boards(played).text()
     + appearances(played).text()
     + screen_time(played).text()
     + (recorded.map(kept => season_totals(kept, played.signed).text()) else "")
-    + next_match(played, proposed).text()
-  whole = tables + uncovered_note(proposed) + short_slot_note(played, proposed)
-  prove appears_at(whole, uncovered_note(proposed), tables.size)
+    + next_match(played, recorded, proposed).text()
+  whole = tables + uncovered_note(played, recorded, proposed) + short_slot_note(played, proposed)
+  prove appears_at(whole, uncovered_note(played, recorded, proposed), tables.size)
   whole
 }
 
@@ -165,10 +165,10 @@ fn totals_row(sponsor: Str, account: Account) -> List<Text> {
   ]
 }
 
-fn next_match(played: Ledger, proposed: Proposal) -> Table {
-  proved require proposed.follows(played)
+fn next_match(played: Ledger, recorded: Season?, proposed: Proposal) -> Table {
+  proved require proposed.follows(played, recorded)
   claim every sponsor, contract in played.signed {
-    owed = contract.promised_seconds.units + played.missing_time(sponsor)
+    owed = owed_time(played, recorded, sponsor)
     expected = proposed.outlooks[sponsor].expected
     result.has(sponsor, "Sponsor", contract.sponsor)
       and result.has_seconds(sponsor, "Owed", owed)
@@ -176,26 +176,45 @@ fn next_match(played: Ledger, proposed: Proposal) -> Table {
       and result.has_seconds(sponsor, "Uncovered", max(owed - expected, 0))
   }
 
+  signed_rows = List.filled_by(played.signed.size, sponsor => {
+    slots = proposed.rotation.bookings.count(booking => booking.sponsor == sponsor)
+    outlook_row(played.signed[sponsor].sponsor, slots, proposed.outlooks[sponsor])
+  })
+
+  former_rows = former_in_arrears(played, recorded).map(account => {
+    outlook_row(account.sponsor, 0, Outlook { owed: account.arrears, expected: 0 })
+  })
+
   Table {
     title: "Next match, in seconds",
     headings: ["Sponsor", "Owed", "Slots", "Forecast", "Uncovered"],
-    rows: List.filled_by(played.signed.size, sponsor => {
-      outlook = proposed.outlooks[sponsor]
-      [
-        played.signed[sponsor].sponsor,
-        seconds(outlook.owed),
-        "{proposed.rotation.bookings.count(booking => booking.sponsor == sponsor)}",
-        seconds(outlook.expected),
-        seconds(outlook.uncovered()),
-      ]
-    }),
+    rows: signed_rows + former_rows,
   }
 }
 
-fn uncovered_note(proposed: Proposal) -> Text {
-  claim result.is_empty() == every outlook in proposed.outlooks { outlook.expected >= outlook.owed }
+fn outlook_row(sponsor: Str, slots: Int, outlook: Outlook) -> List<Text> {
+  [
+    sponsor,
+    seconds(outlook.owed),
+    "{slots}",
+    seconds(outlook.expected),
+    seconds(outlook.uncovered()),
+  ]
+}
 
-  if proposed.outlooks.all(outlook => outlook.uncovered() == 0) { return "" }
+// These sponsors have no terms to plan by, so nothing covers what they're owed.
+fn former_in_arrears(played: Ledger, recorded: Season?) -> List<Account> {
+  kept = recorded else return []
+  kept.former(played.signed).filter(account => account.arrears > 0)
+}
+
+fn uncovered_note(played: Ledger, recorded: Season?, proposed: Proposal) -> Text {
+  claim result.is_empty()
+    == (former_in_arrears(played, recorded).is_empty()
+      and every outlook in proposed.outlooks { outlook.expected >= outlook.owed })
+
+  is_covered = proposed.outlooks.all(outlook => outlook.uncovered() == 0)
+  if is_covered and former_in_arrears(played, recorded).is_empty() { return "" }
   "Note: this rotation isn't expected to cover all that's owed.\n"
 }
 
