@@ -1,6 +1,12 @@
 // Keeps each sponsor's account across a season's matches.
+part proofs/season
+
 import csv
 import unicode
+import ./arrears {
+  are_of_match, arrears_after, entries_for, is_in_order, key_of, made_up_by, made_up_in, replaced,
+  shortfall_of,
+}
 import ./contracts { Contract, Name }
 import ./ledger { Ledger }
 import ./sheets { Invalid }
@@ -61,11 +67,31 @@ pub type Season {
   balances: List<Balance>,            // by entry
   accounts: Map<Text, Account>,       // by name_key, and ordered and spelled by first entry
 }
+  claim is_in_order(@entries), has_no_repeats(@entries)
+  claim are_balances_of(@balances, @entries), are_accounts_of(@accounts, @entries)
 
-// Takes entries that are in order of match.
+// No sponsor is in one match twice.
+spec fn has_no_repeats(entries: [Entry]) -> Bool {
+  every i in 0..entries.size {
+    every j in 0..i {
+      entries[j].match_number != entries[i].match_number or key_of(entries[j]) != key_of(entries[i])
+    }
+  }
+}
+
 fn Season.of(take entries: List<Entry>) -> Season {
+  proved require is_in_order(entries)
+  claim if succeeds { result.entries == entries }
+
   var balances = List<Balance>(), accounts = Map<Text, Account>()
-  for entry in entries {
+  for at, entry in entries {
+    invariant are_balances_of(balances, entries[..at]), are_accounts_of(accounts, entries[..at])
+    invariant has_no_repeats(entries[..at])
+    invariant every done in entries[..at] {
+      accounts.get(key_of(done)) is some(account)
+        and done.match_number <= account.last_match <= entries[at - 1].match_number
+    }
+
     key = unicode.name_key(entry.sponsor)
     edit account = accounts.get_or_insert(key, Account { sponsor: entry.sponsor })
     balances.push(account.add(entry))
@@ -83,27 +109,59 @@ pub fn parse(bytes: [u8]) -> Season {
 
 // The season with this match's figures, in place of any that it had under that number.
 pub fn Season.with_match(self, match_number: MatchNumber, played: Ledger) -> Season {
-  var entries = @entries.filter(entry => entry.match_number < match_number)
-  for sponsor, contract in played.signed {
+  claim if succeeds {
+    result.entries == replaced(@entries, match_number, entries_of(match_number, played))
+  }
+
+  earlier = @entries.filter(entry => entry.match_number < match_number)
+  later = @entries.filter(entry => entry.match_number > match_number)
+  Season.of(earlier + entries_of(match_number, played) + later)
+}
+
+fn entries_of(match_number: MatchNumber, played: Ledger) -> List<Entry> {
+  claim if succeeds {
+    result.size == played.signed.size and are_of_match(result, match_number)
+  }
+
+  claim if succeeds {
+    every sponsor, contract in played.signed {
+      result[sponsor].sponsor == contract.sponsor
+        and result[sponsor].promised_seconds == contract.promised_seconds
+        and result[sponsor].earned_seconds.units == played.earned_time(sponsor)
+    }
+  }
+
+  List.filled_by(played.signed.size, sponsor => {
+    contract = played.signed[sponsor]
     earned = Milliseconds.of(played.earned(sponsor)) else fail TooLong {}
-    entries.push(Entry {
+    Entry {
       match_number,
       sponsor: contract.sponsor,
       promised_seconds: contract.promised_seconds,
       earned_seconds: Seconds.units(earned),
-    })
-  }
-
-  Season.of(entries + @entries.filter(entry => entry.match_number > match_number))
+    }
+  })
 }
 
 // A sponsor that has no entries has an empty account.
 pub fn Season.account(self, sponsor: Str) -> Account {
+  claim result.is_of(entries_for(@entries, unicode.name_key(sponsor)))
+
   @accounts.get(unicode.name_key(sponsor)) else Account { sponsor }
 }
 
 // The accounts of the sponsors that have entries but no contract.
 pub fn Season.former(self, signed: [Contract]) -> List<Account> {
+  claim every account in result {
+    account.is_of(entries_for(@entries, unicode.name_key(account.sponsor)))
+  }
+
+  // No sponsor is left out.
+  claim every entry in @entries {
+    (any contract in signed { unicode.name_key(contract.sponsor) == key_of(entry) })
+      != (any account in result { unicode.name_key(account.sponsor) == key_of(entry) })
+  }
+
   keys = signed.map(contract => unicode.name_key(contract.sponsor))
   @accounts.filter_map((key, account) => if keys.has(key) { none } else { account })
 }
