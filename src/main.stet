@@ -57,6 +57,21 @@ fn print_report(source: cli.FileOrDash, options: Options) {
 
   claim if succeeds { publish returned _ }
 
+  // The match is recorded just when that's asked for, in the file and under the number given.
+  claim if succeeds and options.season is not none { record returned _ }
+  claim before record(file, number, _, _, _) {
+    options.season is some(named) and identical(file, named) and options.match_number == number
+  }
+
+  // Only the proposal and the season are saved, and nothing can fail once the season has been.
+  claim never uses files except [
+    files.read,
+    save,
+    wait_for_turn,
+    file_changes.Snapshot.replace_if_unchanged,
+  ]
+  claim if fails { file_changes.Snapshot.replace_if_unchanged never returned _ }
+
   if options.out is some(out) {
     refuse_to_overwrite("--out", out, [
       source.file(),
@@ -95,6 +110,23 @@ fn record(
   take surveyed: Survey,
   out: cli.File?,
 ) {
+  // What's saved is what was reported, and it only replaces the contents that it was made from.
+  claim before file_changes.Snapshot.replace_if_unchanged(seen, path, saved, _) {
+    path == file.path()
+      and (last season.parse(contents) returned kept
+        and seen.bytes == contents
+        and last Season.with_match(base, recorded_number, recorded_match) returned updated
+        and identical(base, kept)
+        and recorded_number == number
+        and identical(recorded_match, played)
+        and last publish(_, reported, _, _) returned _
+        and reported is some(shown)
+        and identical(shown, updated)
+        and saved == updated.csv_text().bytes)
+  }
+
+  claim if succeeds { file_changes.Snapshot.replace_if_unchanged returned _ }
+
   _turn = wait_for_turn(file.path())
   found = file_changes.snapshot(file.path())
   bytes = found.bytes else fail io.error(file.path(), :missing)

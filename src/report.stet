@@ -15,6 +15,7 @@ pub fn text(played: Ledger, recorded: Season?, proposed: Proposal) -> Text {
   // It has each of the parts that the claims below are about.
   claim result.contains(boards(played).text()), result.contains(appearances(played).text())
   claim result.contains(screen_time(played).text())
+  claim if recorded is some(kept) { result.contains(season_totals(kept, played.signed).text()) }
   claim result.contains(next_match(played, recorded, proposed).text())
   claim result.contains(uncovered_note(played, recorded, proposed))
 
@@ -145,12 +146,31 @@ fn screen_time(played: Ledger) -> Table {
 }
 
 fn season_totals(recorded: Season, signed: [Contract]) -> Table {
+  claim result.rows.size == signed.size + recorded.former(signed).size
+  claim every row, contract in signed {
+    result.has_totals(row, contract.sponsor, recorded.account(contract.sponsor))
+  }
+
+  claim every at, account in recorded.former(signed) {
+    result.has_totals(signed.size + at, account.sponsor, account)
+  }
+
   Table {
     title: "Season, in seconds",
     headings: ["Sponsor", "Matches", "Promised", "Earned", "Shortfall", "Made up", "Arrears"],
     rows: signed.map(contract => totals_row(contract.sponsor, recorded.account(contract.sponsor)))
       + recorded.former(signed).map(account => totals_row(account.sponsor, account)),
   }
+}
+
+spec fn Table.has_totals(self, row: Int, sponsor: [u8], account: Account) -> Bool {
+  @has(row, "Sponsor", sponsor)
+    and @has(row, "Matches", signed_decimal(account.matches))
+    and @has_seconds(row, "Promised", account.promised)
+    and @has_seconds(row, "Earned", account.earned)
+    and @has_seconds(row, "Shortfall", account.shortfall)
+    and @has_seconds(row, "Made up", account.made_up)
+    and @has_seconds(row, "Arrears", account.arrears)
 }
 
 fn totals_row(sponsor: Str, account: Account) -> List<Text> {
@@ -174,6 +194,14 @@ fn next_match(played: Ledger, recorded: Season?, proposed: Proposal) -> Table {
       and result.has_seconds(sponsor, "Owed", owed)
       and result.has_seconds(sponsor, "Forecast", expected)
       and result.has_seconds(sponsor, "Uncovered", max(owed - expected, 0))
+  }
+
+  claim every at, account in former_in_arrears(played, recorded) {
+    row = played.signed.size + at
+    result.has(row, "Sponsor", account.sponsor)
+      and result.has_seconds(row, "Owed", account.arrears)
+      and result.has_seconds(row, "Forecast", 0)
+      and result.has_seconds(row, "Uncovered", account.arrears)
   }
 
   signed_rows = List.filled_by(played.signed.size, sponsor => {
@@ -204,6 +232,11 @@ fn outlook_row(sponsor: Str, slots: Int, outlook: Outlook) -> List<Text> {
 
 // These sponsors have no terms to plan by, so nothing covers what they're owed.
 fn former_in_arrears(played: Ledger, recorded: Season?) -> List<Account> {
+  claim every account in result { account.arrears > 0 }
+  claim if recorded is some(known) {
+    every account in known.former(played.signed) { account.arrears == 0 or result.has(account) }
+  }
+
   kept = recorded else return []
   kept.former(played.signed).filter(account => account.arrears > 0)
 }
