@@ -102,9 +102,34 @@ def check_whole_match():
     assert 0 < len(slots) == len(set(slots))
 
 
+def check_longest_season():
+    """All 9,999 matches, shuffled, for fifteen sponsors that have left and one that stays."""
+    rows = [(m, f"São {s}", random.randrange(900), random.randrange(900)) for m in range(1, 10000) for s in range(16)]
+    random.shuffle(rows)
+    write_csv("season.csv", "match,sponsor,promised_seconds,earned_seconds", rows)
+    write_csv("contracts.csv", "sponsor,promised_seconds,min_area_percent,min_seconds", [("São 0", 5, 0, 0)])
+    write_csv("rotation.csv", "board,from_seconds,to_seconds,sponsor", [(1, 0, 1, "São 0")])
+    with open("match.pgm", "wb") as file:
+        file.write(b"P5 1 1 255\n\1")
+    options = "--contracts contracts.csv --rotation rotation.csv --fps 1 --season season.csv --match 5000"
+    report = run("report", "match.pgm", *options.split())
+
+    rows = [row for row in rows if row[0] != 5000] + [(5000, "São 0", 5, 1)]
+    arrears, expected = {}, []
+    for match, sponsor, promised, earned in sorted(rows, key=lambda row: row[0]):
+        before = arrears.get(sponsor, 0)
+        after = arrears[sponsor] = max(before + promised - earned, 0)
+        expected.append(f"{match},{sponsor},{promised}.000,{earned}.000,{max(before - after, 0)}.000,{after}.000")
+    assert run("season", "season.csv").splitlines()[1:] == expected
+
+    totals = report.split("Season, in seconds\n")[1].split("\n\n")[0].splitlines()[1:]
+    assert {row.split("  ")[0]: float(row.split()[-1]) for row in totals} == arrears
+
+
 random.seed(1)
 check_shapes(1920, 1080)
 check_shapes(853, 480)
 check_ways_of_reading()
 check_largest_frame()
 check_whole_match()
+check_longest_season()
