@@ -79,7 +79,6 @@ pub proof fn last_run_counts(entries: [Entry], number: Int, first: [Entry], seco
   claim replaced(replaced(entries, number, first), number, second)
     == replaced(entries, number, second)
 
-  cut_in_parts(earlier_than(entries, number), first, later_than(entries, number), number)
   cut_one_match(first, number, number)
   cut_twice(entries, number, number)
 }
