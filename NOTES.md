@@ -1,6 +1,7 @@
 # Notes
 
 ## Open questions about the spec
+- **What if the disk fails just after the new season file is in place?** That's the one gap in rule 10. The run exits with 2, and says that the season has the match but that it should be run again. Exiting with 0 could lose the match in a power cut, and putting the old file back could undo another run's work. A run that's killed at that point has recorded its match too.
 - **Should running an old match again warn about the rows that it drops?** It replaces them all, as the ticket says. So if it's run with today's contracts, a sponsor that has since left loses that match's row, and its shortfall with it. Run a match with the contracts that it was played under.
 
 ## Rules that must always hold
@@ -40,7 +41,7 @@
 
 ## The season's rules
 - A promise is for one match. Without `--season`, the next match owes the promise and this match's shortfall. With it, the next match owes the promise and the arrears.
-- `--season` and `--match` come together, and the match is from 1 to 9999. The season file has to exist, and can't be `--out` or another input.
+- `--season` and `--match` come together, and the match is from 1 to 9999. The season file has to exist, and can't be a pipe, `--out`, another input or any file of frames.
 - A run replaces all of its match's rows with one for each contract. Other matches keep their names and figures. The file is saved in order of match.
 - A sponsor's matches count in order of number. A shortfall adds to its arrears, and time above a match's promise makes up arrears as far as there are any. The rest isn't banked.
 - A season is refused if it has any other column, even one with no name, or a sponsor twice in one match, or if a sponsor's arrears ever pass 1,000,000 seconds. That goes for the file as it's read, even if the run would replace the rows at fault, and for the season with the new match in it.

@@ -1,6 +1,6 @@
 # Sponsor board exposure report
 
-`sponsor-board` reads a match's labeled frames, totals each sponsor's visible area and screen time, compares them with the contracts, and proposes the next match's rotation to make up any shortfall.
+`sponsor-board` reads a match's labeled frames, totals each sponsor's visible area and screen time, compares them with the contracts, and proposes the next match's rotation to make up any shortfall. It can also keep each sponsor's account across a season.
 
 ## Try it
 Build it with `stet build -o tmp/sponsor-board`. Then report on five made-up minutes:
@@ -29,6 +29,19 @@ The proposal is saved as a rotation, always with commas and decimal points, or p
 
 It exits with 1 if an input's contents are refused, and with 2 for a wrong option or a file that it can't read or write. A shortfall isn't an error.
 
+## Keeping a season
+Without a season file, a report knows only its own match, so make-up time that isn't delivered is forgotten. To carry it on, start a file with just a header, and give each report that file and the match's number, from 1 to 9999:
+
+    echo match,sponsor,promised_seconds,earned_seconds > tmp/season.csv
+    tmp/sponsor-board report tmp/match.pgm --fps 25 \
+      --contracts demo/contracts.csv --rotation demo/rotation.csv \
+      --season tmp/season.csv --match 1
+    tmp/sponsor-board season tmp/season.csv
+
+The report gains a **Season** table, and plans for each sponsor's **arrears**. A shortfall adds to them, and time above a later match's promise makes them up. The rest isn't banked. A sponsor that has left keeps its arrears, which are shown as uncovered. `season` changes nothing, and prints each row as CSV, with what it made up and the arrears after it.
+
+Matches can be run in any order, again, or at the same time. A run replaces all of its match's rows, so **run an old match with the contracts that it was played under.** You may edit the file, but it can't have other columns. A run that fails leaves it as it was, unless it's killed or the disk fails just after the new file is in place. If so, just run it again.
+
 ## Inputs
 - **Frames** are 8-bit binary PGM (P5) pictures of one size, one after another, in a file or on standard input (`-`). A pixel is a board's number from 1 to 255, or 0 for none.
 - **Contracts** have the columns `sponsor`, `promised_seconds` (for each match), `min_area_percent` (of the screen, for one board) and `min_seconds` (for one appearance).
@@ -40,34 +53,39 @@ Both are UTF-8 CSV, with commas and decimal points, or with semicolons and decim
 - An **appearance** is an unbroken run of frames in which at least one of the sponsor's boards meets the size minimum. It earns if it also meets the duration minimum. **Too small** and **Too short** are the time on screen that missed each.
 - **Area** is the mean share of the screen, in the frames counted. A sponsor's boards add their areas, but not their seconds.
 - **Closeness** is 1 for a board whose centroid is at the screen's center, and 0 at a corner. The mean is weighted by area.
-- A **slot** is one board for 30 seconds, or what `--slot` says. **Owed** is the promise plus this match's shortfall.
+- A **slot** is one board for 30 seconds, or what `--slot` says. **Owed** is the promise plus this match's shortfall, or with a season, plus the arrears.
 - The **forecast** supposes that boards get the same share of the camera as in this match. It only counts appearances that fit on one board in one slot. It's an average, and a match can fall short of it: replayed on the very same frames, one of the 15 sponsors in a sample match earned a tenth less.
 - The planner is a local search that moves one slot at a time. It can miss a plan that only just fits, or, if a board has only a few slots, one that fits easily. What it doesn't cover is shown as **Uncovered**.
 
 [NOTES.md](NOTES.md) has the finer rules and the open questions.
 
 ## What's proved
-These are about the code that runs, from the frames' bytes to the cells of the report's tables. The rules are defined in [src/counting.stet](src/counting.stet) and [src/earning.stet](src/earning.stet).
+These are about the code that runs, from the frames' bytes to the cells of the report's tables. The rules are defined in [src/counting.stet](src/counting.stet), [src/earning.stet](src/earning.stet) and [src/arrears.stet](src/arrears.stet).
 
 - **Every frame counts once, in order,** from a pipe or a file, however it's cut into pieces and shared among cores. This supposes that the file doesn't change while it's read.
 - **Damaged frames never become a report.** Input that gets one is nothing but whole frames, with well-formed headers and no label above their largest. That they're all of one size is proved within each span of a file, and checked at run time between spans.
 - **Each board's pixel count, bounds and coordinate sums** in a frame are what counting one pixel at a time gives, and measuring can't overflow. A frame lists just the boards that have pixels, each once, and their bounds lie on the screen. The report's Frames and Pixels for each board add those up exactly.
 - **A sponsor earns exactly the frames of its appearances that meet both minimums,** going by the pixels and by what the rotation has on each board in each frame. A frame counts once, however many boards show the sponsor, so it never earns more frames than there were. Its other frames on screen are counted as too small or too short.
 - **Rounding never hides a shortfall.** Minimums and times convert to pixels and frames exactly. Earned is those frames' time, rounded down, and Shortfall is what that leaves of the promise.
-- **All that's owed is either forecast or shown as uncovered.** Owed is the promise plus the shortfall, and Uncovered is what the Forecast leaves of that. The report has a note if any is uncovered.
+- **All that's owed is either forecast or shown as uncovered.** Owed is the promise plus the shortfall or the arrears, and Uncovered is what the Forecast leaves of that. The report has a note if any is uncovered.
 - **The Forecast is for just the slots of the rotation that's printed or saved,** and a slot with fewer frames than the sponsor's duration minimum adds nothing. It counts a stored frame once however many of a sponsor's boards have it. Finding and storing the frames in which each board would have earned is only tested, so a Forecast isn't proved to be attainable.
 - **No rotation, whether read or proposed, books a board twice** at any moment.
+- **Every second of a season's shortfall is made up by a later match or is in arrears,** and no surplus is banked. The Season table has those figures for every sponsor with a row or a contract, and a former sponsor's arrears are all Owed and Uncovered.
+- **Running a match again never counts it twice, and the order of runs never changes the arrears.** A run replaces just its match's rows, with each contract's Promised and Earned, and the accounts follow from the rows alone. That a sponsor isn't in a match twice is checked on every run.
+- **The season is saved only after its report and proposal have been given,** and it's the season that they were made from. Once the save has succeeded, the run can't fail.
 
 The proofs are about runs that finish. Only measuring a frame's pixels is proved never to panic, and other indexes and sums are checked at run time.
 
 ## What's only tested
-- That valid input is accepted, which fault is named for damaged input, and the command line, including that `--out` replaces no input.
-- Reading the contracts and the rotation from CSV, and refusing mistakes in them. The proofs start from what was read.
-- Turning the figures into text: laying out the tables, the rows of `measure`, and writing and saving the proposal's CSV, which has to read back as the same rotation.
+- That valid input is accepted, which fault is named for damaged input, and the command line, including that neither `--out` nor `--season` replaces another file that's named.
+- Reading the contracts, the rotation and the season from CSV, and refusing mistakes in them. The proofs start from what was read.
+- Turning the figures into text: laying out the tables, the rows of `measure` and `season`, and writing and saving the proposal's and the season's CSV, which have to read back the same.
+- That runs at the same time lose no match, and that a kill, a power cut or a failing disk leaves the old season or the new one.
+- That former sponsors are listed once each, in the statement's order and spelling.
 - The report's other columns: Widest, Tallest, Area, Closeness, Appearances, Slots, a sponsor's Pixels, and the seconds under Too small and Too short. Most are compared with a plain version. Its first line and its other notes are only tested too.
 - Which frames each board would have earned in, and the plan, which match plain versions slot for slot. The forecast is also tested against replays, and never to be above what its slots would earn on boards that never left the screen. The planner covers the debts in sample matches of 60 slots a board, with a tenth to spare.
 
-Whole reports are also compared with a separate model, and the built program with Python, on the largest frame and a 90-minute match.
+Whole reports are also compared with a separate model, and the built program with Python, on the largest frame, a 90-minute match and a season of 9,999 matches.
 
 ## Speed
 These are whole reports, with their proposals, for 24 boards and 15 sponsors at 30 fps. They're from four cores of a Xeon with AVX-512, with the files cached.
@@ -77,6 +95,8 @@ These are whole reports, with their proposals, for 24 boards and 15 sponsors at 
 | 90 minutes at 320x180 (9.3 GB), from a file | 0.58 s | 6 MB | 0.42 s |
 | 3 minutes at 1920x1080 (11.2 GB), from a file | 0.57 s | 3.8 MB | 0.5 s |
 | The same through a pipe from `cat` | 6 s | 2.9 MB | nearly all of that |
+
+A season of 9,999 matches for those sponsors adds about 0.2 s and 35 MB.
 
 To make such a match, run `python3 bench/broadcast.py FOLDER 320 180 162000`.
 

@@ -135,7 +135,16 @@ fn record(
   }
 
   publish(played, recorded, proposal.make(played, recorded, surveyed), out)
-  found.replace_if_unchanged(file.path(), recorded.csv_text())
+  sheet = recorded.csv_text()
+  found.replace_if_unchanged(file.path(), sheet) catch e {
+    // A disk can fail just after the new file is in place. Putting the old one back could undo
+    // another run's work, and succeeding could lose the match in a power cut.
+    if io.read(file.path()) == sheet.bytes {
+      io.print_error("sponsor-board: the season has this match, but not safely, so run it again")
+    }
+
+    fail e
+  }
 }
 
 // Keeps other runs waiting until the result is dropped. A save puts a new file at the path, so a

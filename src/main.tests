@@ -807,3 +807,16 @@ test "a season's figures follow from the last run of each match" (fixtures: [Fix
     }
   })
 }
+
+test "a disk that fails leaves the season as it was, unless the new one is already in place"
+    with scenarios {
+  // A save syncs the new file, renames it, and then syncs its folder.
+  (good_syncs, rows) = each((0, third_rows), (1, first_rows + third_rows))
+  with_season(third_rows, () => {
+    scenarios.set_disk_fault(:error_after(good_syncs))
+    outcome = run_command(recording("first.pgm", 1))
+    scenarios.set_disk_fault(:ok)
+    expect outcome.exit_code == 2 and read_file("season.csv") == season_header + rows
+    expect outcome.stderr.contains("the season has this match") == (good_syncs == 1)
+  })
+}
