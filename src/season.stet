@@ -102,7 +102,11 @@ fn Season.of(take entries: List<Entry>) -> Season {
 
 pub fn parse(bytes: [u8]) -> Season {
   var entries = List<Entry>()
-  sheets.each_row<Entry>(bytes, others: :refused, entry => entries.push(entry))
+  sheets.each_row<Entry>(bytes, others: :refused, entry => {
+    // An apostrophe can shield a name's first space from trimming, but that wouldn't last a save.
+    entries.push(Entry { ..entry, sponsor: entry.sponsor.trim_chars(" ") })
+  })
+
   entries.sort_by(entry => entry.match_number)
   Season.of(entries)
 }

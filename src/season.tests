@@ -64,13 +64,17 @@ test "a saved season reads back the same" (pieces: List<u8>, promised: Seconds, 
   awkward = ["A", "é", " ", "\t", "\n", "\r", "'", "\"", ",", ";", "|", "=", "-", "+", "@", "7"]
   name = pieces.map(piece => awkward[Int(piece) % awkward.size]).join("")
   sheet = "{header}9999,\"{name.replace("\"", "\"\"")}\",{promised},{earned}"
-  if name.is_blank() {
+  if csv.unescape_formula(name.trim_chars(ascii_set(" \t"))).is_blank() {
     expect refusal(sheet) == "sponsor: can't be blank, on line 2"
     return
   }
 
   read = parse(sheet)
   expect parse(read.csv_text()).entries == read.entries
+}
+
+test "a space behind an apostrophe is trimmed like any other" {
+  expect statement_rows(header + "1,' 7,0,0") == ["1,7,0.000,0.000,0.000,0.000"]
 }
 
 test "a match's rows are replaced by one for each contract, and the others are kept" {
