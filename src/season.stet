@@ -22,7 +22,10 @@ pub data Entry {
   earned_seconds: Seconds,
 }
 
-pub Entry is csv.Csv { match_number as "match" }
+pub Entry is csv.Csv {
+  is_saved = true
+  match_number as "match"
+}
 
 // The milliseconds that an entry made up, and the sponsor's arrears after it.
 data Balance { made_up: Milliseconds, arrears: Milliseconds }
