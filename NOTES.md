@@ -1,8 +1,8 @@
 # Notes
 
 ## Open questions about the spec
-- **What if the disk fails just after the new season file is in place?** That's the one gap in rule 10. The run exits with 2, and says that the season has the match but that it should be run again. Exiting with 0 could lose the match in a power cut, and putting the old file back could undo another run's work. A run that's killed at that point has recorded its match too.
-- **Should running an old match again warn about the rows that it drops?** It replaces them all, as the ticket says. So if it's run with today's contracts, a sponsor that has since left loses that match's row, and its shortfall with it. Run a match with the contracts that it was played under.
+- **Should `--bridge` carry an appearance over frames in which the sponsor is on screen, but too small?** It doesn't, since a board below the minimum would then earn, against rule 2. Such a frame ends the appearance and counts as Too small, whatever N is. That goes even if the labeler lost the sponsor's large board and kept another that's small. The forecast looks at one board at a time and so allows that gap, which can make it too high for a sponsor with several boards in view.
+- **Should a gap that the rotation makes be bridged?** It is, since the ticket speaks of any drop-out. So a sponsor that's off its board for at most N frames earns them, even if another sponsor earns them on that board too. At 25 fps, `--bridge 100` spans four seconds.
 
 ## Rules that must always hold
 1. Pixel and frame counts are exactly what counting one pixel at a time gives.
@@ -14,7 +14,9 @@
 7. Damaged input is refused, and never turned into a report.
 8. Every second of shortfall in a season is either made up by a later match or shown in arrears, even after the sponsor has left.
 9. Running a match again never counts it twice, and the order in which different matches are run never changes the arrears.
-10. A run that fails leaves the season file as it was, and runs at the same time never lose each other's matches.
+10. A run that fails leaves the season file as it was, unless it's killed or the disk fails just after the new file is in place. Runs at the same time never lose each other's matches.
+11. Without `--bridge`, or with 0, no gap is bridged and the report has no Bridged column.
+12. A larger `--bridge` never lowers what a sponsor earns.
 
 ## Other rules
 - Frame n is filmed at n / fps seconds, and belongs to the rotation's row with from <= that time < to.
@@ -22,6 +24,8 @@
 - Each board has to reach the size minimum alone. Small boards don't add up to it.
 - Closeness to the center is only reported, and doesn't change what's earned.
 - Exactly the minimum size or duration qualifies. One frame below the size minimum ends an appearance.
+- A frame is lost for a sponsor if none of its boards is on screen. With `--bridge N`, from 0 to 100, an appearance carries on over each gap of at most N lost frames, if the sponsor is large enough on any of its boards just before and just after it. None of a longer gap counts.
+- Bridged frames count toward an appearance's duration, and earn with it. They add no pixels, and are left out of Area's mean and of Too short. The Bridged column counts those that earned.
 - Earned seconds are rounded down to the millisecond.
 - All of a board's pixels in a frame count as one shape, even if a player splits it.
 - Sponsors' names match whatever their case, but accents count. A sponsor in the rotation must have a contract.
@@ -33,6 +37,7 @@
 - The plan takes the next match to be as long as this one, with the same boards getting as much of the camera, though not at the same minutes. It doesn't allow for chance.
 - The plan needn't cover everyone whenever that's possible. What it misses is shown as uncovered.
 - No appearance is planned across slots. A sponsor whose duration minimum takes more frames than a slot has gets none, and the report says to raise `--slot`.
+- The forecast bridges the same gaps, but on one board and within one slot.
 - In the forecast, a slot lasts as long as its own frames do. It's worth nothing to a sponsor whose duration minimum takes more frames than it has, as can happen at the end of the match.
 - When there isn't enough for all, the plan puts the next match's own promises before make-up time.
 - Spare slots are shared out as a margin. A slot that would add nothing for anyone is left out of the proposal.
@@ -43,8 +48,10 @@
 - A promise is for one match. Without `--season`, the next match owes the promise and this match's shortfall. With it, the next match owes the promise and the arrears.
 - `--season` and `--match` come together, and the match is from 1 to 9999. The season file has to exist, and can't be a pipe, `--out`, another input or any file of frames.
 - A run replaces all of its match's rows with one for each contract. Other matches keep their names and figures. The file is saved in order of match.
+- If that drops the row of a sponsor with no contract, the run names it on standard error, with the row's promised and earned seconds, and still succeeds. It warns once the new file is in place, so a run that leaves the season as it was doesn't.
 - A sponsor's matches count in order of number. A shortfall adds to its arrears, and time above a match's promise makes up arrears as far as there are any. The rest isn't banked.
 - A season is refused if it has any other column, even one with no name, or a sponsor twice in one match, or if a sponsor's arrears ever pass 1,000,000 seconds. That goes for the file as it's read, even if the run would replace the rows at fault, and for the season with the new match in it.
 - The Season table covers every recorded match, even later ones. Former sponsors come last, ordered and spelled by their first rows in the statement. They get no slots, so all of their arrears are uncovered.
 - The season file is checked before the frames are read. Once they have been, runs take turns to read it again, report and save it, so each report has every match that was recorded before it.
 - The season is saved last, after the report and the proposal. So a run that can't save it may have given both, and still fails. If someone edits the file during a run's turn, the run fails with exit 2 and the edit stays.
+- If the disk fails just after the new file is in place, the run exits with 2, and says that the season has the match but that it should be run again. A run that's killed at that point has recorded its match too.
