@@ -10,7 +10,7 @@ import ./pgm { Picture }
 import ./proposal { Proposal }
 import ./report
 import ./rotation
-import ./season { MatchNumber, Season }
+import ./season { Entry, MatchNumber, Season }
 import ./sheets
 import ./survey { Survey }
 import ./timing { FrameRate }
@@ -127,10 +127,19 @@ fn record(
 
   claim if succeeds { file_changes.Snapshot.replace_if_unchanged returned _ }
 
+  // The warning is of the rows that the replaced season loses.
+  claim if succeeds { warn_of_dropped returned _ }
+  claim before warn_of_dropped(entries) {
+    last season.parse returned kept and entries == kept.dropped(number, played.signed)
+  }
+
   _turn = wait_for_turn(file.path())
   found = file_changes.snapshot(file.path())
   bytes = found.bytes else fail io.error(file.path(), :missing)
-  recorded = season.parse(bytes).with_match(number, played) catch sheets.Invalid(mistake) {
+  (dropped, recorded) = {
+    earlier = season.parse(bytes)
+    (earlier.dropped(number, played.signed), earlier.with_match(number, played))
+  } catch sheets.Invalid(mistake) {
     fail refused_sheet(file, mistake)
   }
 
@@ -140,10 +149,23 @@ fn record(
     // A disk can fail just after the new file is in place. Putting the old one back could undo
     // another run's work, and succeeding could lose the match in a power cut.
     if io.read(file.path()) == sheet.bytes {
+      warn_of_dropped(dropped)
       io.print_error("sponsor-board: the season has this match, but not safely, so run it again")
     }
 
     fail e
+  }
+
+  warn_of_dropped(dropped)
+}
+
+fn warn_of_dropped(entries: [Entry]) {
+  for entry in entries {
+    io.print_error(
+      "sponsor-board: warning: {system.unquoted_line(entry.sponsor)} has no contract, so its row "
+        + "for match {entry.match_number} was dropped: "
+        + "{entry.promised_seconds} seconds promised, {entry.earned_seconds} earned"
+    )
   }
 }
 

@@ -280,12 +280,18 @@ test "the report says what a plan can't cover" with scenarios {
 }
 
 // Board 1 fills the screen in every frame.
-fn report_on_still(frame_count: Int, contract_rows: Str, rotation_rows: Str, options: Str) -> Text {
+fn report_on_still(
+  frame_count: Int,
+  contract_rows: Str,
+  rotation_rows: Str,
+  options: Str,
+  warnings: Str = "",
+) -> Text {
   write_file("match.pgm", "P5 1 1 255\n\u{1}".repeat(frame_count))
   write_file("contracts.csv", "{signed.lines()[0]}\n{contract_rows}")
   write_file("rotation.csv", "{shown.lines()[0]}\n{rotation_rows}")
   outcome = run_command(report_command.replace("--fps 1", options))
-  expect (outcome.exit_code, outcome.stderr) == (0, "")
+  expect outcome.exit_code == 0 and outcome.stderr == warnings
   outcome.stdout
 }
 
@@ -570,6 +576,37 @@ test "late and corrected footage can be run at any time" with scenarios {
   })
 }
 
+fn drop_warning(sponsor: Str, number: Int, promised: Str, earned: Str) -> Text {
+  "sponsor-board: warning: {sponsor} has no contract, so its row for match {number} was dropped: "
+    + "{promised} seconds promised, {earned} earned\n"
+}
+
+test "running a match again names each row that it drops, on a line of its own" with scenarios {
+  other_match = "2,Rádio Sul,2,2\n"
+  with_season("1,Loja Azul,7,1.5\n1,SABIÁ,6,0\n1,\"Bar\nSol\",0,0\n" + other_match, () => {
+    outcome = run_command(recording("first.pgm", 1))
+    expect read_file("season.csv") == season_header + first_rows + other_match
+    expect outcome.exit_code == 0
+    expect outcome.stderr
+      == drop_warning("Loja Azul", 1, "7.000", "1.500")
+        + drop_warning(`Bar\x0aSol`, 1, "0.000", "0.000")
+    expect run_command(recording("first.pgm", 1)) == CommandResult { stdout: outcome.stdout }
+  })
+}
+
+test "a run whose disk fails warns of a row just when it has dropped it" with scenarios {
+  (good_syncs, is_dropped) = each((0, false), (1, true))
+  row = "1,Loja Azul,7,1.5\n"
+  with_season(row, () => {
+    scenarios.set_disk_fault(:error_after(good_syncs))
+    outcome = run_command(recording("first.pgm", 1))
+    scenarios.set_disk_fault(:ok)
+    expect outcome.exit_code == 2
+    expect read_file("season.csv") == season_header + if is_dropped { first_rows } else { row }
+    expect outcome.stderr.contains(drop_warning("Loja Azul", 1, "7.000", "1.500")) == is_dropped
+  })
+}
+
 test "a wrong option for the season exits with 2, and changes nothing" with scenarios {
   (options, message) = each(
     ("--season season.csv", "--season and --match go together"),
@@ -764,6 +801,15 @@ test "a season's figures follow from the last run of each match" (fixtures: [Fix
   with_season("", () => {
     var latest: [[(Few, Few)?; 3]; 4] = [[none; 3]; 4]
     for fixture in fixtures {
+      var warnings = ""
+      for sponsor, deal in latest[fixture.number] {
+        if deal is some((promised, earned)) and fixture.deals[sponsor] is none {
+          warnings.add(
+            drop_warning("S{sponsor}", 9 + fixture.number, "{promised}.000", "{earned}.000")
+          )
+        }
+      }
+
       latest[fixture.number] = fixture.deals
       var contract_rows = "", rotation_rows = ""
       for sponsor, deal in fixture.deals {
@@ -775,7 +821,7 @@ test "a season's figures follow from the last run of each match" (fixtures: [Fix
       }
 
       options = "--fps 1 --season season.csv --match {9 + fixture.number}"
-      stdout = report_on_still(9, contract_rows, rotation_rows, options)
+      stdout = report_on_still(9, contract_rows, rotation_rows, options, warnings)
       var totals = List<Text>(), owed = List<Text>()
       for sponsor in 0..3 {
         played = latest.filter_map(deals => deals[sponsor])

@@ -125,6 +125,21 @@ pub fn Season.with_match(self, match_number: MatchNumber, played: Ledger) -> Sea
   Season.of(earlier + entries_of(match_number, played) + later)
 }
 
+// The match's entries for sponsors with no contract, which running it again would drop.
+pub fn Season.dropped(self, match_number: MatchNumber, signed: [Contract]) -> List<Entry> {
+  claim every entry: Entry {
+    result.has(entry)
+      == (@entries.has(entry)
+        and entry.match_number == match_number
+        and every contract in signed { unicode.name_key(contract.sponsor) != key_of(entry) })
+  }
+
+  keys = signed.map(contract => unicode.name_key(contract.sponsor))
+  @entries.filter(entry => {
+    entry.match_number == match_number and not keys.has(unicode.name_key(entry.sponsor))
+  })
+}
+
 fn entries_of(match_number: MatchNumber, played: Ledger) -> List<Entry> {
   claim if succeeds {
     result.size == played.signed.size and are_of_match(result, match_number)
