@@ -19,6 +19,37 @@ pub spec fn shown_in(
   })
 }
 
+// For each frame, whether it's part of an appearance. `visible` says whether the sponsor is on any
+// board, and `readable` whether it's on one that's large enough.
+pub spec fn carried(visible: [Bool], readable: [Bool], bridge: Int) -> [Bool] {
+  range_list(0, readable.size).map(frame => {
+    readable[frame] or is_bridged(visible, readable, bridge, frame)
+  })
+}
+
+pub spec fn is_bridged(visible: [Bool], readable: [Bool], bridge: Int, frame: Int) -> Bool {
+  any start in 0..frame + 1 {
+    any end in frame + 1..readable.size { is_short_gap(visible, readable, bridge, start, end) }
+  }
+}
+
+// The sponsor is off screen from `start` up to `end`, and is large enough on both sides. A frame in
+// which it's too small isn't lost, or a board that's below the minimum would earn.
+pub spec fn is_short_gap(
+  visible: [Bool],
+  readable: [Bool],
+  bridge: Int,
+  start: Int,
+  end: Int,
+) -> Bool {
+  0 < start <= end < readable.size
+    and end <= visible.size
+    and end - start <= bridge
+    and readable[start - 1]
+    and readable[end]
+    and every at in start..end { not visible[at] }
+}
+
 // The frame is in an unbroken run of at least `min_frames` that are shown.
 pub spec fn lasts(shown: [Bool], min_frames: Int, frame: Int) -> Bool {
   any start in 0..frame + 1 {
@@ -36,6 +67,13 @@ spec fn is_long_run(shown: [Bool], min_frames: Int, start: Int, end: Int) -> Boo
 // How many frames are in such runs.
 pub spec fn count_lasting(shown: [Bool], min_frames: Int) -> Int {
   range_list(0, shown.size).count(frame => lasts(shown, min_frames, frame))
+}
+
+// How many of those aren't readable, and so were bridged.
+pub spec fn count_bridged(shown: [Bool], readable: [Bool], min_frames: Int) -> Int {
+  require shown.size <= readable.size
+
+  range_list(0, shown.size).count(frame => lasts(shown, min_frames, frame) and not readable[frame])
 }
 
 // Any run through a frame lies inside the longest one, so only that one's length matters.

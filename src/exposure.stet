@@ -3,21 +3,25 @@
 // the rest.
 import ./areas { Area }
 import ./contracts { Contract, Sponsor }
-import ./earning { lasts, whole_run_decides }
+import ./earning { carried, lasts, whole_run_decides }
 import ./footage { Footage }
 import ./rotation { Booking, Rotation }
-import ./timing { FrameRate, frames_before }
+import ./timing { Bridge, FrameRate, frames_before }
 
 // A match as it was filmed, and what its boards were showing.
-pub data Match { footage: Footage, rate: FrameRate, rotation: Rotation }
+pub data Match { footage: Footage, rate: FrameRate, rotation: Rotation, bridge: Bridge = 0 }
 
 pub data Exposure {
   earned_frames: Size = 0,
+  bridged_frames: Size = 0,    // those of them that were lost
   too_small_frames: Size = 0,  // on screen, but on no board that was large enough
   too_short_frames: Size = 0,  // large enough, but not for long enough
   appearances: Int = 0,
   area: Area = Area {},  // of the boards that were large enough, in the frames that earned
 }
+
+// The frames that earned, and had the sponsor on screen.
+pub fn Exposure.seen_frames(self) -> Int { @earned_frames - @bridged_frames }
 
 // In this frame, some board shows the sponsor with at least this many pixels.
 spec fn is_shown(played: Match, sponsor: Sponsor, min_pixels: Int, frame: Int) -> Bool {
@@ -36,18 +40,25 @@ spec fn shows(
     and played.footage.sighting(booking.board, frame).pixels >= min_pixels
 }
 
-// For each frame, whether the sponsor is on a board that's large enough for its contract.
-spec fn readable(played: Match, sponsor: Sponsor, contract: Contract) -> [Bool] {
-  range_list(0, played.footage.frame_count).map(frame => {
-    is_shown(played, sponsor, contract.min_pixels(played.footage.screen), frame)
-  })
+spec fn shown_with(played: Match, sponsor: Sponsor, min_pixels: Int) -> [Bool] {
+  range_list(0, played.footage.frame_count)
+    .map(frame => is_shown(played, sponsor, min_pixels, frame))
+}
+
+// For each frame, whether it's part of one of the sponsor's appearances.
+spec fn appearing(played: Match, sponsor: Sponsor, contract: Contract) -> [Bool] {
+  carried(
+    shown_with(played, sponsor, 1),
+    shown_with(played, sponsor, contract.min_pixels(played.footage.screen)),
+    played.bridge,
+  )
 }
 
 pub fn total(played: Match, sponsor: Sponsor, contract: Contract) -> Exposure {
   // The frames that earn are exactly those of the appearances that meet both minimums.
   claim result.earned_frames == range_list(0, played.footage.frame_count).count(frame => {
     lasts(
-      readable(played, sponsor, contract),
+      appearing(played, sponsor, contract),
       frames_before(contract.min_seconds.units, played.rate),
       frame,
     )
@@ -58,15 +69,17 @@ pub fn total(played: Match, sponsor: Sponsor, contract: Contract) -> Exposure {
 
   min_pixels = contract.min_pixels(played.footage.screen)
   min_frames = frames_before(contract.min_seconds.units, played.rate)
+  visible = shown_frames(played, sponsor, 1)
   large = shown_frames(played, sponsor, min_pixels)
-  earning = long_runs(large, min_frames)
-  earned_frames = count_frames(earning)
-  prove large == readable(played, sponsor, contract)
+  earning = long_runs(fill_gaps(visible, large, played.bridge), min_frames)
+  prove visible == shown_with(played, sponsor, 1)
+    and large == shown_with(played, sponsor, min_pixels)
 
   Exposure {
-    earned_frames,
-    too_small_frames: count_frames(shown_frames(played, sponsor, 1)) - count_frames(large),
-    too_short_frames: count_frames(large) - earned_frames,
+    earned_frames: count_frames(earning),
+    bridged_frames: count_without(earning, large),
+    too_small_frames: count_without(visible, large),
+    too_short_frames: count_without(large, earning),
     appearances: count_runs(earning),
     area: earning_area(played, sponsor, min_pixels, earning),
   }
@@ -89,6 +102,26 @@ fn shown_frames(played: Match, sponsor: Sponsor, min_pixels: Int) -> List<Bool> 
   }
 
   shown
+}
+
+// Adds to the large frames each gap between two of them that has at most `bridge` frames, all lost.
+pub fn fill_gaps(visible: [Bool], large: [Bool], bridge: Bridge) -> List<Bool> {
+  require visible.size == large.size
+  proved require every frame in 0..large.size { visible[frame] or not large[frame] }
+  claim result == carried(visible, large, bridge)
+
+  List.filled_by(
+    large.size,
+    frame => large[frame] or is_in_short_gap(visible, large, bridge, frame),
+  )
+}
+
+fn is_in_short_gap(visible: [Bool], large: [Bool], bridge: Bridge, frame: Size) -> Bool {
+  if visible[frame] { return false }
+  var start = frame, end = frame + 1
+  while start > 0 and not visible[start - 1] { start -= 1 }
+  while end < visible.size and not visible[end] { end += 1 }
+  start > 0 and end < visible.size and large[start - 1] and large[end] and end - start <= bridge
 }
 
 // Keeps the runs of at least `min_frames`, and clears the rest.
@@ -139,6 +172,10 @@ fn filmed_frames(played: Match, booking: Booking) -> (Size, Size) {
 }
 
 fn count_frames(flags: [Bool]) -> Size { flags.count(is_set => is_set) }
+
+fn count_without(flags: [Bool], others: [Bool]) -> Size {
+  count_frames(List.filled_by(flags.size, frame => flags[frame] and not others[frame]))
+}
 
 fn count_runs(flags: [Bool]) -> Int {
   var runs = 0

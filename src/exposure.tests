@@ -8,16 +8,22 @@ fn both_totals(
   rate: FrameRate,
   rotation: Rotation,
   signed: [Contract],
+  bridge: Bridge = 0,
 ) -> Exposure {
-  plain = total(Match { footage: film(frames), rate, rotation }, 0, signed[0])
-  expect ledger_of(measure(frames), rate, rotation, signed).total(0) == plain
+  plain = total(Match { footage: film(frames), rate, rotation, bridge }, 0, signed[0])
+  expect ledger_of(measure(frames), rate, rotation, signed, bridge).total(0) == plain
   plain
 }
 
 // At one frame a second, with the sponsor on boards 1 and 2 throughout.
-fn on_two_boards(frames: [Text], min_area: Percent, min_seconds: Seconds) -> Exposure {
-  rotation = Rotation.of([1, 2].map(board => Booking { board, from: 0, to: 99_000, sponsor: 0 }))
-  both_totals(frames, 1, rotation, [contract(0, min_area, min_seconds)])
+fn on_two_boards(
+  frames: [Text],
+  min_area: Percent,
+  min_seconds: Seconds,
+  bridge: Bridge = 0,
+) -> Exposure {
+  rotation = Rotation.of([1, 2].map(board => Booking { board, from: 0, to: 999_000, sponsor: 0 }))
+  both_totals(frames, 1, rotation, [contract(0, min_area, min_seconds)], bridge)
 }
 
 test "exactly the minimums earn, and anything less doesn't" {
@@ -49,6 +55,44 @@ test "with no minimums, a board still has to be on screen" {
   expect on_two_boards(["", "3", "1"], 0, 0).earned_frames == 1
 }
 
+test "lost frames count toward an appearance's duration, but add no pixels" {
+  found = on_two_boards(["", "11", "", "22", "", "", "11", ""], 20, 6, bridge: 2)
+  expect (found.earned_frames, found.bridged_frames, found.too_short_frames) == (6, 3, 0)
+  expect (found.appearances, found.area.pixels) == (1, 6)
+}
+
+test "none of a longer gap counts" {
+  (bridge, extra) = (each(0, 1, 100), each(0, 1))
+  found = on_two_boards(["1"] + List<Text>.filled(bridge + extra, "") + ["1"], 0, 0, bridge)
+  expect (found.earned_frames, found.appearances)
+    == if extra == 0 { (bridge + 2, 1) } else { (2, 2) }
+}
+
+test "lost frames aren't too short" {
+  expect on_two_boards(["1", "", "1"], 0, 4, bridge: 1) == Exposure { too_short_frames: 2 }
+}
+
+test "a frame in which the sponsor is too small is never bridged, nor is a gap beside it" {
+  middle = each("1", "2", "1,", ",1", ",12,")
+  found = on_two_boards("11,{middle},11".split(',').map(frame => copy frame), 20, 0, bridge: 100)
+  expect (found.earned_frames, found.too_small_frames, found.appearances) == (2, 1, 2)
+}
+
+test "a small board beside a large one doesn't keep a gap from being bridged" {
+  found = on_two_boards([each("112", "122"), "", each("112", "122")], 20, 3, bridge: 1)
+  expect (found.earned_frames, found.too_small_frames, found.area.pixels) == (3, 0, 4)
+}
+
+test "a gap that the rotation makes is bridged like any other" {
+  rotation = Rotation.of([0, 1, 2].map(second => {
+    Booking { board: 1, from: 1000 * second, to: 1000 * second + 1000, sponsor: second % 2 }
+  }))
+
+  found =
+    both_totals(["1", "1", "1"], 1, rotation, [contract(0, 0, 3), contract(0, 0, 3)], bridge: 1)
+  expect (found.earned_frames, found.bridged_frames, found.area.pixels) == (3, 1, 2)
+}
+
 type Few = Int where 0 <= it <= 2
 type Step = Int where 1 <= it <= 1500
 
@@ -73,12 +117,13 @@ test "totals match a plain version" (
   turns: List<(Few, Step, Few)>,
   min_pixels: Few,
   min_tenths: Few,
+  bridge: Few,
 ) {
   frames = sizes.map(((a, b, c)) => "1".repeat(a) + "2".repeat(b) + "3".repeat(c))
   bookings = bookings_of(turns)
   var on_screen = 0, large = 0, earned = 0, appearances = 0, area = 0
-  var run = List<Int>()
-  for frame, pixels in frames + [""] {
+  var run = List<Int>(), gap = 0, bridged = 0
+  for frame, pixels in frames + List<Text>.filled(bridge + 1, "") {
     own = bookings
       .filter(one => one.sponsor == 0 and one.from * 75 <= frame * 10_000 < one.to * 75)
       .map(one => pixels.count("{one.board}"))
@@ -87,7 +132,14 @@ test "totals match a plain version" (
     if not own.is_empty() { on_screen += 1 }
     if not readable.is_empty() {
       large += 1
+      run.grow_by(gap, 0)
       run.push(readable.sum())
+      gap = 0
+      continue
+    }
+
+    if own.is_empty() and not run.is_empty() and gap < bridge {
+      gap += 1
       continue
     }
 
@@ -95,13 +147,16 @@ test "totals match a plain version" (
       earned += run.size
       appearances += 1
       area += run.sum()
+      bridged += run.count(size => size == 0)
     }
 
     run.clear()
+    gap = 0
   }
 
   terms = contract(0, Percent.units(min_pixels * 100_000), Seconds.units(min_tenths * 200))
-  found = both_totals(frames, 7.5, Rotation.of(bookings), [terms, terms])
+  found = both_totals(frames, 7.5, Rotation.of(bookings), [terms, terms], bridge)
   expect (found.earned_frames, found.appearances, found.area.pixels) == (earned, appearances, area)
-  expect (found.too_small_frames, found.too_short_frames) == (on_screen - large, large - earned)
+  expect (found.too_small_frames, found.bridged_frames) == (on_screen - large, bridged)
+  expect found.too_short_frames == large - (earned - bridged)
 }

@@ -8,7 +8,7 @@ import ./ledger { Ledger }
 import ./rotation { Rotation }
 import ./shapes { Board, Meter, Screen, Shape }
 import ./survey { Survey }
-import ./timing { FrameRate, Periods, Seconds }
+import ./timing { Bridge, FrameRate, Periods, Seconds }
 
 pub const screen = Screen { width: 10, height: 1 }
 
@@ -36,8 +36,9 @@ pub fn ledger_of(
   rate: FrameRate,
   shown: Rotation,
   signed: [Contract],
+  bridge: Bridge = 0,
 ) -> Ledger {
-  var ledger = Ledger.new(screen, rate, signed, shown)
+  var ledger = Ledger.new(screen, rate, signed, shown, bridge)
   for found in frames { ledger.add_frame(found) }
   ledger
 }
@@ -82,6 +83,8 @@ fn row_of(board: Board, left: Int, pixels: Int) -> Shape {
     sum_y: 0,
   }
 }
+
+pub fn any_bridge() -> Bridge { sim.one_of([1, 2, 5, 100]) }
 
 pub fn any_contracts(count: Int) -> List<Contract> {
   List.filled_by(count, _ => {

@@ -4,11 +4,11 @@ part proofs/ledger
 import ./areas { Area, Sighting }
 import ./contracts { Contract, Sponsor }
 import ./counting { is_by_board }
-import ./earning { count_lasting, is_last_run, last_run_adds, shown_in }
+import ./earning { carried, count_bridged, count_lasting, is_last_run, last_run_adds, shown_in }
 import ./exposure { Exposure }
 import ./rotation { Rotation, Showing }
 import ./shapes { Screen, Shape }
-import ./timing { FrameRate, Milliseconds, duration, frames_before }
+import ./timing { Bridge, FrameRate, Milliseconds, duration, frames_before }
 
 // One board through the match.
 pub data BoardTotal { frames: Size = 0, area: Area = Area {}, widest: Int = 0, tallest: Int = 0 }
@@ -28,14 +28,16 @@ fn BoardTotal.add(edit self, shape: Shape, sighting: Sighting) {
   @tallest = max(@tallest, shape.bottom - shape.top + 1)
 }
 
-// The frames from `start` up to `end`, in each of which some board was large enough.
-data Appearance { start: Size = 0, end: Size = 0, area: Area = Area {} }
+// The frames from `start` up to `end`. Some board was large enough in all but the `lost` ones.
+data Appearance { start: Size = 0, end: Size = 0, lost: Size = 0, area: Area = Area {} }
 
 type Account {
   min_pixels: Int,
   min_frames: Size,
+  bridge: Bridge,
   shown_frames: Size = 0,
   shown_until: Size = 0,  // the frame after the last of those
+  gap_start: Size = 0,    // and the frame after the one before that
   latest: Appearance = Appearance {},
   earlier: Exposure = Exposure {},  // without `latest`, or the frames that were too small
 }
@@ -45,22 +47,34 @@ type Account {
 fn Account.add(edit self, frame: Size, sighting: Sighting, flags: ProofOnly<Flags>) {
   proved require flags.visible.size == frame + 1, flags.readable.size == frame + 1, @is_of(flags)
   claim @is_of(flags.with_board(frame, sighting.pixels >= @min_pixels))
-  claim @min_pixels == old @min_pixels, @min_frames == old @min_frames
+  claim @min_pixels == old @min_pixels, @min_frames == old @min_frames, @bridge == old @bridge
 
   spec next = flags.with_board(frame, sighting.pixels >= @min_pixels)
   prove next.readable[..@latest.start] == flags.readable[..@latest.start]
-  @shown_frames += Int(@shown_until <= frame)
-  @shown_until = frame + 1
+  if @shown_until <= frame {
+    @shown_frames += 1
+    (@gap_start, @shown_until) = (@shown_until, frame + 1)
+  }
+
   if sighting.pixels < @min_pixels { return }
 
   if @latest.end < frame {
-    proof last_run_adds(flags.readable[..frame], @min_frames, @latest.start, @latest.end)
-    @earlier = @with_latest()
-    @latest = Appearance { start: frame }
+    if @carries_on_at(frame) {
+      @latest.lost += frame - @latest.end
+    } else {
+      @earlier = @with_latest()
+      @latest = Appearance { start: frame }
+    }
   }
 
   @latest.end = frame + 1
   @latest.area.add(sighting)
+}
+
+// The gap since the latest appearance is short enough, and the sponsor was off screen for all of
+// it.
+fn Account.carries_on_at(self, frame: Size) -> Bool {
+  @latest.end > 0 and @gap_start == @latest.end and frame - @latest.end <= @bridge
 }
 
 fn Account.with_latest(self) -> Exposure {
@@ -68,11 +82,12 @@ fn Account.with_latest(self) -> Exposure {
   frames = @latest.end - @latest.start
   if frames >= max(@min_frames, 1) {
     total.earned_frames += frames
+    total.bridged_frames += @latest.lost
     total.appearances += 1
     total.area.pixels += @latest.area.pixels
     total.area.weighted_closeness += @latest.area.weighted_closeness
   } else {
-    total.too_short_frames += frames
+    total.too_short_frames += frames - @latest.lost
   }
 
   total
@@ -80,13 +95,15 @@ fn Account.with_latest(self) -> Exposure {
 
 fn Account.total(self, flags: ProofOnly<Flags>) -> Exposure {
   proved require @is_of(flags)
-  claim result.earned_frames == count_lasting(flags.readable, @min_frames)
-  claim result.earned_frames + result.too_short_frames == flags.readable.count_of(true)
+  spec appearing = carried(flags.visible, flags.readable, @bridge)
+  claim result.earned_frames == count_lasting(appearing, @min_frames)
+  claim result.bridged_frames == count_bridged(appearing, flags.readable, @min_frames)
+  claim result.seen_frames() + result.too_short_frames == flags.readable.count_of(true)
   claim result.too_small_frames == flags.visible.count_of(true) - flags.readable.count_of(true)
 
-  proof last_run_adds(flags.readable, @min_frames, @latest.start, @latest.end)
+  proof last_run_adds(appearing, @min_frames, @latest.start, @latest.end)
   var total = @with_latest()
-  total.too_small_frames = @shown_frames - total.earned_frames - total.too_short_frames
+  total.too_small_frames = @shown_frames - total.seen_frames() - total.too_short_frames
   total
 }
 
@@ -95,6 +112,7 @@ pub type Ledger {
   pub readonly rate: FrameRate,
   pub readonly signed: List<Contract>,
   pub readonly rotation: Rotation,
+  pub readonly bridge: Bridge,
   pub readonly frame_count: Size = 0,
   pub readonly boards: List<BoardTotal>,                               // by board number
   showing: List<Showing>,                                              // likewise
@@ -106,6 +124,7 @@ pub type Ledger {
   claim every sponsor, account in @accounts {
     account.min_pixels == @signed[sponsor].min_pixels(@screen)
       and account.min_frames == frames_before(@signed[sponsor].min_seconds.units, @rate)
+      and account.bridge == @bridge
       and account.is_of(flags_of(@frames, @rate, @rotation, sponsor, account.min_pixels))
   }
 
@@ -117,6 +136,7 @@ pub type Ledger {
       and @rate == old @rate
       and @signed == old @signed
       and @rotation == old @rotation
+      and @bridge == old @bridge
   }
 
 pub fn Ledger.new(
@@ -124,14 +144,16 @@ pub fn Ledger.new(
   rate: FrameRate,
   take signed: List<Contract>,
   take rotation: Rotation,
+  bridge: Bridge,
 ) -> Ledger {
-  claim result.screen == screen, result.rate == rate
+  claim result.screen == screen, result.rate == rate, result.bridge == bridge
   claim result.signed == signed, result.rotation == rotation, result.frames.is_empty()
   claim every total in result.boards { total.frames == 0 and total.area.pixels == 0 }
 
   accounts = signed.map(contract => Account {
     min_pixels: contract.min_pixels(screen),
     min_frames: frames_before(contract.min_seconds.units, rate),
+    bridge,
   })
 
   Ledger {
@@ -139,6 +161,7 @@ pub fn Ledger.new(
     rate,
     signed,
     rotation,
+    bridge,
     boards: List.filled(256, BoardTotal {}),
     showing: List.filled(256, Showing {}),
     accounts,
@@ -165,6 +188,7 @@ pub fn Ledger.add_frame(edit self, found: [Shape]) {
     invariant every sponsor, account in @accounts {
       account.min_pixels == (old @accounts)[sponsor].min_pixels
         and account.min_frames == (old @accounts)[sponsor].min_frames
+        and account.bridge == @bridge
         and account.is_of(
           flags_of(@frames + [found[..at]], @rate, @rotation, sponsor, account.min_pixels)
         )
@@ -210,11 +234,34 @@ pub spec fn Ledger.readable(self, sponsor: Sponsor) -> [Bool] {
   shown_in(@frames, @rate, @rotation, sponsor, @signed[sponsor].min_pixels(@screen))
 }
 
+// For each frame, whether the sponsor is on any board.
+pub spec fn Ledger.visible(self, sponsor: Sponsor) -> [Bool] {
+  shown_in(@frames, @rate, @rotation, sponsor, 1)
+}
+
+// For each frame, whether it's part of one of the sponsor's appearances.
+pub spec fn Ledger.appearing(self, sponsor: Sponsor) -> [Bool] {
+  require sponsor < @signed.size
+
+  carried(@visible(sponsor), @readable(sponsor), @bridge)
+}
+
 // The frames of the sponsor's appearances that meet both minimums.
 pub spec fn Ledger.earned_frames(self, sponsor: Sponsor) -> Int {
   require sponsor < @signed.size
 
-  count_lasting(@readable(sponsor), frames_before(@signed[sponsor].min_seconds.units, @rate))
+  count_lasting(@appearing(sponsor), frames_before(@signed[sponsor].min_seconds.units, @rate))
+}
+
+// Those of them that were lost.
+pub spec fn Ledger.bridged_frames(self, sponsor: Sponsor) -> Int {
+  require sponsor < @signed.size
+
+  count_bridged(
+    @appearing(sponsor),
+    @readable(sponsor),
+    frames_before(@signed[sponsor].min_seconds.units, @rate),
+  )
 }
 
 // Returns the sponsor's totals so far.
@@ -223,12 +270,13 @@ pub fn Ledger.total(self, sponsor: Sponsor) -> Exposure {
 
   // The frames that earn are exactly those of the appearances that meet both minimums.
   claim result.earned_frames == @earned_frames(sponsor)
+  claim result.bridged_frames == @bridged_frames(sponsor)
 
   // The sponsor's other frames on screen were too short if a board was large enough, or else too
   // small.
-  claim result.earned_frames + result.too_short_frames == @readable(sponsor).count_of(true)
-  claim result.earned_frames + result.too_short_frames + result.too_small_frames
-    == shown_in(@frames, @rate, @rotation, sponsor, 1).count_of(true)
+  claim result.seen_frames() + result.too_short_frames == @readable(sponsor).count_of(true)
+  claim result.seen_frames() + result.too_short_frames + result.too_small_frames
+    == @visible(sponsor).count_of(true)
 
   // However many boards a sponsor has, it can't be given more time than there was.
   claim result.earned_frames + result.too_short_frames + result.too_small_frames <= @frame_count

@@ -1,6 +1,6 @@
 import sim
 import ./exposure { Match }
-import ./helpers { any_contracts, any_frames, footage_of, ledger_of }
+import ./helpers { any_bridge, any_contracts, any_frames, footage_of, ledger_of }
 import ./rotation { Booking }
 import ./shapes { Board }
 
@@ -28,8 +28,15 @@ test "totals are the plain version's" (count: u8) {
   frames = any_frames(boards, count)
   signed = any_contracts(1 + Sim.below(4))
   rate = FrameRate.units(sim.one_of([250, 1000, 2997, 7500]))
-  played = Match { footage: footage_of(frames), rate, rotation: any_rotation(boards, signed.size) }
-  ledger = ledger_of(frames, rate, played.rotation, signed)
+  bridge = if each(false, true) { any_bridge() } else { 0 }
+  played = Match {
+    footage: footage_of(frames),
+    rate,
+    rotation: any_rotation(boards, signed.size),
+    bridge,
+  }
+
+  ledger = ledger_of(frames, rate, played.rotation, signed, bridge)
 
   expect ledger.frame_count == frames.size
   for sponsor, contract in signed {
@@ -42,5 +49,20 @@ test "totals are the plain version's" (count: u8) {
     seen = track.sightings.count(sighting => sighting.pixels > 0)
     expect ledger.boards[board]
       == BoardTotal { frames: seen, area, widest: track.widest, tallest: track.tallest }
+  }
+}
+
+test "a larger bridge never earns less, and never changes what was too small" (
+  count: u8,
+  a: Bridge,
+  b: Bridge,
+) {
+  frames = any_frames([1, 2, 3], count)
+  (signed, shown) = (any_contracts(2), any_rotation([1, 2, 3], 2))
+  narrow = ledger_of(frames, 2.997, shown, signed, min(a, b))
+  wide = ledger_of(frames, 2.997, shown, signed, max(a, b))
+  for sponsor in 0..2 {
+    expect narrow.earned(sponsor) <= wide.earned(sponsor)
+    expect narrow.total(sponsor).too_small_frames == wide.total(sponsor).too_small_frames
   }
 }

@@ -9,6 +9,9 @@ pub type Milliseconds = Int where 0 <= it <= 1_000_000_000
 
 pub data TooLong {}  // The frames last longer than that.
 
+// The most lost frames in a row that an appearance carries on over.
+pub type Bridge = Int where 0 <= it <= 100
+
 // Both a time in milliseconds and a rate's units are a thousand times too large.
 const scale = 1_000_000
 

@@ -68,7 +68,7 @@ fn Watched.new(screen: Screen, terms: Terms) -> Watched {
   claim result.terms() == terms, result.played.screen == screen, result.pictures.is_empty()
 
   Watched {
-    played: Ledger.new(screen, terms.rate, terms.signed, terms.rotation),
+    played: Ledger.new(screen, terms.rate, terms.signed, terms.rotation, 0),
     surveyed: Survey.new(screen, terms.rate, terms.slot_length, terms.signed),
   }
 }
