@@ -1,7 +1,9 @@
 import sim
 import ./contracts { Percent }
 import ./exposure { Match }
-import ./helpers { any_contracts, any_frames, contract, film, forecast_from, ledger_of, measure }
+import ./helpers {
+  any_bridge, any_contracts, any_frames, contract, film, forecast_from, ledger_of, measure,
+}
 import ./rotation { Rotation }
 import ./timing { FrameRate, Seconds, duration }
 
@@ -29,6 +31,21 @@ test "a board is worth the same in each period" {
 test "nothing is expected of a board that's too small, or seen too briefly in a period" {
   forecast = forecast_from(measure(["1", "122", "122", "1"]), 1, two_periods, [contract(0, 20, 2)])
   expect forecast.expected(0, [lineup_of([1, 2]), lineup_of([1, 2])]) == 0
+}
+
+test "a gap is bridged on one board and within one period, unless the board is too small" {
+  (sizes, frames) = each(
+    ("11,,11,,,", 3),
+    (",11,,11,,", 0),
+    ("11,,22,,,", 0),
+    ("11,1,11,,,", 0),
+    ("11,11,,,11,11", 0),
+  )
+
+  filmed = measure(sizes.split(',').map(frame => copy frame))
+  periods = Periods { match_length: 6000, length: 3000 }
+  forecast = forecast_from(filmed, 1, periods, [contract(0, 20, 3)], bridge: 2)
+  expect forecast.expected(0, [lineup_of([1, 2]), lineup_of([1, 2])]) == 1000 * frames
 }
 
 type Few = Int where 0 <= it <= 2
@@ -75,6 +92,8 @@ test "a forecast is never above what its slots earn on boards that never leave t
   for sponsor, terms in signed {
     usual = forecast_from(any_frames([1, 2], best.size), rate, periods, signed)
     expect usual.expected(sponsor, lineups) <= replay.earned(sponsor)
+    bridged = forecast_from(any_frames([1, 2], best.size), rate, periods, signed, any_bridge())
+    expect bridged.expected(sponsor, lineups) <= replay.earned(sponsor)
 
     // With no duration minimum, all it may lose of that match is a millisecond for each period.
     lost =

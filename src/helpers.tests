@@ -48,8 +48,9 @@ pub fn forecast_from(
   rate: FrameRate,
   periods: Periods,
   signed: [Contract],
+  bridge: Bridge = 0,
 ) -> Forecast {
-  var surveyed = Survey.new(screen, rate, periods.length, signed)
+  var surveyed = Survey.new(screen, rate, periods.length, signed, bridge)
   for found in frames { surveyed.add_frame(found) }
   surveyed.into_forecast(periods, signed)
 }

@@ -7,7 +7,7 @@ import ./footage { Footage }
 import ./needs { Debt }
 import ./rotation { Lineup }
 import ./shapes { Board }
-import ./timing { FrameRate, Periods, duration, frames_before }
+import ./timing { Bridge, FrameRate, Periods, duration, frames_before }
 
 // The frames of this match in which one board would have earned for a sponsor, and their count.
 pub data Earning { frames: BitSet, count: Size }
@@ -25,12 +25,13 @@ pub fn Forecast.new(
   rate: FrameRate,
   periods: Periods,
   signed: [Contract],
+  bridge: Bridge = 0,
 ) -> Forecast {
   boards = filmed.boards()
   earning = signed.map(contract => {
     var by_board = List.filled(256, Earning { frames: BitSet.new(), count: 0 })
     for board in boards {
-      by_board[board] = earning_alone(filmed, rate, periods, contract, board)
+      by_board[board] = earning_alone(filmed, rate, periods, contract, board, bridge)
     }
 
     by_board
@@ -82,6 +83,7 @@ fn earning_alone(
   periods: Periods,
   contract: Contract,
   board: Board,
+  bridge: Bridge,
 ) -> Earning {
   min_pixels = contract.min_pixels(filmed.screen)
   min_frames = frames_before(contract.min_seconds.units, rate)
@@ -89,9 +91,9 @@ fn earning_alone(
   for period in 0..periods.count() {
     start = frames_before(periods.start(period), rate)
     end = frames_before(periods.start(period + 1), rate)
-    large =
-      List.filled_by(end - start, at => filmed.sighting(board, start + at).pixels >= min_pixels)
-    for at, earns in exposure.long_runs(large, min_frames) {
+    sizes = List.filled_by(end - start, at => filmed.sighting(board, start + at).pixels)
+    (visible, large) = (sizes.map(size => size > 0), sizes.map(size => size >= min_pixels))
+    for at, earns in exposure.long_runs(exposure.fill_gaps(visible, large, bridge), min_frames) {
       if earns { frames.add(start + at) }
     }
   }

@@ -6,7 +6,7 @@ import ./board_sets { BoardSet }
 import ./contracts { Contract, Sponsor }
 import ./forecast { Earnings, Forecast }
 import ./shapes { Board, Screen, Shape }
-import ./timing { FrameRate, Milliseconds, Periods, frames_before, period_end }
+import ./timing { Bridge, FrameRate, Milliseconds, Periods, frames_before, period_end }
 
 // The frame at which a board would have started or stopped earning.
 data Change { frame: Size, board: Board }
@@ -56,8 +56,12 @@ fn Prospect.group_changes(edit self, until: Int) {
 }
 
 // A board is large enough for the first `level` prospects, and has been since the frames in
-// `large_since`. `seen_until` is the frame after the last that showed it.
+// `large_since`, apart from gaps that were bridged. `seen_until` is the frame after the last that
+// showed it.
 type Watch { level: Size = 0, large_since: List<Size> = [], seen_until: Size = 0 }
+
+// The board has been off screen for too long for a run to carry on at this frame.
+fn Watch.is_gone(self, frame: Size, bridge: Bridge) -> Bool { frame - @seen_until > bridge }
 
 // Ends the board's runs for all but the first `level` prospects.
 fn Watch.fall_to(edit self, level: Size, board: Board, edit prospects: [Prospect]) {
@@ -74,6 +78,7 @@ fn Watch.fall_to(edit self, level: Size, board: Board, edit prospects: [Prospect
 pub type Survey {
   pub readonly slot_length: Milliseconds,
   pub readonly rate: FrameRate,
+  pub readonly bridge: Bridge,
   prospects: List<Prospect>,  // in order of their size minimums
   watches: List<Watch>,       // by board number
   pub readonly frame_count: Size = 0,
@@ -85,6 +90,7 @@ pub fn Survey.new(
   rate: FrameRate,
   slot_length: Milliseconds,
   signed: [Contract],
+  bridge: Bridge,
 ) -> Survey {
   var prospects = List.filled_by(signed.size, sponsor => Prospect {
     sponsor,
@@ -93,7 +99,7 @@ pub fn Survey.new(
   })
 
   prospects.sort_by(prospect => prospect.min_pixels)
-  Survey { slot_length, rate, prospects, watches: List.filled(256, Watch {}) }
+  Survey { slot_length, rate, bridge, prospects, watches: List.filled(256, Watch {}) }
 }
 
 pub fn Survey.sponsor_count(self) -> Size { @prospects.size }
@@ -110,7 +116,7 @@ pub fn Survey.add_frame(edit self, found: [Shape]) {
 
   for shape in found {
     edit watch = @watches[shape.board]
-    if watch.seen_until < frame { watch.fall_to(0, shape.board, edit @prospects) }
+    if watch.is_gone(frame, @bridge) { watch.fall_to(0, shape.board, edit @prospects) }
     while watch.level > 0 and shape.pixels < @prospects[watch.level - 1].min_pixels {
       watch.fall_to(watch.level - 1, shape.board, edit @prospects)
     }
@@ -132,14 +138,14 @@ fn Survey.end_period(edit self) {
   for edit prospect in @prospects { prospect.group_changes(@frame_count) }
 }
 
-// Groups what later frames can't alter. A run that's still going is cut so that its last part is
-// just long enough to earn.
+// Groups what later frames can't alter. A run that may still go on is cut so that its last part is
+// just long enough to earn, even if the board is in a gap now and never comes back.
 fn Survey.catch_up(edit self) {
   for board in 1..=255 {
     edit watch = @watches[board]
-    if watch.seen_until < @frame_count { watch.fall_to(0, board, edit @prospects) }
+    if watch.is_gone(@frame_count, @bridge) { watch.fall_to(0, board, edit @prospects) }
     for at in 0..watch.level {
-      cut = @frame_count - @prospects[at].min_frames
+      cut = watch.seen_until - @prospects[at].min_frames
       if watch.large_since[at] < cut {
         @prospects[at].add_run(board, watch.large_since[at], cut)
         watch.large_since[at] = cut
@@ -147,7 +153,9 @@ fn Survey.catch_up(edit self) {
     }
   }
 
-  for edit prospect in @prospects { prospect.group_changes(@frame_count - prospect.min_frames) }
+  for edit prospect in @prospects {
+    prospect.group_changes(@frame_count - @bridge - prospect.min_frames)
+  }
 }
 
 // `periods` are the whole match's, with this survey's slot length, and `signed` are its contracts.

@@ -1,6 +1,8 @@
 import random
 import sim
-import ./helpers { any_contracts, any_frames, contract, footage_of, forecast_from, measure }
+import ./helpers {
+  any_bridge, any_contracts, any_frames, contract, footage_of, forecast_from, measure,
+}
 import ./plain_plan
 import ./rotation { Lineup }
 import ./timing { Seconds, duration }
@@ -10,10 +12,11 @@ fn expect_plain_forecast(
   rate: FrameRate,
   slot_length: Milliseconds,
   signed: [Contract],
+  bridge: Bridge = 0,
 ) {
   periods = Periods { match_length: duration(frames.size, rate), length: slot_length }
-  fast = forecast_from(frames, rate, periods, signed)
-  plain = plain_plan.Forecast.new(footage_of(frames), rate, periods, signed)
+  fast = forecast_from(frames, rate, periods, signed, bridge)
+  plain = plain_plan.Forecast.new(footage_of(frames), rate, periods, signed, bridge)
   expect (fast.boards, fast.frame_count) == (plain.boards, plain.frame_count)
 
   for sponsor in 0..signed.size {
@@ -40,7 +43,8 @@ test "a forecast is the plain version's" (count: u8) {
   rate = FrameRate.units(sim.one_of([250, 1000, 2997, 7500]))
   frames = any_frames([1, 2, 63, 64, 200, 255], 1 + Int(count))
   slot_length = sim.one_of([1000, 3000, 30_000, 1_000_000_000])
-  expect_plain_forecast(frames, rate, slot_length, any_contracts(Sim.below(5)))
+  bridge = if each(false, true) { any_bridge() } else { 0 }
+  expect_plain_forecast(frames, rate, slot_length, any_contracts(Sim.below(5)), bridge)
 }
 
 test "flickering boards make more groups than are kept at once" {
@@ -56,7 +60,8 @@ test "flickering boards make more groups than are kept at once" {
 
 test "a long period is grouped as it goes" (slot_seconds: u8) {
   frames = any_frames([1, 2, 3], max_wait_frames + Sim.below(max_wait_frames))
-  expect_plain_forecast(frames, 7.5, 1000 * (140 + Int(slot_seconds)), any_contracts(2))
+  bridge = if each(false, true) { any_bridge() } else { 0 }
+  expect_plain_forecast(frames, 7.5, 1000 * (140 + Int(slot_seconds)), any_contracts(2), bridge)
 }
 
 test "a run may be longer than changes wait" {
@@ -69,4 +74,18 @@ test "a run may be longer than changes wait" {
 
   min_seconds = Seconds.units(1000 * (length + each(-1500, 0, 1)))
   expect_plain_forecast(frames, 1, 1_000_000_000, [contract(0, 0, min_seconds)])
+}
+
+// Board 2 changes during board 1's gap, which mustn't be grouped before it's known to be bridged.
+test "a gap may be open while changes are grouped" {
+  length = 2 * max_wait_frames
+  (start, gap) = (max_wait_frames - each(0, 1, 4, 5, 6), each(5, 6))
+  after_gap = each("11", "1")
+  frames = measure(List.filled_by(length, at => {
+    first = if at < start { "11" } else if at < start + gap { "" } else { after_gap }
+    first + if at % 4 == 0 { "2" } else { "22" }
+  }))
+
+  signed = [contract(0, 20, 0), contract(0, 20, 3), contract(0, 10, 1500)]
+  expect_plain_forecast(frames, 1, 1000 * length, signed, bridge: 5)
 }

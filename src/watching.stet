@@ -69,7 +69,7 @@ fn Watched.new(screen: Screen, terms: Terms) -> Watched {
 
   Watched {
     played: Ledger.new(screen, terms.rate, terms.signed, terms.rotation, 0),
-    surveyed: Survey.new(screen, terms.rate, terms.slot_length, terms.signed),
+    surveyed: Survey.new(screen, terms.rate, terms.slot_length, terms.signed, 0),
   }
 }
 
