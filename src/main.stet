@@ -13,7 +13,7 @@ import ./rotation
 import ./season { Entry, MatchNumber, Season }
 import ./sheets
 import ./survey { Survey }
-import ./timing { FrameRate }
+import ./timing { Bridge, FrameRate }
 import ./watching { Terms }
 
 // Measures how long and how large each sponsor's boards were on screen.
@@ -26,6 +26,7 @@ data Options {
   contracts: cli.File,         // CSV of sponsor, promised_seconds, min_area_percent, min_seconds
   rotation: cli.File,          // CSV of board, from_seconds, to_seconds, sponsor
   fps: FrameRate,              // frames in a second, such as 25 or 29.97
+  bridge: Bridge = 0,          // carry an appearance over this many lost frames in a row
   slot: SlotSeconds = 30,      // seconds in each slot of the proposed rotation
   out: cli.File?,              // save the proposed rotation here, instead of printing it
   season: cli.File?,           // record the match in this CSV, and plan for the season's arrears
@@ -35,7 +36,10 @@ data Options {
 type SlotSeconds = Int where 1 <= it <= 1_000_000
 
 Command is cli.Cli
-Options is cli.Cli { slot as "--slot SECONDS", match_number as "--match N" }
+
+Options is cli.Cli {
+  bridge as "--bridge N", slot as "--slot SECONDS", match_number as "--match N"
+}
 
 data Refused { message: Text }
 
@@ -46,6 +50,7 @@ fn print_report(source: cli.FileOrDash, options: Options) {
       and path == source.path()
       and identical(played, watched.played)
       and terms.rate == options.fps
+      and terms.bridge == options.bridge
       and terms.slot_length == options.slot * 1000
       and identical(out, options.out)
       and proposed.forecast == watched.surveyed.into_forecast(proposed.periods, terms.signed)
@@ -92,7 +97,14 @@ fn print_report(source: cli.FileOrDash, options: Options) {
   signed = read_sheet(options.contracts, bytes => contracts.parse(bytes))
   shown = read_sheet(options.rotation, bytes => rotation.parse(bytes, signed))
   if options.season is some(file) { _ = read_sheet(file, bytes => season.parse(bytes)) }
-  terms = Terms { rate: options.fps, slot_length: options.slot * 1000, signed, rotation: shown }
+  terms = Terms {
+    rate: options.fps,
+    slot_length: options.slot * 1000,
+    signed,
+    rotation: shown,
+    bridge: options.bridge,
+  }
+
   (played, surveyed) = watching.watch(source.path(), terms).into_parts()
   if options.season is some(file) and options.match_number is some(number) {
     record(file, number, played, surveyed, options.out)

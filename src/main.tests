@@ -401,9 +401,22 @@ data Deal { promised: u8, min_pixels: Few, min_frames: Few }
 
 fn Deal.promised_time(self) -> Int { 37 * Int(@promised) }
 
-// Keeps the runs that are long enough.
-fn Deal.earning(self, large: [Bool]) -> List<Bool> {
-  large.chunks_by(flag => flag).flat_map(run => run.map(flag => flag and run.size >= @min_frames))
+// Takes the pixels of the sponsor's largest board in each frame. It fills the gaps that are short
+// enough, and keeps the runs that are long enough.
+fn Deal.earning(self, largest: [Few], bridge: Few) -> List<Bool> {
+  var marks = largest
+    .map(size => if size == 0 { "." } else if size < @min_pixels { "s" } else { "L" })
+    .join("")
+  for gap in 1..=bridge {
+    while marks.contains("L{".".repeat(gap)}L") {
+      marks = marks.replace("L{".".repeat(gap)}L", "L".repeat(gap + 2))
+    }
+  }
+
+  marks.bytes
+    .map(mark => mark == 'L')
+    .chunks_by(flag => flag)
+    .flat_map(run => run.map(flag => flag and run.size >= @min_frames))
 }
 
 fn seconds(milliseconds: Int) -> Text {
@@ -416,7 +429,7 @@ fn row_of(report: Str, title: Str, sponsor: Int) -> List<Text> {
 }
 
 // What the saved rotation is worth to the sponsor, with slots of a second.
-fn plain_forecast(sizes: Sizes, deal: Deal, sponsor: Int, saved: Str) -> Int {
+fn plain_forecast(sizes: Sizes, deal: Deal, sponsor: Int, saved: Str, bridge: Few) -> Int {
   var total = 0
   match_length = sizes.size * 1000 / 3
   for second in 0..match_length.ceil_div(1000) {
@@ -428,8 +441,8 @@ fn plain_forecast(sizes: Sizes, deal: Deal, sponsor: Int, saved: Str) -> Int {
         continue
       }
 
-      large = sizes.map(pixels => pixels[board - 1] >= max(deal.min_pixels, 1))
-      for frame, flag in large.chunks(3).list().flat_map(slot => deal.earning(slot)) {
+      own = sizes.map(pixels => pixels[board - 1])
+      for frame, flag in own.chunks(3).list().flat_map(slot => deal.earning(slot, bridge)) {
         earns[frame] = earns[frame] or flag
       }
     }
@@ -445,6 +458,7 @@ test "a report's figures follow from its inputs and the rotation that it saves" 
   sizes: Sizes,
   deals: [Deal; 2],
   owners: [[Bool; 2]; 6],
+  bridge: Few,
 ) with scenarios {
   frames = sizes.flat_map(pixels => {
     row = "{"\u{1}".repeat(pixels[0])}{"\u{2}".repeat(pixels[1])}".pad_end(10, '\0')
@@ -468,23 +482,26 @@ test "a report's figures follow from its inputs and the rotation that it saves" 
     write_file("match.pgm", frames)
     write_file("contracts.csv", contracts_csv)
     write_file("rotation.csv", rotation_csv)
-    outcome = run_command("{report_command.replace("--fps 1", "--fps 3")} --slot 1 --out next.csv")
+    outcome = run_command(
+      "{report_command.replace("--fps 1", "--fps 3 --bridge {bridge}")} --slot 1 --out next.csv"
+    )
     expect (outcome.exit_code, outcome.stderr) == (0, "")
     saved = read_file("next.csv") else panic("nothing was saved")
 
     var is_covered = true
     for sponsor, deal in deals {
-      large = List.filled_by(sizes.size, frame => [0, 1].any(at => {
-        Int(owners[frame / 3][at]) == sponsor and sizes[frame][at] >= max(deal.min_pixels, 1)
-      }))
+      largest: List<Few> = List.filled_by(sizes.size, frame => {
+        own = [0, 1].filter(at => Int(owners[frame / 3][at]) == sponsor)
+        own.map(at => sizes[frame][at]).max() else 0
+      })
 
       (promised, earned) =
-        (deal.promised_time(), deal.earning(large).count(flag => flag) * 1000 / 3)
+        (deal.promised_time(), deal.earning(largest, bridge).count(flag => flag) * 1000 / 3)
       shortfall = max(promised - earned, 0)
       expect row_of(outcome.stdout, "Screen time", sponsor)[1..4]
         == [promised, earned, shortfall].map(time => seconds(time))
 
-      (owed, expected) = (promised + shortfall, plain_forecast(sizes, deal, sponsor, saved))
+      (owed, expected) = (promised + shortfall, plain_forecast(sizes, deal, sponsor, saved, bridge))
       slots = saved.count(",S{sponsor}\n")
       expect row_of(outcome.stdout, "Next match", sponsor).join(" ")
         == "S{sponsor} {seconds(owed)} {slots} {seconds(expected)} {seconds(max(owed - expected, 0))}"
@@ -864,5 +881,252 @@ test "a disk that fails leaves the season as it was, unless the new one is alrea
     scenarios.set_disk_fault(:ok)
     expect outcome.exit_code == 2 and read_file("season.csv") == season_header + rows
     expect outcome.stderr.contains("the season has this match") == (good_syncs == 1)
+  })
+}
+
+// Each word is a frame of four pixels, and each digit is a pixel's label.
+fn with_footage(footage: Str, contract_rows: Str, rotation_rows: Str, scene: fn()) {
+  with_tool(() => {
+    write_file("match.pgm", footage.words().list().flat_map(row => {
+      concat(["P5 4 1 255\n", row.bytes.map(digit => digit - '0')])
+    }))
+
+    write_file("contracts.csv", "{signed.lines()[0]}\n{contract_rows}")
+    write_file("rotation.csv", "{shown.lines()[0]}\n{rotation_rows}")
+    scene()
+  })
+}
+
+// There's a gap of one frame, and then one of two.
+fn with_lost_frames(scene: fn()) {
+  with_footage(
+    "1110 1110 0000 1110 1110 0000 0000 1110 1110 0000",
+    "Tucano,6,50,4",
+    "1,0,10,Tucano",
+    scene,
+  )
+}
+
+test "a bridge of 1 carries an appearance over only the shorter gap" with scenarios {
+  stdout = """
+    10 frames of 4x1 at 1 fps: 10 seconds
+
+    Boards
+    Board  Frames  Pixels  Widest  Tallest    Area  Closeness
+    1           6      18       3        1  75.00%       0.76
+
+    Qualifying appearances
+    Sponsor  Appearances  Frames  Pixels    Area  Closeness  Bridged
+    Tucano             1       5      12  75.00%       0.76        1
+
+    Screen time, in seconds
+    Sponsor  Promised  Earned  Shortfall  Too small  Too short
+    Tucano      6.000   5.000      1.000      0.000      2.000
+
+    Next match, in seconds
+    Sponsor   Owed  Slots  Forecast  Uncovered
+    Tucano   7.000      1     5.000      2.000
+    Note: this rotation isn't expected to cover all that's owed.
+
+    Proposed rotation
+    board,from_seconds,to_seconds,sponsor
+    1,0,10,Tucano
+
+    """
+  with_lost_frames(() => {
+    expect run_command("{report_command} --bridge 1") == CommandResult { stdout }
+  })
+}
+
+test "a bridge of 2 carries an appearance over both gaps" with scenarios {
+  stdout = """
+    10 frames of 4x1 at 1 fps: 10 seconds
+
+    Boards
+    Board  Frames  Pixels  Widest  Tallest    Area  Closeness
+    1           6      18       3        1  75.00%       0.76
+
+    Qualifying appearances
+    Sponsor  Appearances  Frames  Pixels    Area  Closeness  Bridged
+    Tucano             1       9      18  75.00%       0.76        3
+
+    Screen time, in seconds
+    Sponsor  Promised  Earned  Shortfall  Too small  Too short
+    Tucano      6.000   9.000      0.000      0.000      0.000
+
+    Next match, in seconds
+    Sponsor   Owed  Slots  Forecast  Uncovered
+    Tucano   6.000      1     9.000      0.000
+
+    Proposed rotation
+    board,from_seconds,to_seconds,sponsor
+    1,0,10,Tucano
+
+    """
+  with_lost_frames(() => {
+    expect run_command("{report_command} --bridge 2") == CommandResult { stdout }
+  })
+}
+
+test "a bridge of 0 is the same as none" with scenarios {
+  stdout = """
+    10 frames of 4x1 at 1 fps: 10 seconds
+
+    Boards
+    Board  Frames  Pixels  Widest  Tallest    Area  Closeness
+    1           6      18       3        1  75.00%       0.76
+
+    Qualifying appearances
+    Sponsor  Appearances  Frames  Pixels  Area  Closeness
+    Tucano             0       0       0     -          -
+
+    Screen time, in seconds
+    Sponsor  Promised  Earned  Shortfall  Too small  Too short
+    Tucano      6.000   0.000      6.000      0.000      6.000
+
+    Next match, in seconds
+    Sponsor    Owed  Slots  Forecast  Uncovered
+    Tucano   12.000      0     0.000     12.000
+    Note: this rotation isn't expected to cover all that's owed.
+
+    Proposed rotation
+    board,from_seconds,to_seconds,sponsor
+
+    """
+  with_lost_frames(() => {
+    expect run_command("{report_command} --bridge 0") == CommandResult { stdout }
+    expect run_command(report_command) == CommandResult { stdout }
+  })
+}
+
+test "a bridge is a whole number from 0 to 100" with scenarios {
+  value = each("101", "-1", "1.5", "x", "99999999999999999999", "")
+  with_lost_frames(() => {
+    outcome = run_command("{report_command} --bridge {value}")
+    expect (outcome.exit_code, outcome.stdout) == (2, "") and outcome.stderr.contains("--bridge")
+  })
+}
+
+test "a sponsor may come back on another board, but not in the forecast" with scenarios {
+  stdout = """
+    12 frames of 4x1 at 1 fps: 12 seconds
+
+    Boards
+    Board  Frames  Pixels  Widest  Tallest    Area  Closeness
+    1           4      12       3        1  75.00%       0.76
+    2           2       4       2        1  50.00%       0.51
+    3          11      11       1        1  25.00%       0.27
+
+    Qualifying appearances
+    Sponsor  Appearances  Frames  Pixels    Area  Closeness  Bridged
+    Tucano             1       5      10  62.50%       0.66        1
+    Sabiá              1      12      11  25.00%       0.27        1
+
+    Screen time, in seconds
+    Sponsor  Promised  Earned  Shortfall  Too small  Too short
+    Tucano      5.000   5.000      0.000      0.000      2.000
+    Sabiá       6.000  12.000      0.000      0.000      0.000
+
+    Next match, in seconds
+    Sponsor   Owed  Slots  Forecast  Uncovered
+    Tucano   5.000      0     0.000      5.000
+    Sabiá    6.000      1    12.000      0.000
+    Note: this rotation isn't expected to cover all that's owed.
+
+    Proposed rotation
+    board,from_seconds,to_seconds,sponsor
+    3,0,12,Sabiá
+
+    """
+  footage = "0003 1113 1113 0003 2203 2203 0000 0003 1113 0003 1113 0003"
+  with_footage(
+    footage,
+    "Tucano,5,50,4\nSabiá,6,25,8",
+    "1,0,12,Tucano\n2,0,12,Tucano\n3,0,12,Sabiá",
+    () => {
+      expect run_command("{report_command} --bridge 1") == CommandResult { stdout }
+    },
+  )
+}
+
+test "a gap at the end of a slot earns, but not in the forecast" with scenarios {
+  stdout = """
+    12 frames of 4x1 at 2 fps: 6 seconds
+
+    Boards
+    Board  Frames  Pixels  Widest  Tallest    Area  Closeness
+    1           8      24       3        1  75.00%       0.76
+
+    Qualifying appearances
+    Sponsor  Appearances  Frames  Pixels    Area  Closeness  Bridged
+    Tucano             1      10      24  75.00%       0.76        2
+
+    Screen time, in seconds
+    Sponsor  Promised  Earned  Shortfall  Too small  Too short
+    Tucano      4.000   5.000      0.000      0.000      0.000
+
+    Next match, in seconds
+    Sponsor   Owed  Slots  Forecast  Uncovered
+    Tucano   4.000      2     4.500      0.000
+
+    Proposed rotation
+    board,from_seconds,to_seconds,sponsor
+    1,0,3,Tucano
+    1,3,6,Tucano
+
+    """
+  footage = "1110 1110 0000 1110 1110 0000 1110 1110 1110 1110 0000 0000"
+  command = report_command.replace("--fps 1", "--fps 2 --slot 3 --bridge 1")
+  with_footage(footage, "Tucano,4,50,2", "1,0,6,Tucano", () => {
+    expect run_command(command) == CommandResult { stdout }
+  })
+}
+
+test "the season records bridged time as earned" with scenarios {
+  stdout = """
+    10 frames of 4x1 at 1 fps: 10 seconds
+
+    Boards
+    Board  Frames  Pixels  Widest  Tallest    Area  Closeness
+    1           6      18       3        1  75.00%       0.76
+
+    Qualifying appearances
+    Sponsor  Appearances  Frames  Pixels    Area  Closeness  Bridged
+    Tucano             1       9      18  75.00%       0.76        3
+
+    Screen time, in seconds
+    Sponsor  Promised  Earned  Shortfall  Too small  Too short
+    Tucano      6.000   9.000      0.000      0.000      0.000
+
+    Season, in seconds
+    Sponsor  Matches  Promised  Earned  Shortfall  Made up  Arrears
+    Tucano         2    12.000  11.000      4.000    3.000    1.000
+
+    Next match, in seconds
+    Sponsor   Owed  Slots  Forecast  Uncovered
+    Tucano   7.000      1     9.000      0.000
+
+    Proposed rotation
+    board,from_seconds,to_seconds,sponsor
+    1,0,10,Tucano
+
+    """
+  stderr = drop_warning("Loja Azul", 2, "7.000", "1.500")
+  statement = "1,Tucano,6.000,2.000,0.000,4.000\n2,Tucano,6.000,9.000,3.000,1.000\n"
+  with_lost_frames(() => {
+    write_file("season.csv", season_header + "1,Tucano,6,2\n2,TUCANO,6,0\n2,Loja Azul,7,1.5\n")
+    expect run_command("{recording("match.pgm", 2)} --bridge 100")
+      == CommandResult { stdout, stderr }
+    expect run_command("season season.csv")
+      == CommandResult { stdout: statement_header + statement }
+  })
+}
+
+test "no bridge lets a board that's too small earn" with scenarios {
+  with_footage("1110 1110 1000 1110 1110", "Tucano,5,50,4", "1,0,5,Tucano", () => {
+    stdout = run_command("{report_command} --bridge 100").stdout
+    expect table_of(stdout, "Qualifying appearances") == ["Tucano 0 0 0 - - 0"]
+    expect table_of(stdout, "Screen time") == ["Tucano 5.000 0.000 5.000 1.000 4.000"]
+    expect table_of(stdout, "Next match") == ["Tucano 10.000 0 0.000 10.000", uncovered_note]
   })
 }

@@ -101,21 +101,29 @@ fn appearances(played: Ledger) -> Table {
   claim every sponsor, contract in played.signed {
     result.has(sponsor, "Sponsor", contract.sponsor)
       and result.has(sponsor, "Frames", signed_decimal(played.earned_frames(sponsor)))
+      and (played.bridge == 0
+        or result.has(sponsor, "Bridged", signed_decimal(played.bridged_frames(sponsor))))
   }
 
+  claim result.headings.has("Bridged") == (played.bridge > 0)
+
+  var headings: List<Text> = ["Sponsor", "Appearances", "Frames", "Pixels", "Area", "Closeness"]
+  if played.bridge > 0 { headings.push("Bridged") }
   Table {
     title: "Qualifying appearances",
-    headings: ["Sponsor", "Appearances", "Frames", "Pixels", "Area", "Closeness"],
+    headings,
     rows: List.filled_by(played.signed.size, sponsor => {
       total = played.total(sponsor)
-      [
+      var row: List<Text> = [
         played.signed[sponsor].sponsor,
         "{total.appearances}",
         "{total.earned_frames}",
         "{total.area.pixels}",
-        mean_area(total.area, total.earned_frames, played.screen),
+        mean_area(total.area, total.seen_frames(), played.screen),
         mean_closeness(total.area),
       ]
+      if played.bridge > 0 { row.push("{total.bridged_frames}") }
+      row
     }),
   }
 }

@@ -7,13 +7,14 @@ import ./pgm { Picture, bytes_of }
 import ./rotation { Rotation }
 import ./shapes { Screen, Shape }
 import ./survey { Survey }
-import ./timing { FrameRate, Milliseconds }
+import ./timing { Bridge, FrameRate, Milliseconds }
 
 pub data Terms {
   rate: FrameRate,
   slot_length: Milliseconds,
   signed: List<Contract>,
   rotation: Rotation,
+  bridge: Bridge,
 }
 
 // All that's kept of the frames.
@@ -28,8 +29,8 @@ pub type Watched {
     picture.screen == @played.screen and picture.has_shapes(@played.frames[frame])
   }
 
-  // The forecast goes by the same clock as the ledger.
-  claim @surveyed.rate == @played.rate
+  // The forecast goes by the same clock as the ledger, and allows the same gaps.
+  claim @surveyed.rate == @played.rate, @surveyed.bridge == @played.bridge
 
   // Each board's frames and pixels are what counting one pixel at a time gives.
   claim every board in 1..256 {
@@ -48,6 +49,11 @@ pub proof fn readable_in_pixels(watched: Watched, sponsor: Sponsor, frame: Size)
         >= played.signed[sponsor].min_pixels(played.screen)
   }
 
+  claim played.visible(sponsor)[frame] == any board in 1..256 {
+    played.rotation.shows(played.rate, board, frame, sponsor)
+      and watched.pictures[frame].pixels_of(board) > 0
+  }
+
   picture = watched.pictures[frame]
   prove are_shapes_of(played.frames[frame], picture.pixels, picture.screen.width)
   prove every board in 1..256 {
@@ -61,6 +67,7 @@ pub spec fn Watched.terms(self) -> Terms {
     slot_length: @surveyed.slot_length,
     signed: @played.signed,
     rotation: @played.rotation,
+    bridge: @played.bridge,
   }
 }
 
@@ -68,8 +75,8 @@ fn Watched.new(screen: Screen, terms: Terms) -> Watched {
   claim result.terms() == terms, result.played.screen == screen, result.pictures.is_empty()
 
   Watched {
-    played: Ledger.new(screen, terms.rate, terms.signed, terms.rotation, 0),
-    surveyed: Survey.new(screen, terms.rate, terms.slot_length, terms.signed, 0),
+    played: Ledger.new(screen, terms.rate, terms.signed, terms.rotation, terms.bridge),
+    surveyed: Survey.new(screen, terms.rate, terms.slot_length, terms.signed, terms.bridge),
   }
 }
 
