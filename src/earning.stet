@@ -1,4 +1,6 @@
 // The rules for what a sponsor earns, as claims state them. Nothing here runs.
+part proofs/earning
+
 import ./rotation { Rotation }
 import ./shapes { Shape }
 import ./timing { FrameRate }
@@ -22,6 +24,10 @@ pub spec fn shown_in(
 // For each frame, whether it's part of an appearance. `visible` says whether the sponsor is on any
 // board, and `readable` whether it's on one that's large enough.
 pub spec fn carried(visible: [Bool], readable: [Bool], bridge: Int) -> [Bool] {
+  opaque
+
+  claim result.size == readable.size
+
   range_list(0, readable.size).map(frame => {
     readable[frame] or is_bridged(visible, readable, bridge, frame)
   })
@@ -119,5 +125,54 @@ pub proof fn last_run_adds(shown: [Bool], min_frames: Int, start: Int, end: Int)
 
   prove every n in start..shown.size + 1 {
     shown[..n].count_of(true) == shown[..start].count_of(true) + min(n, end) - start
+  }
+}
+
+// With a bridge of 0, an appearance is an unbroken run of readable frames.
+pub proof fn no_bridge_adds_nothing(visible: [Bool], readable: [Bool]) {
+  claim carried(visible, readable, 0) == readable
+}
+
+// Whatever the bridge, a frame in which the sponsor is on screen but too small doesn't earn.
+pub proof fn too_small_never_earns(
+  visible: [Bool],
+  readable: [Bool],
+  bridge: Int,
+  min_frames: Int,
+  frame: Size,
+) {
+  require frame < visible.size, frame < readable.size, visible[frame], not readable[frame]
+  claim not lasts(carried(visible, readable, bridge), min_frames, frame)
+}
+
+// Nor does a frame before the sponsor was first large enough, or after it last was, or one that's
+// more than a bridge away from any in which it was.
+pub proof fn earning_is_near_readable(
+  visible: [Bool],
+  readable: [Bool],
+  bridge: Size,
+  min_frames: Int,
+  frame: Size,
+) {
+  require frame < readable.size, lasts(carried(visible, readable, bridge), min_frames, frame)
+  claim any at in 0..frame + 1 { readable[at] and frame - at <= bridge }
+  claim any at in frame..readable.size { readable[at] and at - frame <= bridge }
+}
+
+pub proof fn larger_bridge_earns_no_less(
+  visible: [Bool],
+  readable: [Bool],
+  small: Int,
+  large: Int,
+  min_frames: Int,
+) {
+  require small <= large
+  claim count_lasting(carried(visible, readable, small), min_frames)
+    <= count_lasting(carried(visible, readable, large), min_frames)
+
+  (fewer, more) = (carried(visible, readable, small), carried(visible, readable, large))
+  prove every frame in 0..readable.size { more[frame] or not fewer[frame] }
+  prove every frame in 0..readable.size {
+    lasts(more, min_frames, frame) or not lasts(fewer, min_frames, frame)
   }
 }

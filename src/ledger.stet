@@ -4,7 +4,11 @@ part proofs/ledger
 import ./areas { Area, Sighting }
 import ./contracts { Contract, Sponsor }
 import ./counting { is_by_board }
-import ./earning { carried, count_bridged, count_lasting, is_last_run, last_run_adds, shown_in }
+import ./earning {
+  blank_is_not_carried, bridged_are_not_visible, carried, count_bridged, count_lasting, is_last_run,
+  is_short_gap, is_within, larger_bridge_earns_no_less, last_closes_gap, last_is_not_lost,
+  last_run_adds, last_run_bridges, no_bridge_adds_nothing, shown_in,
+}
 import ./exposure { Exposure }
 import ./rotation { Rotation, Showing }
 import ./shapes { Screen, Shape }
@@ -50,18 +54,31 @@ fn Account.add(edit self, frame: Size, sighting: Sighting, flags: ProofOnly<Flag
   claim @min_pixels == old @min_pixels, @min_frames == old @min_frames, @bridge == old @bridge
 
   spec next = flags.with_board(frame, sighting.pixels >= @min_pixels)
-  prove next.readable[..@latest.start] == flags.readable[..@latest.start]
+  proof last_is_not_lost(flags.visible, flags.readable, @bridge, frame)
   if @shown_until <= frame {
     @shown_frames += 1
     (@gap_start, @shown_until) = (@shown_until, frame + 1)
   }
 
+  prove @has_shown(next.visible)
+  prove if sighting.pixels < @min_pixels or @latest.end > frame { next.readable == flags.readable }
   if sighting.pixels < @min_pixels { return }
+
+  if @latest.end <= frame {
+    proof large_board_appears(self, flags, frame)
+  }
 
   if @latest.end < frame {
     if @carries_on_at(frame) {
       @latest.lost += frame - @latest.end
     } else {
+      proof latest_adds(
+        @earlier,
+        @latest,
+        @min_frames,
+        flags.appearing(@bridge)[..frame],
+        flags.readable[..frame],
+      )
       @earlier = @with_latest()
       @latest = Appearance { start: frame }
     }
@@ -95,13 +112,13 @@ fn Account.with_latest(self) -> Exposure {
 
 fn Account.total(self, flags: ProofOnly<Flags>) -> Exposure {
   proved require @is_of(flags)
-  spec appearing = carried(flags.visible, flags.readable, @bridge)
+  spec appearing = flags.appearing(@bridge)
   claim result.earned_frames == count_lasting(appearing, @min_frames)
   claim result.bridged_frames == count_bridged(appearing, flags.readable, @min_frames)
   claim result.seen_frames() + result.too_short_frames == flags.readable.count_of(true)
   claim result.too_small_frames == flags.visible.count_of(true) - flags.readable.count_of(true)
 
-  proof last_run_adds(appearing, @min_frames, @latest.start, @latest.end)
+  proof latest_adds(@earlier, @latest, @min_frames, appearing, flags.readable)
   var total = @with_latest()
   total.too_small_frames = @shown_frames - total.seen_frames() - total.too_short_frames
   total
@@ -282,6 +299,7 @@ pub fn Ledger.total(self, sponsor: Sponsor) -> Exposure {
   claim result.earned_frames + result.too_short_frames + result.too_small_frames <= @frame_count
 
   account = @accounts[sponsor]
+  proof bridged_are_not_visible(@visible(sponsor), @readable(sponsor), @bridge, account.min_frames)
   account.total(proof_only(flags_of(@frames, @rate, @rotation, sponsor, account.min_pixels)))
 }
 
@@ -297,6 +315,23 @@ pub spec fn Ledger.earned_time(self, sponsor: Sponsor) -> Int {
   require sponsor < @signed.size
 
   @earned_frames(sponsor) * 1000 * 1000 / @rate.units
+}
+
+// Of two ledgers of one match, the one with the larger bridge never shows less as earned.
+pub proof fn bridging_never_costs(narrow: Ledger, wide: Ledger, sponsor: Sponsor) {
+  require narrow.frames == wide.frames, narrow.screen == wide.screen, narrow.rate == wide.rate
+  require narrow.signed == wide.signed, narrow.rotation == wide.rotation
+  require narrow.bridge <= wide.bridge, sponsor < narrow.signed.size
+  claim narrow.earned_time(sponsor) <= wide.earned_time(sponsor)
+
+  min_frames = frames_before(wide.signed[sponsor].min_seconds.units, wide.rate)
+  larger_bridge_earns_no_less(
+    wide.visible(sponsor),
+    wide.readable(sponsor),
+    narrow.bridge,
+    wide.bridge,
+    min_frames,
+  )
 }
 
 pub spec fn Ledger.missing_time(self, sponsor: Sponsor) -> Int {
