@@ -171,7 +171,6 @@ pub proof fn larger_bridge_earns_no_less(
     <= count_lasting(carried(visible, readable, large), min_frames)
 
   (fewer, more) = (carried(visible, readable, small), carried(visible, readable, large))
-  prove every frame in 0..readable.size { more[frame] or not fewer[frame] }
   prove every frame in 0..readable.size {
     lasts(more, min_frames, frame) or not lasts(fewer, min_frames, frame)
   }

@@ -6,8 +6,8 @@ import ./contracts { Contract, Sponsor }
 import ./counting { is_by_board }
 import ./earning {
   blank_is_not_carried, bridged_are_not_visible, carried, count_bridged, count_lasting, is_last_run,
-  is_short_gap, is_within, larger_bridge_earns_no_less, last_closes_gap, last_is_not_lost,
-  last_run_adds, last_run_bridges, no_bridge_adds_nothing, shown_in,
+  is_within, larger_bridge_earns_no_less, last_closes_gap, last_is_not_lost, last_run_adds,
+  last_run_bridges, shown_in,
 }
 import ./exposure { Exposure }
 import ./rotation { Rotation, Showing }
@@ -53,15 +53,12 @@ fn Account.add(edit self, frame: Size, sighting: Sighting, flags: ProofOnly<Flag
   claim @is_of(flags.with_board(frame, sighting.pixels >= @min_pixels))
   claim @min_pixels == old @min_pixels, @min_frames == old @min_frames, @bridge == old @bridge
 
-  spec next = flags.with_board(frame, sighting.pixels >= @min_pixels)
   proof last_is_not_lost(flags.visible, flags.readable, @bridge, frame)
   if @shown_until <= frame {
     @shown_frames += 1
     (@gap_start, @shown_until) = (@shown_until, frame + 1)
   }
 
-  prove @has_shown(next.visible)
-  prove if sighting.pixels < @min_pixels or @latest.end > frame { next.readable == flags.readable }
   if sighting.pixels < @min_pixels { return }
 
   if @latest.end <= frame {

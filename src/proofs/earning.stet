@@ -14,11 +14,6 @@ pub proof fn blank_is_not_carried(visible: [Bool], readable: [Bool], bridge: Int
   require visible.size == readable.size
   claim carried(visible + [false], readable + [false], bridge)
     == carried(visible, readable, bridge) + [false]
-
-  prove every frame in 0..readable.size {
-    is_bridged(visible + [false], readable + [false], bridge, frame)
-      == is_bridged(visible, readable, bridge, frame)
-  }
 }
 
 // No gap takes in the last frame, so it doesn't matter whether that's visible.
@@ -26,11 +21,6 @@ pub proof fn last_is_not_lost(visible: [Bool], readable: [Bool], bridge: Int, la
   require visible.size == last + 1, readable.size == last + 1
   claim carried(visible.with_item_at(last, true), readable, bridge)
     == carried(visible, readable, bridge)
-
-  prove every frame in 0..readable.size {
-    is_bridged(visible.with_item_at(last, true), readable, bridge, frame)
-      == is_bridged(visible, readable, bridge, frame)
-  }
 }
 
 // When the last frame turns out to be readable, the only new gap is from the readable one before
@@ -50,23 +40,6 @@ pub proof fn last_closes_gap(
     carried(visible, next, bridge)[frame]
       == (carried(visible, readable, bridge)[frame]
         or frame == last
-        or (frame >= end and is_short_gap(visible, next, bridge, end, last)))
-  }
-
-  prove every from in 0..last {
-    every to in from + 1..last + 1 {
-      is_short_gap(visible, next, bridge, from, to)
-        == if to == last {
-          from == end and is_short_gap(visible, next, bridge, end, last)
-        } else {
-          is_short_gap(visible, readable, bridge, from, to)
-        }
-    }
-  }
-
-  prove every frame in 0..last {
-    is_bridged(visible, next, bridge, frame)
-      == (is_bridged(visible, readable, bridge, frame)
         or (frame >= end and is_short_gap(visible, next, bridge, end, last)))
   }
 }
@@ -120,21 +93,7 @@ pub proof fn bridged_are_not_visible(
   min_frames: Int,
 ) {
   require visible.size == readable.size
-
-  spec shown = carried(visible, readable, bridge)
-  claim count_bridged(shown, readable, min_frames) + visible.count_of(true) <= visible.size
-
-  prove every frame in 0..visible.size {
-    not (visible[frame] and not readable[frame] and lasts(shown, min_frames, frame))
-  } by {
-    if visible[frame] and not readable[frame] {
-      too_small_never_earns(visible, readable, bridge, min_frames, frame)
-    }
-  }
-
-  prove every n in 0..visible.size + 1 {
-    range_list(0, n).count(frame => lasts(shown, min_frames, frame) and not readable[frame])
-        + visible[..n].count_of(true)
-      <= n
-  }
+  claim count_bridged(carried(visible, readable, bridge), readable, min_frames)
+      + visible.count_of(true)
+    <= visible.size
 }

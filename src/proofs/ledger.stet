@@ -86,9 +86,6 @@ proof fn latest_adds(
   (start, end) = (latest.start, latest.end)
   last_run_adds(appearing, min_frames, start, end)
   last_run_bridges(appearing, readable, min_frames, start, end)
-  prove every n in end..readable.size + 1 {
-    readable[..n].count_of(true) == readable[..end].count_of(true)
-  }
 }
 
 // A frame's first large board carries the latest appearance on, or starts another.
@@ -116,12 +113,6 @@ proof fn large_board_appears(account: Account, flags: Flags, frame: Size) {
 
   last_is_not_lost(flags.visible, flags.readable, account.bridge, frame)
   last_closes_gap(next.visible, flags.readable, account.bridge, latest.end, frame)
-  prove next.readable == flags.readable.with_item_at(frame, true)
-  prove latest.end == frame
-    or account.carries_on_at(frame)
-      == is_short_gap(next.visible, next.readable, account.bridge, latest.end, frame)
-  prove before[..frame][..latest.start] == before[..latest.start]
-  prove flags.readable[..frame][..latest.start] == flags.readable[..latest.start]
 }
 
 proof fn frame_starts_blank(
@@ -139,8 +130,6 @@ proof fn frame_starts_blank(
   prove after.visible == before.visible + [false]
   prove after.readable == before.readable + [false]
   blank_is_not_carried(before.visible, before.readable, account.bridge)
-  prove after.appearing(account.bridge)[..account.latest.start]
-    == before.appearing(account.bridge)[..account.latest.start]
   prove after.readable[..account.latest.start] == before.readable[..account.latest.start]
 }
 
