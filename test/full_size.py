@@ -4,6 +4,7 @@ import csv
 import itertools
 import os
 import random
+import re
 import subprocess
 import sys
 
@@ -70,7 +71,7 @@ def check_largest_frame():
 
 
 def check_whole_match():
-    """Ninety minutes at 25 frames a second, on a screen of 2,000 pixels."""
+    """Ninety minutes at 25 frames a second, on a screen of 2,000 pixels, with 1% of them lost."""
     boards, sponsors, periods, period_frames = 12, 8, 180, 750
     min_pixels = [random.choice([8, 16, 24]) for _ in range(sponsors)]
     min_seconds = [random.choice([1, 2, 3]) for _ in range(sponsors)]
@@ -80,26 +81,31 @@ def check_whole_match():
     bookings = [(b, 30 * p, 30 * p + 30, f"S{s}") for (b, p), s in owners.items()]
     write_csv("rotation.csv", "board,from_seconds,to_seconds,sponsor", bookings)
 
-    readable = [[False] * (periods * period_frames) for _ in range(sponsors)]
+    largest = [[0] * (periods * period_frames) for _ in range(sponsors)]
     with open("match.pgm", "wb") as file:
         for number in range(periods * period_frames):
-            pixels = film.frame(100, 20, boards, number)
+            pixels = bytes(2000) if random.random() < 0.01 else film.frame(100, 20, boards, number)
             file.write(b"P5 100 20 255\n" + pixels)
             for board in range(1, boards + 1):
                 sponsor = owners[board, number // period_frames]
-                readable[sponsor][number] |= pixels.count(board) >= min_pixels[sponsor]
+                largest[sponsor][number] = max(largest[sponsor][number], pixels.count(board))
 
     options = "--contracts contracts.csv --rotation rotation.csv --fps 25 --out next.csv"
-    report = run("report", "match.pgm", *options.split())
-    rows = report.split("Qualifying appearances\n")[1].splitlines()[1:]
-    for sponsor in range(sponsors):
-        runs = [len(list(run)) for shown, run in itertools.groupby(readable[sponsor]) if shown]
-        earning = [length for length in runs if length >= 25 * min_seconds[sponsor]]
-        assert rows[sponsor].split()[:3] == [f"S{sponsor}", str(len(earning)), str(sum(earning))]
+    for bridge in (0, 2, 100):
+        report = run("report", "match.pgm", *options.split(), f"--bridge={bridge}")
+        rows = report.split("Qualifying appearances\n")[1].splitlines()[1:]
+        for sponsor in range(sponsors):
+            # In each frame, the sponsor is large enough (L), too small (s) or lost (-).
+            marks = "".join("L" if size >= min_pixels[sponsor] else "s" if size else "-" for size in largest[sponsor])
+            appearances = re.findall("L+(?:-{0,%d}L+)*" % bridge, marks)
+            earning = [frames for frames in appearances if len(frames) >= 25 * min_seconds[sponsor]]
+            cells, earned = rows[sponsor].split(), "".join(earning)
+            assert cells[:3] == [f"S{sponsor}", str(len(earning)), str(len(earned))]
+            assert cells[6:] == ([str(earned.count("-"))] if bridge else [])
 
-    with open("next.csv") as file:
-        slots = [(row["board"], row["from_seconds"]) for row in csv.DictReader(file)]
-    assert 0 < len(slots) == len(set(slots))
+        with open("next.csv") as file:
+            slots = [(row["board"], row["from_seconds"]) for row in csv.DictReader(file)]
+        assert 0 < len(slots) == len(set(slots))
 
 
 def check_longest_season():
