@@ -29,6 +29,11 @@ The proposal is saved as a rotation, always with commas and decimal points, or p
 
 It exits with 1 if an input's contents are refused, and with 2 for a wrong option or a file that it can't read or write. A shortfall isn't an error.
 
+## Bridging lost frames
+If the labeler loses a board for a frame or two, that ends an appearance, and both halves may be too short to earn. `report --bridge N` carries an appearance over each gap of at most N frames in which the sponsor is on no board, if it then comes back on any of them. N is from 0 to 100, and is 0 by default. In a sample match, losing 1% of the frames cost a quarter of the earned time, and `--bridge 2` got nearly all of it back.
+
+The lost frames count toward the appearance's duration and earn with it, and a last column, **Bridged**, says how many of a sponsor's Frames they are. They add no pixels, and are left out of Area and Too short. A frame in which the sponsor is on screen but too small isn't lost, and still ends the appearance. The program can't tell why a sponsor was off screen, so a large N also pays for short close-ups.
+
 ## Keeping a season
 Without a season file, a report knows only its own match, so make-up time that isn't delivered is forgotten. To carry it on, start a file with just a header, and give each report that file and the match's number, from 1 to 9999:
 
@@ -40,7 +45,7 @@ Without a season file, a report knows only its own match, so make-up time that i
 
 The report gains a **Season** table, and plans for each sponsor's **arrears**. A shortfall adds to them, and time above a later match's promise makes them up. The rest isn't banked. A sponsor that has left keeps its arrears, which are shown as uncovered. `season` changes nothing, and prints each row as CSV, with what it made up and the arrears after it.
 
-Matches can be run in any order, again, or at the same time. A run replaces all of its match's rows, so **run an old match with the contracts that it was played under.** You may edit the file, but it can't have other columns. A run that fails leaves it as it was, unless it's killed or the disk fails just after the new file is in place. If so, just run it again.
+Matches can be run in any order, again, or at the same time. A run replaces all of its match's rows, so **run an old match with the contracts that it was played under.** If a run drops the row of a sponsor that has no contract, it warns on standard error, with the row's promised and earned seconds. You may edit the file, but it can't have other columns. A run that fails leaves it as it was, unless it's killed or the disk fails just after the new file is in place. If so, just run it again.
 
 ## Inputs
 - **Frames** are 8-bit binary PGM (P5) pictures of one size, one after another, in a file or on standard input (`-`). A pixel is a board's number from 1 to 255, or 0 for none.
@@ -50,11 +55,11 @@ Matches can be run in any order, again, or at the same time. A run replaces all 
 Both are UTF-8 CSV, with commas and decimal points, or with semicolons and decimal commas.
 
 ## Reading the report
-- An **appearance** is an unbroken run of frames in which at least one of the sponsor's boards meets the size minimum. It earns if it also meets the duration minimum. **Too small** and **Too short** are the time on screen that missed each.
-- **Area** is the mean share of the screen, in the frames counted. A sponsor's boards add their areas, but not their seconds.
+- An **appearance** is a run of frames in which at least one of the sponsor's boards meets the size minimum, unbroken but for gaps that are bridged. It earns if it also meets the duration minimum. **Too small** and **Too short** are the time on screen that missed each.
+- **Area** is the mean share of the screen, in the frames counted that weren't lost. A sponsor's boards add their areas, but not their seconds.
 - **Closeness** is 1 for a board whose centroid is at the screen's center, and 0 at a corner. The mean is weighted by area.
 - A **slot** is one board for 30 seconds, or what `--slot` says. **Owed** is the promise plus this match's shortfall, or with a season, plus the arrears.
-- The **forecast** supposes that boards get the same share of the camera as in this match. It only counts appearances that fit on one board in one slot. It's an average, and a match can fall short of it: replayed on the very same frames, one of the 15 sponsors in a sample match earned a tenth less.
+- The **forecast** supposes that boards get the same share of the camera as in this match. It only counts appearances that fit on one board in one slot, with their bridged gaps. It's an average, and a match can fall short of it: replayed on the very same frames, one of the 15 sponsors in a sample match earned a tenth less.
 - The planner is a local search that moves one slot at a time. It can miss a plan that only just fits, or, if a board has only a few slots, one that fits easily. What it doesn't cover is shown as **Uncovered**.
 
 [NOTES.md](NOTES.md) has the finer rules and the open questions.
@@ -65,7 +70,8 @@ These are about the code that runs, from the frames' bytes to the cells of the r
 - **Every frame counts once, in order,** from a pipe or a file, however it's cut into pieces and shared among cores. This supposes that the file doesn't change while it's read.
 - **Damaged frames never become a report.** Input that gets one is nothing but whole frames, with well-formed headers and no label above their largest. That they're all of one size is proved within each span of a file, and checked at run time between spans.
 - **Each board's pixel count, bounds and coordinate sums** in a frame are what counting one pixel at a time gives, and measuring can't overflow. A frame lists just the boards that have pixels, each once, and their bounds lie on the screen. The report's Frames and Pixels for each board add those up exactly.
-- **A sponsor earns exactly the frames of its appearances that meet both minimums,** going by the pixels and by what the rotation has on each board in each frame. A frame counts once, however many boards show the sponsor, so it never earns more frames than there were. Its other frames on screen are counted as too small or too short.
+- **A sponsor earns exactly the frames of its appearances that meet both minimums,** going by the pixels, by what the rotation has on each board in each frame and by the gaps that `--bridge` allows. Bridged is exactly the lost frames among them. A frame counts once, however many boards show the sponsor, so it never earns more frames than there were. Its other frames on screen are counted as too small or too short.
+- **A larger `--bridge` never lowers what a sponsor earns, and 0 bridges nothing.** Whatever it is, a frame in which the sponsor is on screen but too small never earns, and nor does one before it was first large enough or after it last was.
 - **Rounding never hides a shortfall.** Minimums and times convert to pixels and frames exactly. Earned is those frames' time, rounded down, and Shortfall is what that leaves of the promise.
 - **All that's owed is either forecast or shown as uncovered.** Owed is the promise plus the shortfall or the arrears, and Uncovered is what the Forecast leaves of that. The report has a note if any is uncovered.
 - **The Forecast is for just the slots of the rotation that's printed or saved,** and a slot with fewer frames than the sponsor's duration minimum adds nothing. It counts a stored frame once however many of a sponsor's boards have it. Finding and storing the frames in which each board would have earned is only tested, so a Forecast isn't proved to be attainable.
@@ -81,9 +87,10 @@ The proofs are about runs that finish. Only measuring a frame's pixels is proved
 - Reading the contracts, the rotation and the season from CSV, and refusing mistakes in them. The proofs start from what was read.
 - Turning the figures into text: laying out the tables, the rows of `measure` and `season`, and writing and saving the proposal's and the season's CSV, which have to read back the same.
 - That runs at the same time lose no match, and that a kill, a power cut or a failing disk leaves the old season or the new one.
+- The text of the warning about dropped rows. It's proved that a run which succeeds passes it just that match's rows with no contract.
 - That former sponsors are listed once each, in the statement's order and spelling.
 - The report's other columns: Widest, Tallest, Area, Closeness, Appearances, Slots, a sponsor's Pixels, and the seconds under Too small and Too short. Most are compared with a plain version. Its first line and its other notes are only tested too.
-- Which frames each board would have earned in, and the plan, which match plain versions slot for slot. The forecast is also tested against replays, and never to be above what its slots would earn on boards that never left the screen. The planner covers the debts in sample matches of 60 slots a board, with a tenth to spare.
+- Which frames each board would have earned in, with or without a bridge, and the plan, which match plain versions slot for slot. The forecast is also tested against replays, and never to be above what its slots would earn on boards that never left the screen. The planner covers the debts in sample matches of 60 slots a board, with a tenth to spare.
 
 Whole reports are also compared with a separate model, and the built program with Python, on the largest frame, a 90-minute match and a season of 9,999 matches.
 
@@ -100,4 +107,4 @@ A season of 9,999 matches for those sponsors adds about 0.2 s and 35 MB.
 
 To make such a match, run `python3 bench/broadcast.py FOLDER 320 180 162000`.
 
-Name a file or redirect one with `<` if you can, since all cores read that. The worst case is a frame whose label changes at every pixel, as in noise, which takes a core about 20 ms at 1920x1080. Planning is slowest when many boards come and go at random, and then grows with the square of the match's length: 90 minutes of 255 such boards and 15 sponsors takes about 40 s.
+Name a file or redirect one with `<` if you can, since all cores read that. The worst case is a frame whose label changes at every pixel, as in noise, which takes a core about 20 ms at 1920x1080. Planning is slowest when many boards come and go at random, and then grows with the square of the match's length: 90 minutes of 255 such boards and 15 sponsors takes about 40 s. A small `--bridge` lets more such boards earn, and took one such match from 4 s to 77 s.
