@@ -68,17 +68,17 @@ Both are UTF-8 CSV, with commas and decimal points, or with semicolons and decim
 These are about the code that runs, from the frames' bytes to the cells of the report's tables. The rules are defined in [src/counting.stet](src/counting.stet), [src/earning.stet](src/earning.stet) and [src/arrears.stet](src/arrears.stet).
 
 - **Every frame counts once, in order,** from a pipe or a file, however it's cut into pieces and shared among cores. This supposes that the file doesn't change while it's read.
-- **Damaged frames never become a report.** Input that gets one is nothing but whole frames, with well-formed headers and no label above their largest. That they're all of one size is proved within each span of a file, and checked at run time between spans.
+- **Damaged frames never become a report.** Input that gets one is nothing but whole frames, with well-formed headers and no label above their largest. That they're all of one size is checked on every run. Footage that stops just between two frames can't be told from a shorter match, and does get a report.
 - **Each board's pixel count, bounds and coordinate sums** in a frame are what counting one pixel at a time gives, and measuring can't overflow. A frame lists just the boards that have pixels, each once, and their bounds lie on the screen. The report's Frames and Pixels for each board add those up exactly.
 - **A sponsor earns exactly the frames of its appearances that meet both minimums,** going by the pixels, by what the rotation has on each board in each frame and by the gaps that `--bridge` allows. Bridged is exactly the lost frames among them. A frame counts once, however many boards show the sponsor, so it never earns more frames than there were. Its other frames on screen are counted as too small or too short.
-- **A larger `--bridge` never lowers what a sponsor earns, and 0 bridges nothing.** Whatever it is, a frame in which the sponsor is on screen but too small never earns, and nor does one before it was first large enough or after it last was.
+- **A larger `--bridge` never lowers what a sponsor earns, and `--bridge 0` bridges no gap.** A lost frame earns only between two in which the sponsor is large enough. A frame in which it's on screen but too small never earns.
 - **Rounding never hides a shortfall.** Minimums and times convert to pixels and frames exactly. Earned is those frames' time, rounded down, and Shortfall is what that leaves of the promise.
 - **All that's owed is either forecast or shown as uncovered.** Owed is the promise plus the shortfall or the arrears, and Uncovered is what the Forecast leaves of that. The report has a note if any is uncovered.
-- **The Forecast is for just the slots of the rotation that's printed or saved,** and a slot with fewer frames than the sponsor's duration minimum adds nothing. It counts a stored frame once however many of a sponsor's boards have it. Finding and storing the frames in which each board would have earned is only tested, so a Forecast isn't proved to be attainable.
+- **The Forecast is for just the slots of the rotation that's printed or saved,** and a slot with fewer frames than the sponsor's duration minimum adds nothing. Two boards that show a sponsor at once don't double it. How much each board would earn is only tested, so **the Forecast, and Uncovered with it, can be far too high or too low.** [REVIEWS.md](REVIEWS.md) has a case of each.
 - **No rotation, whether read or proposed, books a board twice** at any moment.
 - **Every second of a season's shortfall is made up by a later match or is in arrears,** and no surplus is banked. The Season table has those figures for every sponsor with a row or a contract, and a former sponsor's arrears are all Owed and Uncovered.
-- **Running a match again never counts it twice, and the order of runs never changes the arrears.** A run replaces just its match's rows, with each contract's Promised and Earned, and the accounts follow from the rows alone. That a sponsor isn't in a match twice is checked on every run.
-- **The season is saved only after its report and proposal have been given,** and it's the season that they were made from. Once the save has succeeded, the run can't fail.
+- **Running a match again never counts it twice, and the order in which different matches are run never changes the arrears.** A run replaces just its match's rows, with each contract's Promised and Earned, and the accounts follow from the rows alone. That a sponsor isn't in a match twice is checked on every run.
+- **The season is saved only after its report and proposal have been given,** and it's the season that they were made from. Once the save has succeeded, the run can't fail. But a save that fails at its very end can still have recorded the match.
 
 The proofs are about runs that finish. Only measuring a frame's pixels is proved never to panic, and other indexes and sums are checked at run time.
 
@@ -87,7 +87,7 @@ The proofs are about runs that finish. Only measuring a frame's pixels is proved
 - Reading the contracts, the rotation and the season from CSV, and refusing mistakes in them. The proofs start from what was read.
 - Turning the figures into text: laying out the tables, the rows of `measure` and `season`, and writing and saving the proposal's and the season's CSV, which have to read back the same.
 - That runs at the same time lose no match, and that a kill, a power cut or a failing disk leaves the old season or the new one.
-- The text of the warning about dropped rows. It's proved that a run which succeeds passes it just that match's rows with no contract.
+- The text of the warning about dropped rows. Which rows a successful run warns of is proved: just that match's rows for sponsors with no contract.
 - That former sponsors are listed once each, in the statement's order and spelling.
 - The report's other columns: Widest, Tallest, Area, Closeness, Appearances, Slots, a sponsor's Pixels, and the seconds under Too small and Too short. Most are compared with a plain version. Its first line and its other notes are only tested too.
 - Which frames each board would have earned in, with or without a bridge, and the plan, which match plain versions slot for slot. The forecast is also tested against replays, and never to be above what its slots would earn on boards that never left the screen. The planner covers the debts in sample matches of 60 slots a board, with a tenth to spare.
