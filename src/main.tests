@@ -647,6 +647,21 @@ test "a wrong option for the season exits with 2, and changes nothing" with scen
   })
 }
 
+const season_at_out = CommandResult {
+  exit_code: 2,
+  stderr: "sponsor-board: --out is a season file (see --help)\n",
+}
+
+test "--out doesn't replace the season in a run without --season" with scenarios {
+  sheet = "sponsor;match;promised_seconds;earned_seconds\nTucano;1;6;2,5\n"
+  with_match(() => {
+    write_file("season.csv", sheet)
+    expect run_command("{report_command} --out season.csv") == season_at_out
+    expect run_command("season season.csv")
+      == CommandResult { stdout: statement_header + "1,Tucano,6.000,2.500,0.000,3.500\n" }
+  })
+}
+
 test "a bad season is refused before the frames, even in the match that's run" with scenarios {
   with_season("1,Loja,1,1\n1,LOJA,1,1\n", () => {
     expect run_command(recording("cut.pgm", 1)) == refusal("season.csv: LOJA is in match 1 twice")
