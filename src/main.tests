@@ -662,6 +662,52 @@ test "--out doesn't replace the season in a run without --season" with scenarios
   })
 }
 
+// A season's header in any layout, or one that's nearly so.
+fn any_header() -> Text {
+  var names: List<Text> = ["match", "sponsor", "promised_seconds", "earned_seconds"]
+  for at in 1..4 { names.swap(at, Sim.below(at + 1)) }
+  if Sim.below(6) == 1 { names[0] = sim.one_of(["board", "MATCH", "sponsor"]) }
+  if Sim.below(6) == 1 { names.push(sim.one_of(["", "arrears_seconds"])) }
+
+  quote = sim.one_of(["", "\""])
+  padding = sim.one_of([" ", " ", "\t", "\n"]).repeat(sim.one_of([0, 0, 1, 5000]))
+  cells = names.map(name => "{quote}{name}{padding}{quote}")
+  "{sim.one_of(["", "\u{feff}", "\r\n\n"])}{cells.join(sim.one_of([",", ";", "\t", "|", ":"]))}"
+}
+
+// The `season` command judges the header, with no rows below it.
+test "a proposal replaces a file just when its header isn't a season's" (rows: List<u8>)
+    with scenarios {
+  header = any_header()
+  sheet = concat([header, if rows.is_empty() { "" } else { sim.one_of(["\n", "\r\n"]) }, rows])
+  command = each(recording("first.pgm", 1), report_command.replace("match.pgm", "first.pgm"))
+  with_season("", () => {
+    write_file("other.csv", header)
+    is_season = run_command("season other.csv").exit_code == 0
+    write_file("other.csv", sheet)
+    outcome = run_command("{command} --out other.csv")
+    if is_season {
+      expect read_file_bytes("other.csv") == sheet and read_file("season.csv") == season_header
+      expect outcome == season_at_out
+    } else {
+      expect outcome.exit_code == 0 and read_file("other.csv")?.starts_with("board,from") == true
+    }
+  })
+}
+
+test "a season that's started while a run waits for frames isn't replaced" with scenarios {
+  with_season("", () => {
+    slow = start_command("{recording("-", 1)} --out new.csv")
+    slow.type_text(first_match)
+    expect slow.wait_for_exit(1s) is none
+    write_file("new.csv", season_header + third_rows)
+    slow.close_input()
+    expect slow.wait_for_exit(1s) == 2
+    expect read_file("new.csv") == season_header + third_rows
+    expect read_file("season.csv") == season_header
+  })
+}
+
 test "a bad season is refused before the frames, even in the match that's run" with scenarios {
   with_season("1,Loja,1,1\n1,LOJA,1,1\n", () => {
     expect run_command(recording("cut.pgm", 1)) == refusal("season.csv: LOJA is in match 1 twice")
