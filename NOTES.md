@@ -17,6 +17,7 @@
 10. A run that fails leaves the season file as it was, unless it's killed or the disk fails just after the new file is in place. Runs at the same time never lose each other's matches.
 11. Without `--bridge`, or with 0, no gap is bridged and the report has no Bridged column.
 12. A larger `--bridge` never lowers what a sponsor earns.
+13. A proposal never replaces a season.
 
 ## Other rules
 - Frame n is filmed at n / fps seconds, and belongs to the rotation's row with from <= that time < to.
@@ -42,6 +43,7 @@
 - When there isn't enough for all, the plan puts the next match's own promises before make-up time.
 - Spare slots are shared out as a margin. A slot that would add nothing for anyone is left out of the proposal.
 - `--out` may not be one of the input files that the command names, or any file that begins as frames do, with `P5`. The file behind any other pipe, such as compressed frames, can't be recognized.
+- Nor may `--out` be a file with a header that `--season` would accept, whatever its rows hold, or one that can't be read to find out. The run exits with 2, prints no report and changes no file. That's checked before the frames are read, and again before the report.
 - `measure` prints as it reads, so the rows before a damaged frame are printed, and then it fails.
 
 ## The season's rules

@@ -84,6 +84,7 @@ fn print_report(source: cli.FileOrDash, options: Options) {
       options.rotation,
       options.season,
     ])
+    refuse_season(out)
   }
 
   if options.season is some(file) {
@@ -204,10 +205,12 @@ fn publish(played: Ledger, recorded: Season?, proposed: Proposal, out: cli.File?
     out is some(named) and identical(file, named) and text == sheet
   }
 
+  claim before save(file, _) { last season.is_in(file.path()) returned false }
   claim if succeeds { print returned _ and (out is none or save returned _) }
 
   (text, csv) = (report.text(played, recorded, proposed), proposed.rotation.csv_text(played.signed))
   if out is some(file) {
+    refuse_season(file)  // One may have been started while the frames were read.
     print(text)
     save(file, csv)
   } else {
@@ -234,6 +237,10 @@ fn refuse_to_overwrite(option: Literal, out: cli.File, inputs: [cli.File?]) {
   if frames.are_in(out.path()) {
     fail cli.invalid("sponsor-board", "{option} is a file of frames")
   }
+}
+
+fn refuse_season(out: cli.File) {
+  if season.is_in(out.path()) { fail cli.invalid("sponsor-board", "--out is a season file") }
 }
 
 fn is_standard_input(file: cli.File) -> Bool {

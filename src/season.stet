@@ -2,6 +2,7 @@
 part proofs/season
 
 import csv
+import io
 import unicode
 import ./arrears {
   are_of_match, arrears_after, entries_for, is_in_order, key_of, made_up_by, made_up_in, replaced,
@@ -112,6 +113,24 @@ pub fn parse(bytes: [u8]) -> Season {
 
   entries.sort_by(entry => entry.match_number)
   Season.of(entries)
+}
+
+// Whether this is a file with a season's header. A pipe or a terminal is left unread.
+pub fn is_in(path: Path) -> Bool {
+  if io.stat(path)?.kind != :file { return false }
+
+  // The file may be huge. But apart from spaces, a header has no more than a byte-order mark and
+  // each name with two quotes and a separator.
+  longest = 3 + csv.column_names<Entry>().sum(name => name.size + 3)
+  file = io.open(path)
+  var start = List<u8>(), unspaced = 0
+  while unspaced <= longest {
+    at = start.size
+    if not file.read_more(at, edit start) { break }
+    unspaced += start[at..].count(byte => not byte.is_space())
+  }
+
+  sheets.has_header<Entry>(start, :refused)
 }
 
 // The season with this match's figures, in place of any that it had under that number.

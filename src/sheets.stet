@@ -21,7 +21,29 @@ pub fn each_row<T: csv.Csv + Owned>(
     decimal_mark: if separator == ';' { :comma } else { :point },
   }
 
-  var reader = csv.named_reader(text, separator) catch e { fail Invalid { message: "{e}" } }
+  var reader = read_header<T>(text, separator, others)
+  while reader.next() catch e { fail Invalid { message: "{e}" } } {
+    if reader.row.all(cell => cell.is_blank()) { continue }
+    row = reader.decode<T>(options) catch e { fail Invalid { message: "{e}" } }
+    visit(row) catch e {
+      fail Invalid { message: "{e.message}, on line {reader.line}" }
+    }
+  }
+}
+
+// Whether `each_row` would accept the header, whatever the rows hold.
+pub fn has_header<T: csv.Csv>(bytes: [u8], others: OtherColumns) -> Bool {
+  text = bytes.utf8_lossy()
+  _ = read_header<T>(text, separator_of<T>(text), others) catch _ { return false }
+  true
+}
+
+fn read_header<T: csv.Csv>(
+  text: Str,
+  separator: csv.Separator,
+  others: OtherColumns,
+) -> csv.Reader {
+  reader = csv.named_reader(text, separator) catch e { fail Invalid { message: "{e}" } }
   if missing_column<T>(reader.names) is some(column) {
     fail Invalid { message: "it has no column named {column}" }
   }
@@ -31,13 +53,7 @@ pub fn each_row<T: csv.Csv + Owned>(
     fail Invalid { message: "it may only have the columns {columns.join(", ")}" }
   }
 
-  while reader.next() catch e { fail Invalid { message: "{e}" } } {
-    if reader.row.all(cell => cell.is_blank()) { continue }
-    row = reader.decode<T>(options) catch e { fail Invalid { message: "{e}" } }
-    visit(row) catch e {
-      fail Invalid { message: "{e.message}, on line {reader.line}" }
-    }
-  }
+  reader
 }
 
 // The header decides, since names in the rows can mislead a guess. A guess only serves to say
