@@ -312,6 +312,24 @@ test "a slot covers no more time than its frames last" with scenarios {
   })
 }
 
+test "slots that are too short don't lower what the others are worth" with scenarios {
+  with_tool(() => {
+    stdout = report_on_still(100, "A,85,1,20", "1,0,100,A", "--fps 1")
+    expect table_of(stdout, "Next match") == ["A 85.000 3 90.000 0.000"]
+    expect stdout.ends_with("\n1,0,30,A\n1,30,60,A\n1,60,90,A\n")
+  })
+}
+
+// The slots have 3, 2, 3 and 2 frames, and the board fills one of the two that are long enough.
+test "a board's share of the camera is its share of the slots that are long enough" with scenarios {
+  footage = "1111 1111 1111 1111 1111 0000 0000 0000 1111 1111"
+  with_footage(footage, "Tucano,1,50,1", "1,0,4,Tucano", () => {
+    stdout = run_command(report_command.replace("--fps 1", "--fps 2.5 --slot 1")).stdout
+    expect table_of(stdout, "Next match") == ["Tucano 1.000 2 1.200 0.000"]
+    expect stdout.ends_with("\n1,0,1,Tucano\n1,2,3,Tucano\n")
+  })
+}
+
 const short_slot_note =
   "Note: a contract's min_seconds is longer than a slot, so it got none. Raise --slot.\n"
 

@@ -55,3 +55,10 @@ done
 wait
 expect_exit 0 "$PROGRAM" season season.csv
 [ "$(grep -c ',A,1.000,1.000,' out)" = 40 ] || { cat out; exit 1; }
+
+# At 29.97 fps, just 18 of a whole match's slots have the 900 frames that 30 seconds take.
+python3 -c "import sys; sys.stdout.buffer.write(b'P5 1 1 255\n\7' * 161838)" > match.pgm
+printf 'sponsor,promised_seconds,min_area_percent,min_seconds\nA,300,1,30\n' > contracts.csv
+printf 'board,from_seconds,to_seconds,sponsor\n7,0,5400,A\n' > rotation.csv
+expect_exit 0 "$PROGRAM" report match.pgm --fps 29.97 --contracts contracts.csv --rotation rotation.csv
+expect_text out 'A        300.000     18   540.540      0.000'
