@@ -102,3 +102,22 @@ test "a forecast is never above what its slots earn on boards that never leave t
     if terms.min_seconds == 0 { expect lost <= periods.count() }
   }
 }
+
+// The ledger judges this too, on the very same frames, so a forecast can't be too low either.
+test "a board's forecast for the whole match is what its slots earn one at a time" (count: u8) {
+  rate = FrameRate.units(sim.one_of([500, 1000, 2500, 2997, 7500]))
+  frames = any_frames([1], 1 + Int(count) / 6)
+  periods = Periods { match_length: duration(frames.size, rate), length: 1000 * (1 + Sim.below(4)) }
+  signed = any_contracts(2)
+  bridge = if each(false, true) { any_bridge() } else { 0 }
+  forecast = forecast_from(frames, rate, periods, signed, bridge)
+  for sponsor in 0..2 {
+    lineups = List<Lineup>.filled(periods.count(), [none, sponsor])
+    earned = Rotation.of_lineups(periods, lineups).bookings.sum(slot => {
+      ledger_of(frames, rate, Rotation.of([slot]), signed, bridge).total(sponsor).earned_frames
+    })
+
+    // Each period's time is rounded down to the millisecond.
+    expect 0 <= duration(earned, rate) - forecast.expected(sponsor, lineups) <= periods.count()
+  }
+}
