@@ -39,7 +39,7 @@
 - The plan needn't cover everyone whenever that's possible. What it misses is shown as uncovered.
 - No appearance is planned across slots. A sponsor whose duration minimum takes more frames than a slot has gets none, and the report says to raise `--slot`.
 - The forecast bridges the same gaps, but on one board and within one slot.
-- In the forecast, a slot lasts as long as its own frames do. It's worth nothing to a sponsor whose duration minimum takes more frames than it has, as can happen at the end of the match.
+- In the forecast, a slot lasts as long as its own frames do. It's worth nothing to a sponsor whose duration minimum takes more frames than it has, as can happen at the end of the match. For that sponsor, a board's share of the camera is its share of the slots that are long enough.
 - When there isn't enough for all, the plan puts the next match's own promises before make-up time.
 - Spare slots are shared out as a margin. A slot that would add nothing for anyone is left out of the proposal.
 - `--out` may not be one of the input files that the command names, or any file that begins as frames do, with `P5`. The file behind any other pipe, such as compressed frames, can't be recognized.

@@ -1,8 +1,8 @@
 // Estimates what boards would earn a sponsor in the next match.
 //
-// The camera is expected to favor the same boards as in this match, but not at the same minutes. So
-// a set of boards earns, of any period's frames, the share of this whole match in which it would
-// have earned. It earns nothing in a period that's too short for an appearance.
+// The camera is expected to favor the same boards as in this match, but not at the same minutes. A
+// set of boards earns nothing in a period that's too short for an appearance. Of any other period's
+// frames, it earns the share of all such periods in which it would have earned in this match.
 part proofs/forecast
 
 import ./board_sets { BoardSet }
@@ -114,13 +114,11 @@ simd fn Earnings.added_frames(self, board: Board, held: BoardSet) -> Int {
 pub data Forecast {
   periods: Periods,
   rate: FrameRate,
-  frame_count: Size,
   boards: List<Board>,       // that were ever on screen, in order
   earnings: List<Earnings>,  // by sponsor
   min_frames: List<Size>,    // likewise
 }
-  where frame_count > 0
-    and min_frames.size == earnings.size
+  where min_frames.size == earnings.size
     and every at in 1..boards.size { boards[at - 1] < boards[at] }
 
 // The frames that a board adds to what the sponsor's other boards would earn.
@@ -148,13 +146,38 @@ pub fn Forecast.usable_time(self, sponsor: Sponsor, period: Size) -> Int {
   if frames < @min_frames[sponsor] { 0 } else { duration(frames, @rate) }
 }
 
+// The frames of the periods that are long enough for the sponsor.
+spec fn Forecast.long_enough_frames(self, sponsor: Sponsor) -> Int {
+  require sponsor < @min_frames.size
+
+  range_list(0, @periods.count()).sum(period => {
+    frames = @periods.exact_frames(period, @rate)
+    if frames < @min_frames[sponsor] { 0 } else { frames }
+  })
+}
+
+// A board's share of the camera is out of these frames, since it couldn't have earned in others.
+pub fn Forecast.usable_frames(self, sponsor: Sponsor) -> Int {
+  require sponsor < @min_frames.size
+  claim result == @long_enough_frames(sponsor)
+
+  var total = 0
+  for period in 0..@periods.count() {
+    frames = @periods.frames_in(period, @rate)
+    if frames >= @min_frames[sponsor] { total += frames }
+  }
+
+  total
+}
+
 // The milliseconds that the sponsor can expect from these boards in each period, rounded down.
 pub spec fn Forecast.worth(self, sponsor: Sponsor, boards: [List<Board>]) -> Int {
-  require sponsor < @earnings.size, @frame_count > 0, boards.size <= @periods.count()
+  require sponsor < @earnings.size, boards.size <= @periods.count()
 
+  if @long_enough_frames(sponsor) == 0 { return 0 }
   range_list(0, boards.size).sum(period => {
     @best_time(sponsor, period) * @earnings[sponsor].frames_of(boards[period])
-  }) / @frame_count
+  }) / @long_enough_frames(sponsor)
 }
 
 pub spec fn Forecast.given(self, sponsor: Sponsor, lineup: Lineup) -> List<Board> {
@@ -176,7 +199,8 @@ pub fn Forecast.expected(self, sponsor: Sponsor, lineups: [Lineup]) -> Int {
     total += @usable_time(sponsor, period) * @frames_in(sponsor, lineup)
   }
 
-  total / @frame_count
+  frames = @usable_frames(sponsor)
+  if frames == 0 { 0 } else { total / frames }
 }
 
 fn Forecast.frames_in(self, sponsor: Sponsor, lineup: Lineup) -> Int {

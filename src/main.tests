@@ -448,10 +448,11 @@ fn row_of(report: Str, title: Str, sponsor: Int) -> List<Text> {
 
 // What the saved rotation is worth to the sponsor, with slots of a second.
 fn plain_forecast(sizes: Sizes, deal: Deal, sponsor: Int, saved: Str, bridge: Few) -> Int {
-  var total = 0
+  var total = 0, usable_frames = 0
   match_length = sizes.size * 1000 / 3
   for second in 0..match_length.ceil_div(1000) {
     if sizes.size - 3 * second < deal.min_frames { continue }
+    usable_frames += min(3, sizes.size - 3 * second)
     var earns = List.filled(sizes.size, false)
     for board in 1..=2 {
       if not saved.lines()
@@ -468,7 +469,7 @@ fn plain_forecast(sizes: Sizes, deal: Deal, sponsor: Int, saved: Str, bridge: Fe
     total += min(1000, match_length - 1000 * second) * earns.count(flag => flag)
   }
 
-  total / sizes.size
+  if usable_frames == 0 { 0 } else { total / usable_frames }
 }
 
 // This shares no code with the program, and reads only what it prints and saves.

@@ -14,10 +14,10 @@ pub data Earning { frames: BitSet, count: Size }
 
 pub type Forecast {
   pub readonly periods: Periods,
-  pub readonly frame_count: Size,
   pub readonly boards: List<Board>,
-  earning: List<List<Earning>>,  // by sponsor, and then by board number
-  times: List<List<Int>>,        // by sponsor, and then by period
+  earning: List<List<Earning>>,           // by sponsor, and then by board number
+  times: List<List<Int>>,                 // by sponsor, and then by period
+  pub readonly usable_frames: List<Int>,  // by sponsor, in the periods that are long enough
 }
 
 pub fn Forecast.new(
@@ -41,13 +41,24 @@ pub fn Forecast.new(
     List.filled_by(periods.count(), period => time_if_always_seen(rate, periods, contract, period))
   })
 
-  Forecast { periods, frame_count: filmed.frame_count, boards, earning, times }
+  usable_frames = times.map(by_period => {
+    var frames = 0
+    for period, time in by_period {
+      if time > 0 { frames += frames_in(rate, periods, period) }
+    }
+
+    frames
+  })
+
+  Forecast { periods, boards, earning, times, usable_frames }
+}
+
+fn frames_in(rate: FrameRate, periods: Periods, period: Size) -> Int {
+  frames_before(periods.start(period + 1), rate) - frames_before(periods.start(period), rate)
 }
 
 fn time_if_always_seen(rate: FrameRate, periods: Periods, contract: Contract, period: Size) -> Int {
-  frames =
-    frames_before(periods.start(period + 1), rate) - frames_before(periods.start(period), rate)
-  time = duration(frames, rate)
+  time = duration(frames_in(rate, periods, period), rate)
   if time >= contract.min_seconds.units { time } else { 0 }
 }
 
@@ -72,7 +83,11 @@ pub fn Forecast.expected(self, sponsor: Sponsor, lineups: [Lineup]) -> Int {
     total += @times[sponsor][period] * @lineup_frames(sponsor, lineup).count()
   }
 
-  total / @frame_count
+  @unscaled(sponsor, total)
+}
+
+fn Forecast.unscaled(self, sponsor: Sponsor, scaled_time: Int) -> Int {
+  if scaled_time == 0 { 0 } else { scaled_time / @usable_frames[sponsor] }
 }
 
 // This is cautious. An appearance has to reach its minimum on this one board and within one period,
@@ -136,7 +151,7 @@ type Search {
   forecast: read Forecast,
   debts: [Debt],
   lineups: List<Lineup>,
-  // Each sponsor's expected milliseconds, times the count of frames, which keeps them exact.
+  // Each sponsor's expected milliseconds, times its usable frames, which keeps them exact.
   scaled_times: List<Int>,
   protects_promises: Bool = false,
 }
@@ -218,6 +233,6 @@ fn Search.most_helped(
 }
 
 fn Search.need(self, sponsor: Sponsor, gain: Int) -> Need {
-  need = need_of(@debts[sponsor], (@scaled_times[sponsor] + gain) / @forecast.frame_count)
+  need = need_of(@debts[sponsor], @forecast.unscaled(sponsor, @scaled_times[sponsor] + gain))
   if @protects_promises { need } else { Need { ..need, promise: 0 } }
 }

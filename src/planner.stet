@@ -12,14 +12,15 @@ import ./rotation { Lineup }
 // What the plan so far gives a sponsor.
 data Standing {
   debt: Debt,
-  scaled_time: Int,  // its expected milliseconds, times the count of frames, which keeps them exact
+  usable_frames: Int,
+  scaled_time: Int,  // its expected milliseconds, times those frames, which keeps them exact
   expected: Int,
   ceiling: Ceiling,
 }
 
-fn Standing.new(debt: Debt, scaled_time: Int, frame_count: Int) -> Standing {
-  expected = scaled_time / frame_count
-  Standing { debt, scaled_time, expected, ceiling: debt.ceiling(expected) }
+fn Standing.new(debt: Debt, usable_frames: Int, scaled_time: Int) -> Standing {
+  expected = if usable_frames == 0 { 0 } else { scaled_time / usable_frames }
+  Standing { debt, usable_frames, scaled_time, expected, ceiling: debt.ceiling(expected) }
 }
 
 // A sponsor's usable time and boards in one period, and the boards whose gains are exact for it.
@@ -67,13 +68,16 @@ fn Search.new(forecast: Forecast, sponsors: Size) -> Search {
     }
   })
 
-  empty = Standing.new(Debt { promised: 0, shortfall: 0 }, 0, forecast.frame_count)
-  Search { forecast, standings: List.filled(sponsors, empty), periods, frames_alone }
+  standings = List.filled_by(sponsors, sponsor => {
+    Standing.new(Debt { promised: 0, shortfall: 0 }, forecast.usable_frames(sponsor), 0)
+  })
+
+  Search { forecast, standings, periods, frames_alone }
 }
 
 fn Search.settle(edit self, debts: [Debt]) {
   for sponsor, edit standing in @standings {
-    standing = Standing.new(debts[sponsor], standing.scaled_time, @forecast.frame_count)
+    standing = Standing.new(debts[sponsor], standing.usable_frames, standing.scaled_time)
   }
 
   var period = 0, unchanged = 0
@@ -96,24 +100,24 @@ inline fn Search.improve(edit self, period: Size, place: Size) -> Bool {
   if holder is some(sponsor) {
     gain = @scaled_gain(period, place, sponsor)
     standing = @standings[sponsor]
-    without = (standing.scaled_time - gain) / @forecast.frame_count
+    without = (standing.scaled_time - gain) / standing.usable_frames
     relief = standing.debt.relief(without, standing.expected)
     if relief.exceeds(no_relief) { (winner, most) = (sponsor, relief) }
   }
 
   count = @standings.size
-  time_per_frame = F64(@periods[period].most_time) / F64(@forecast.frame_count)
+  most_time = F64(@periods[period].most_time)
   first = if holder is some(sponsor) { sponsor + 1 } else { 0 }
   for turn in first..(holder else 0) + count {
     sponsor = if turn < count { turn } else { turn - count }
     frames = @periods[period].gains[place * count + sponsor]
-    if frames == 0 or @standings[sponsor].ceiling.at(F64(frames) * time_per_frame) <= most.low {
-      continue
-    }
+    if frames == 0 { continue }
+    most_added = most_time * F64(frames) / F64(@standings[sponsor].usable_frames)
+    if @standings[sponsor].ceiling.at(most_added) <= most.low { continue }
 
     gain = @scaled_gain(period, place, sponsor)
     standing = @standings[sponsor]
-    with_slot = (standing.scaled_time + gain) / @forecast.frame_count
+    with_slot = (standing.scaled_time + gain) / standing.usable_frames
     relief = standing.debt.relief(standing.expected, with_slot)
     if relief.exceeds(most) { (winner, most) = (sponsor, relief) }
   }
@@ -158,5 +162,5 @@ fn Search.toggle(edit self, period: Size, place: Size, sponsor: Sponsor) {
 
   edit standing = @standings[sponsor]
   scaled_time = standing.scaled_time + if is_lost { -gain } else { gain }
-  standing = Standing.new(standing.debt, scaled_time, @forecast.frame_count)
+  standing = Standing.new(standing.debt, standing.usable_frames, scaled_time)
 }

@@ -161,9 +161,7 @@ fn Survey.catch_up(edit self) {
 // `periods` are the whole match's, with this survey's slot length, and `signed` are its contracts.
 pub fn Survey.into_forecast(take self, periods: Periods, signed: [Contract]) -> Forecast {
   claim result.periods == periods, result.earnings.size == @sponsor_count()
-  claim result.frame_count == @frame_count,
-    result.rate == @rate,
-    result.min_frames.size == signed.size
+  claim result.rate == @rate, result.min_frames.size == signed.size
   claim every sponsor, contract in signed {
     result.min_frames[sponsor] == frames_before(contract.min_seconds.units, @rate)
   }
@@ -181,5 +179,5 @@ pub fn Survey.into_forecast(take self, periods: Periods, signed: [Contract]) -> 
   }
 
   min_frames = signed.map(contract => frames_before(contract.min_seconds.units, @rate))
-  Forecast { periods, rate: @rate, frame_count: @frame_count, boards, earnings, min_frames }
+  Forecast { periods, rate: @rate, boards, earnings, min_frames }
 }

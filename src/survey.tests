@@ -17,7 +17,7 @@ fn expect_plain_forecast(
   periods = Periods { match_length: duration(frames.size, rate), length: slot_length }
   fast = forecast_from(frames, rate, periods, signed, bridge)
   plain = plain_plan.Forecast.new(footage_of(frames), rate, periods, signed, bridge)
-  expect (fast.boards, fast.frame_count) == (plain.boards, plain.frame_count)
+  expect fast.boards == plain.boards
 
   for sponsor in 0..signed.size {
     var lineup = Lineup.filled(256, none), held = BoardSet {}
@@ -28,6 +28,7 @@ fn expect_plain_forecast(
       }
     }
 
+    expect fast.usable_frames(sponsor) == plain.usable_frames[sponsor]
     expect fast.expected(sponsor, [lineup]) == plain.expected(sponsor, [lineup])
     for board in fast.boards {
       var others = copy lineup
