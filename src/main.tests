@@ -1210,3 +1210,13 @@ test "no bridge lets a board that's too small earn" with scenarios {
     expect table_of(stdout, "Next match") == ["Tucano 10.000 0 0.000 10.000", uncovered_note]
   })
 }
+
+test "two boards that are mostly seen together go to two sponsors" with scenarios {
+  footage = "1100 1122 1122 1122 1122 0022 ".repeat(4)
+  with_footage(footage, "Tucano,16,1,1\nSabiá,16,1,1", "2,0,24,Sabiá", () => {
+    write_file("next.csv", "{shown.lines()[0]}\n1,0,6,Tucano\n")
+    expect table_of(run_command("{report_command} --slot 6 --out next.csv").stdout, "Next match")
+      == ["Tucano 32.000 4 20.000 12.000", "Sabiá 16.000 4 20.000 0.000", uncovered_note]
+    expect read_file("next.csv")?.count("\n") == 9
+  })
+}

@@ -65,6 +65,18 @@ test "no boards, no sponsors, and the largest debts" {
   expect planned_seconds(forecast_of(one_board, [1, 1]), [most, most]) == [6, 6]
 }
 
+// A board each would earn both sponsors 4500 seconds.
+test "a sponsor that's owed more has no less made up" {
+  (promised, planned) = each((3600, [4680, 3600]), (3610, [4675, 3625]))
+  shortfall = each(1100, 2100, 3100, 3600, 3610, 1_000_000)
+  slot =
+    measure(List<Text>.filled(5, "1") + List<Text>.filled(20, "12") + List<Text>.filled(5, "2"))
+  frames = List.filled_by(5400, frame => slot[frame % 30])
+  periods = Periods { match_length: 5_400_000, length: 30_000 }
+  forecast = forecast_from(frames, 1, periods, List.filled(2, contract(0, 1, 1)))
+  expect planned_seconds(forecast, [debt(promised, shortfall), debt(promised, 0)]) == planned
+}
+
 type Few = Int where 0 <= it <= 3
 
 test "the search's running totals are the forecast's, and no free slot could cover a gap" (
