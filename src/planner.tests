@@ -123,6 +123,34 @@ test "debts are covered if there's a tenth to spare" {
   for sponsor, seconds in owed { expect planned[sponsor] >= seconds }
 }
 
+// This tries every swap on the finished plan, and knows nothing of how that was found.
+test "no swap of two slots would raise the forecasts of an uncovered sponsor and another" (
+  count: u8,
+) {
+  rate = FrameRate.units(sim.one_of([1000, 2997, 1_000_000]))
+  frames = any_frames([1, 2, 3, 4, 5], 10 + Int(count) / 4)
+  match_length = duration(frames.size, rate)
+  periods = Periods { match_length, length: 1 + match_length / (1 + Sim.below(5)) }
+  signed = any_contracts(2 + Sim.below(3))
+  debts = signed.map(_ => {
+    Debt { promised: match_length / (1 + Sim.below(6)), shortfall: Sim.below(match_length) }
+  })
+
+  forecast = forecast_from(frames, rate, periods, signed)
+  lineups = plan(forecast, debts)
+  expected = List.filled_by(debts.size, sponsor => forecast.expected(sponsor, lineups))
+  slots = Rotation.of_lineups(periods, lineups).bookings
+  for own in slots.filter(slot => expected[slot.sponsor] < debts[slot.sponsor].total()) {
+    for other in slots {
+      var swapped = copy lineups
+      swapped[own.from / periods.length][own.board] = other.sponsor
+      swapped[other.from / periods.length][other.board] = own.sponsor
+      expect forecast.expected(own.sponsor, swapped) <= expected[own.sponsor]
+        or forecast.expected(other.sponsor, swapped) <= expected[other.sponsor]
+    }
+  }
+}
+
 // Sponsors are often alike, so that there are ties, and debts are of every order of size.
 test "the plan is the plain version's, slot for slot" (count: u8) {
   rate = FrameRate.units(sim.one_of([1, 1000, 2997, 1_000_000]))
