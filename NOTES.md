@@ -36,7 +36,7 @@
 - A board with no row in the rotation earns for nobody. Every board that was seen may be proposed.
 - If the rotation runs past the last frame, the report says so, and counts only what was filmed.
 - The plan takes the next match to be as long as this one, with the same boards getting as much of the camera, though not at the same minutes. It doesn't allow for chance.
-- The plan needn't cover everyone whenever that's possible. What it misses is shown as uncovered.
+- The plan needn't cover everyone whenever that's possible. What it misses is shown as uncovered. But no sponsor is left uncovered where swapping one of its slots for one of another sponsor's, at the same time or any other, would raise both Forecasts.
 - No appearance is planned across slots. A sponsor whose duration minimum takes more frames than a slot has gets none, and the report says to raise `--slot`.
 - The forecast bridges the same gaps, but on one board and within one slot.
 - In the forecast, a slot lasts as long as its own frames do. It's worth nothing to a sponsor whose duration minimum takes more frames than it has, as can happen at the end of the match. For that sponsor, a board's share of the camera is its share of the slots that are long enough.

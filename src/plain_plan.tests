@@ -78,12 +78,16 @@ pub fn Forecast.lineup_frames(self, sponsor: Sponsor, lineup: Lineup) -> BitSet 
 
 // The milliseconds that the sponsor can expect from a lineup for each period, rounded down.
 pub fn Forecast.expected(self, sponsor: Sponsor, lineups: [Lineup]) -> Int {
+  @unscaled(sponsor, @scaled_time(sponsor, lineups))
+}
+
+fn Forecast.scaled_time(self, sponsor: Sponsor, lineups: [Lineup]) -> Int {
   var total = 0
   for period, lineup in lineups {
     total += @times[sponsor][period] * @lineup_frames(sponsor, lineup).count()
   }
 
-  @unscaled(sponsor, total)
+  total
 }
 
 fn Forecast.unscaled(self, sponsor: Sponsor, scaled_time: Int) -> Int {
@@ -164,8 +168,12 @@ pub fn plan(forecast: Forecast, debts: [Debt]) -> List<Lineup> {
   // search has done what it can with the totals alone.
   search.settle()
   search.protects_promises = true
-  search.settle()
-  search.lineups
+  loop {
+    search.settle()
+    before = copy search.lineups
+    search.make_swaps()
+    if search.lineups == before { return before }
+  }
 }
 
 fn Search.new(forecast: Forecast, debts: [Debt]) -> Search {
@@ -235,4 +243,68 @@ fn Search.most_helped(
 fn Search.need(self, sponsor: Sponsor, gain: Int) -> Need {
   need = need_of(@debts[sponsor], @forecast.unscaled(sponsor, @scaled_times[sponsor] + gain))
   if @protects_promises { need } else { Need { ..need, promise: 0 } }
+}
+
+data Slot { period: Size, board: Board }
+
+fn Search.make_swaps(edit self) {
+  for first in 0..@debts.size {
+    for second in first + 1..@debts.size { @swap_between(first, second) }
+  }
+
+  boards = copy @forecast.boards
+  for period in 0..@lineups.size {
+    for at, board in boards {
+      for later in boards[at + 1..] {
+        @try_swap(Slot { period, board }, Slot { period, board: later })
+      }
+    }
+  }
+}
+
+// In scaled time, the least that would raise the holder's forecast if it lost the slot, and what
+// the other sponsor would gain.
+data Offer { slot: Slot, price: Int, worth: Int }
+
+fn Search.swap_between(edit self, first: Sponsor, second: Sponsor) {
+  var others = @offers(second, first).sorted_by(other => other.price)
+  for own in @offers(first, second).sorted_by(offer => -offer.price) {
+    at = others.find_where(other => other.worth >= own.price and own.worth >= other.price)
+      else continue
+    @try_swap(own.slot, others.remove(at).slot)
+  }
+}
+
+fn Search.offers(self, holder: Sponsor, other: Sponsor) -> List<Offer> {
+  raised = (@forecast.expected(holder, @lineups) + 1) * @forecast.usable_frames[holder]
+  var offers = List<Offer>()
+  for period, lineup in @lineups {
+    for board in @forecast.boards.filter(each => lineup[each] == holder) {
+      var moved = copy @lineups
+      moved[period][board] = other
+      offers.push(Offer {
+        slot: Slot { period, board },
+        price: raised - @forecast.scaled_time(holder, moved),
+        worth: @forecast.scaled_time(other, moved) - @scaled_times[other],
+      })
+    }
+  }
+
+  offers
+}
+
+// Swaps the slots if either holder is uncovered, and that would raise both forecasts.
+fn Search.try_swap(edit self, a: Slot, b: Slot) {
+  (some(first), some(second)) =
+    (@lineups[a.period][a.board], @lineups[b.period][b.board]) else return
+  var swapped = copy @lineups
+  swapped[a.period][a.board] = second
+  swapped[b.period][b.board] = first
+
+  pair = [first, second]
+  if pair.any(one => @forecast.expected(one, @lineups) < @debts[one].total())
+      and pair.all(one => @forecast.expected(one, swapped) > @forecast.expected(one, @lineups)) {
+    for one in pair { @scaled_times[one] = @forecast.scaled_time(one, swapped) }
+    @lineups = swapped
+  }
 }

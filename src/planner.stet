@@ -1,8 +1,11 @@
 // Shares out the next match's slots.
 //
 // It goes over the slots again and again, and gives each to the sponsor that it helps most, until
-// none changes hands. Each change lowers the sponsors' total need or frees a slot that was no help,
-// so that has to happen. It's a local search, and can miss a plan that only just fits.
+// none changes hands. Then it makes the swaps that help both an uncovered sponsor and another, and
+// starts again. Each change lowers the sponsors' total need or frees a slot that was no help, so
+// that has to end. It's a local search, and can miss even a plan that fits easily.
+part swaps
+
 import ./board_sets { BoardSet }
 import ./contracts { Sponsor }
 import ./forecast { Forecast }
@@ -24,7 +27,12 @@ fn Standing.new(debt: Debt, usable_frames: Int, scaled_time: Int) -> Standing {
 }
 
 // A sponsor's usable time and boards in one period, and the boards whose gains are exact for it.
-data Holding { time: Int, boards: BoardSet = BoardSet {}, exact: BoardSet = BoardSet {} }
+data Holding {
+  time: Int,
+  boards: BoardSet = BoardSet {},
+  exact: BoardSet = BoardSet {},
+  is_tried: Bool = false,  // No swap between two such holdings of a period would add to both.
+}
 
 // Few slots change hands after the first pass, so what a board would add for a sponsor is kept.
 type Period {
@@ -50,6 +58,7 @@ pub fn plan(forecast: Forecast, debts: [Debt]) -> List<Lineup> {
   var search = Search.new(forecast, debts.size)
   search.settle(debts.map(debt => debt.unprotected()))
   search.settle(debts)
+  while search.make_swaps() { search.settle(debts) }
   search.periods.map(period => period.lineup)
 }
 
@@ -123,10 +132,15 @@ inline fn Search.improve(edit self, period: Size, place: Size) -> Bool {
   }
 
   if winner == holder { return false }
-  if holder is some(sponsor) { @toggle(period, place, sponsor) }
+  @hand_over(period, place, winner)
+  true
+}
+
+fn Search.hand_over(edit self, period: Size, place: Size, winner: Sponsor?) {
+  board = @forecast.boards[place]
+  if @periods[period].lineup[board] is some(sponsor) { @toggle(period, place, sponsor) }
   if winner is some(sponsor) { @toggle(period, place, sponsor) }
   @periods[period].lineup[board] = winner
-  true
 }
 
 // The scaled time that a slot adds to the sponsor's others.
@@ -152,6 +166,7 @@ fn Search.toggle(edit self, period: Size, place: Size, sponsor: Sponsor) {
   is_lost = holding.boards.has(board)
   holding.boards.toggle(board)
   holding.exact = BoardSet {}
+  holding.is_tried = false
 
   // Winning a board can only lower the other boards' gains, but losing one can raise them.
   if is_lost {
