@@ -1220,3 +1220,30 @@ test "two boards that are mostly seen together go to two sponsors" with scenario
     expect read_file("next.csv")?.count("\n") == 9
   })
 }
+
+test "one board doesn't pay two sponsors at once" with scenarios {
+  rows = "1,0,2,Tucano\n1,2,4,Sabiá\n1,4,6,Tucano\n{each("", "2,0,6,Tucano")}"
+  with_footage("1111 ".repeat(6), "Tucano,6,50,2\nSabiá,0,50,2", rows, () => {
+    stdout = run_command("{report_command} --bridge 2").stdout
+    expect table_of(stdout, "Qualifying appearances")
+      == ["Tucano 2 4 16 100.00% 1.00 0", "Sabiá 1 2 8 100.00% 1.00 0"]
+    expect table_of(stdout, "Screen time")
+      == ["Tucano 6.000 4.000 2.000 0.000 0.000", "Sabiá 0.000 2.000 0.000 0.000 0.000"]
+    expect table_of(stdout, "Next match")
+      == ["Tucano 8.000 1 6.000 2.000", "Sabiá 0.000 0 0.000 0.000", uncovered_note]
+  })
+}
+
+test "a sponsor may change boards during a gap" with scenarios {
+  with_footage(
+    "1111 1111 0000 0000 2222 2222",
+    "Tucano,4,50,2",
+    "1,0,3,Tucano\n2,3,6,Tucano",
+    () => {
+      stdout = run_command("{report_command} --bridge 2").stdout
+      expect table_of(stdout, "Qualifying appearances") == ["Tucano 1 6 16 100.00% 1.00 2"]
+      expect table_of(stdout, "Screen time") == ["Tucano 4.000 6.000 0.000 0.000 0.000"]
+      expect table_of(stdout, "Next match") == ["Tucano 4.000 2 4.000 0.000"]
+    },
+  )
+}
