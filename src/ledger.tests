@@ -66,3 +66,18 @@ test "a larger bridge never earns less, and never changes what was too small" (
     expect narrow.total(sponsor).too_small_frames == wide.total(sponsor).too_small_frames
   }
 }
+
+// Board 9 is never on screen.
+test "a sponsor earns no more frames than it has a board that the camera sees" (count: u8) {
+  frames = any_frames([1, 2], count)
+  shown = any_rotation([1, 2, 9], 2)
+  ledger = ledger_of(frames, 2.997, shown, any_contracts(2), any_bridge())
+  for sponsor in 0..2 {
+    own = shown.bookings.filter(booking => booking.sponsor == sponsor and booking.board != 9)
+    booked = List.filled_by(frames.size, frame => {
+      own.any(booking => booking.from * 2997 <= frame * 1_000_000 < booking.to * 2997)
+    })
+
+    expect ledger.total(sponsor).earned_frames <= booked.count(is_booked => is_booked)
+  }
+}
