@@ -30,6 +30,11 @@ pub fn Area.add(edit self, sighting: Sighting) {
   @weighted_closeness += F64(sighting.pixels) * F64(sighting.closeness)
 }
 
+pub fn Area.add_all(edit self, other: Area) {
+  @pixels += other.pixels
+  @weighted_closeness += other.weighted_closeness
+}
+
 // The mean closeness, in which a larger sighting counts for more.
 pub fn Area.closeness(self) -> F64? {
   if @pixels == 0 { none } else { @weighted_closeness / F64(@pixels) }

@@ -1,6 +1,4 @@
 // The rules for what a sponsor earns, as claims state them. Nothing here runs.
-part proofs/earning
-
 import ./rotation { Rotation }
 import ./shapes { Shape }
 import ./timing { FrameRate }

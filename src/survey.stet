@@ -39,7 +39,7 @@ fn Prospect.group_changes(edit self, until: Int) {
   @changes.sort_by_int(change => change.frame)
   count = @changes.partition_point(change => change.frame <= until)
   for change in @changes[..count] {
-    if change.frame > @since and @earning != BoardSet {} {
+    if change.frame > @since and not @earning.is_empty() {
       @groups.get_or_insert(@earning, 0) += change.frame - @since
     }
 
