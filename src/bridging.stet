@@ -2,10 +2,12 @@
 // in.
 import ./areas { Area, Sighting }
 import ./board_sets { BoardSet }
+import ./contracts { Sponsor }
 import ./exposure { Exposure }
+import ./rotation { Rotation }
 import ./shapes { Board }
 import ./tally { Mark, Tally }
-import ./timing { Bridge }
+import ./timing { Bridge, FrameRate }
 
 // The sponsor's boards that one frame shows, and those of them that are large enough.
 pub data Glimpse {
@@ -26,21 +28,23 @@ pub fn Glimpse.add(edit self, board: Board, sighting: Sighting, min_pixels: Int)
 data Pending { glimpse: Glimpse, mark: Mark }
 
 pub type Account {
+  pub readonly sponsor: Sponsor,
   pub readonly min_pixels: Int,
   pub readonly bridge: Bridge,
   recent: Deque<Pending> = Deque(),  // just enough for the longest gap and the frame before it
   settled: Tally,                    // of the frames before those
 }
 
-pub fn Account.new(min_pixels: Int, min_frames: Size, bridge: Bridge) -> Account {
-  Account { min_pixels, bridge, settled: Tally.new(min_frames) }
+pub fn Account.new(sponsor: Sponsor, min_pixels: Int, min_frames: Size, bridge: Bridge) -> Account {
+  Account { sponsor, min_pixels, bridge, settled: Tally.new(min_frames) }
 }
 
-pub fn Account.add_frame(edit self, glimpse: Glimpse) {
+pub fn Account.add_frame(edit self, glimpse: Glimpse, rotation: Rotation, rate: FrameRate) {
   var mark: Mark = if glimpse.seen.is_empty() { :absent } else { :too_small }
   if not glimpse.large.is_empty() {
     mark = :large
-    for at in @blank_gap_start()..@recent.size { @recent[at].mark = :lost }
+    start = @blank_gap_start(glimpse.large, rotation, rate)
+    for at in start..@recent.size { @recent[at].mark = :lost }
   }
 
   @recent.push_back(Pending { glimpse, mark })
@@ -49,11 +53,37 @@ pub fn Account.add_frame(edit self, glimpse: Glimpse) {
   }
 }
 
-// Where in `recent` the gap starts that the next frame closes, or its size if there's none.
-fn Account.blank_gap_start(self) -> Size {
-  var start = @recent.size
+// Where in `recent` a gap starts in which the sponsor is off screen, if these boards are large
+// enough just after it. A gap that can't be bridged is taken to be empty.
+fn Account.blank_gap_start(self, after: BoardSet, rotation: Rotation, rate: FrameRate) -> Size {
+  end = @recent.size
+  var start = end
   while start > 0 and @recent[start - 1].glimpse.seen.is_empty() { start -= 1 }
-  if start == 0 or @recent[start - 1].glimpse.large.is_empty() { @recent.size } else { start }
+  if start == 0 { return end }
+
+  before = @recent[start - 1].glimpse.large
+  if before.is_empty() { return end }
+  for at in start..end {
+    if not (@has_any(before, at, rotation, rate) or @has_any(after, at, rotation, rate)) {
+      return end
+    }
+  }
+
+  start
+}
+
+fn Account.has_any(self, boards: BoardSet, at: Size, rotation: Rotation, rate: FrameRate) -> Bool {
+  var rest = copy boards
+  while rest.pop() is some(board) {
+    if @has_board(board, at, rotation, rate) { return true }
+  }
+
+  false
+}
+
+// The rotation gives the sponsor this board in that frame of `recent`.
+fn Account.has_board(self, board: Board, at: Size, rotation: Rotation, rate: FrameRate) -> Bool {
+  rotation.look_up(rate, board, @settled.frame_count + at).sponsor == @sponsor
 }
 
 pub fn Account.total(self) -> Exposure {

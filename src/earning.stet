@@ -3,55 +3,79 @@ import ./rotation { Rotation }
 import ./shapes { Shape }
 import ./timing { FrameRate }
 
-// For each frame, whether some board shows the sponsor with at least this many pixels. There's one
-// flag for a frame, however many boards do.
-pub spec fn shown_in(
-  frames: [List<Shape>],
+// What one board is to the sponsor in one frame. The rotation gives it the board in all but the
+// first.
+pub type Status = not_given | off_screen | too_small | large
+
+// One frame, with a status for each board number.
+pub type View = List<Status>
+
+pub spec fn has_status(view: [Status], board: Int, status: Status) -> Bool {
+  1 <= board < min(view.size, 256) and view[board] == status
+}
+
+pub spec fn status_of(is_given: Bool, pixels: Int, min_pixels: Int) -> Status {
+  if not is_given { return :not_given }
+  if pixels == 0 { :off_screen } else if pixels < min_pixels { :too_small } else { :large }
+}
+
+pub spec fn pixels_in(found: [Shape], board: Int) -> Int {
+  found.sum(shape => if shape.board == board { shape.pixels } else { 0 })
+}
+
+pub spec fn view_of(
+  found: [Shape],
+  frame: Int,
   rate: FrameRate,
   rotation: Rotation,
   sponsor: Int,
   min_pixels: Int,
-) -> [Bool] {
-  range_list(0, frames.size).map(frame => {
-    any shape in frames[frame] {
-      rotation.shows(rate, shape.board, frame, sponsor) and shape.pixels >= min_pixels
-    }
+) -> View {
+  range_list(0, 256).map(board => {
+    status_of(rotation.shows(rate, board, frame, sponsor), pixels_in(found, board), min_pixels)
   })
 }
 
-// For each frame, whether it's part of an appearance. `visible` says whether the sponsor is on any
-// board, and `readable` whether it's on one that's large enough.
-pub spec fn carried(visible: [Bool], readable: [Bool], bridge: Int) -> [Bool] {
+// Some board shows the sponsor large enough. It makes no difference how many do.
+pub spec fn is_readable(view: [Status]) -> Bool {
+  any board in 1..256 { has_status(view, board, :large) }
+}
+
+pub spec fn is_visible(view: [Status]) -> Bool {
+  is_readable(view) or any board in 1..256 { has_status(view, board, :too_small) }
+}
+
+// For each frame, whether it's part of an appearance.
+pub spec fn carried(views: [View], bridge: Int) -> [Bool] {
   opaque
 
-  claim result.size == readable.size
+  claim result.size == views.size
 
-  range_list(0, readable.size).map(frame => {
-    readable[frame] or is_bridged(visible, readable, bridge, frame)
+  range_list(0, views.size).map(frame => {
+    is_readable(views[frame]) or is_bridged(views, bridge, frame)
   })
 }
 
-pub spec fn is_bridged(visible: [Bool], readable: [Bool], bridge: Int, frame: Int) -> Bool {
+pub spec fn is_bridged(views: [View], bridge: Int, frame: Int) -> Bool {
   any start in 0..frame + 1 {
-    any end in frame + 1..readable.size { is_short_gap(visible, readable, bridge, start, end) }
+    any end in frame + 1..views.size { end - start <= bridge and is_blank_gap(views, start, end) }
   }
 }
 
-// The sponsor is off screen from `start` up to `end`, and is large enough on both sides. A frame in
-// which it's too small isn't lost, or a board that's below the minimum would earn.
-pub spec fn is_short_gap(
-  visible: [Bool],
-  readable: [Bool],
-  bridge: Int,
-  start: Int,
-  end: Int,
-) -> Bool {
-  0 < start <= end < readable.size
-    and end <= visible.size
-    and end - start <= bridge
-    and readable[start - 1]
-    and readable[end]
-    and every at in start..end { not visible[at] }
+// The sponsor is off screen from `start` up to `end`, and is large enough on both sides. All the
+// while, it has one of the boards that showed it so.
+pub spec fn is_blank_gap(views: [View], start: Int, end: Int) -> Bool {
+  0 < start <= end < views.size
+    and is_readable(views[start - 1])
+    and is_readable(views[end])
+    and every at in start..end { is_blank_between(views[start - 1], views[at], views[end]) }
+}
+
+pub spec fn is_blank_between(before: [Status], view: [Status], after: [Status]) -> Bool {
+  not is_visible(view) and any board in 1..256 {
+    has_status(view, board, :off_screen)
+      and (has_status(before, board, :large) or has_status(after, board, :large))
+  }
 }
 
 // The frame is in an unbroken run of at least `min_frames` that are shown.
@@ -127,49 +151,31 @@ pub proof fn last_run_adds(shown: [Bool], min_frames: Int, start: Int, end: Int)
 }
 
 // With a bridge of 0, an appearance is an unbroken run of readable frames.
-pub proof fn no_bridge_adds_nothing(visible: [Bool], readable: [Bool]) {
-  claim carried(visible, readable, 0) == readable
+pub proof fn no_bridge_adds_nothing(views: [View]) {
+  claim carried(views, 0) == views.map(view => is_readable(view))
 }
 
 // Whatever the bridge, a frame in which the sponsor is on screen but too small doesn't earn.
-pub proof fn too_small_never_earns(
-  visible: [Bool],
-  readable: [Bool],
-  bridge: Int,
-  min_frames: Int,
-  frame: Size,
-) {
-  require frame < visible.size, frame < readable.size, visible[frame], not readable[frame]
-  claim not lasts(carried(visible, readable, bridge), min_frames, frame)
+pub proof fn too_small_never_earns(views: [View], bridge: Int, min_frames: Int, frame: Size) {
+  require frame < views.size, is_visible(views[frame]), not is_readable(views[frame])
+  claim not lasts(carried(views, bridge), min_frames, frame)
 }
 
-// Nor does a frame before the sponsor was first large enough, or after it last was, or one that's
-// more than a bridge away from any in which it was.
-pub proof fn earning_is_near_readable(
-  visible: [Bool],
-  readable: [Bool],
-  bridge: Size,
-  min_frames: Int,
-  frame: Size,
-) {
-  require frame < readable.size, lasts(carried(visible, readable, bridge), min_frames, frame)
-  claim any at in 0..frame + 1 { readable[at] and frame - at <= bridge }
-  claim any at in frame..readable.size { readable[at] and at - frame <= bridge }
+// No frame earns before the sponsor was first large enough, or after it last was, or more than a
+// bridge away from any in which it was.
+pub proof fn earning_is_near_readable(views: [View], bridge: Size, min_frames: Int, frame: Size) {
+  require frame < views.size, lasts(carried(views, bridge), min_frames, frame)
+  claim any at in 0..frame + 1 { is_readable(views[at]) and frame - at <= bridge }
+  claim any at in frame..views.size { is_readable(views[at]) and at - frame <= bridge }
 }
 
-pub proof fn larger_bridge_earns_no_less(
-  visible: [Bool],
-  readable: [Bool],
-  small: Int,
-  large: Int,
-  min_frames: Int,
-) {
+pub proof fn larger_bridge_earns_no_less(views: [View], small: Int, large: Int, min_frames: Int) {
   require small <= large
-  claim count_lasting(carried(visible, readable, small), min_frames)
-    <= count_lasting(carried(visible, readable, large), min_frames)
+  claim count_lasting(carried(views, small), min_frames)
+    <= count_lasting(carried(views, large), min_frames)
 
-  (fewer, more) = (carried(visible, readable, small), carried(visible, readable, large))
-  prove every frame in 0..readable.size {
+  (fewer, more) = (carried(views, small), carried(views, large))
+  prove every frame in 0..views.size {
     lasts(more, min_frames, frame) or not lasts(fewer, min_frames, frame)
   }
 }

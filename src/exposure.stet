@@ -3,7 +3,7 @@
 // the rest.
 import ./areas { Area }
 import ./contracts { Contract, Sponsor }
-import ./earning { carried, lasts, whole_run_decides }
+import ./earning { Status, View, carried, lasts, status_of, whole_run_decides }
 import ./footage { Footage }
 import ./rotation { Booking, Rotation }
 import ./timing { Bridge, FrameRate, frames_before }
@@ -23,35 +23,27 @@ pub data Exposure {
 // The frames that earned, and had the sponsor on screen.
 pub fn Exposure.seen_frames(self) -> Int { @earned_frames - @bridged_frames }
 
-// In this frame, some board shows the sponsor with at least this many pixels.
-spec fn is_shown(played: Match, sponsor: Sponsor, min_pixels: Int, frame: Int) -> Bool {
-  any booking in played.rotation.bookings { shows(played, booking, sponsor, min_pixels, frame) }
+// For each frame, what each board was to the sponsor.
+spec fn views_of(played: Match, sponsor: Sponsor, min_pixels: Int) -> [View] {
+  range_list(0, played.footage.frame_count).map(frame => range_list(0, 256)
+    .map(board => { status_in(played, sponsor, min_pixels, board, frame) }))
 }
 
-spec fn shows(
+spec fn status_in(
   played: Match,
-  booking: Booking,
   sponsor: Sponsor,
   min_pixels: Int,
+  board: Int,
   frame: Int,
-) -> Bool {
-  booking.sponsor == sponsor
-    and frames_before(booking.from, played.rate) <= frame < frames_before(booking.to, played.rate)
-    and played.footage.sighting(booking.board, frame).pixels >= min_pixels
-}
-
-spec fn shown_with(played: Match, sponsor: Sponsor, min_pixels: Int) -> [Bool] {
-  range_list(0, played.footage.frame_count)
-    .map(frame => is_shown(played, sponsor, min_pixels, frame))
+) -> Status {
+  if not (1 <= board <= 255) { return :not_given }
+  is_given = played.rotation.shows(played.rate, board, frame, sponsor)
+  status_of(is_given, played.footage.sighting(board, frame).pixels, min_pixels)
 }
 
 // For each frame, whether it's part of one of the sponsor's appearances.
 spec fn appearing(played: Match, sponsor: Sponsor, contract: Contract) -> [Bool] {
-  carried(
-    shown_with(played, sponsor, 1),
-    shown_with(played, sponsor, contract.min_pixels(played.footage.screen)),
-    played.bridge,
-  )
+  carried(views_of(played, sponsor, contract.min_pixels(played.footage.screen)), played.bridge)
 }
 
 pub fn total(played: Match, sponsor: Sponsor, contract: Contract) -> Exposure {
@@ -69,11 +61,10 @@ pub fn total(played: Match, sponsor: Sponsor, contract: Contract) -> Exposure {
 
   min_pixels = contract.min_pixels(played.footage.screen)
   min_frames = frames_before(contract.min_seconds.units, played.rate)
-  visible = shown_frames(played, sponsor, 1)
-  large = shown_frames(played, sponsor, min_pixels)
-  earning = long_runs(fill_gaps(visible, large, played.bridge), min_frames)
-  prove visible == shown_with(played, sponsor, 1)
-    and large == shown_with(played, sponsor, min_pixels)
+  views = view_frames(played, sponsor, min_pixels)
+  visible = views.map(view => shows(view, :large) or shows(view, :too_small))
+  large = views.map(view => shows(view, :large))
+  earning = long_runs(fill_gaps(views, played.bridge), min_frames)
 
   Exposure {
     earned_frames: count_frames(earning),
@@ -85,43 +76,62 @@ pub fn total(played: Match, sponsor: Sponsor, contract: Contract) -> Exposure {
   }
 }
 
-// There's one flag for each frame, however many boards set it, so no frame can count twice.
-fn shown_frames(played: Match, sponsor: Sponsor, min_pixels: Int) -> List<Bool> {
-  claim result.size == played.footage.frame_count
-  claim every frame in 0..result.size {
-    result[frame] == is_shown(played, sponsor, min_pixels, frame)
-  }
+fn view_frames(played: Match, sponsor: Sponsor, min_pixels: Int) -> List<View> {
+  claim result == views_of(played, sponsor, min_pixels)
 
-  var shown = List.filled(played.footage.frame_count, false)
+  var views = List.filled(played.footage.frame_count, View.filled(256, :not_given))
   for booking in played.rotation.bookings {
     if booking.sponsor != sponsor { continue }
     (start, end) = filmed_frames(played, booking)
     for frame in start..end {
-      if played.footage.sighting(booking.board, frame).pixels >= min_pixels { shown[frame] = true }
+      pixels = played.footage.sighting(booking.board, frame).pixels
+      views[frame][booking.board] = status_if_given(pixels, min_pixels)
     }
   }
 
-  shown
+  views
 }
 
-// Adds to the large frames each gap between two of them that has at most `bridge` frames, all lost.
-pub fn fill_gaps(visible: [Bool], large: [Bool], bridge: Bridge) -> List<Bool> {
-  require visible.size == large.size
-  proved require every frame in 0..large.size { visible[frame] or not large[frame] }
-  claim result == carried(visible, large, bridge)
-
-  List.filled_by(
-    large.size,
-    frame => large[frame] or is_in_short_gap(visible, large, bridge, frame),
-  )
+pub fn status_if_given(pixels: Int, min_pixels: Int) -> Status {
+  if pixels == 0 { :off_screen } else if pixels < min_pixels { :too_small } else { :large }
 }
 
-fn is_in_short_gap(visible: [Bool], large: [Bool], bridge: Bridge, frame: Size) -> Bool {
-  if visible[frame] { return false }
+fn shows(view: View, status: Status) -> Bool { view[1..].has(status) }
+
+// Adds the bridged frames to the large ones. There's one flag for each frame, however many boards
+// set it, so no frame can count twice.
+pub fn fill_gaps(views: [View], bridge: Bridge) -> List<Bool> {
+  require every view in views { 0 < view.size <= 256 and view.size == views[0].size }
+  claim result == carried(views, bridge)
+
+  List.filled_by(views.size, frame => {
+    shows(views[frame], :large) or is_in_blank_gap(views, bridge, frame)
+  })
+}
+
+fn is_blank(view: View) -> Bool { not shows(view, :large) and not shows(view, :too_small) }
+
+fn is_in_blank_gap(views: [View], bridge: Bridge, frame: Size) -> Bool {
+  if not is_blank(views[frame]) { return false }
   var start = frame, end = frame + 1
-  while start > 0 and not visible[start - 1] { start -= 1 }
-  while end < visible.size and not visible[end] { end += 1 }
-  start > 0 and end < visible.size and large[start - 1] and large[end] and end - start <= bridge
+  while start > 0 and is_blank(views[start - 1]) { start -= 1 }
+  while end < views.size and is_blank(views[end]) { end += 1 }
+  if start == 0 or end == views.size or end - start > bridge { return false }
+
+  (before, after) = (views[start - 1], views[end])
+  shows(before, :large)
+    and shows(after, :large)
+    and views[start..end].all(view => keeps_a_board(before, view, after))
+}
+
+fn keeps_a_board(before: View, view: View, after: View) -> Bool {
+  for board in 1..view.size {
+    if view[board] is :off_screen and (before[board] is :large or after[board] is :large) {
+      return true
+    }
+  }
+
+  false
 }
 
 // Keeps the runs of at least `min_frames`, and clears the rest.

@@ -1,5 +1,6 @@
 import ./contracts { Percent }
 import ./helpers { contract, film, ledger_of, measure }
+import ./shapes { Board }
 import ./timing { Seconds }
 
 // Returns the first sponsor's total, on which the plain version and the ledger have to agree.
@@ -83,14 +84,26 @@ test "a small board beside a large one doesn't keep a gap from being bridged" {
   expect (found.earned_frames, found.too_small_frames, found.area.pixels) == (3, 0, 4)
 }
 
-test "a gap that the rotation makes is bridged like any other" {
+test "a gap that the rotation makes isn't bridged" {
   rotation = Rotation.of([0, 1, 2].map(second => {
     Booking { board: 1, from: 1000 * second, to: 1000 * second + 1000, sponsor: second % 2 }
   }))
 
   found =
     both_totals(["1", "1", "1"], 1, rotation, [contract(0, 0, 3), contract(0, 0, 3)], bridge: 1)
-  expect (found.earned_frames, found.bridged_frames, found.area.pixels) == (3, 1, 2)
+  expect found == Exposure { too_short_frames: 2 }
+}
+
+// Board 1 is large before the gap, board 2 after it, and board 3 is too small on both sides.
+test "in each frame of a gap, the sponsor needs a board that was large enough beside it" {
+  boards: List<Board> = [1, each(1, 2, 4), each(1, 2, 4), 2]
+  bookings = List.filled_by(4, second => {
+    Booking { board: boards[second], from: 1000 * second, to: 1000 * second + 1000, sponsor: 0 }
+  })
+
+  rotation = Rotation.of(bookings + [Booking { board: 3, from: 0, to: 4000, sponsor: 0 }])
+  found = both_totals(["11344", "", "", "22344"], 1, rotation, [contract(0, 20, 0)], bridge: 2)
+  expect found.bridged_frames == if boards.has(4) { 0 } else { 2 }
 }
 
 type Few = Int where 0 <= it <= 2
@@ -121,42 +134,56 @@ test "totals match a plain version" (
 ) {
   frames = sizes.map(((a, b, c)) => "1".repeat(a) + "2".repeat(b) + "3".repeat(c))
   bookings = bookings_of(turns)
-  var on_screen = 0, large = 0, earned = 0, appearances = 0, area = 0
-  var run = List<Int>(), gap = 0, bridged = 0
-  for frame, pixels in frames + List<Text>.filled(bridge + 1, "") {
-    own = bookings
+  given = List.filled_by(frames.size, frame => {
+    bookings
       .filter(one => one.sponsor == 0 and one.from * 75 <= frame * 10_000 < one.to * 75)
-      .map(one => pixels.count("{one.board}"))
-      .filter(size => size > 0)
-    readable = own.filter(size => size >= min_pixels)
-    if not own.is_empty() { on_screen += 1 }
-    if not readable.is_empty() {
-      large += 1
-      run.grow_by(gap, 0)
-      run.push(readable.sum())
-      gap = 0
+      .map(one => one.board)
+  })
+
+  seen =
+    List.filled_by(frames.size, at => given[at].filter(board => frames[at].contains("{board}")))
+  large = List.filled_by(frames.size, at => {
+    seen[at].filter(board => frames[at].count("{board}") >= min_pixels)
+  })
+
+  var is_lost = List.filled(frames.size, false)
+  for end in 0..frames.size {
+    for start in max(end - bridge, 1)..end {
+      (before, gap, after) =
+        (large[start - 1], List.filled_by(end - start, at => start + at), large[end])
+      is_blank = not before.is_empty() and not after.is_empty() and gap.all(at => {
+        seen[at].is_empty() and (before + after).any(board => given[at].has(board))
+      })
+
+      if is_blank {
+        for at in gap { is_lost[at] = true }
+      }
+    }
+  }
+
+  var small = 0, short = 0, earned = 0, appearances = 0, area = 0, bridged = 0, run = List<Int>()
+  for at in 0..=frames.size {
+    if at < frames.size and (is_lost[at] or not large[at].is_empty()) {
+      run.push(large[at].sum(board => frames[at].count("{board}")))
       continue
     }
 
-    if own.is_empty() and not run.is_empty() and gap < bridge {
-      gap += 1
-      continue
-    }
-
+    if at < frames.size and not seen[at].is_empty() { small += 1 }
     if not run.is_empty() and run.size * 100 >= min_tenths * 2 * 75 {
       earned += run.size
       appearances += 1
       area += run.sum()
       bridged += run.count(size => size == 0)
+    } else {
+      short += run.count(size => size > 0)
     }
 
     run.clear()
-    gap = 0
   }
 
   terms = contract(0, Percent.units(min_pixels * 100_000), Seconds.units(min_tenths * 200))
   found = both_totals(frames, 7.5, Rotation.of(bookings), [terms, terms], bridge)
   expect (found.earned_frames, found.appearances, found.area.pixels) == (earned, appearances, area)
-  expect (found.too_small_frames, found.bridged_frames) == (on_screen - large, bridged)
-  expect found.too_short_frames == large - (earned - bridged)
+  expect (found.too_small_frames, found.bridged_frames) == (small, bridged)
+  expect found.too_short_frames == short
 }

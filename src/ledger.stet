@@ -3,7 +3,10 @@ import ./areas { Area, Sighting }
 import ./bridging { Account, Glimpse }
 import ./contracts { Contract, Sponsor }
 import ./counting { is_by_board }
-import ./earning { carried, count_bridged, count_lasting, larger_bridge_earns_no_less, shown_in }
+import ./earning {
+  View, carried, count_bridged, count_lasting, is_readable, is_visible, larger_bridge_earns_no_less,
+  view_of,
+}
 import ./exposure { Exposure }
 import ./rotation { Rotation, Showing }
 import ./shapes { Screen, Shape }
@@ -68,12 +71,9 @@ pub fn Ledger.new(
   claim result.signed == signed, result.rotation == rotation, result.frames.is_empty()
   claim every total in result.boards { total.frames == 0 and total.area.pixels == 0 }
 
-  accounts = signed.map(contract => {
-    Account.new(
-      contract.min_pixels(screen),
-      frames_before(contract.min_seconds.units, rate),
-      bridge,
-    )
+  accounts = List.filled_by(signed.size, sponsor => {
+    min_frames = frames_before(signed[sponsor].min_seconds.units, rate)
+    Account.new(sponsor, signed[sponsor].min_pixels(screen), min_frames, bridge)
   })
 
   Ledger {
@@ -110,7 +110,7 @@ pub fn Ledger.add_frame(edit self, found: [Shape]) {
   }
 
   for sponsor, edit account in @accounts {
-    account.add_frame(@glimpses[sponsor])
+    account.add_frame(@glimpses[sponsor], @rotation, @rate)
     @glimpses[sponsor] = Glimpse {}
   }
 
@@ -118,23 +118,34 @@ pub fn Ledger.add_frame(edit self, found: [Shape]) {
   @frames = proof_only(@frames + [found])
 }
 
+// For each frame, what each board was to the sponsor.
+pub spec fn Ledger.views(self, sponsor: Sponsor) -> [View] {
+  require sponsor < @signed.size
+
+  min_pixels = @signed[sponsor].min_pixels(@screen)
+  range_list(0, @frames.size)
+    .map(frame => view_of(@frames[frame], frame, @rate, @rotation, sponsor, min_pixels))
+}
+
 // For each frame, whether the sponsor is on a board that's large enough for its contract.
 pub spec fn Ledger.readable(self, sponsor: Sponsor) -> [Bool] {
   require sponsor < @signed.size
 
-  shown_in(@frames, @rate, @rotation, sponsor, @signed[sponsor].min_pixels(@screen))
+  @views(sponsor).map(view => is_readable(view))
 }
 
 // For each frame, whether the sponsor is on any board.
 pub spec fn Ledger.visible(self, sponsor: Sponsor) -> [Bool] {
-  shown_in(@frames, @rate, @rotation, sponsor, 1)
+  require sponsor < @signed.size
+
+  @views(sponsor).map(view => is_visible(view))
 }
 
 // For each frame, whether it's part of one of the sponsor's appearances.
 pub spec fn Ledger.appearing(self, sponsor: Sponsor) -> [Bool] {
   require sponsor < @signed.size
 
-  carried(@visible(sponsor), @readable(sponsor), @bridge)
+  carried(@views(sponsor), @bridge)
 }
 
 // The frames of the sponsor's appearances that meet both minimums.
@@ -197,13 +208,7 @@ pub proof fn bridging_never_costs(narrow: Ledger, wide: Ledger, sponsor: Sponsor
   claim narrow.earned_time(sponsor) <= wide.earned_time(sponsor)
 
   min_frames = frames_before(wide.signed[sponsor].min_seconds.units, wide.rate)
-  larger_bridge_earns_no_less(
-    wide.visible(sponsor),
-    wide.readable(sponsor),
-    narrow.bridge,
-    wide.bridge,
-    min_frames,
-  )
+  larger_bridge_earns_no_less(wide.views(sponsor), narrow.bridge, wide.bridge, min_frames)
 }
 
 pub spec fn Ledger.missing_time(self, sponsor: Sponsor) -> Int {

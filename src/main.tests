@@ -419,22 +419,28 @@ data Deal { promised: u8, min_pixels: Few, min_frames: Few }
 
 fn Deal.promised_time(self) -> Int { 37 * Int(@promised) }
 
-// Takes the pixels of the sponsor's largest board in each frame. It fills the gaps that are short
-// enough, and keeps the runs that are long enough.
-fn Deal.earning(self, largest: [Few], bridge: Few) -> List<Bool> {
-  var marks = largest
-    .map(size => if size == 0 { "." } else if size < @min_pixels { "s" } else { "L" })
-    .join("")
-  for gap in 1..=bridge {
-    while marks.contains("L{".".repeat(gap)}L") {
-      marks = marks.replace("L{".".repeat(gap)}L", "L".repeat(gap + 2))
+// Takes each board's pixels in each frame, or none where it isn't the sponsor's. It fills the gaps
+// that may be bridged, and keeps the runs that are long enough.
+fn Deal.earning(self, boards: [List<Few?>], bridge: Few) -> List<Bool> {
+  large = boards.map(sizes => sizes.map(size => (size else 0) >= max(@min_pixels, 1)))
+  readable = List.filled_by(boards[0].size, at => large.any(flags => flags[at]))
+  numbers = List.filled_by(boards.size, board => board)
+  var flags = copy readable
+  for end in 0..flags.size {
+    for start in max(end - bridge, 1)..end {
+      gap = List.filled_by(end - start, at => start + at)
+      beside = numbers.filter(board => large[board][start - 1] or large[board][end])
+      is_blank = readable[start - 1] and readable[end] and gap.all(at => {
+        boards.all(sizes => (sizes[at] else 0) == 0) and beside.any(board => boards[board][at] == 0)
+      })
+
+      if is_blank {
+        for at in gap { flags[at] = true }
+      }
     }
   }
 
-  marks.bytes
-    .map(mark => mark == 'L')
-    .chunks_by(flag => flag)
-    .flat_map(run => run.map(flag => flag and run.size >= @min_frames))
+  flags.chunks_by(flag => flag).flat_map(run => run.map(flag => flag and run.size >= @min_frames))
 }
 
 fn seconds(milliseconds: Int) -> Text {
@@ -460,8 +466,8 @@ fn plain_forecast(sizes: Sizes, deal: Deal, sponsor: Int, saved: Str, bridge: Fe
         continue
       }
 
-      own = sizes.map(pixels => pixels[board - 1])
-      for frame, flag in own.chunks(3).list().flat_map(slot => deal.earning(slot, bridge)) {
+      own: List<Few?> = sizes.map(pixels => pixels[board - 1])
+      for frame, flag in own.chunks(3).list().flat_map(slot => deal.earning([slot], bridge)) {
         earns[frame] = earns[frame] or flag
       }
     }
@@ -509,13 +515,12 @@ test "a report's figures follow from its inputs and the rotation that it saves" 
 
     var is_covered = true
     for sponsor, deal in deals {
-      largest: List<Few> = List.filled_by(sizes.size, frame => {
-        own = [0, 1].filter(at => Int(owners[frame / 3][at]) == sponsor)
-        own.map(at => sizes[frame][at]).max() else 0
-      })
+      own: List<List<Few?>> = List.filled_by(2, at => List<Few?>.filled_by(sizes.size, frame => {
+        if Int(owners[frame / 3][at]) == sponsor { sizes[frame][at] } else { none }
+      }))
 
       (promised, earned) =
-        (deal.promised_time(), deal.earning(largest, bridge).count(flag => flag) * 1000 / 3)
+        (deal.promised_time(), deal.earning(own, bridge).count(flag => flag) * 1000 / 3)
       shortfall = max(promised - earned, 0)
       expect row_of(outcome.stdout, "Screen time", sponsor)[1..4]
         == [promised, earned, shortfall].map(time => seconds(time))

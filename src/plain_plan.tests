@@ -2,6 +2,7 @@
 // frame, and work out every need exactly.
 import bitset { BitSet }
 import ./contracts { Contract, Sponsor }
+import ./earning { View }
 import ./exposure
 import ./footage { Footage }
 import ./needs { Debt }
@@ -111,8 +112,8 @@ fn earning_alone(
     start = frames_before(periods.start(period), rate)
     end = frames_before(periods.start(period + 1), rate)
     sizes = List.filled_by(end - start, at => filmed.sighting(board, start + at).pixels)
-    (visible, large) = (sizes.map(size => size > 0), sizes.map(size => size >= min_pixels))
-    for at, earns in exposure.long_runs(exposure.fill_gaps(visible, large, bridge), min_frames) {
+    views: List<View> = sizes.map(size => [:not_given, exposure.status_if_given(size, min_pixels)])
+    for at, earns in exposure.long_runs(exposure.fill_gaps(views, bridge), min_frames) {
       if earns { frames.add(start + at) }
     }
   }

@@ -10,6 +10,7 @@ data Appearance { frames: Size = 0, lost: Size = 0, area: Area = Area {} }
 
 pub type Tally {
   pub readonly min_frames: Size,
+  pub readonly frame_count: Size = 0,
   latest: Appearance = Appearance {},  // which reaches the last frame, or else is empty
   earlier: Exposure = Exposure {},
 }
@@ -18,6 +19,7 @@ pub fn Tally.new(min_frames: Size) -> Tally { Tally { min_frames } }
 
 // `area` is that of the boards that were large enough.
 pub fn Tally.add(edit self, mark: Mark, area: Area) {
+  @frame_count += 1
   match mark {
     :lost | :large => {
       @latest.frames += 1

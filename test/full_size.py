@@ -70,6 +70,18 @@ def check_largest_frame():
     assert row == f"0,255,{side * side},0,0,{side - 1},{side - 1},{total},{total}"
 
 
+def plain_marks(sizes, min_pixels, bridge):
+    """Takes the pixels of each of a sponsor's boards in each frame. Says whether the sponsor is large
+    enough (L), too small (s), absent (.) or lost (-) in each."""
+    large = [{board for board, size in frame.items() if size >= min_pixels} for frame in sizes]
+    marks = ["L" if large[at] else "s" if any(frame.values()) else "." for at, frame in enumerate(sizes)]
+    for gap in re.finditer(r"(?<=L)\.+(?=L)", "".join(marks)):
+        start, end = gap.span()
+        if end - start <= bridge and all((large[start - 1] | large[end]) & frame.keys() for frame in sizes[start:end]):
+            marks[start:end] = "-" * (end - start)
+    return "".join(marks)
+
+
 def check_whole_match():
     """Ninety minutes at 25 frames a second, on a screen of 2,000 pixels, with 1% of them lost."""
     boards, sponsors, periods, period_frames = 12, 8, 180, 750
@@ -81,23 +93,20 @@ def check_whole_match():
     bookings = [(b, 30 * p, 30 * p + 30, f"S{s}") for (b, p), s in owners.items()]
     write_csv("rotation.csv", "board,from_seconds,to_seconds,sponsor", bookings)
 
-    largest = [[0] * (periods * period_frames) for _ in range(sponsors)]
+    sizes = [[{} for _ in range(periods * period_frames)] for _ in range(sponsors)]
     with open("match.pgm", "wb") as file:
         for number in range(periods * period_frames):
             pixels = bytes(2000) if random.random() < 0.01 else film.frame(100, 20, boards, number)
             file.write(b"P5 100 20 255\n" + pixels)
             for board in range(1, boards + 1):
-                sponsor = owners[board, number // period_frames]
-                largest[sponsor][number] = max(largest[sponsor][number], pixels.count(board))
+                sizes[owners[board, number // period_frames]][number][board] = pixels.count(board)
 
     options = "--contracts contracts.csv --rotation rotation.csv --fps 25 --out next.csv"
     for bridge in (0, 2, 100):
         report = run("report", "match.pgm", *options.split(), f"--bridge={bridge}")
         rows = report.split("Qualifying appearances\n")[1].splitlines()[1:]
         for sponsor in range(sponsors):
-            # In each frame, the sponsor is large enough (L), too small (s) or lost (-).
-            marks = "".join("L" if size >= min_pixels[sponsor] else "s" if size else "-" for size in largest[sponsor])
-            appearances = re.findall("L+(?:-{0,%d}L+)*" % bridge, marks)
+            appearances = re.findall("[L-]+", plain_marks(sizes[sponsor], min_pixels[sponsor], bridge))
             earning = [frames for frames in appearances if len(frames) >= 25 * min_seconds[sponsor]]
             cells, earned = rows[sponsor].split(), "".join(earning)
             assert cells[:3] == [f"S{sponsor}", str(len(earning)), str(len(earned))]
