@@ -1252,3 +1252,21 @@ test "a sponsor may change boards during a gap" with scenarios {
     },
   )
 }
+
+test "a second board that's too small doesn't keep the first from being bridged" with scenarios {
+  footage = "1112 1112 0002 1112 1112 1002 1112 1112 0002 0002 1112"
+  with_footage(footage, "Tucano,5,50,4", "1,0,11,Tucano\n2,0,11,Tucano", () => {
+    stdout = run_command("{report_command} --bridge 1").stdout
+    expect table_of(stdout, "Qualifying appearances") == ["Tucano 1 5 12 75.00% 0.76 1"]
+    expect table_of(stdout, "Screen time") == ["Tucano 5.000 5.000 0.000 3.000 3.000"]
+    expect table_of(stdout, "Next match") == ["Tucano 5.000 1 5.000 0.000"]
+  })
+}
+
+test "a board that's lost in every 50th frame earns as much beside a small one" with scenarios {
+  rows = "1,0,300,A\n{each("", "2,0,300,A")}"
+  with_footage("{"1112 ".repeat(49)}0002 ".repeat(150), "A,300,50,3", rows, () => {
+    stdout = run_command(report_command.replace("--fps 1", "--fps 25 --bridge 2")).stdout
+    expect row_of(stdout, "Screen time", 0)[2] == "299.960"
+  })
+}
