@@ -81,3 +81,15 @@ test "a sponsor earns no more frames than it has a board that the camera sees" (
     expect ledger.total(sponsor).earned_frames <= booked.count(is_booked => is_booked)
   }
 }
+
+test "a sponsor never earns less on several boards than on any one of them alone" (count: u8) {
+  boards: List<Board> = [1, 2, 200]
+  frames = any_frames(boards, count)
+  (signed, shown, bridge) = (any_contracts(2), any_rotation(boards, 2), any_bridge())
+  together = ledger_of(frames, 2.997, shown, signed, bridge)
+  for board in boards {
+    one = Rotation.of(shown.bookings.filter(booking => booking.board == board))
+    alone = ledger_of(frames, 2.997, one, signed, bridge)
+    for sponsor in 0..2 { expect alone.earned(sponsor) <= together.earned(sponsor) }
+  }
+}
