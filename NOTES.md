@@ -1,7 +1,7 @@
 # Notes
 
 ## Open questions about the spec
-- **Should `--bridge` carry an appearance over frames in which the sponsor is on screen, but too small?** It doesn't, since a board below the minimum would then earn, against rule 2. Such a frame ends the appearance and counts as Too small, whatever N is. That goes even if the labeler lost the sponsor's large board and kept another that's small. The forecast looks at one board at a time and so allows that gap, which can make it too high for a sponsor with several boards in view.
+There are none.
 
 ## Rules that must always hold
 1. Pixel and frame counts are exactly what counting one pixel at a time gives.
@@ -18,15 +18,19 @@
 12. A larger `--bridge` never lowers what a sponsor earns.
 13. A proposal never replaces a season.
 14. A sponsor never earns a frame in which the rotation gives it no board.
+15. A sponsor never earns less on several boards than on any one of them alone.
 
 ## Other rules
 - Frame n is filmed at n / fps seconds, and belongs to the rotation's row with from <= that time < to.
 - An appearance is a sponsor's, and not a board's, so a pan from one of its boards to the next is one appearance.
 - Each board has to reach the size minimum alone. Small boards don't add up to it.
 - Closeness to the center is only reported, and doesn't change what's earned.
-- Exactly the minimum size or duration qualifies. One frame below the size minimum ends an appearance.
-- A frame is lost for a sponsor if none of its boards is on screen. With `--bridge N`, from 0 to 100, an appearance carries on over each gap of at most N lost frames, if the sponsor is large enough on any of its boards just before and just after it. In each of the gap's frames, the rotation has to give it a board that showed it large enough just before or just after. None of a longer gap counts.
-- Bridged frames count toward an appearance's duration, and earn with it. They add no pixels, and are left out of Area's mean and of Too short. The Bridged column counts those that earned.
+- Exactly the minimum size or duration qualifies. One frame below the size minimum ends an appearance, unless it's in another board's bridged gap.
+- With `--bridge N`, from 0 to 100, an appearance carries on over two kinds of gap of at most N frames. None of a longer gap counts.
+  - One board is large enough, wholly off screen, and then large enough again, and is the sponsor's throughout. It doesn't matter what its other boards show.
+  - None of the sponsor's boards is on screen, and it's large enough on any of them just before and just after. In each of the gap's frames, the rotation has to give it one of the boards that showed it so.
+- A bridged gap's frames with no large board are lost. They aren't Too small, even if the appearance is too short to earn.
+- Lost frames count toward an appearance's duration, and earn with it. They add no pixels, and are left out of Area's mean and of Too short. The Bridged column counts those that earned.
 - Earned seconds are rounded down to the millisecond.
 - All of a board's pixels in a frame count as one shape, even if a player splits it.
 - Sponsors' names match whatever their case, but accents count. A sponsor in the rotation must have a contract.

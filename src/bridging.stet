@@ -43,8 +43,9 @@ pub fn Account.add_frame(edit self, glimpse: Glimpse, rotation: Rotation, rate: 
   var mark: Mark = if glimpse.seen.is_empty() { :absent } else { :too_small }
   if not glimpse.large.is_empty() {
     mark = :large
-    start = @blank_gap_start(glimpse.large, rotation, rate)
-    for at in start..@recent.size { @recent[at].mark = :lost }
+    for at in @gap_start(glimpse.large, rotation, rate)..@recent.size {
+      if @recent[at].mark is not :large { @recent[at].mark = :lost }
+    }
   }
 
   @recent.push_back(Pending { glimpse, mark })
@@ -53,8 +54,28 @@ pub fn Account.add_frame(edit self, glimpse: Glimpse, rotation: Rotation, rate: 
   }
 }
 
-// Where in `recent` a gap starts in which the sponsor is off screen, if these boards are large
-// enough just after it. A gap that can't be bridged is taken to be empty.
+// Where in `recent` the longest gap starts that's bridged if these boards are large enough in the
+// next frame. Here and below, a gap that can't be bridged is taken to be empty.
+fn Account.gap_start(self, after: BoardSet, rotation: Rotation, rate: FrameRate) -> Size {
+  var start = @blank_gap_start(after, rotation, rate), rest = copy after
+  while rest.pop() is some(board) { start = min(start, @board_gap_start(board, rotation, rate)) }
+  start
+}
+
+// One board was off screen, whatever the others showed.
+fn Account.board_gap_start(self, board: Board, rotation: Rotation, rate: FrameRate) -> Size {
+  end = @recent.size
+  var start = end
+  while start > 0 and not @recent[start - 1].glimpse.seen.has(board) { start -= 1 }
+  if start == 0 or not @recent[start - 1].glimpse.large.has(board) { return end }
+  for at in start..end {
+    if not @has_board(board, at, rotation, rate) { return end }
+  }
+
+  start
+}
+
+// All of the sponsor's boards were off screen.
 fn Account.blank_gap_start(self, after: BoardSet, rotation: Rotation, rate: FrameRate) -> Size {
   end = @recent.size
   var start = end

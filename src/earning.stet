@@ -58,8 +58,21 @@ pub spec fn carried(views: [View], bridge: Int) -> [Bool] {
 
 pub spec fn is_bridged(views: [View], bridge: Int, frame: Int) -> Bool {
   any start in 0..frame + 1 {
-    any end in frame + 1..views.size { end - start <= bridge and is_blank_gap(views, start, end) }
+    any end in frame + 1..views.size { end - start <= bridge and is_gap(views, start, end) }
   }
+}
+
+pub spec fn is_gap(views: [View], start: Int, end: Int) -> Bool {
+  is_blank_gap(views, start, end) or any board in 1..256 { is_board_gap(views, board, start, end) }
+}
+
+// One board is the sponsor's but off screen from `start` up to `end`, and is large enough on both
+// sides.
+pub spec fn is_board_gap(views: [View], board: Int, start: Int, end: Int) -> Bool {
+  0 < start <= end < views.size
+    and has_status(views[start - 1], board, :large)
+    and has_status(views[end], board, :large)
+    and every at in start..end { has_status(views[at], board, :off_screen) }
 }
 
 // The sponsor is off screen from `start` up to `end`, and is large enough on both sides. All the
@@ -155,10 +168,22 @@ pub proof fn no_bridge_adds_nothing(views: [View]) {
   claim carried(views, 0) == views.map(view => is_readable(view))
 }
 
-// Whatever the bridge, a frame in which the sponsor is on screen but too small doesn't earn.
-pub proof fn too_small_never_earns(views: [View], bridge: Int, min_frames: Int, frame: Size) {
+// Whatever the bridge, a frame in which the sponsor is on screen but too small doesn't earn, unless
+// another of its boards is off screen for a short gap.
+pub proof fn too_small_earns_only_in_a_gap(
+  views: [View],
+  bridge: Int,
+  min_frames: Int,
+  frame: Size,
+) {
   require frame < views.size, is_visible(views[frame]), not is_readable(views[frame])
-  claim not lasts(carried(views, bridge), min_frames, frame)
+  claim if lasts(carried(views, bridge), min_frames, frame) {
+    any start in 0..frame + 1 {
+      any end in frame + 1..start + bridge + 1 {
+        any board in 1..256 { is_board_gap(views, board, start, end) }
+      }
+    }
+  }
 }
 
 // No frame earns before the sponsor was first large enough, or after it last was, or more than a

@@ -7,6 +7,7 @@ import ./earning { Status, View, carried, lasts, status_of, whole_run_decides }
 import ./footage { Footage }
 import ./rotation { Booking, Rotation }
 import ./timing { Bridge, FrameRate, frames_before }
+import ./shapes { Board }
 
 // A match as it was filmed, and what its boards were showing.
 pub data Match { footage: Footage, rate: FrameRate, rotation: Rotation, bridge: Bridge = 0 }
@@ -64,12 +65,13 @@ pub fn total(played: Match, sponsor: Sponsor, contract: Contract) -> Exposure {
   views = view_frames(played, sponsor, min_pixels)
   visible = views.map(view => shows(view, :large) or shows(view, :too_small))
   large = views.map(view => shows(view, :large))
-  earning = long_runs(fill_gaps(views, played.bridge), min_frames)
+  filled = fill_gaps(views, played.bridge)
+  earning = long_runs(filled, min_frames)
 
   Exposure {
     earned_frames: count_frames(earning),
     bridged_frames: count_without(earning, large),
-    too_small_frames: count_without(visible, large),
+    too_small_frames: count_without(visible, filled),
     too_short_frames: count_without(large, earning),
     appearances: count_runs(earning),
     area: earning_area(played, sponsor, min_pixels, earning),
@@ -105,8 +107,27 @@ pub fn fill_gaps(views: [View], bridge: Bridge) -> List<Bool> {
   claim result == carried(views, bridge)
 
   List.filled_by(views.size, frame => {
-    shows(views[frame], :large) or is_in_blank_gap(views, bridge, frame)
+    shows(views[frame], :large)
+      or is_in_blank_gap(views, bridge, frame)
+      or is_in_board_gap(views, bridge, frame)
   })
+}
+
+fn is_in_board_gap(views: [View], bridge: Bridge, frame: Size) -> Bool {
+  for board in 1..views[frame].size {
+    if is_lost(views, board, bridge, frame) { return true }
+  }
+
+  false
+}
+
+fn is_lost(views: [View], board: Board, bridge: Bridge, frame: Size) -> Bool {
+  if views[frame][board] is not :off_screen { return false }
+  var start = frame, end = frame + 1
+  while start > 0 and views[start - 1][board] is :off_screen { start -= 1 }
+  while end < views.size and views[end][board] is :off_screen { end += 1 }
+  if start == 0 or end == views.size or end - start > bridge { return false }
+  views[start - 1][board] is :large and views[end][board] is :large
 }
 
 fn is_blank(view: View) -> Bool { not shows(view, :large) and not shows(view, :too_small) }

@@ -73,8 +73,24 @@ test "lost frames aren't too short" {
   expect on_two_boards(["1", "", "1"], 0, 4, bridge: 1) == Exposure { too_short_frames: 2 }
 }
 
-test "a frame in which the sponsor is too small is never bridged, nor is a gap beside it" {
-  middle = each("1", "2", "1,", ",1", ",12,")
+test "one board's gap is bridged whatever the other shows" {
+  found = on_two_boards(["11", "2", "22", "", "2", "11"], 20, 6, bridge: 4)
+  expect (found.earned_frames, found.bridged_frames, found.too_small_frames) == (6, 3, 0)
+  expect (found.appearances, found.area.pixels) == (1, 6)
+  expect on_two_boards(["11", "2", "22", "", "2", "11"], 20, 6, bridge: 3)
+    == Exposure { too_small_frames: 2, too_short_frames: 3 }
+}
+
+test "a lost frame isn't too small, even if its appearance is too short" {
+  expect on_two_boards(["11", "2", "11"], 20, 4, bridge: 1) == Exposure { too_short_frames: 2 }
+}
+
+test "two boards' gaps may overlap" {
+  expect on_two_boards(["11", "2", "22", "11", "1", "22"], 20, 6, bridge: 2).earned_frames == 6
+}
+
+test "a frame in which the board is too small isn't bridged, nor is a gap beside it" {
+  middle = each("1", "12", "1,", ",1", ",12,")
   found = on_two_boards("11,{middle},11".split(',').map(frame => copy frame), 20, 0, bridge: 100)
   expect (found.earned_frames, found.too_small_frames, found.appearances) == (2, 1, 2)
 }
@@ -155,7 +171,11 @@ test "totals match a plain version" (
         seen[at].is_empty() and (before + after).any(board => given[at].has(board))
       })
 
-      if is_blank {
+      is_one_board = before.any(board => {
+        after.has(board) and gap.all(at => given[at].has(board) and not seen[at].has(board))
+      })
+
+      if is_blank or is_one_board {
         for at in gap { is_lost[at] = true }
       }
     }

@@ -175,10 +175,10 @@ pub fn Ledger.total(self, sponsor: Sponsor) -> Exposure {
   claim result.bridged_frames == @bridged_frames(sponsor)
 
   // The sponsor's other frames on screen were too short if a board was large enough, or else too
-  // small.
+  // small, unless they were lost.
   claim result.seen_frames() + result.too_short_frames == @readable(sponsor).count_of(true)
-  claim result.seen_frames() + result.too_short_frames + result.too_small_frames
-    == @visible(sponsor).count_of(true)
+  claim result.too_small_frames == range_list(0, @frame_count)
+    .count(frame => { @visible(sponsor)[frame] and not @appearing(sponsor)[frame] })
 
   // However many boards a sponsor has, it can't be given more time than there was.
   claim result.earned_frames + result.too_short_frames + result.too_small_frames <= @frame_count

@@ -52,18 +52,22 @@ test "totals are the plain version's" (count: u8) {
   }
 }
 
-test "a larger bridge never earns less, and never changes what was too small" (
+test "a larger bridge never earns less, or has more that was too small" (
   count: u8,
   a: Bridge,
   b: Bridge,
 ) {
-  frames = any_frames([1, 2, 3], count)
+  is_alone = each(false, true)
+  frames = any_frames(if is_alone { [1] } else { [1, 2, 3] }, count)
   (signed, shown) = (any_contracts(2), any_rotation([1, 2, 3], 2))
   narrow = ledger_of(frames, 2.997, shown, signed, min(a, b))
   wide = ledger_of(frames, 2.997, shown, signed, max(a, b))
   for sponsor in 0..2 {
     expect narrow.earned(sponsor) <= wide.earned(sponsor)
-    expect narrow.total(sponsor).too_small_frames == wide.total(sponsor).too_small_frames
+
+    // Only another board's gap can take in a frame that's too small.
+    taken_in = narrow.total(sponsor).too_small_frames - wide.total(sponsor).too_small_frames
+    if is_alone { expect taken_in == 0 } else { expect taken_in >= 0 }
   }
 }
 

@@ -434,7 +434,11 @@ fn Deal.earning(self, boards: [List<Few?>], bridge: Few) -> List<Bool> {
         boards.all(sizes => (sizes[at] else 0) == 0) and beside.any(board => boards[board][at] == 0)
       })
 
-      if is_blank {
+      is_one_board = numbers.any(board => {
+        large[board][start - 1] and large[board][end] and gap.all(at => boards[board][at] == 0)
+      })
+
+      if is_blank or is_one_board {
         for at in gap { flags[at] = true }
       }
     }

@@ -70,15 +70,20 @@ def check_largest_frame():
     assert row == f"0,255,{side * side},0,0,{side - 1},{side - 1},{total},{total}"
 
 
-def plain_marks(sizes, min_pixels, bridge):
-    """Takes the pixels of each of a sponsor's boards in each frame. Says whether the sponsor is large
-    enough (L), too small (s), absent (.) or lost (-) in each."""
-    large = [{board for board, size in frame.items() if size >= min_pixels} for frame in sizes]
-    marks = ["L" if large[at] else "s" if any(frame.values()) else "." for at, frame in enumerate(sizes)]
-    for gap in re.finditer(r"(?<=L)\.+(?=L)", "".join(marks)):
-        start, end = gap.span()
-        if end - start <= bridge and all((large[start - 1] | large[end]) & frame.keys() for frame in sizes[start:end]):
-            marks[start:end] = "-" * (end - start)
+def plain_marks(tracks, bridge):
+    """Each track says of one board, for each frame, whether it's large enough (L), too small (s), off
+    screen (.) or another sponsor's (x). This says the same of the sponsor, or that it's lost (-)."""
+    columns = list(zip(*tracks))
+    marks = ["L" if "L" in column else "s" if "s" in column else "." for column in columns]
+    gap = re.compile(r"(?<=L)\.+(?=L)")
+    spans = [found.span() for track in tracks for found in gap.finditer(track)]
+    for start, end in (found.span() for found in gap.finditer("".join(marks))):
+        beside = [track for track in tracks if "L" in (track[start - 1], track[end])]
+        if all(any(track[at] != "x" for track in beside) for at in range(start, end)):
+            spans.append((start, end))
+    for start, end in spans:
+        if end - start <= bridge:
+            marks[start:end] = ["L" if mark == "L" else "-" for mark in marks[start:end]]
     return "".join(marks)
 
 
@@ -93,20 +98,26 @@ def check_whole_match():
     bookings = [(b, 30 * p, 30 * p + 30, f"S{s}") for (b, p), s in owners.items()]
     write_csv("rotation.csv", "board,from_seconds,to_seconds,sponsor", bookings)
 
-    sizes = [[{} for _ in range(periods * period_frames)] for _ in range(sponsors)]
+    sizes = {slot: [] for slot in owners}
     with open("match.pgm", "wb") as file:
         for number in range(periods * period_frames):
             pixels = bytes(2000) if random.random() < 0.01 else film.frame(100, 20, boards, number)
             file.write(b"P5 100 20 255\n" + pixels)
             for board in range(1, boards + 1):
-                sizes[owners[board, number // period_frames]][number][board] = pixels.count(board)
+                sizes[board, number // period_frames].append(pixels.count(board))
+
+    tracks = [[""] * boards for _ in range(sponsors)]
+    for (board, period), owner in owners.items():
+        marks = "".join("L" if size >= min_pixels[owner] else "s" if size else "." for size in sizes[board, period])
+        for sponsor in range(sponsors):
+            tracks[sponsor][board - 1] += marks if sponsor == owner else "x" * period_frames
 
     options = "--contracts contracts.csv --rotation rotation.csv --fps 25 --out next.csv"
     for bridge in (0, 2, 100):
         report = run("report", "match.pgm", *options.split(), f"--bridge={bridge}")
         rows = report.split("Qualifying appearances\n")[1].splitlines()[1:]
         for sponsor in range(sponsors):
-            appearances = re.findall("[L-]+", plain_marks(sizes[sponsor], min_pixels[sponsor], bridge))
+            appearances = re.findall("[L-]+", plain_marks(tracks[sponsor], bridge))
             earning = [frames for frames in appearances if len(frames) >= 25 * min_seconds[sponsor]]
             cells, earned = rows[sponsor].split(), "".join(earning)
             assert cells[:3] == [f"S{sponsor}", str(len(earning)), str(len(earned))]
