@@ -14,7 +14,11 @@ pub fn BoardSet.has(self, board: Board) -> Bool {
   (@words[board / 64] >> (board % 64)) & 1 == 1
 }
 
-pub fn BoardSet.is_empty(self) -> Bool { @words[0] | @words[1] | @words[2] | @words[3] == 0 }
+pub fn BoardSet.is_empty(self) -> Bool {
+  claim result == every board in 0..256 { not @holds(board) }
+
+  @words[0] | @words[1] | @words[2] | @words[3] == 0
+}
 
 pub fn BoardSet.toggle(edit self, board: Board) {
   claim every other in 0..256 {

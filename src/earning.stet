@@ -36,6 +36,17 @@ pub spec fn view_of(
   })
 }
 
+pub spec fn views_of(
+  frames: [List<Shape>],
+  rate: FrameRate,
+  rotation: Rotation,
+  sponsor: Int,
+  min_pixels: Int,
+) -> [View] {
+  range_list(0, frames.size)
+    .map(frame => view_of(frames[frame], frame, rate, rotation, sponsor, min_pixels))
+}
+
 // Some board shows the sponsor large enough. It makes no difference how many do.
 pub spec fn is_readable(view: [Status]) -> Bool {
   any board in 1..256 { has_status(view, board, :large) }
@@ -194,6 +205,14 @@ pub proof fn earning_is_near_readable(views: [View], bridge: Size, min_frames: I
   claim any at in frame..views.size { is_readable(views[at]) and at - frame <= bridge }
 }
 
+// In each frame of an appearance, the sponsor has a board that's large enough or else off screen.
+pub proof fn carried_has_a_board(views: [View], bridge: Int, frame: Size) {
+  require frame < views.size, carried(views, bridge)[frame]
+  claim any board in 1..256 {
+    has_status(views[frame], board, :large) or has_status(views[frame], board, :off_screen)
+  }
+}
+
 pub proof fn larger_bridge_earns_no_less(views: [View], small: Int, large: Int, min_frames: Int) {
   require small <= large
   claim count_lasting(carried(views, small), min_frames)
@@ -201,6 +220,37 @@ pub proof fn larger_bridge_earns_no_less(views: [View], small: Int, large: Int, 
 
   (fewer, more) = (carried(views, small), carried(views, large))
   prove every frame in 0..views.size {
+    lasts(more, min_frames, frame) or not lasts(fewer, min_frames, frame)
+  }
+}
+
+pub proof fn one_board_earns_no_more(
+  alone: [View],
+  all: [View],
+  kept: Int,
+  bridge: Int,
+  min_frames: Int,
+) {
+  require alone.size == all.size
+  require every frame, view in alone {
+    view.size == 256 and all[frame].size == 256 and every board in 1..256 {
+      view[board] == if board == kept { all[frame][board] } else { :not_given }
+    }
+  }
+
+  claim count_lasting(carried(alone, bridge), min_frames)
+    <= count_lasting(carried(all, bridge), min_frames)
+
+  // With one board, every gap is that board's own, which no other board can spoil.
+  prove every start in 0..all.size {
+    every end in start + 1..all.size {
+      if is_gap(alone, start, end) { is_board_gap(all, kept, start, end) }
+    }
+  }
+
+  (fewer, more) = (carried(alone, bridge), carried(all, bridge))
+  prove every frame in 0..all.size { more[frame] or not fewer[frame] }
+  prove every frame in 0..all.size {
     lasts(more, min_frames, frame) or not lasts(fewer, min_frames, frame)
   }
 }

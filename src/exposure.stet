@@ -3,7 +3,10 @@
 // the rest.
 import ./areas { Area }
 import ./contracts { Contract, Sponsor }
-import ./earning { Status, View, carried, lasts, status_of, whole_run_decides }
+import ./earning {
+  Status, View, carried, has_status, is_blank_between, is_blank_gap, is_board_gap, is_visible,
+  lasts, status_of, whole_run_decides,
+}
 import ./footage { Footage }
 import ./rotation { Booking, Rotation }
 import ./timing { Bridge, FrameRate, frames_before }
@@ -26,19 +29,26 @@ pub fn Exposure.seen_frames(self) -> Int { @earned_frames - @bridged_frames }
 
 // For each frame, what each board was to the sponsor.
 spec fn views_of(played: Match, sponsor: Sponsor, min_pixels: Int) -> [View] {
-  range_list(0, played.footage.frame_count).map(frame => range_list(0, 256)
-    .map(board => { status_in(played, sponsor, min_pixels, board, frame) }))
+  range_list(0, played.footage.frame_count).map(frame => range_list(0, 256).map(board => {
+    status_in(played, played.rotation.bookings, sponsor, min_pixels, board, frame)
+  }))
 }
 
 spec fn status_in(
   played: Match,
+  bookings: [Booking],
   sponsor: Sponsor,
   min_pixels: Int,
   board: Int,
   frame: Int,
 ) -> Status {
   if not (1 <= board <= 255) { return :not_given }
-  is_given = played.rotation.shows(played.rate, board, frame, sponsor)
+  is_given = any booking in bookings {
+    booking.board == board
+      and booking.sponsor == sponsor
+      and frames_before(booking.from, played.rate) <= frame < frames_before(booking.to, played.rate)
+  }
+
   status_of(is_given, played.footage.sighting(board, frame).pixels, min_pixels)
 }
 
@@ -82,10 +92,26 @@ fn view_frames(played: Match, sponsor: Sponsor, min_pixels: Int) -> List<View> {
   claim result == views_of(played, sponsor, min_pixels)
 
   var views = List.filled(played.footage.frame_count, View.filled(256, :not_given))
-  for booking in played.rotation.bookings {
+  for done, booking in played.rotation.bookings {
+    invariant views.size == played.footage.frame_count, every view in views { view.size == 256 }
+    invariant every at in 0..views.size {
+      every board in 0..256 {
+        views[at][board]
+          == status_in(played, played.rotation.bookings[..done], sponsor, min_pixels, board, at)
+      }
+    }
+
     if booking.sponsor != sponsor { continue }
     (start, end) = filmed_frames(played, booking)
     for frame in start..end {
+      invariant views.size == played.footage.frame_count, every view in views { view.size == 256 }
+      invariant every at in 0..views.size {
+        every board in 0..256 {
+          bookings = played.rotation.bookings[..done + Int(at < frame)]
+          views[at][board] == status_in(played, bookings, sponsor, min_pixels, board, at)
+        }
+      }
+
       pixels = played.footage.sighting(booking.board, frame).pixels
       views[frame][booking.board] = status_if_given(pixels, min_pixels)
     }
@@ -98,12 +124,21 @@ pub fn status_if_given(pixels: Int, min_pixels: Int) -> Status {
   if pixels == 0 { :off_screen } else if pixels < min_pixels { :too_small } else { :large }
 }
 
-fn shows(view: View, status: Status) -> Bool { view[1..].has(status) }
+fn shows(view: View, status: Status) -> Bool {
+  require 0 < view.size <= 256
+  claim result == any board in 1..256 { has_status(view, board, status) }
+
+  view[1..].has(status)
+}
+
+spec fn have_same_boards(views: [View]) -> Bool {
+  every view in views { 0 < view.size <= 256 and view.size == views[0].size }
+}
 
 // Adds the bridged frames to the large ones. There's one flag for each frame, however many boards
 // set it, so no frame can count twice.
 pub fn fill_gaps(views: [View], bridge: Bridge) -> List<Bool> {
-  require every view in views { 0 < view.size <= 256 and view.size == views[0].size }
+  proved require have_same_boards(views)
   claim result == carried(views, bridge)
 
   List.filled_by(views.size, frame => {
@@ -114,6 +149,13 @@ pub fn fill_gaps(views: [View], bridge: Bridge) -> List<Bool> {
 }
 
 fn is_in_board_gap(views: [View], bridge: Bridge, frame: Size) -> Bool {
+  proved require have_same_boards(views), frame < views.size
+  claim result == any start in 0..frame + 1 {
+    any end in frame + 1..views.size {
+      end - start <= bridge and any board in 1..256 { is_board_gap(views, board, start, end) }
+    }
+  }
+
   for board in 1..views[frame].size {
     if is_lost(views, board, bridge, frame) { return true }
   }
@@ -122,30 +164,86 @@ fn is_in_board_gap(views: [View], bridge: Bridge, frame: Size) -> Bool {
 }
 
 fn is_lost(views: [View], board: Board, bridge: Bridge, frame: Size) -> Bool {
+  proved require have_same_boards(views), frame < views.size, board < views[0].size
+  claim result == any start in 0..frame + 1 {
+    any end in frame + 1..views.size {
+      end - start <= bridge and is_board_gap(views, board, start, end)
+    }
+  }
+
   if views[frame][board] is not :off_screen { return false }
   var start = frame, end = frame + 1
-  while start > 0 and views[start - 1][board] is :off_screen { start -= 1 }
-  while end < views.size and views[end][board] is :off_screen { end += 1 }
+  while start > 0 and views[start - 1][board] is :off_screen {
+    invariant start <= frame, every at in start..frame + 1 { views[at][board] is :off_screen }
+
+    start -= 1
+  }
+
+  while end < views.size and views[end][board] is :off_screen {
+    invariant frame < end <= views.size, every at in frame..end { views[at][board] is :off_screen }
+
+    end += 1
+  }
+
+  prove every at in start..end { has_status(views[at], board, :off_screen) }
+  prove every first in 0..frame + 1 {
+    every last in frame + 1..views.size {
+      if is_board_gap(views, board, first, last) { first == start and last == end }
+    }
+  }
+
   if start == 0 or end == views.size or end - start > bridge { return false }
-  views[start - 1][board] is :large and views[end][board] is :large
+  is_gap = views[start - 1][board] is :large and views[end][board] is :large
+  prove is_gap == is_board_gap(views, board, start, end)
+  is_gap
 }
 
-fn is_blank(view: View) -> Bool { not shows(view, :large) and not shows(view, :too_small) }
+fn is_blank(view: View) -> Bool {
+  claim result == not is_visible(view)
+
+  not shows(view, :large) and not shows(view, :too_small)
+}
 
 fn is_in_blank_gap(views: [View], bridge: Bridge, frame: Size) -> Bool {
+  proved require have_same_boards(views), frame < views.size
+  claim result == any start in 0..frame + 1 {
+    any end in frame + 1..views.size { end - start <= bridge and is_blank_gap(views, start, end) }
+  }
+
   if not is_blank(views[frame]) { return false }
   var start = frame, end = frame + 1
-  while start > 0 and is_blank(views[start - 1]) { start -= 1 }
-  while end < views.size and is_blank(views[end]) { end += 1 }
+  while start > 0 and is_blank(views[start - 1]) {
+    invariant start <= frame, every at in start..frame + 1 { not is_visible(views[at]) }
+
+    start -= 1
+  }
+
+  while end < views.size and is_blank(views[end]) {
+    invariant frame < end <= views.size, every at in frame..end { not is_visible(views[at]) }
+
+    end += 1
+  }
+
+  prove every first in 0..frame + 1 {
+    every last in frame + 1..views.size {
+      if is_blank_gap(views, first, last) { first == start and last == end }
+    }
+  }
+
   if start == 0 or end == views.size or end - start > bridge { return false }
 
   (before, after) = (views[start - 1], views[end])
-  shows(before, :large)
+  is_gap = shows(before, :large)
     and shows(after, :large)
     and views[start..end].all(view => keeps_a_board(before, view, after))
+  prove is_gap == is_blank_gap(views, start, end)
+  is_gap
 }
 
 fn keeps_a_board(before: View, view: View, after: View) -> Bool {
+  require before.size == view.size, after.size == view.size, view.size <= 256
+  claim is_blank_between(before, view, after) == (result and not is_visible(view))
+
   for board in 1..view.size {
     if view[board] is :off_screen and (before[board] is :large or after[board] is :large) {
       return true

@@ -1,11 +1,11 @@
 // Totals each board's size and each sponsor's appearances, a frame at a time.
 import ./areas { Area, Sighting }
-import ./bridging { Account, Glimpse }
+import ./bridging { Account, Allotment, Glimpse, marks_follow_rules }
 import ./contracts { Contract, Sponsor }
 import ./counting { is_by_board }
 import ./earning {
-  View, carried, count_bridged, count_lasting, is_readable, is_visible, larger_bridge_earns_no_less,
-  view_of,
+  View, carried, carried_has_a_board, count_bridged, count_lasting, is_readable, is_visible,
+  larger_bridge_earns_no_less, one_board_earns_no_more, pixels_in, view_of, views_of,
 }
 import ./exposure { Exposure }
 import ./rotation { Rotation, Showing }
@@ -44,9 +44,14 @@ pub type Ledger {
   pub readonly frames: ProofOnly<List<List<Shape>>> = proof_only([]),  // all that were added
 } where boards.size == 256 and showing.size == 256
   claim @frames.size == @frame_count, @accounts.size == @signed.size
+  claim @glimpses.size == @signed.size,
+    every glimpse in @glimpses { identical(glimpse, Glimpse {}) }
 
   claim every sponsor, account in @accounts {
-    account.min_pixels == @signed[sponsor].min_pixels(@screen) and account.bridge == @bridge
+    account.min_pixels == @signed[sponsor].min_pixels(@screen)
+      and account.settled.min_frames == frames_before(@signed[sponsor].min_seconds.units, @rate)
+      and account.bridge == @bridge
+      and account.views == views_of(@frames, @rate, @rotation, sponsor, account.min_pixels)
   }
 
   // What was looked up for a board is never out of date.
@@ -71,9 +76,9 @@ pub fn Ledger.new(
   claim result.signed == signed, result.rotation == rotation, result.frames.is_empty()
   claim every total in result.boards { total.frames == 0 and total.area.pixels == 0 }
 
-  accounts = List.filled_by(signed.size, sponsor => {
-    min_frames = frames_before(signed[sponsor].min_seconds.units, rate)
-    Account.new(sponsor, signed[sponsor].min_pixels(screen), min_frames, bridge)
+  accounts = signed.map(contract => {
+    min_frames = frames_before(contract.min_seconds.units, rate)
+    Account.new(contract.min_pixels(screen), min_frames, bridge)
   })
 
   Ledger {
@@ -100,17 +105,48 @@ pub fn Ledger.add_frame(edit self, found: [Shape]) {
       @boards[board].follows((old @boards)[board], board, found[..at])
     }
 
+    invariant @glimpses.size == @signed.size
+    invariant every sponsor, glimpse in @glimpses {
+      glimpse.is_of(
+        view_of(found[..at], frame, @rate, @rotation, sponsor, @accounts[sponsor].min_pixels)
+      )
+    }
+
     sighting = Sighting.of(shape, @screen)
     @boards[shape.board].add(shape, sighting)
     edit showing = @showing[shape.board]
     if showing.until <= frame { showing = @rotation.look_up(@rate, shape.board, frame) }
+    prove every board in 1..256 {
+      pixels_in(found[..at + 1], board)
+        == if board == shape.board { shape.pixels } else { pixels_in(found[..at], board) }
+    }
+
+    prove pixels_in(found[..at], shape.board) == 0
     if showing.sponsor is some(sponsor) {
       @glimpses[sponsor].add(shape.board, sighting, @accounts[sponsor].min_pixels)
     }
   }
 
   for sponsor, edit account in @accounts {
-    account.add_frame(@glimpses[sponsor], @rotation, @rate)
+    invariant @glimpses.size == @signed.size
+    invariant every each, now in @accounts {
+      before = (old @accounts)[each]
+      view = view_of(found, frame, @rate, @rotation, each, before.min_pixels)
+      now.min_pixels == before.min_pixels
+        and now.bridge == @bridge
+        and now.settled.min_frames == before.settled.min_frames
+        and if each < sponsor {
+          now.views == before.views + [view] and identical(@glimpses[each], Glimpse {})
+        } else {
+          now.views == before.views and @glimpses[each].is_of(view)
+        }
+    }
+
+    account.add_frame(
+      @glimpses[sponsor],
+      Allotment { rotation: @rotation, rate: @rate, sponsor },
+      proof_only(view_of(found, frame, @rate, @rotation, sponsor, account.min_pixels)),
+    )
     @glimpses[sponsor] = Glimpse {}
   }
 
@@ -122,9 +158,7 @@ pub fn Ledger.add_frame(edit self, found: [Shape]) {
 pub spec fn Ledger.views(self, sponsor: Sponsor) -> [View] {
   require sponsor < @signed.size
 
-  min_pixels = @signed[sponsor].min_pixels(@screen)
-  range_list(0, @frames.size)
-    .map(frame => view_of(@frames[frame], frame, @rate, @rotation, sponsor, min_pixels))
+  views_of(@frames, @rate, @rotation, sponsor, @signed[sponsor].min_pixels(@screen))
 }
 
 // For each frame, whether the sponsor is on a board that's large enough for its contract.
@@ -183,6 +217,7 @@ pub fn Ledger.total(self, sponsor: Sponsor) -> Exposure {
   // However many boards a sponsor has, it can't be given more time than there was.
   claim result.earned_frames + result.too_short_frames + result.too_small_frames <= @frame_count
 
+  proof marks_follow_rules(@views(sponsor), @bridge)
   @accounts[sponsor].total()
 }
 
@@ -209,6 +244,33 @@ pub proof fn bridging_never_costs(narrow: Ledger, wide: Ledger, sponsor: Sponsor
 
   min_frames = frames_before(wide.signed[sponsor].min_seconds.units, wide.rate)
   larger_bridge_earns_no_less(wide.views(sponsor), narrow.bridge, wide.bridge, min_frames)
+}
+
+// Nor does a sponsor earn less than it would with all but one of its boards taken away.
+pub proof fn more_boards_never_cost(alone: Ledger, all: Ledger, sponsor: Sponsor, kept: Int) {
+  require alone.frames == all.frames, alone.screen == all.screen, alone.rate == all.rate
+  require alone.signed == all.signed, alone.bridge == all.bridge, sponsor < all.signed.size
+  require every frame in 0..all.frame_count {
+    every board in 1..256 {
+      alone.rotation.shows(all.rate, board, frame, sponsor)
+        == (board == kept and all.rotation.shows(all.rate, board, frame, sponsor))
+    }
+  }
+
+  claim alone.earned_time(sponsor) <= all.earned_time(sponsor)
+
+  min_frames = frames_before(all.signed[sponsor].min_seconds.units, all.rate)
+  one_board_earns_no_more(alone.views(sponsor), all.views(sponsor), kept, all.bridge, min_frames)
+}
+
+// A frame in which the rotation gives a sponsor no board is in none of its appearances, so it can't
+// earn.
+pub proof fn appearing_takes_a_board(played: Ledger, sponsor: Sponsor, frame: Size) {
+  require sponsor < played.signed.size, frame < played.frame_count
+  require played.appearing(sponsor)[frame]
+  claim any board in 1..256 { played.rotation.shows(played.rate, board, frame, sponsor) }
+
+  carried_has_a_board(played.views(sponsor), played.bridge, frame)
 }
 
 pub spec fn Ledger.missing_time(self, sponsor: Sponsor) -> Int {

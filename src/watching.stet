@@ -1,6 +1,7 @@
 // Passes each frame of a match to the ledger and the survey.
 import ./contracts { Contract, Sponsor }
 import ./counting { are_shapes_of, counted, shapes_add_up }
+import ./earning { pixels_in, status_of }
 import ./frames { Batch, Viewer }
 import ./ledger { Ledger }
 import ./pgm { Picture, bytes_of }
@@ -38,26 +39,24 @@ pub type Watched {
       and @played.boards[board].area.pixels == @pictures.sum(picture => picture.pixels_of(board))
   }
 
-// So the frames that a sponsor's earnings are worked out from can be told from the pixels alone.
-pub proof fn readable_in_pixels(watched: Watched, sponsor: Sponsor, frame: Size) {
+// So the views that a sponsor's earnings are worked out from can be told from the pixels alone.
+pub proof fn views_in_pixels(watched: Watched, sponsor: Sponsor, frame: Size) {
   require sponsor < watched.played.signed.size, frame < watched.pictures.size
 
   spec played = watched.played
-  claim played.readable(sponsor)[frame] == any board in 1..256 {
-    played.rotation.shows(played.rate, board, frame, sponsor)
-      and watched.pictures[frame].pixels_of(board)
-        >= played.signed[sponsor].min_pixels(played.screen)
-  }
-
-  claim played.visible(sponsor)[frame] == any board in 1..256 {
-    played.rotation.shows(played.rate, board, frame, sponsor)
-      and watched.pictures[frame].pixels_of(board) > 0
+  claim every board in 1..256 {
+    played.views(sponsor)[frame][board] == status_of(
+      played.rotation.shows(played.rate, board, frame, sponsor),
+      watched.pictures[frame].pixels_of(board),
+      played.signed[sponsor].min_pixels(played.screen),
+    )
   }
 
   picture = watched.pictures[frame]
-  prove are_shapes_of(played.frames[frame], picture.pixels, picture.screen.width)
   prove every board in 1..256 {
-    picture.pixels_of(board) == counted(picture.pixels, picture.screen.width, board).pixels
+    pixels_in(played.frames[frame], board) == picture.pixels_of(board)
+  } by {
+    shapes_add_up(played.frames[frame], picture.pixels, picture.screen.width, board)
   }
 }
 

@@ -1,0 +1,69 @@
+// How a tally's few counts stand for all the frames so far.
+part of tally
+
+spec fn has_runs(earlier: Exposure, latest: Appearance, min_frames: Int, marks: [Mark]) -> Bool {
+  (appearing, readable, start) =
+    (appearing_in(marks), readable_in(marks), marks.size - latest.frames)
+  is_last_run(appearing, start, marks.size)
+    and earlier.earned_frames == count_lasting(appearing[..start], min_frames)
+    and earlier.bridged_frames == count_bridged(appearing[..start], readable[..start], min_frames)
+    and latest.frames - latest.lost == readable.count_of(true) - readable[..start].count_of(true)
+}
+
+proof fn mark_adds(marks: [Mark], mark: Mark, min_frames: Int, start: Int) {
+  require is_last_run(appearing_in(marks), start, marks.size)
+
+  spec (appearing, readable) = (appearing_in(marks + [mark]), readable_in(marks + [mark]))
+  claim appearing[..start] == appearing_in(marks)[..start]
+  claim readable[..start] == readable_in(marks)[..start]
+  claim if mark is :absent | :too_small {
+    count_lasting(appearing, min_frames) == count_lasting(appearing_in(marks), min_frames)
+      and count_bridged(appearing, readable, min_frames)
+        == count_bridged(appearing_in(marks), readable_in(marks), min_frames)
+  }
+
+  prove appearing[..start] == appearing_in(marks)[..start]
+  prove readable[..start] == readable_in(marks)[..start]
+  prove readable[..marks.size] == readable_in(marks)[..marks.size]
+  if mark is :absent | :too_small {
+    last_run_adds(appearing, min_frames, start, marks.size)
+    last_run_adds(appearing_in(marks), min_frames, start, marks.size)
+    last_run_bridges(appearing, readable, min_frames, start, marks.size)
+    last_run_bridges(appearing_in(marks), readable_in(marks), min_frames, start, marks.size)
+  }
+}
+
+// The last run's lost frames can be counted apart too.
+proof fn last_run_bridges(shown: [Bool], readable: [Bool], min_frames: Int, start: Int, end: Int) {
+  require is_last_run(shown, start, end), shown.size <= readable.size
+  claim count_bridged(shown, readable, min_frames)
+    == count_bridged(shown[..start], readable[..start], min_frames)
+      + if end - start >= min_frames {
+        end - start - (readable[..end].count_of(true) - readable[..start].count_of(true))
+      } else {
+        0
+      }
+
+  prove every frame in 0..start {
+    lasts(shown, min_frames, frame) == lasts(shown[..start], min_frames, frame)
+  }
+
+  prove every frame in start..end {
+    lasts(shown, min_frames, frame) == (end - start >= min_frames)
+  } by {
+    whole_run_decides(shown, min_frames, start, end, frame)
+  }
+
+  prove every frame in end..shown.size { not lasts(shown, min_frames, frame) }
+  prove every n in start..shown.size + 1 {
+    range_list(0, n).count(frame => lasts(shown, min_frames, frame) and not readable[frame])
+      == count_bridged(shown[..start], readable[..start], min_frames)
+        + if end - start >= min_frames {
+          min(n, end)
+            - start
+            - (readable[..min(n, end)].count_of(true) - readable[..start].count_of(true))
+        } else {
+          0
+        }
+  }
+}
