@@ -1,4 +1,5 @@
 # Reviews
+Since these reviews, the first one's bug and its points 1, 2 and 8 have been fixed, and so has the second one's bug 1. Its bug 2 is now a limit that README.md states.
 
 ## 2027-01-08, at 9bddb9a
 
