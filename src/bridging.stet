@@ -130,7 +130,6 @@ pub fn Account.add_frame(edit self, glimpse: Glimpse, given: Allotment, view: Pr
   start = @gap_start(glimpse, given, view)
   proof frame_changes_marks(@views, view, @bridge, start)
   for at in start - first..end - first {
-    invariant @recent.size == (old @recent).size
     invariant every each in 0..@recent.size {
       identical(@recent[each].glimpse, (old @recent)[each].glimpse)
         and @recent[each].mark
@@ -178,7 +177,6 @@ fn Account.board_gap_start(self, board: Board, given: Allotment, view: ProofOnly
   (first, end) = @recent_frames()
   var start = end
   while start > first and not @glimpse(start - 1).seen.has(board) {
-    invariant first <= start <= end
     invariant every frame in start..end { @views[frame][board] is :not_given | :off_screen }
 
     start -= 1
@@ -239,7 +237,6 @@ pub fn Account.total(self) -> Exposure {
   var all = copy @settled
   for at, pending in @recent {
     invariant all.marks == marks_of(@views, @bridge)[..@settled.frame_count + at]
-    invariant all.min_frames == @settled.min_frames
 
     all.add(pending.mark, pending.glimpse.area)
   }

@@ -93,7 +93,6 @@ fn view_frames(played: Match, sponsor: Sponsor, min_pixels: Int) -> List<View> {
 
   var views = List.filled(played.footage.frame_count, View.filled(256, :not_given))
   for done, booking in played.rotation.bookings {
-    invariant views.size == played.footage.frame_count, every view in views { view.size == 256 }
     invariant every at in 0..views.size {
       every board in 0..256 {
         views[at][board]
@@ -104,14 +103,6 @@ fn view_frames(played: Match, sponsor: Sponsor, min_pixels: Int) -> List<View> {
     if booking.sponsor != sponsor { continue }
     (start, end) = filmed_frames(played, booking)
     for frame in start..end {
-      invariant views.size == played.footage.frame_count, every view in views { view.size == 256 }
-      invariant every at in 0..views.size {
-        every board in 0..256 {
-          bookings = played.rotation.bookings[..done + Int(at < frame)]
-          views[at][board] == status_in(played, bookings, sponsor, min_pixels, board, at)
-        }
-      }
-
       pixels = played.footage.sighting(booking.board, frame).pixels
       views[frame][booking.board] = status_if_given(pixels, min_pixels)
     }
@@ -179,23 +170,10 @@ fn is_lost(views: [View], board: Board, bridge: Bridge, frame: Size) -> Bool {
     start -= 1
   }
 
-  while end < views.size and views[end][board] is :off_screen {
-    invariant frame < end <= views.size, every at in frame..end { views[at][board] is :off_screen }
-
-    end += 1
-  }
-
-  prove every at in start..end { has_status(views[at], board, :off_screen) }
-  prove every first in 0..frame + 1 {
-    every last in frame + 1..views.size {
-      if is_board_gap(views, board, first, last) { first == start and last == end }
-    }
-  }
+  while end < views.size and views[end][board] is :off_screen { end += 1 }
 
   if start == 0 or end == views.size or end - start > bridge { return false }
-  is_gap = views[start - 1][board] is :large and views[end][board] is :large
-  prove is_gap == is_board_gap(views, board, start, end)
-  is_gap
+  views[start - 1][board] is :large and views[end][board] is :large
 }
 
 fn is_blank(view: View) -> Bool {
@@ -224,20 +202,12 @@ fn is_in_blank_gap(views: [View], bridge: Bridge, frame: Size) -> Bool {
     end += 1
   }
 
-  prove every first in 0..frame + 1 {
-    every last in frame + 1..views.size {
-      if is_blank_gap(views, first, last) { first == start and last == end }
-    }
-  }
-
   if start == 0 or end == views.size or end - start > bridge { return false }
 
   (before, after) = (views[start - 1], views[end])
-  is_gap = shows(before, :large)
+  shows(before, :large)
     and shows(after, :large)
     and views[start..end].all(view => keeps_a_board(before, view, after))
-  prove is_gap == is_blank_gap(views, start, end)
-  is_gap
 }
 
 fn keeps_a_board(before: View, view: View, after: View) -> Bool {

@@ -1,22 +1,8 @@
 // How an account's last few frames are enough to find every gap.
 part of bridging
 
-// A new frame adds only the gaps that end at it.
-proof fn frame_closes_gaps(views: [View], view: View, bridge: Int, frame: Size) {
-  require frame < views.size
-  claim is_bridged(views + [view], bridge, frame)
-    == (is_bridged(views, bridge, frame) or any start in 0..frame + 1 {
-      views.size - start <= bridge and is_gap(views + [view], start, views.size)
-    })
-
-  prove every start in 0..views.size {
-    every end in 0..views.size {
-      is_gap(views + [view], start, end) == is_gap(views, start, end)
-    }
-  }
-}
-
-// So if the longest of those is from `start`, just its frames can become lost.
+// A new frame adds only the gaps that end at it. If the longest of those is from `start`, just its
+// frames can become lost.
 proof fn frame_changes_marks(views: [View], view: View, bridge: Size, start: Size) {
   spec (next, end) = (views + [view], views.size)
 
@@ -26,12 +12,6 @@ proof fn frame_changes_marks(views: [View], view: View, bridge: Size, start: Siz
   claim every frame in 0..end {
     before = mark_of(views, bridge, frame)
     mark_of(next, bridge, frame) == if frame >= start and before != :large { :lost } else { before }
-  }
-
-  prove every frame in 0..end {
-    is_bridged(next, bridge, frame) == (is_bridged(views, bridge, frame) or frame >= start)
-  } by {
-    frame_closes_gaps(views, view, bridge, frame)
   }
 }
 

@@ -22,14 +22,10 @@ proof fn mark_adds(marks: [Mark], mark: Mark, min_frames: Int, start: Int) {
         == count_bridged(appearing_in(marks), readable_in(marks), min_frames)
   }
 
-  prove appearing[..start] == appearing_in(marks)[..start]
-  prove readable[..start] == readable_in(marks)[..start]
-  prove readable[..marks.size] == readable_in(marks)[..marks.size]
   if mark is :absent | :too_small {
     last_run_adds(appearing, min_frames, start, marks.size)
     last_run_adds(appearing_in(marks), min_frames, start, marks.size)
     last_run_bridges(appearing, readable, min_frames, start, marks.size)
-    last_run_bridges(appearing_in(marks), readable_in(marks), min_frames, start, marks.size)
   }
 }
 
