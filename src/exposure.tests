@@ -1,5 +1,5 @@
 import ./contracts { Percent }
-import ./helpers { contract, film, ledger_of, measure }
+import ./helpers { UpToTwo, contract, film, ledger_of, measure }
 import ./shapes { Board }
 import ./timing { Seconds }
 
@@ -122,11 +122,10 @@ test "in each frame of a gap, the sponsor needs a board that was large enough be
   expect found.bridged_frames == if boards.has(4) { 0 } else { 2 }
 }
 
-type Few = Int where 0 <= it <= 2
 type Step = Int where 1 <= it <= 1500
 
 // Each board's bookings follow one another, and sponsor 2 stands for a gap.
-fn bookings_of(turns: [(Few, Step, Few)]) -> List<Booking> {
+fn bookings_of(turns: [(UpToTwo, Step, UpToTwo)]) -> List<Booking> {
   var bookings = List<Booking>(), free_at = [0, 0, 0]
   for (index, length, sponsor) in turns {
     from = free_at[index]
@@ -142,11 +141,11 @@ fn bookings_of(turns: [(Few, Step, Few)]) -> List<Booking> {
 
 // The plain version works from the pixels and the clock, at 7.5 frames a second.
 test "totals match a plain version" (
-  sizes: List<(Few, Few, Few)>,
-  turns: List<(Few, Step, Few)>,
-  min_pixels: Few,
-  min_tenths: Few,
-  bridge: Few,
+  sizes: List<(UpToTwo, UpToTwo, UpToTwo)>,
+  turns: List<(UpToTwo, Step, UpToTwo)>,
+  min_pixels: UpToTwo,
+  min_tenths: UpToTwo,
+  bridge: UpToTwo,
 ) {
   frames = sizes.map(((a, b, c)) => "1".repeat(a) + "2".repeat(b) + "3".repeat(c))
   bookings = bookings_of(turns)

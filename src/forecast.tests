@@ -2,7 +2,7 @@ import sim
 import ./contracts { Percent }
 import ./exposure { Match }
 import ./helpers {
-  any_bridge, any_contracts, any_frames, contract, film, forecast_from, ledger_of, measure,
+  UpToTwo, any_bridge, any_contracts, any_frames, contract, film, forecast_from, ledger_of, measure,
 }
 import ./rotation { Rotation }
 import ./timing { FrameRate, Seconds, duration }
@@ -48,14 +48,12 @@ test "a gap is bridged on one board and within one period, unless the board is t
   expect forecast.expected(0, [lineup_of([1, 2]), lineup_of([1, 2])]) == 1000 * frames
 }
 
-type Few = Int where 0 <= it <= 2
-
 // Replays the match with each lineup in each period, and averages what the sponsor really earns.
 test "a forecast is never above the mean of replays, and equals it with no duration minimum" (
-  sizes: [(Few, Few); 9],
+  sizes: [(UpToTwo, UpToTwo); 9],
   owned: [(Bool, Bool); 3],
-  min_pixels: Few,
-  min_seconds: Few,
+  min_pixels: UpToTwo,
+  min_seconds: UpToTwo,
 ) {
   frames = sizes.map(((a, b)) => "1".repeat(a) + "2".repeat(b))
   filmed = film(frames)

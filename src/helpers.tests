@@ -10,6 +10,10 @@ import ./shapes { Board, Meter, Screen, Shape }
 import ./survey { Survey }
 import ./timing { Bridge, FrameRate, Periods, Seconds }
 
+// Drawn numbers are kept this small so that they often tie or overlap.
+pub type UpToTwo = Int where 0 <= it <= 2
+pub type UpToThree = Int where 0 <= it <= 3
+
 pub const screen = Screen { width: 10, height: 1 }
 
 // Each text is a frame of one row and ten pixels, so a pixel is 10% of the screen. A digit is a

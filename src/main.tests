@@ -4,6 +4,7 @@ import server/scenarios {
   CommandResult, check_all_or_nothing, check_concurrent, read_file, read_file_bytes, run_command,
   start_command, write_file,
 }
+import ./helpers { UpToThree }
 
 fn with_tool(scene: fn()) { scenarios.run(main, autostart: false, scene) }
 
@@ -247,7 +248,8 @@ test "the proposal never replaces an input" with scenarios {
 }
 
 // Whichever file the frames came from, and however they got here, it may be the only copy.
-test "the proposal replaces any file but one of frames" (width: Few, label: u8) with scenarios {
+test "the proposal replaces any file but one of frames" (width: UpToThree, label: u8)
+    with scenarios {
   source = each("match.pgm", "-")
   gap = each(" ", "\n", "# camera 2\n")
   footage = concat(["P5{gap}{width + 1} 1 255\n", List.filled(width + 1, label)])
@@ -342,7 +344,7 @@ test "a sponsor that got a slot isn't said to have none" with scenarios {
 }
 
 // With the one board to itself for several slots, nothing else could leave the sponsor without any.
-test "the note on short slots appears just when a sponsor gets none" (slot: Few, tenths: u8)
+test "the note on short slots appears just when a sponsor gets none" (slot: UpToThree, tenths: u8)
     with scenarios {
   fps = each("0.25", "0.5", "1", "2.997")
   contract_row = "A,1,0,{seconds(100 * (Int(tenths) % 60))}"
@@ -390,7 +392,7 @@ test "a frame rate has to be above 0" with scenarios {
 // The proofs say that input which is accepted was counted rightly, but not that any is accepted.
 test "any headers are accepted, in whatever order the cores finish" (
   paddings: [(u8, u8); 3],
-  width: Few,
+  width: UpToThree,
 ) with scenarios {
   var input = List<u8>(), stdout = copy columns
   for frame in 0..260 {
@@ -409,19 +411,17 @@ test "any headers are accepted, in whatever order the cores finish" (
   })
 }
 
-type Few = Int where 0 <= it <= 3
-
 // A match at three frames a second, so that times have to be rounded. Each item is for a frame, and
 // has the pixels of boards 1 and 2.
-type Sizes = List<[Few; 2]> where 1 <= it.size <= 18
+type Sizes = List<[UpToThree; 2]> where 1 <= it.size <= 18
 
-data Deal { promised: u8, min_pixels: Few, min_frames: Few }
+data Deal { promised: u8, min_pixels: UpToThree, min_frames: UpToThree }
 
 fn Deal.promised_time(self) -> Int { 37 * Int(@promised) }
 
 // Takes each board's pixels in each frame, or none where it isn't the sponsor's. It fills the gaps
 // that may be bridged, and keeps the runs that are long enough.
-fn Deal.earning(self, boards: [List<Few?>], bridge: Few) -> List<Bool> {
+fn Deal.earning(self, boards: [List<UpToThree?>], bridge: UpToThree) -> List<Bool> {
   large = boards.map(sizes => sizes.map(size => (size else 0) >= max(@min_pixels, 1)))
   readable = List.filled_by(boards[0].size, at => large.any(flags => flags[at]))
   numbers = List.filled_by(boards.size, board => board)
@@ -457,7 +457,7 @@ fn row_of(report: Str, title: Str, sponsor: Int) -> List<Text> {
 }
 
 // What the saved rotation is worth to the sponsor, with slots of a second.
-fn plain_forecast(sizes: Sizes, deal: Deal, sponsor: Int, saved: Str, bridge: Few) -> Int {
+fn plain_forecast(sizes: Sizes, deal: Deal, sponsor: Int, saved: Str, bridge: UpToThree) -> Int {
   var total = 0, usable_frames = 0
   match_length = sizes.size * 1000 / 3
   for second in 0..match_length.ceil_div(1000) {
@@ -470,7 +470,7 @@ fn plain_forecast(sizes: Sizes, deal: Deal, sponsor: Int, saved: Str, bridge: Fe
         continue
       }
 
-      own: List<Few?> = sizes.map(pixels => pixels[board - 1])
+      own: List<UpToThree?> = sizes.map(pixels => pixels[board - 1])
       for frame, flag in own.chunks(3).list().flat_map(slot => deal.earning([slot], bridge)) {
         earns[frame] = earns[frame] or flag
       }
@@ -487,7 +487,7 @@ test "a report's figures follow from its inputs and the rotation that it saves" 
   sizes: Sizes,
   deals: [Deal; 2],
   owners: [[Bool; 2]; 6],
-  bridge: Few,
+  bridge: UpToThree,
 ) with scenarios {
   frames = sizes.flat_map(pixels => {
     row = "{"\u{1}".repeat(pixels[0])}{"\u{2}".repeat(pixels[1])}".pad_end(10, '\0')
@@ -519,9 +519,12 @@ test "a report's figures follow from its inputs and the rotation that it saves" 
 
     var is_covered = true
     for sponsor, deal in deals {
-      own: List<List<Few?>> = List.filled_by(2, at => List<Few?>.filled_by(sizes.size, frame => {
-        if Int(owners[frame / 3][at]) == sponsor { sizes[frame][at] } else { none }
-      }))
+      own: List<List<UpToThree?>> = List.filled_by(
+        2,
+        at => List<UpToThree?>.filled_by(sizes.size, frame => {
+          if Int(owners[frame / 3][at]) == sponsor { sizes[frame][at] } else { none }
+        }),
+      )
 
       (promised, earned) =
         (deal.promised_time(), deal.earning(own, bridge).count(flag => flag) * 1000 / 3)
@@ -898,14 +901,14 @@ test "the plan aims at the arrears, but not at the cost of a promise" with scena
 }
 
 // A match in which each of three sponsors may have a contract, with its promise and what it earns.
-data Fixture { number: Few, deals: [(Few, Few)?; 3] }
+data Fixture { number: UpToThree, deals: [(UpToThree, UpToThree)?; 3] }
 
 // This shares no code with the program. Arrears are the most that's missing from any run of matches
 // that ends with the last, which is another way to say that no surplus is banked.
 test "a season's figures follow from the last run of each match" (fixtures: [Fixture; 5])
     with scenarios {
   with_season("", () => {
-    var latest: [[(Few, Few)?; 3]; 4] = [[none; 3]; 4]
+    var latest: [[(UpToThree, UpToThree)?; 3]; 4] = [[none; 3]; 4]
     for fixture in fixtures {
       var warnings = ""
       for sponsor, deal in latest[fixture.number] {

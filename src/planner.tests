@@ -1,7 +1,9 @@
 import random
 import sim
 import ./contracts { Contract, Percent }
-import ./helpers { any_contracts, any_frames, contract, footage_of, forecast_from, measure }
+import ./helpers {
+  UpToThree, any_contracts, any_frames, contract, footage_of, forecast_from, measure,
+}
 import ./plain_plan
 import ./rotation { Rotation }
 import ./timing { FrameRate, Periods, duration }
@@ -77,11 +79,9 @@ test "a sponsor that's owed more has no less made up" {
   expect planned_seconds(forecast, [debt(promised, shortfall), debt(promised, 0)]) == planned
 }
 
-type Few = Int where 0 <= it <= 3
-
 test "the search's running totals are the forecast's, and no free slot could cover a gap" (
-  sizes: [(Few, Few, Few); 5],
-  terms: [(Few, Few, Few); 3],
+  sizes: [(UpToThree, UpToThree, UpToThree); 5],
+  terms: [(UpToThree, UpToThree, UpToThree); 3],
 ) {
   frames = sizes.map(((a, b, c)) => "1".repeat(a) + "2".repeat(b) + "3".repeat(c))
   forecast = forecast_of(frames, terms.map(term => term.0))

@@ -28,9 +28,11 @@ test "a mistake is refused" {
   expect refusal("{each(0, 256)},0,5,Café\n") == "board: must be 1 to 255, on line 2"
 }
 
-type Few = Int where 1 <= it <= 4
+type OneToFour = Int where 1 <= it <= 4
 
-test "bookings are refused exactly when two share a moment" (rows: List<(Few, Few, Few)>) {
+test "bookings are refused exactly when two share a moment" (
+  rows: List<(OneToFour, OneToFour, OneToFour)>,
+) {
   bookings = rows.first_items(5).map(((board, from, length)) => {
     Booking { board, from: 2 * from, to: 2 * from + length, sponsor: 0 }
   })
