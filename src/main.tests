@@ -4,7 +4,7 @@ import server/scenarios {
   CommandResult, check_all_or_nothing, check_concurrent, read_file, read_file_bytes, run_command,
   start_command, write_file,
 }
-import ./end_to_end/support { refusal }
+import ./end_to_end/support { refusal, table_of, uncovered_note }
 import ./helpers { UpToThree }
 
 pub fn with_tool(scene: fn()) { scenarios.run(main, autostart: false, scene) }
@@ -57,66 +57,6 @@ fn with_match(scene: fn()) {
 }
 
 const report_command = "report match.pgm --contracts contracts.csv --rotation rotation.csv --fps 1"
-
-const exposure_report = """
-  8 frames of 10x1 at 1 fps: 8 seconds
-
-  Boards
-  Board  Frames  Pixels  Widest  Tallest    Area  Closeness
-  1           6      21       4        1  35.00%       0.62
-  2           5      10       2        1  20.00%       0.36
-
-  Qualifying appearances
-  Sponsor  Appearances  Frames  Pixels    Area  Closeness
-  Café               1       3      18  60.00%       0.34
-  Banco              1       2       8  40.00%       1.00
-  Unused             0       0       0       -          -
-
-  Screen time, in seconds
-  Sponsor  Promised  Earned  Shortfall  Too small  Too short
-  Café        2.000   3.000      0.000      0.000      0.000
-  Banco       3.000   2.000      1.000      1.000      1.000
-  Unused      0.000   0.000      0.000      0.000      0.000
-
-  """
-
-// Slots of 4 seconds cut off board 1's fifth frame, so it's expected to earn in 4 of the 8 frames.
-// Board 2 earns in 3.
-const next_match = """
-
-  Next match, in seconds
-  Sponsor   Owed  Slots  Forecast  Uncovered
-  Café     2.000      2     3.000      0.000
-  Banco    4.000      2     4.000      0.000
-  Unused   0.000      0     0.000      0.000
-
-  """
-
-const proposed_rotation = """
-  board,from_seconds,to_seconds,sponsor
-  1,0,4,Banco
-  1,4,8,Banco
-  2,0,4,Café
-  2,4,8,Café
-
-  """
-
-test "a report, worked out by hand" with scenarios {
-  with_match(() => {
-    stdout = "{exposure_report}{next_match}\nProposed rotation\n{proposed_rotation}"
-    expect run_command("{report_command} --slot 4") == CommandResult { stdout }
-  })
-}
-
-test "a saved proposal can be the next report's rotation" with scenarios {
-  with_match(() => {
-    expect run_command("{report_command} --slot 4 --out next.csv")
-      == CommandResult { stdout: exposure_report + next_match }
-    expect read_file("next.csv") == proposed_rotation
-    replay = run_command(report_command.replace("rotation.csv", "next.csv"))
-    expect replay.stdout.contains("Banco       3.000   5.000      0.000")
-  })
-}
 
 test "whatever fails, the saved proposal is the old one or the new one" with scenarios {
   with_match(() => {
@@ -239,41 +179,6 @@ test "the note on short slots appears just when a sponsor gets none" (slot: UpTo
   with_tool(() => {
     stdout = report_on_still(30, contract_row, "", "--fps {fps} --slot {slot + 1}")
     expect stdout.contains(short_slot_note) == (row_of(stdout, "Next match", 0)[2] == "0")
-  })
-}
-
-test "a match that's too long for a rotation's times is refused" with scenarios {
-  with_match(() => {
-    write_file("match.pgm", "P5 1 1 255\n\0".repeat(1001))
-    expect run_command(report_command.replace("--fps 1", "--fps 0.001"))
-      == refusal("the frames last over 1000000 seconds, so check --fps")
-  })
-}
-
-test "the report says if the frames end before the rotation does" with scenarios {
-  with_match(() => {
-    write_file("rotation.csv", shown + "\n2,8,9,Banco")
-    expect run_command(report_command).stdout.lines()[1]
-      == "Note: the rotation runs past the last frame, to 9 seconds."
-  })
-}
-
-test "a bad file gives no report" with scenarios {
-  (name, contents, message) = each(
-    ("contracts.csv", "sponsor", "contracts.csv: it has no column named promised_seconds"),
-    ("rotation.csv", shown + "\n1,2,4,Banco", "rotation.csv: board 1 is booked twice at 2 seconds"),
-    ("match.pgm", "P5 1 1 255\n\0P5 1 1 255\n", "frame 1: it's cut short"),
-  )
-
-  with_match(() => {
-    write_file(name, contents)
-    expect run_command(report_command) == refusal(message)
-  })
-}
-
-test "a frame rate has to be above 0" with scenarios {
-  with_match(() => {
-    expect run_command(report_command.replace("--fps 1", "--fps 0")).exit_code == 2
   })
 }
 
@@ -678,12 +583,6 @@ test "several runs at once all record their matches" with scenarios {
   })
 }
 
-// The rows of a report's table, each with single spaces.
-fn table_of(report: Str, title: Str) -> List<Text> {
-  (_, some(section)) = report.cut_text("\n{title}") else panic("the report has no {title}")
-  section.cut_text("\n\n").0.lines()[2..].map(line => line.words().list().join(" "))
-}
-
 test "the season's totals take in later matches, and count a corrected one once" with scenarios {
   with_season("", () => {
     expect table_of(run_command(recording("first.pgm", 1)).stdout, "Season")
@@ -750,8 +649,6 @@ test "the next match owes the arrears that are left after every match" with scen
       == ["Tucano 7.000 1 2.000 5.000", "Sabiá 6.000 1 7.000 0.000", uncovered_note]
   })
 }
-
-const uncovered_note = "Note: this rotation isn't expected to cover all that's owed."
 
 test "the plan aims at the arrears, but not at the cost of a promise" with scenarios {
   (rows, outlook) = each(

@@ -1,6 +1,77 @@
-// What the end-to-end tests share.
-import server/scenarios { CommandResult }
+// What the end-to-end tests share: a match's files, the commands, and reading a report.
+import server/scenarios { CommandResult, run_command, write_file }
+import ../main { with_tool }
+
+pub const contracts_header = "sponsor,promised_seconds,min_area_percent,min_seconds\n"
+pub const rotation_header = "board,from_seconds,to_seconds,sponsor\n"
+pub const uncovered_note = "Note: this rotation isn't expected to cover all that's owed."
+
+// Each word is a frame, each digit is a pixel's label, and a slash starts a new row of pixels.
+pub fn frames_of(footage: Str) -> List<u8> {
+  footage.words().list().flat_map(frame => {
+    rows = frame.split('/').list()
+    pixels = rows.join("").bytes.map(digit => digit - '0')
+    concat(["P5 {rows[0].size} {rows.size} 255\n", pixels])
+  })
+}
+
+// The footage is as `frames_of` takes it, and the sheets have no headers.
+pub data Inputs { footage: Text, contracts: Text, rotation: Text }
+
+pub fn Inputs.write(self) {
+  write_file("match.pgm", frames_of(@footage))
+  write_file("contracts.csv", contracts_header + @contracts)
+  write_file("rotation.csv", rotation_header + @rotation)
+}
+
+pub fn with_inputs(inputs: Inputs, scene: fn()) {
+  with_tool(() => {
+    inputs.write()
+    scene()
+  })
+}
+
+// Eight seconds, at one frame a second, on a screen of ten pixels.
+pub const short_match = Inputs {
+  footage: """
+    1111000022
+    1111000022
+    1111000022
+    0001111000
+    0001111000
+    1000000022
+    0000000000
+    0000220000
+    """,
+  contracts: "Café,2,20,2\nBanco,3,20,2\nUnused,0,0,0",
+  rotation: "1,0,3,Café\n2,0,3,Café\n1,3,8,Banco\n2,6,8,Banco",
+}
+
+// Footage in which board 1 fills the screen in every frame.
+pub fn still(frame_count: Int) -> Text { "1 ".repeat(frame_count) }
+
+pub fn report_command(
+  options: Str = "",
+  frames: Str = "match.pgm",
+  fps: Str = "1",
+  rotation: Str = "rotation.csv",
+) -> Text {
+  "report {frames} --contracts contracts.csv --rotation {rotation} --fps {fps} {options}"
+}
+
+// What the command prints. It has to succeed, with just these warnings.
+pub fn output_of(command: Str, warnings: Str = "") -> Text {
+  outcome = run_command(command)
+  expect outcome.exit_code == 0 and outcome.stderr == warnings
+  outcome.stdout
+}
 
 pub fn refusal(message: Str) -> CommandResult {
   CommandResult { exit_code: 1, stderr: "sponsor-board: {message}\n" }
+}
+
+// The rows of a report's table and any notes below them, each with single spaces.
+pub fn table_of(report: Str, title: Str) -> List<Text> {
+  (_, some(section)) = report.cut_text("\n{title}") else panic("the report has no {title}")
+  section.cut_text("\n\n").0.lines()[2..].map(line => line.words().list().join(" "))
 }
