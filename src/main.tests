@@ -4,7 +4,7 @@ import server/scenarios {
   CommandResult, check_all_or_nothing, check_concurrent, read_file, read_file_bytes, run_command,
   start_command, write_file,
 }
-import ./end_to_end/support { refusal, table_of, uncovered_note }
+import ./end_to_end/support { refusal, seconds, table_of, uncovered_note }
 import ./helpers { UpToThree }
 
 pub fn with_tool(scene: fn()) { scenarios.run(main, autostart: false, scene) }
@@ -100,15 +100,6 @@ test "the proposal replaces any file but one of frames" (width: UpToThree, label
   })
 }
 
-test "the report says what a plan can't cover" with scenarios {
-  with_match(() => {
-    stdout = run_command("{report_command} --slot 1").stdout
-    expect stdout.contains("Banco    4.000      0     0.000      4.000")
-    expect stdout.contains("Note: this rotation isn't expected to cover all that's owed.")
-    expect stdout.contains("Note: a contract's min_seconds is longer than a slot")
-  })
-}
-
 // Board 1 fills the screen in every frame.
 fn report_on_still(
   frame_count: Int,
@@ -123,63 +114,6 @@ fn report_on_still(
   outcome = run_command(report_command.replace("--fps 1", options))
   expect outcome.exit_code == 0 and outcome.stderr == warnings
   outcome.stdout
-}
-
-test "a last slot that's shorter than a sponsor's minimum covers nothing" with scenarios {
-  with_tool(() => {
-    stdout = report_on_still(40, "A,20,0,1\nB,4,0,15", "1,0,20,A\n1,20,40,B", "--fps 1")
-    expect row_of(stdout, "Next match", 1) == ["B", "4.000", "0", "0.000", "4.000"]
-    expect stdout.ends_with("\n1,0,30,A\n1,30,40,A\n")
-  })
-}
-
-// The two slots have two frames and one, and each frame lasts two seconds.
-test "a slot covers no more time than its frames last" with scenarios {
-  with_tool(() => {
-    stdout = report_on_still(3, "A,3,0,0\nB,1.5,0,0", "1,0,6,A", "--fps 0.5 --slot 3")
-    expect row_of(stdout, "Next match", 0) == ["A", "3.000", "1", "4.000", "0.000"]
-    expect row_of(stdout, "Next match", 1) == ["B", "3.000", "1", "2.000", "1.000"]
-  })
-}
-
-test "slots that are too short don't lower what the others are worth" with scenarios {
-  with_tool(() => {
-    stdout = report_on_still(100, "A,85,1,20", "1,0,100,A", "--fps 1")
-    expect table_of(stdout, "Next match") == ["A 85.000 3 90.000 0.000"]
-    expect stdout.ends_with("\n1,0,30,A\n1,30,60,A\n1,60,90,A\n")
-  })
-}
-
-// The slots have 3, 2, 3 and 2 frames, and the board fills one of the two that are long enough.
-test "a board's share of the camera is its share of the slots that are long enough" with scenarios {
-  footage = "1111 1111 1111 1111 1111 0000 0000 0000 1111 1111"
-  with_footage(footage, "Tucano,1,50,1", "1,0,4,Tucano", () => {
-    stdout = run_command(report_command.replace("--fps 1", "--fps 2.5 --slot 1")).stdout
-    expect table_of(stdout, "Next match") == ["Tucano 1.000 2 1.200 0.000"]
-    expect stdout.ends_with("\n1,0,1,Tucano\n1,2,3,Tucano\n")
-  })
-}
-
-const short_slot_note =
-  "Note: a contract's min_seconds is longer than a slot, so it got none. Raise --slot.\n"
-
-// The first slot has two frames, which last four seconds.
-test "a sponsor that got a slot isn't said to have none" with scenarios {
-  with_tool(() => {
-    stdout = report_on_still(3, "A,1,0,3.5", "", "--fps 0.5 --slot 3")
-    expect stdout.ends_with("\n1,0,3,A\n") and not stdout.contains(short_slot_note)
-  })
-}
-
-// With the one board to itself for several slots, nothing else could leave the sponsor without any.
-test "the note on short slots appears just when a sponsor gets none" (slot: UpToThree, tenths: u8)
-    with scenarios {
-  fps = each("0.25", "0.5", "1", "2.997")
-  contract_row = "A,1,0,{seconds(100 * (Int(tenths) % 60))}"
-  with_tool(() => {
-    stdout = report_on_still(30, contract_row, "", "--fps {fps} --slot {slot + 1}")
-    expect stdout.contains(short_slot_note) == (row_of(stdout, "Next match", 0)[2] == "0")
-  })
 }
 
 // A match at three frames a second, so that times have to be rounded. Each item is for a frame, and
@@ -216,10 +150,6 @@ fn Deal.earning(self, boards: [List<UpToThree?>], bridge: UpToThree) -> List<Boo
   }
 
   flags.chunks_by(flag => flag).flat_map(run => run.map(flag => flag and run.size >= @min_frames))
-}
-
-fn seconds(milliseconds: Int) -> Text {
-  "{milliseconds / 1000}.{(milliseconds % 1000).zero_pad(3)}"
 }
 
 fn row_of(report: Str, title: Str, sponsor: Int) -> List<Text> {
@@ -983,16 +913,6 @@ test "no bridge lets a board that's too small earn" with scenarios {
     expect table_of(stdout, "Qualifying appearances") == ["Tucano 0 0 0 - - 0"]
     expect table_of(stdout, "Screen time") == ["Tucano 5.000 0.000 5.000 1.000 4.000"]
     expect table_of(stdout, "Next match") == ["Tucano 10.000 0 0.000 10.000", uncovered_note]
-  })
-}
-
-test "two boards that are mostly seen together go to two sponsors" with scenarios {
-  footage = "1100 1122 1122 1122 1122 0022 ".repeat(4)
-  with_footage(footage, "Tucano,16,1,1\nSabiá,16,1,1", "2,0,24,Sabiá", () => {
-    write_file("next.csv", "{shown.lines()[0]}\n1,0,6,Tucano\n")
-    expect table_of(run_command("{report_command} --slot 6 --out next.csv").stdout, "Next match")
-      == ["Tucano 32.000 4 20.000 12.000", "Sabiá 16.000 4 20.000 0.000", uncovered_note]
-    expect read_file("next.csv")?.count("\n") == 9
   })
 }
 

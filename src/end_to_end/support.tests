@@ -75,3 +75,8 @@ pub fn table_of(report: Str, title: Str) -> List<Text> {
   (_, some(section)) = report.cut_text("\n{title}") else panic("the report has no {title}")
   section.cut_text("\n\n").0.lines()[2..].map(line => line.words().list().join(" "))
 }
+
+// As a report prints them, with three places.
+pub fn seconds(milliseconds: Int) -> Text {
+  "{milliseconds / 1000}.{(milliseconds % 1000).zero_pad(3)}"
+}
