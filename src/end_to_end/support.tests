@@ -4,6 +4,11 @@ import ../main { with_tool }
 
 pub const contracts_header = "sponsor,promised_seconds,min_area_percent,min_seconds\n"
 pub const rotation_header = "board,from_seconds,to_seconds,sponsor\n"
+pub const season_header = "match,sponsor,promised_seconds,earned_seconds\n"
+
+pub const statement_header =
+  "match,sponsor,promised_seconds,earned_seconds,made_up_seconds,arrears_seconds\n"
+
 pub const uncovered_note = "Note: this rotation isn't expected to cover all that's owed."
 
 // Each word is a frame, each digit is a pixel's label, and a slash starts a new row of pixels.
@@ -59,6 +64,16 @@ pub fn report_command(
   "report {frames} --contracts contracts.csv --rotation {rotation} --fps {fps} {options}"
 }
 
+// A report that records its match in season.csv.
+pub fn recording(
+  number: Int,
+  frames: Str = "match.pgm",
+  options: Str = "",
+  fps: Str = "1",
+) -> Text {
+  report_command("--season season.csv --match {number} {options}", frames, fps)
+}
+
 // What the command prints. It has to succeed, with just these warnings.
 pub fn output_of(command: Str, warnings: Str = "") -> Text {
   outcome = run_command(command)
@@ -68,6 +83,11 @@ pub fn output_of(command: Str, warnings: Str = "") -> Text {
 
 pub fn refusal(message: Str) -> CommandResult {
   CommandResult { exit_code: 1, stderr: "sponsor-board: {message}\n" }
+}
+
+pub fn drop_warning(sponsor: Str, number: Int, promised: Str, earned: Str) -> Text {
+  "sponsor-board: warning: {sponsor} has no contract, so its row for match {number} was dropped: "
+    + "{promised} seconds promised, {earned} earned\n"
 }
 
 // The rows of a report's table and any notes below them, each with single spaces.
