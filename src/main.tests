@@ -5,7 +5,7 @@ import server/scenarios {
   start_command, write_file,
 }
 import ./end_to_end/support {
-  drop_warning, refusal, season_header, statement_header, table_of, uncovered_note,
+  drop_warning, first_rows, season_header, statement_header, third_rows,
 }
 import ./helpers { UpToThree }
 
@@ -102,40 +102,6 @@ test "the proposal replaces any file but one of frames" (width: UpToThree, label
   })
 }
 
-// Board 1 fills the screen in every frame.
-fn report_on_still(
-  frame_count: Int,
-  contract_rows: Str,
-  rotation_rows: Str,
-  options: Str,
-  warnings: Str = "",
-) -> Text {
-  write_file("match.pgm", "P5 1 1 255\n\u{1}".repeat(frame_count))
-  write_file("contracts.csv", "{signed.lines()[0]}\n{contract_rows}")
-  write_file("rotation.csv", "{shown.lines()[0]}\n{rotation_rows}")
-  outcome = run_command(report_command.replace("--fps 1", options))
-  expect outcome.exit_code == 0 and outcome.stderr == warnings
-  outcome.stdout
-}
-
-test "the statement changes nothing" with scenarios {
-  sheet = season_header + "3,Tucano,5,6\n1,Tucano,5,2\n"
-  stdout = statement_header + "1,Tucano,5.000,2.000,0.000,3.000\n3,Tucano,5.000,6.000,1.000,2.000\n"
-  with_tool(() => {
-    write_file("season.csv", sheet)
-    expect run_command("season season.csv") == CommandResult { stdout }
-    expect read_file("season.csv") == sheet
-  })
-}
-
-test "a missing or bad season gives no statement" with scenarios {
-  with_tool(() => {
-    expect run_command("season season.csv").exit_code == 2
-    write_file("season.csv", season_header + "1,Tucano,5,3\n2,Tucano,5,5\n1,TUCANO,5,4\n")
-    expect run_command("season season.csv") == refusal("season.csv: TUCANO is in match 1 twice")
-  })
-}
-
 // Ten seconds on a screen of four pixels. Each text has a mark for each frame that shows its board.
 fn two_boards(first: Str, second: Str) -> Text {
   List
@@ -164,47 +130,6 @@ fn with_season(rows: Str, scene: fn()) {
 
 fn recording(footage: Str, number: Int) -> Text {
   "{report_command.replace("match.pgm", footage)} --season season.csv --match {number}"
-}
-
-const first_rows = "1,Tucano,5,3\n1,Sabiá,6,5\n"
-const third_rows = "3,Tucano,5,6\n3,Sabiá,6,10\n"
-
-test "late and corrected footage can be run at any time" with scenarios {
-  runs = each(
-    [("first.pgm", 1), ("third.pgm", 3), ("corrected.pgm", 1)],
-    [("third.pgm", 3), ("corrected.pgm", 1), ("third.pgm", 3)],
-  )
-
-  statement = """
-    1,Tucano,5.000,2.000,0.000,3.000
-    1,Sabiá,6.000,7.000,0.000,0.000
-    3,Tucano,5.000,6.000,1.000,2.000
-    3,Sabiá,6.000,10.000,0.000,0.000
-
-    """
-  with_season("", () => {
-    for (footage, number) in runs {
-      expect run_command(recording(footage, number)).exit_code == 0
-    }
-
-    expect run_command(recording("cut.pgm", 3)) == refusal("frame 9: it's cut short")
-    expect run_command("season season.csv")
-      == CommandResult { stdout: statement_header + statement }
-    expect read_file("season.csv") == "{season_header}1,Tucano,5,2\n1,Sabiá,6,7\n{third_rows}"
-  })
-}
-
-test "running a match again names each row that it drops, on a line of its own" with scenarios {
-  other_match = "2,Rádio Sul,2,2\n"
-  with_season("1,Loja Azul,7,1.5\n1,SABIÁ,6,0\n1,\"Bar\nSol\",0,0\n" + other_match, () => {
-    outcome = run_command(recording("first.pgm", 1))
-    expect read_file("season.csv") == season_header + first_rows + other_match
-    expect outcome.exit_code == 0
-    expect outcome.stderr
-      == drop_warning("Loja Azul", 1, "7.000", "1.500")
-        + drop_warning(`Bar\x0aSol`, 1, "0.000", "0.000")
-    expect run_command(recording("first.pgm", 1)) == CommandResult { stdout: outcome.stdout }
-  })
 }
 
 test "a run whose disk fails warns of a row just when it has dropped it" with scenarios {
@@ -304,31 +229,6 @@ test "a season that's started while a run waits for frames isn't replaced" with 
   })
 }
 
-test "a bad season is refused before the frames, even in the match that's run" with scenarios {
-  with_season("1,Loja,1,1\n1,LOJA,1,1\n", () => {
-    expect run_command(recording("cut.pgm", 1)) == refusal("season.csv: LOJA is in match 1 twice")
-  })
-}
-
-test "a match that takes arrears past the limit gives no report or proposal" with scenarios {
-  rows = "2,Tucano,999998.001,0\n"
-  with_season(rows, () => {
-    expect run_command("{recording("first.pgm", 1)} --out next.csv")
-      == refusal("season.csv: Tucano's arrears pass 1000000 seconds in match 2")
-    expect read_file("season.csv") == season_header + rows and read_file("next.csv") is none
-  })
-}
-
-test "a match that's too long isn't recorded" with scenarios {
-  with_season("", () => {
-    write_file("long.pgm", "P5 1 1 255\n\u{1}".repeat(1001))
-    write_file("rotation.csv", "{shown.lines()[0]}\n1,0,1000000,Tucano\n")
-    expect run_command(recording("long.pgm", 1).replace("--fps 1", "--fps 0.001"))
-      == refusal("the frames last over 1000000 seconds, so check --fps")
-    expect read_file("season.csv") == season_header
-  })
-}
-
 test "a proposal that can't be saved leaves the season as it was" with scenarios {
   with_season(third_rows, () => {
     expect run_command("{recording("first.pgm", 1)} --out nowhere/next.csv").exit_code == 2
@@ -374,149 +274,6 @@ test "several runs at once all record their matches" with scenarios {
 
     expect read_file("season.csv")
       == season_header + [1, 2, 3].map(number => first_rows.replace("1,", "{number},")).join("")
-  })
-}
-
-test "the season's totals take in later matches, and count a corrected one once" with scenarios {
-  with_season("", () => {
-    expect table_of(run_command(recording("first.pgm", 1)).stdout, "Season")
-      == ["Tucano 1 5.000 3.000 2.000 0.000 2.000", "Sabiá 1 6.000 5.000 1.000 0.000 1.000"]
-    expect table_of(run_command(recording("third.pgm", 3)).stdout, "Season")
-      == ["Tucano 2 10.000 9.000 2.000 1.000 1.000", "Sabiá 2 12.000 15.000 1.000 1.000 0.000"]
-    expect table_of(run_command(recording("corrected.pgm", 1)).stdout, "Season")
-      == ["Tucano 2 10.000 8.000 3.000 1.000 2.000", "Sabiá 2 12.000 17.000 0.000 0.000 0.000"]
-  })
-}
-
-const edited_season = """
-  match;sponsor;promised_seconds;earned_seconds
-  10;TUCANO;5;4,25
-  10;loja azul;3;3,5
-  9;Engano;7;0
-  9;tucano;5;0
-  2;Tucano;8;20
-  2;Rádio Sul;2;2
-  2;Loja Azul;3;1
-  2;SABIÁ;6;1,5
-  """
-
-test "former sponsors follow the others, as the statement first has them" with scenarios {
-  tables = """
-    Screen time, in seconds
-    Sponsor  Promised  Earned  Shortfall  Too small  Too short
-    Tucano      5.000   6.000      0.000      0.000      0.000
-    Sabiá       6.000  10.000      0.000      0.000      0.000
-
-    Season, in seconds
-    Sponsor    Matches  Promised  Earned  Shortfall  Made up  Arrears
-    Tucano           3    18.000  30.250      0.750    0.000    0.750
-    Sabiá            2    12.000  11.500      4.500    4.000    0.500
-    Rádio Sul        1     2.000   2.000      0.000    0.000    0.000
-    Loja Azul        2     6.000   4.500      2.000    0.500    1.500
-
-    Next match, in seconds
-    Sponsor     Owed  Slots  Forecast  Uncovered
-    Tucano     5.750      1     6.000      0.000
-    Sabiá      6.500      1    10.000      0.000
-    Loja Azul  1.500      0     0.000      1.500
-    Note: this rotation isn't expected to cover all that's owed.
-
-    Proposed rotation
-    board,from_seconds,to_seconds,sponsor
-    1,0,10,Tucano
-    2,0,10,Sabiá
-
-    """
-  with_season("", () => {
-    write_file("season.csv", edited_season)
-    expect run_command(recording("-", 9), input: third_match).stdout.ends_with(tables)
-  })
-}
-
-test "the next match owes the arrears that are left after every match" with scenarios {
-  with_season("", () => {
-    expect table_of(run_command(recording("first.pgm", 1)).stdout, "Next match")
-      == ["Tucano 7.000 1 3.000 4.000", "Sabiá 7.000 1 5.000 2.000", uncovered_note]
-    expect table_of(run_command(recording("third.pgm", 3)).stdout, "Next match")
-      == ["Tucano 6.000 1 6.000 0.000", "Sabiá 6.000 1 10.000 0.000"]
-    expect table_of(run_command(recording("corrected.pgm", 1)).stdout, "Next match")
-      == ["Tucano 7.000 1 2.000 5.000", "Sabiá 6.000 1 7.000 0.000", uncovered_note]
-  })
-}
-
-test "the plan aims at the arrears, but not at the cost of a promise" with scenarios {
-  (rows, outlook) = each(
-    ("1,Tucano,2,0\n2,Tucano,4,0\n", "Tucano 8.000 8 8.000 0.000"),
-    ("1,Tucano,1000000,0\n", "Tucano 1000002.000 8 8.000 999994.000"),
-  )
-
-  options = "--fps 1 --slot 1 --season season.csv --match 3"
-  with_season(rows, () => {
-    stdout = report_on_still(10, "Tucano,2,0,0\nSabiá,2,0,0", "1,0,2,Tucano\n1,2,10,Sabiá", options)
-    expect table_of(stdout, "Next match")[..2] == [outlook, "Sabiá 2.000 2 2.000 0.000"]
-  })
-}
-
-// A match in which each of three sponsors may have a contract, with its promise and what it earns.
-data Fixture { number: UpToThree, deals: [(UpToThree, UpToThree)?; 3] }
-
-// This shares no code with the program. Arrears are the most that's missing from any run of matches
-// that ends with the last, which is another way to say that no surplus is banked.
-test "a season's figures follow from the last run of each match" (fixtures: [Fixture; 5])
-    with scenarios {
-  with_season("", () => {
-    var latest: [[(UpToThree, UpToThree)?; 3]; 4] = [[none; 3]; 4]
-    for fixture in fixtures {
-      var warnings = ""
-      for sponsor, deal in latest[fixture.number] {
-        if deal is some((promised, earned)) and fixture.deals[sponsor] is none {
-          warnings.add(
-            drop_warning("S{sponsor}", 9 + fixture.number, "{promised}.000", "{earned}.000")
-          )
-        }
-      }
-
-      latest[fixture.number] = fixture.deals
-      var contract_rows = "", rotation_rows = ""
-      for sponsor, deal in fixture.deals {
-        (promised, earned) = deal else continue
-        contract_rows.add("S{sponsor},{promised},0,0\n")
-        if earned > 0 {
-          rotation_rows.add("1,{3 * sponsor},{3 * sponsor + earned},S{sponsor}\n")
-        }
-      }
-
-      options = "--fps 1 --season season.csv --match {9 + fixture.number}"
-      stdout = report_on_still(9, contract_rows, rotation_rows, options, warnings)
-      var totals = List<Text>(), owed = List<Text>()
-      for sponsor in 0..3 {
-        played = latest.filter_map(deals => deals[sponsor])
-        missing = played.map(deal => deal.0 - deal.1)
-        arrears = List.filled_by(played.size + 1, from => missing[from..].sum()).max() else 0
-        shortfall = missing.sum(time => max(time, 0))
-        times = [
-          played.sum(deal => deal.0),
-          played.sum(deal => deal.1),
-          shortfall,
-          shortfall - arrears,
-          arrears,
-        ]
-        if not played.is_empty() {
-          totals.push("S{sponsor} {played.size} {times.map(time => "{time}.000").join(" ")}")
-        }
-
-        if fixture.deals[sponsor] is some(deal) {
-          owed.push("S{sponsor} {deal.0 + arrears}.000")
-        } else if arrears > 0 {
-          owed.push("S{sponsor} {arrears}.000")
-        }
-      }
-
-      expect table_of(stdout, "Season").sorted() == totals
-      outlooks = table_of(stdout, "Next match").filter(row => row != uncovered_note)
-      expect outlooks.map(row => row.words().list()[..2].join(" ")).sorted() == owed
-      expect stdout.contains(uncovered_note) == outlooks.any(row => not row.ends_with(" 0.000"))
-    }
   })
 }
 

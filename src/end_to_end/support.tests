@@ -55,6 +55,30 @@ pub const short_match = Inputs {
 // Footage in which board 1 fills the screen in every frame.
 pub fn still(frame_count: Int) -> Text { "1 ".repeat(frame_count) }
 
+// Two matches of ten seconds, and the rows that they add to a season as matches 1 and 3.
+pub const first_match = "1112 1112 1112 0002 0002 0000 0000 0000 0000 0000"
+pub const first_rows = "1,Tucano,5,3\n1,Sabiá,6,5\n"
+pub const third_match = "1112 1112 1112 0002 1112 1112 1112 0002 0002 0002"
+pub const third_rows = "3,Tucano,5,6\n3,Sabiá,6,10\n"
+
+// The first match is in match.pgm, and corrected.pgm and cut.pgm are other takes of it.
+pub fn with_season(rows: Str, scene: fn()) {
+  inputs = Inputs {
+    footage: first_match,
+    contracts: "Tucano,5,50,1\nSabiá,6,25,4\n",
+    rotation: "1,0,10,Tucano\n2,0,10,Sabiá\n",
+  }
+
+  with_inputs(inputs, () => {
+    whole = frames_of(first_match)
+    write_file("cut.pgm", whole[..whole.size - 2])
+    write_file("corrected.pgm", frames_of("1112 1112 0002 0002 0002 0002 0002 0000 0000 0000"))
+    write_file("third.pgm", frames_of(third_match))
+    write_file("season.csv", season_header + rows)
+    scene()
+  })
+}
+
 pub fn report_command(
   options: Str = "",
   frames: Str = "match.pgm",
