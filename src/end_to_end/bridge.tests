@@ -282,6 +282,44 @@ test "a second board that's too small doesn't keep the first from being bridged"
   })
 }
 
+test "two boards' gaps may overlap" with scenarios {
+  stdout = """
+    6 frames of 4x1 at 1 fps: 6 seconds
+
+    Boards
+    Board  Frames  Pixels  Widest  Tallest    Area  Closeness
+    1           3       5       2        1  41.67%       0.47
+    2           3       5       2        1  41.67%       0.47
+
+    Qualifying appearances
+    Sponsor  Appearances  Frames  Pixels    Area  Closeness  Bridged
+    Tucano             1       6       8  50.00%       0.51        2
+
+    Screen time, in seconds
+    Sponsor  Promised  Earned  Shortfall  Too small  Too short
+    Tucano      5.000   6.000      0.000      0.000      0.000
+
+    Next match, in seconds
+    Sponsor   Owed  Slots  Forecast  Uncovered
+    Tucano   5.000      2     6.000      0.000
+
+    Proposed rotation
+    board,from_seconds,to_seconds,sponsor
+    1,0,6,Tucano
+    2,0,6,Tucano
+
+    """
+  inputs = Inputs {
+    footage: "1100 0002 0022 1100 1000 0022",
+    contracts: "Tucano,5,50,4",
+    rotation: "1,0,6,Tucano\n2,0,6,Tucano",
+  }
+
+  with_inputs(inputs, () => {
+    expect run_command(report_command("--bridge 2")) == CommandResult { stdout }
+  })
+}
+
 test "a board that's lost in every 50th frame earns as much beside a small one" with scenarios {
   rotation = "1,0,300,A\n{each("", "2,0,300,A")}"
   inputs = Inputs {

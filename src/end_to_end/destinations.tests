@@ -5,8 +5,8 @@ import server/scenarios {
 }
 import ../helpers { UpToThree }
 import ./support {
-  first_match, frames_of, recording, report_command, rotation_header, season_header, short_match,
-  statement_header, third_rows, with_inputs, with_season,
+  first_match, frames_of, recording, report_command, rotation_header, season_header, shared_board,
+  short_match, statement_header, third_rows, with_inputs, with_season,
 }
 
 test "the proposal never replaces an input" with scenarios {
@@ -16,6 +16,16 @@ test "the proposal never replaces an input" with scenarios {
     outcome = run_command(report_command("--out {name}"))
     expect outcome.exit_code == 2 and outcome.stderr.contains("--out is one of the inputs")
     expect read_file(name.trim_prefix("./")) == before
+  })
+}
+
+test "the proposal doesn't replace the frames that are piped in" with scenarios {
+  frames = frames_of(shared_board.footage)
+  stderr = "sponsor-board: --out is a file of frames (see --help)\n"
+  with_inputs(shared_board, () => {
+    expect run_command(report_command("--out match.pgm", "-"), input: frames)
+      == CommandResult { exit_code: 2, stderr }
+    expect read_file_bytes("match.pgm") == frames
   })
 }
 

@@ -2,7 +2,7 @@
 import server/scenarios { CommandResult, run_command, write_file }
 import ../helpers { UpToThree }
 import ../main { with_tool }
-import ./support { refusal }
+import ./support { frames_of, refusal }
 
 const columns = "frame,board,pixels,left,top,right,bottom,sum_x,sum_y\n"
 
@@ -21,6 +21,15 @@ test "measure lists each frame's boards" with scenarios {
   rows = "0,1,2,1,0,2,0,3,0\n0,2,1,2,1,2,1,2,1\n1,10,2,0,0,0,1,0,1\n1,35,1,1,0,1,0,1,0\n"
   with_tool(() => {
     expect measure_bytes(two_frames) == CommandResult { stdout: columns + rows }
+  })
+}
+
+test "a frame with no boards has no rows, but still counts" with scenarios {
+  commented = concat(["P5\n# camera 2\n4 3\n9\n", List.filled(11, u8(0)), [u8(9)]])
+  rows = "0,1,2,0,0,2,0,2,0\n0,2,3,0,1,2,2,3,4\n2,9,1,3,2,3,2,3,2\n"
+  with_tool(() => {
+    expect measure_bytes(frames_of("1010/2200/0020 0000/0000/0000") + commented)
+      == CommandResult { stdout: columns + rows }
   })
 }
 
@@ -114,6 +123,14 @@ test "damaged frames are refused, by number" with scenarios {
   with_tool(() => {
     stdout = if message.starts_with("frame 0") { "" } else { columns }
     expect measure_bytes(input) == CommandResult { ..refusal(message), stdout }
+  })
+}
+
+test "the rows before a frame of another size are printed" with scenarios {
+  stdout = columns + "0,1,2,1,0,2,0,3,0\n"
+  with_tool(() => {
+    expect measure_bytes(frames_of("0110 01/10"))
+      == CommandResult { ..refusal("frame 1: its size isn't the first frame's"), stdout }
   })
 }
 

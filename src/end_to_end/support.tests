@@ -52,6 +52,13 @@ pub const short_match = Inputs {
   rotation: "1,0,3,Café\n2,0,3,Café\n1,3,8,Banco\n2,6,8,Banco",
 }
 
+// Two sponsors take turns on one board, and the second's booking runs past the last frame.
+pub const shared_board = Inputs {
+  footage: "1111 1111 1111 1111 1111 1111",
+  contracts: "Tucano,2,50,1\nSabiá,4,50,4\n",
+  rotation: "1,0,2,Tucano\n1,2,9,Sabiá\n",
+}
+
 // Footage in which board 1 fills the screen in every frame.
 pub fn still(frame_count: Int) -> Text { "1 ".repeat(frame_count) }
 
