@@ -92,10 +92,11 @@ pub fn fold<V: Viewer>(path: Path?, take viewer: V) -> V {
   done.viewer
 }
 
-// Whether this is a file that begins as frames do. A pipe or a terminal is left unread.
+// Whether this is a file that begins as frames do. A pipe or a terminal is left unread. A file that
+// may not be read can't be this run's frames, so that's no failure here, unlike in `season.is_in`.
 pub fn are_in(path: Path) -> Bool {
   if io.stat(path)?.kind != :file { return false }
-  file = io.open(path) catch io.Error { reason: :denied, .. } { return false }  // It's no input.
+  file = io.open(path) catch io.Error { reason: :denied, .. } { return false }
   file.read_exact(0, 2) == "P5".bytes
 }
 

@@ -115,7 +115,8 @@ pub fn parse(bytes: [u8]) -> Season {
   Season.of(entries)
 }
 
-// Whether this is a file with a season's header. A pipe or a terminal is left unread.
+// Whether this is a file with a season's header. A pipe or a terminal is left unread. It fails on a
+// file that can't be read, since that may be a season, and "no" would let a proposal replace it.
 pub fn is_in(path: Path) -> Bool {
   if io.stat(path)?.kind != :file { return false }
 

@@ -1,4 +1,5 @@
 // What --out and --season may name.
+import file_details
 import sim
 import server/scenarios {
   CommandResult, read_file, read_file_bytes, run_command, start_command, write_file,
@@ -121,6 +122,25 @@ test "a proposal replaces a file just when its header isn't a season's" (rows: L
     } else {
       expect outcome.exit_code == 0 and read_file("other.csv")?.starts_with("board,from") == true
     }
+  })
+}
+
+fn chmod(path: Path, mode: Int) {
+  scenarios.main_host().run_function(() => file_details.chmod(path, mode))
+}
+
+// The run may write the file, so only the refusal keeps it.
+test "a file that can't be read isn't replaced, since it may be a season" with scenarios {
+  option = each("--out", "--match 1 --season")
+  stderr = "sponsor-board: \"season.csv\": access is denied\n"
+  with_season(third_rows, () => {
+    chmod("season.csv", 0o200)
+
+    // These frames would be refused, so the file is checked before they're read.
+    expect run_command(report_command("{option} season.csv", "cut.pgm"))
+      == CommandResult { exit_code: 2, stderr }
+    chmod("season.csv", 0o600)
+    expect read_file("season.csv") == season_header + third_rows
   })
 }
 
