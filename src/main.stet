@@ -6,7 +6,7 @@ import system
 import ./contracts
 import ./frames
 import ./ledger { Ledger }
-import ./pgm { Picture }
+import ./measuring
 import ./proposal { Proposal }
 import ./report
 import ./rotation
@@ -261,44 +261,12 @@ fn print_statement(file: cli.File) {
   print(read_sheet(file, bytes => season.parse(bytes)).statement())
 }
 
-fn measure(source: cli.FileOrDash) { _ = frames.fold(source.path(), Printer {}) }
-
-data NoTerms {}
-type Printer { printed: ProofOnly<List<Picture>> = proof_only([]) }
-
-Printer is frames.Viewer {
-  Terms = NoTerms
-
-  spec fn terms(self) -> NoTerms { NoTerms {} }
-  spec fn seen(self) -> [Picture] { @printed }
-
-  fn add(edit self, batch: frames.Batch) {
-    print_shapes(batch)
-    @printed = proof_only(@printed + batch.frames.pictures)
-  }
-}
-
-fn print_shapes(batch: frames.Batch) {
-  io.with_stdout(add => {
-    if batch.first == 0 {
-      add("frame,board,pixels,left,top,right,bottom,sum_x,sum_y\n")
-    }
-
-    for at in 0..batch.frames.count() {
-      for shape in batch.frames.shapes_in(at) {
-        add("{batch.first + at},{shape.board},{shape.pixels},")
-        add("{shape.left},{shape.top},{shape.right},{shape.bottom},{shape.sum_x},{shape.sum_y}\n")
-      }
-    }
-  })
-}
-
 fn main() -> u8 {
   command = cli.read<Command>("sponsor-board") catch e { return cli.report(e) }
   {
     match command {
       :report(source, options) => print_report(source, options)
-      :measure(source) => measure(source)
+      :measure(source) => measuring.print_csv(source.path())
       :season(file) => print_statement(file)
     }
   } catch failure {
