@@ -4,6 +4,7 @@ import file_changes
 import io
 import system
 import ./contracts
+import ./destinations
 import ./frames
 import ./ledger { Ledger }
 import ./measuring
@@ -77,22 +78,7 @@ fn print_report(source: cli.FileOrDash, options: Options) {
   ]
   claim if fails { file_changes.Snapshot.replace_if_unchanged never returned _ }
 
-  if options.out is some(out) {
-    refuse_to_overwrite("--out", out, [
-      source.file(),
-      options.contracts,
-      options.rotation,
-      options.season,
-    ])
-    refuse_season(out)
-  }
-
-  if options.season is some(file) {
-    refuse_to_overwrite("--season", file, [source.file(), options.contracts, options.rotation])
-    if source.file() is none and is_standard_input(file) {
-      fail cli.invalid("sponsor-board", "--season is one of the inputs")
-    }
-  }
+  destinations.check(source, options.contracts, options.rotation, options.out, options.season)
 
   // The small files come first, so that a typo is found before a whole match is read.
   signed = read_sheet(options.contracts, bytes => contracts.parse(bytes))
@@ -210,7 +196,7 @@ fn publish(played: Ledger, recorded: Season?, proposed: Proposal, out: cli.File?
 
   (text, csv) = (report.text(played, recorded, proposed), proposed.rotation.csv_text(played.signed))
   if out is some(file) {
-    refuse_season(file)  // One may have been started while the frames were read.
+    destinations.refuse_season(file)
     print(text)
     save(file, csv)
   } else {
@@ -225,28 +211,6 @@ fn print(text: Str) {
 }
 
 fn save(file: cli.File, text: Str) { io.save_or_print(file.path(), add => add(text)) }
-
-fn refuse_to_overwrite(option: Literal, out: cli.File, inputs: [cli.File?]) {
-  for input in inputs {
-    if input is some(file) and io.is_same_file(file.path(), out.path()) {
-      fail cli.invalid("sponsor-board", "{option} is one of the inputs")
-    }
-  }
-
-  // Frames that are piped or redirected have no name to compare.
-  if frames.are_in(out.path()) {
-    fail cli.invalid("sponsor-board", "{option} is a file of frames")
-  }
-}
-
-fn refuse_season(out: cli.File) {
-  if season.is_in(out.path()) { fail cli.invalid("sponsor-board", "--out is a season file") }
-}
-
-fn is_standard_input(file: cli.File) -> Bool {
-  :ok(input) = Stdin.stat_file() else return false
-  io.stat(file.path()) is some(named) and named.is_same_file(input)
-}
 
 fn read_sheet<T: Owned>(file: cli.File, parse: fn([u8]) -> T fails sheets.Invalid) -> T {
   bytes = io.reader(file.path()).read_all()
