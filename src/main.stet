@@ -8,8 +8,8 @@ import ./destinations
 import ./frames
 import ./ledger { Ledger }
 import ./measuring
-import ./proposal { Proposal }
-import ./report
+import ./proposal
+import ./publishing { print, publish }
 import ./rotation
 import ./season { Entry, MatchNumber, Season }
 import ./sheets
@@ -42,8 +42,6 @@ Options is cli.Cli {
   bridge as "--bridge N", slot as "--slot SECONDS", match_number as "--match N"
 }
 
-data Refused { message: Text }
-
 fn print_report(source: cli.FileOrDash, options: Options) {
   // The report is of the match that was watched, under the terms that were read.
   claim before publish(played, _, proposed, out) {
@@ -72,7 +70,7 @@ fn print_report(source: cli.FileOrDash, options: Options) {
   // Only the proposal and the season are saved, and nothing can fail once the season has been.
   claim never uses files except [
     files.read,
-    save,
+    publishing.save,
     wait_for_turn,
     file_changes.Snapshot.replace_if_unchanged,
   ]
@@ -81,9 +79,9 @@ fn print_report(source: cli.FileOrDash, options: Options) {
   destinations.check(source, options.contracts, options.rotation, options.out, options.season)
 
   // The small files come first, so that a typo is found before a whole match is read.
-  signed = read_sheet(options.contracts, bytes => contracts.parse(bytes))
-  shown = read_sheet(options.rotation, bytes => rotation.parse(bytes, signed))
-  if options.season is some(file) { _ = read_sheet(file, bytes => season.parse(bytes)) }
+  signed = sheets.read(options.contracts, bytes => contracts.parse(bytes))
+  shown = sheets.read(options.rotation, bytes => rotation.parse(bytes, signed))
+  if options.season is some(file) { _ = sheets.read(file, bytes => season.parse(bytes)) }
   terms = Terms {
     rate: options.fps,
     slot_length: options.slot * 1000,
@@ -139,7 +137,7 @@ fn record(
     earlier = season.parse(bytes)
     (earlier.dropped(number, played.signed), earlier.with_match(number, played))
   } catch sheets.Invalid(mistake) {
-    fail refused_sheet(file, mistake)
+    fail mistake.in_file(file)
   }
 
   publish(played, recorded, proposal.make(played, recorded, surveyed), out)
@@ -178,51 +176,8 @@ fn wait_for_turn(path: Path) -> io.File {
   }
 }
 
-// The rotation that's printed or saved is the very one that the report forecasts.
-fn publish(played: Ledger, recorded: Season?, proposed: Proposal, out: cli.File?) {
-  proved require proposed.follows(played, recorded)
-  spec sheet = proposed.rotation.csv_text(played.signed)
-  spec summary = report.text(played, recorded, proposed)
-  claim before print(text) {
-    text == if out is none { summary + "\nProposed rotation\n" + sheet } else { summary }
-  }
-
-  claim before save(file, text) {
-    out is some(named) and identical(file, named) and text == sheet
-  }
-
-  claim before save(file, _) { last season.is_in(file.path()) returned false }
-  claim if succeeds { print returned _ and (out is none or save returned _) }
-
-  (text, csv) = (report.text(played, recorded, proposed), proposed.rotation.csv_text(played.signed))
-  if out is some(file) {
-    destinations.refuse_season(file)
-    print(text)
-    save(file, csv)
-  } else {
-    print("{text}\nProposed rotation\n{csv}")
-  }
-}
-
-fn print(text: Str) {
-  claim if succeeds { io.printed() == text.bytes }
-
-  io.with_stdout(add => add(text))
-}
-
-fn save(file: cli.File, text: Str) { io.save_or_print(file.path(), add => add(text)) }
-
-fn read_sheet<T: Owned>(file: cli.File, parse: fn([u8]) -> T fails sheets.Invalid) -> T {
-  bytes = io.reader(file.path()).read_all()
-  parse(bytes) catch e { fail refused_sheet(file, e) }
-}
-
-fn refused_sheet(file: cli.File, mistake: sheets.Invalid) -> Refused {
-  Refused { message: "{file.text()}: {mistake.message}" }
-}
-
 fn print_statement(file: cli.File) {
-  print(read_sheet(file, bytes => season.parse(bytes)).statement())
+  print(sheets.read(file, bytes => season.parse(bytes)).statement())
 }
 
 fn main() -> u8 {
@@ -235,7 +190,7 @@ fn main() -> u8 {
     }
   } catch failure {
     return match failure {
-      Refused(refused) => report_error(1, refused.message)
+      sheets.Refused(refused) => report_error(1, refused.message)
       frames.Damaged(damage) => report_error(1, "frame {damage.frame}: {damage.fault.message}")
       timing.TooLong(_) => report_error(1, "the frames last over 1000000 seconds, so check --fps")
       cli.Error(mistake) => cli.report(mistake)

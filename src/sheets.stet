@@ -1,7 +1,19 @@
 // Reads the CSV files that staff keep in a spreadsheet.
+import cli
 import csv
+import io
 
 pub data Invalid { message: Text }
+pub data Refused { message: Text }  // This one names the file too.
+
+pub fn Invalid.in_file(self, file: cli.File) -> Refused {
+  Refused { message: "{file.text()}: {@message}" }
+}
+
+pub fn read<T: Owned>(file: cli.File, parse: fn([u8]) -> T fails Invalid) -> T {
+  bytes = io.reader(file.path()).read_all()
+  parse(bytes) catch e { fail e.in_file(file) }
+}
 
 // A file that will be saved again can't have other columns, since they'd be lost.
 pub type OtherColumns = ignored | refused
