@@ -1,4 +1,4 @@
-// The command line: reads the files, calls the other modules and prints what they return.
+// The command line: its options, which modules each command calls, and the exit codes.
 import cli
 import file_changes
 import io
@@ -11,7 +11,7 @@ import ./proposal
 import ./publishing { print, publish }
 import ./recording { record }
 import ./rotation
-import ./season { MatchNumber }
+import ./season { MatchNumber, Season }
 import ./sheets
 import ./timing { Bridge, FrameRate }
 import ./watching { Terms }
@@ -41,7 +41,7 @@ Options is cli.Cli {
   bridge as "--bridge N", slot as "--slot SECONDS", match_number as "--match N"
 }
 
-fn print_report(source: cli.FileOrDash, options: Options) {
+fn run_report(source: cli.FileOrDash, options: Options) {
   // The report is of the match that was watched, under the terms that were read.
   claim before publish(played, _, proposed, out) {
     last watching.watch(path, terms) returned watched
@@ -78,16 +78,8 @@ fn print_report(source: cli.FileOrDash, options: Options) {
   destinations.check(source, options.contracts, options.rotation, options.out, options.season)
 
   // The small files come first, so that a typo is found before a whole match is read.
-  signed = sheets.read(options.contracts, bytes => contracts.parse(bytes))
-  shown = sheets.read(options.rotation, bytes => rotation.parse(bytes, signed))
-  if options.season is some(file) { _ = sheets.read(file, bytes => season.parse(bytes)) }
-  terms = Terms {
-    rate: options.fps,
-    slot_length: options.slot * 1000,
-    signed,
-    rotation: shown,
-    bridge: options.bridge,
-  }
+  terms = read_terms(options)
+  if options.season is some(file) { _ = read_season(file) }
 
   (played, surveyed) = watching.watch(source.path(), terms).into_parts()
   if options.season is some(file) and options.match_number is some(number) {
@@ -97,17 +89,27 @@ fn print_report(source: cli.FileOrDash, options: Options) {
   }
 }
 
-fn print_statement(file: cli.File) {
-  print(sheets.read(file, bytes => season.parse(bytes)).statement())
+fn read_terms(options: Options) -> Terms {
+  signed = sheets.read(options.contracts, bytes => contracts.parse(bytes))
+  shown = sheets.read(options.rotation, bytes => rotation.parse(bytes, signed))
+  Terms {
+    rate: options.fps,
+    slot_length: options.slot * 1000,
+    signed,
+    rotation: shown,
+    bridge: options.bridge,
+  }
 }
+
+fn read_season(file: cli.File) -> Season { sheets.read(file, bytes => season.parse(bytes)) }
 
 fn main() -> u8 {
   command = cli.read<Command>("sponsor-board") catch e { return cli.report(e) }
   {
     match command {
-      :report(source, options) => print_report(source, options)
+      :report(source, options) => run_report(source, options)
       :measure(source) => measuring.print_csv(source.path())
-      :season(file) => print_statement(file)
+      :season(file) => print(read_season(file).statement())
     }
   } catch failure {
     return match failure {
