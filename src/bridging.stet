@@ -9,10 +9,9 @@ import ./earning {
   View, carried, has_status, is_blank_between, is_blank_gap, is_board_gap, is_bridged, is_gap,
   is_readable, is_visible,
 }
-import ./exposure { Exposure }
 import ./rotation { Rotation }
 import ./shapes { Board }
-import ./tally { Mark, Tally, appearing_in, is_total_of, readable_in }
+import ./tally { Exposure, Mark, Tally, appearing_in, is_total_of, readable_in }
 import ./timing { Bridge, FrameRate }
 
 // The sponsor's boards that one frame shows, and those of them that are large enough.

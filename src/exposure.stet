@@ -9,23 +9,12 @@ import ./earning {
 }
 import ./footage { Footage }
 import ./rotation { Booking, Rotation }
-import ./timing { Bridge, FrameRate, frames_before }
 import ./shapes { Board }
+import ./tally { Exposure }
+import ./timing { Bridge, FrameRate, frames_before }
 
 // A match as it was filmed, and what its boards were showing.
 pub data Match { footage: Footage, rate: FrameRate, rotation: Rotation, bridge: Bridge = 0 }
-
-pub data Exposure {
-  earned_frames: Size = 0,
-  bridged_frames: Size = 0,    // those of them that were lost
-  too_small_frames: Size = 0,  // on screen, but on no board that was large enough
-  too_short_frames: Size = 0,  // large enough, but not for long enough
-  appearances: Int = 0,
-  area: Area = Area {},  // of the boards that were large enough, in the frames that earned
-}
-
-// The frames that earned, and had the sponsor on screen.
-pub fn Exposure.seen_frames(self) -> Int { @earned_frames - @bridged_frames }
 
 // For each frame, what each board was to the sponsor.
 spec fn views_of(played: Match, sponsor: Sponsor, min_pixels: Int) -> [View] {

@@ -7,9 +7,9 @@ import ./earning {
   View, carried, carried_has_a_board, count_bridged, count_lasting, is_readable, is_visible,
   larger_bridge_earns_no_less, one_board_earns_no_more, pixels_in, view_of, views_of,
 }
-import ./exposure { Exposure }
 import ./rotation { Rotation, Showing }
 import ./shapes { Screen, Shape }
+import ./tally { Exposure }
 import ./timing { Bridge, FrameRate, Milliseconds, duration, frames_before }
 
 // One board through the match.

@@ -5,7 +5,19 @@ import ./areas { Area }
 import ./earning {
   count_bridged, count_lasting, is_last_run, last_run_adds, lasts, whole_run_decides,
 }
-import ./exposure { Exposure }
+
+// A sponsor's totals for a match.
+pub data Exposure {
+  earned_frames: Size = 0,
+  bridged_frames: Size = 0,    // those of them that were lost
+  too_small_frames: Size = 0,  // on screen, but on no board that was large enough
+  too_short_frames: Size = 0,  // large enough, but not for long enough
+  appearances: Int = 0,
+  area: Area = Area {},  // of the boards that were large enough, in the frames that earned
+}
+
+// The frames that earned, and had the sponsor on screen.
+pub fn Exposure.seen_frames(self) -> Int { @earned_frames - @bridged_frames }
 
 // How one frame counts for the sponsor.
 pub type Mark = absent | too_small | lost | large
