@@ -1,9 +1,9 @@
 import sim
 import ./contracts { Percent }
-import ./exposure { Match }
 import ./helpers {
   UpToTwo, any_bridge, any_contracts, any_frames, contract, film, forecast_from, ledger_of, measure,
 }
+import ./plain/exposure { Match }
 import ./rotation { Rotation }
 import ./timing { FrameRate, Seconds, duration }
 

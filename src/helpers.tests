@@ -2,9 +2,9 @@
 import random
 import sim
 import ./contracts { Contract, Percent }
-import ./footage { Footage }
 import ./forecast { Forecast }
 import ./ledger { Ledger }
+import ./plain/footage { Footage }
 import ./rotation { Rotation }
 import ./shapes { Board, Meter, Screen, Shape }
 import ./survey { Survey }

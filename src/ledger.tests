@@ -1,6 +1,6 @@
 import sim
-import ./exposure { Match }
 import ./helpers { any_bridge, any_contracts, any_frames, footage_of, ledger_of }
+import ./plain/exposure { Match }
 import ./rotation { Booking }
 import ./shapes { Board }
 

@@ -4,7 +4,7 @@ import ./contracts { Contract, Percent }
 import ./helpers {
   UpToThree, any_contracts, any_frames, contract, footage_of, forecast_from, measure,
 }
-import ./plain_plan
+import ./plain/plan as plain_plan
 import ./rotation { Rotation }
 import ./timing { FrameRate, Periods, duration }
 

@@ -3,7 +3,7 @@ import sim
 import ./helpers {
   any_bridge, any_contracts, any_frames, contract, footage_of, forecast_from, measure,
 }
-import ./plain_plan
+import ./plain/plan as plain_plan
 import ./rotation { Lineup }
 import ./timing { Seconds, duration }
 

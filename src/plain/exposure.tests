@@ -1,7 +1,7 @@
-import ./contracts { Percent }
-import ./helpers { UpToTwo, contract, film, ledger_of, measure }
-import ./shapes { Board }
-import ./timing { Seconds }
+import ../contracts { Percent }
+import ../helpers { UpToTwo, contract, film, ledger_of, measure }
+import ../shapes { Board }
+import ../timing { Seconds }
 
 // Returns the first sponsor's total, on which the plain version and the ledger have to agree.
 fn both_totals(

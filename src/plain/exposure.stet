@@ -1,17 +1,17 @@
-// Says what a sponsor earns from a match. `total` is the plain version, which the program doesn't
-// run. It uses ledger.stet, which earns the same frames by proof, and is tested against this for
-// the rest.
-import ./areas { Area }
-import ./contracts { Contract, Sponsor }
-import ./earning {
+// A plain version of what a sponsor earns, which only tests run. It works from the whole match at
+// once, and shares no counting with the program's ledger. Both are proved to earn the frames that
+// earning.stet defines, and tests compare the rest of their totals.
+import ../areas { Area }
+import ../contracts { Contract, Sponsor }
+import ../earning {
   Status, View, carried, has_status, is_blank_between, is_blank_gap, is_board_gap, is_visible,
   lasts, status_of, whole_run_decides,
 }
+import ../rotation { Booking, Rotation }
+import ../shapes { Board }
+import ../tally { Exposure }
+import ../timing { Bridge, FrameRate, frames_before }
 import ./footage { Footage }
-import ./rotation { Booking, Rotation }
-import ./shapes { Board }
-import ./tally { Exposure }
-import ./timing { Bridge, FrameRate, frames_before }
 
 // A match as it was filmed, and what its boards were showing.
 pub data Match { footage: Footage, rate: FrameRate, rotation: Rotation, bridge: Bridge = 0 }

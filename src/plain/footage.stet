@@ -1,6 +1,7 @@
-// A whole match, for the plain versions to work from: eight bytes for each board in each frame.
-import ./areas { Sighting }
-import ./shapes { Board, Screen, Shape }
+// A whole match, for the plain versions to work from. Only tests run this, since it keeps eight
+// bytes for each board in each frame.
+import ../areas { Sighting }
+import ../shapes { Board, Screen, Shape }
 
 const off_screen = Sighting { pixels: 0, closeness: 0.0 }
 

@@ -1,14 +1,14 @@
-// The plain forecast and planner, which the fast ones are compared with. They keep a bit for every
-// frame, and work out every need exactly.
+// A plain forecast and planner, which only tests run. They keep a bit for every frame, and work out
+// every need exactly. Keep them apart from the code that they check, however alike they look.
 import bitset { BitSet }
-import ./contracts { Contract, Sponsor }
-import ./earning { View }
+import ../contracts { Contract, Sponsor }
+import ../earning { View }
+import ../needs { Debt }
+import ../rotation { Lineup }
+import ../shapes { Board }
+import ../timing { Bridge, FrameRate, Periods, duration, frames_before }
 import ./exposure
 import ./footage { Footage }
-import ./needs { Debt }
-import ./rotation { Lineup }
-import ./shapes { Board }
-import ./timing { Bridge, FrameRate, Periods, duration, frames_before }
 
 // The frames of this match in which one board would have earned for a sponsor, and their count.
 pub data Earning { frames: BitSet, count: Size }

@@ -1,4 +1,4 @@
-import ./helpers { film }
+import ../helpers { film }
 
 test "each board keeps its size in each frame" {
   filmed = film(["", "303", "1", "13", ""])
