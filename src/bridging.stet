@@ -98,7 +98,8 @@ fn Allotment.has_any(self, boards: BoardSet, frame: Size) -> Bool {
 
 data Pending { glimpse: Glimpse, mark: Mark }
 
-pub type Account {
+// One sponsor's frames on their way to its tally.
+pub type Bridger {
   pub readonly min_pixels: Int,
   pub readonly bridge: Bridge,
   recent: Deque<Pending> = Deque(),  // enough for the longest gap and the frame before it
@@ -113,14 +114,14 @@ pub type Account {
     pending.glimpse.is_of(@views[frame]) and pending.mark == mark_of(@views, @bridge, frame)
   }
 
-pub fn Account.new(min_pixels: Int, min_frames: Size, bridge: Bridge) -> Account {
+pub fn Bridger.new(min_pixels: Int, min_frames: Size, bridge: Bridge) -> Bridger {
   claim result.min_pixels == min_pixels, result.settled.min_frames == min_frames
   claim result.bridge == bridge, result.views.is_empty()
 
-  Account { min_pixels, bridge, settled: Tally.new(min_frames) }
+  Bridger { min_pixels, bridge, settled: Tally.new(min_frames) }
 }
 
-pub fn Account.add_frame(edit self, glimpse: Glimpse, given: Allotment, view: ProofOnly<View>) {
+pub fn Bridger.add_frame(edit self, glimpse: Glimpse, given: Allotment, view: ProofOnly<View>) {
   proved require glimpse.is_of(view), given.agrees(@views)
   claim @views == old @views + [view], @settled.min_frames == old @settled.min_frames
   claim @min_pixels == old @min_pixels, @bridge == old @bridge
@@ -148,7 +149,7 @@ pub fn Account.add_frame(edit self, glimpse: Glimpse, given: Allotment, view: Pr
 
 // Where the longest gap starts that the next frame bridges. Here and below, a gap that can't be
 // bridged is taken to be empty.
-fn Account.gap_start(self, next: Glimpse, given: Allotment, view: ProofOnly<View>) -> Size {
+fn Bridger.gap_start(self, next: Glimpse, given: Allotment, view: ProofOnly<View>) -> Size {
   proved require next.is_of(view), given.agrees(@views)
   claim @is_earliest(result, start => is_gap(@views + [view], start, @views.size))
 
@@ -169,7 +170,7 @@ fn Account.gap_start(self, next: Glimpse, given: Allotment, view: ProofOnly<View
 }
 
 // One board was off screen, whatever the others showed.
-fn Account.board_gap_start(self, board: Board, given: Allotment, view: ProofOnly<View>) -> Size {
+fn Bridger.board_gap_start(self, board: Board, given: Allotment, view: ProofOnly<View>) -> Size {
   proved require has_status(view, board, :large), given.agrees(@views)
   claim @is_earliest(result, start => is_board_gap(@views + [view], board, start, @views.size))
 
@@ -192,7 +193,7 @@ fn Account.board_gap_start(self, board: Board, given: Allotment, view: ProofOnly
 }
 
 // All of the sponsor's boards were off screen.
-fn Account.blank_gap_start(self, next: Glimpse, given: Allotment, view: ProofOnly<View>) -> Size {
+fn Bridger.blank_gap_start(self, next: Glimpse, given: Allotment, view: ProofOnly<View>) -> Size {
   proved require next.is_of(view), is_readable(view), given.agrees(@views)
   claim @is_earliest(result, start => is_blank_gap(@views + [view], start, @views.size))
 
@@ -219,18 +220,18 @@ fn Account.blank_gap_start(self, next: Glimpse, given: Allotment, view: ProofOnl
 }
 
 // The numbers of the first recent frame and of the next to come.
-fn Account.recent_frames(self) -> (Size, Size) {
+fn Bridger.recent_frames(self) -> (Size, Size) {
   (@settled.frame_count, @settled.frame_count + @recent.size)
 }
 
-fn Account.glimpse(self, frame: Size) -> read Glimpse {
+fn Bridger.glimpse(self, frame: Size) -> read Glimpse {
   proved require @settled.frame_count <= frame < @views.size
   claim result.is_of(@views[frame])
 
   @recent[frame - @settled.frame_count].glimpse
 }
 
-pub fn Account.total(self) -> Exposure {
+pub fn Bridger.total(self) -> Exposure {
   claim is_total_of(result, marks_of(@views, @bridge), @settled.min_frames)
 
   var all = copy @settled

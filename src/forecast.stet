@@ -196,14 +196,15 @@ pub fn Forecast.expected(self, sponsor: Sponsor, lineups: [Lineup]) -> Int {
       @best_time(sponsor, done) * @earnings[sponsor].frames_of(given[done])
     })
 
-    total += @usable_time(sponsor, period) * @frames_in(sponsor, lineup)
+    total += @usable_time(sponsor, period) * @lineup_frames(sponsor, lineup)
   }
 
   frames = @usable_frames(sponsor)
   if frames == 0 { 0 } else { total / frames }
 }
 
-fn Forecast.frames_in(self, sponsor: Sponsor, lineup: Lineup) -> Int {
+// The frames of this match in which any of the sponsor's boards in the lineup would have earned.
+fn Forecast.lineup_frames(self, sponsor: Sponsor, lineup: Lineup) -> Int {
   require sponsor < @earnings.size
   claim result == @earnings[sponsor].frames_of(@given(sponsor, lineup))
 

@@ -1,6 +1,6 @@
 // Totals each board's size and each sponsor's appearances, a frame at a time.
 import ./areas { Area, Sighting }
-import ./bridging { Account, Allotment, Glimpse, marks_follow_rules }
+import ./bridging { Allotment, Bridger, Glimpse, marks_follow_rules }
 import ./contracts { Contract, Sponsor }
 import ./counting { is_by_board }
 import ./earning {
@@ -39,19 +39,19 @@ pub type Ledger {
   pub readonly frame_count: Size = 0,
   pub readonly boards: List<BoardTotal>,  // by board number
   showing: List<Showing>,  // likewise
-  accounts: List<Account>,  // by sponsor
+  bridgers: List<Bridger>,  // by sponsor
   glimpses: List<Glimpse>,  // likewise, and empty between frames
   pub readonly frames: ProofOnly<List<List<Shape>>> = proof_only([]),  // all that were added
 } where boards.size == 256 and showing.size == 256
-  claim @frames.size == @frame_count, @accounts.size == @signed.size
+  claim @frames.size == @frame_count, @bridgers.size == @signed.size
   claim @glimpses.size == @signed.size,
     every glimpse in @glimpses { identical(glimpse, Glimpse {}) }
 
-  claim every sponsor, account in @accounts {
-    account.min_pixels == @signed[sponsor].min_pixels(@screen)
-      and account.settled.min_frames == frames_before(@signed[sponsor].min_seconds.units, @rate)
-      and account.bridge == @bridge
-      and account.views == views_of(@frames, @rate, @rotation, sponsor, account.min_pixels)
+  claim every sponsor, bridger in @bridgers {
+    bridger.min_pixels == @signed[sponsor].min_pixels(@screen)
+      and bridger.settled.min_frames == frames_before(@signed[sponsor].min_seconds.units, @rate)
+      and bridger.bridge == @bridge
+      and bridger.views == views_of(@frames, @rate, @rotation, sponsor, bridger.min_pixels)
   }
 
   // What was looked up for a board is never out of date.
@@ -76,9 +76,9 @@ pub fn Ledger.new(
   claim result.signed == signed, result.rotation == rotation, result.frames.is_empty()
   claim every total in result.boards { total.frames == 0 and total.area.pixels == 0 }
 
-  accounts = signed.map(contract => {
+  bridgers = signed.map(contract => {
     min_frames = frames_before(contract.min_seconds.units, rate)
-    Account.new(contract.min_pixels(screen), min_frames, bridge)
+    Bridger.new(contract.min_pixels(screen), min_frames, bridge)
   })
 
   Ledger {
@@ -89,8 +89,8 @@ pub fn Ledger.new(
     bridge,
     boards: List.filled(256, BoardTotal {}),
     showing: List.filled(256, Showing {}),
-    glimpses: List.filled(accounts.size, Glimpse {}),
-    accounts,
+    glimpses: List.filled(bridgers.size, Glimpse {}),
+    bridgers,
   }
 }
 
@@ -108,7 +108,7 @@ pub fn Ledger.add_frame(edit self, found: [Shape]) {
     invariant @glimpses.size == @signed.size
     invariant every sponsor, glimpse in @glimpses {
       glimpse.is_of(
-        view_of(found[..at], frame, @rate, @rotation, sponsor, @accounts[sponsor].min_pixels)
+        view_of(found[..at], frame, @rate, @rotation, sponsor, @bridgers[sponsor].min_pixels)
       )
     }
 
@@ -123,14 +123,14 @@ pub fn Ledger.add_frame(edit self, found: [Shape]) {
 
     prove pixels_in(found[..at], shape.board) == 0
     if showing.sponsor is some(sponsor) {
-      @glimpses[sponsor].add(shape.board, sighting, @accounts[sponsor].min_pixels)
+      @glimpses[sponsor].add(shape.board, sighting, @bridgers[sponsor].min_pixels)
     }
   }
 
-  for sponsor, edit account in @accounts {
+  for sponsor, edit bridger in @bridgers {
     invariant @glimpses.size == @signed.size
-    invariant every each, now in @accounts {
-      before = (old @accounts)[each]
+    invariant every each, now in @bridgers {
+      before = (old @bridgers)[each]
       view = view_of(found, frame, @rate, @rotation, each, before.min_pixels)
       now.min_pixels == before.min_pixels
         and now.bridge == @bridge
@@ -142,10 +142,10 @@ pub fn Ledger.add_frame(edit self, found: [Shape]) {
         }
     }
 
-    account.add_frame(
+    bridger.add_frame(
       @glimpses[sponsor],
       Allotment { rotation: @rotation, rate: @rate, sponsor },
-      proof_only(view_of(found, frame, @rate, @rotation, sponsor, account.min_pixels)),
+      proof_only(view_of(found, frame, @rate, @rotation, sponsor, bridger.min_pixels)),
     )
     @glimpses[sponsor] = Glimpse {}
   }
@@ -218,7 +218,7 @@ pub fn Ledger.total(self, sponsor: Sponsor) -> Exposure {
   claim result.earned_frames + result.too_short_frames + result.too_small_frames <= @frame_count
 
   proof marks_follow_rules(@views(sponsor), @bridge)
-  @accounts[sponsor].total()
+  @bridgers[sponsor].total()
 }
 
 // The milliseconds that the sponsor has earned, rounded down.

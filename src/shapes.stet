@@ -77,13 +77,14 @@ fn Sums.add_rows(edit self, first: Int, count: Int, width: Side) {
 // Takes a frame a piece at a time, so that the pixels can stay in the processor's cache.
 pub type Meter {
   finder: Finder = Finder.new(),
-  tally: Tally,
+  sums: FrameSums,
   pub readonly pixels: ProofOnly<List<u8>> = proof_only([]),  // of this frame, so far
 }
-  claim @pixels.size == @tally.pixels_done, @pixels.size <= @tally.width * max_side
-  claim @tally.has_counted(@pixels)
+  claim @pixels.size == @sums.pixels_done, @pixels.size <= @sums.width * max_side
+  claim @sums.has_counted(@pixels)
 
-type Tally {
+// What has been seen of every label in this frame.
+type FrameSums {
   width: Side,
   pixels_done: u32 = 0,
   is_seen: [u8; 256] = [0; 256],  // 1 or 0, by label
@@ -94,16 +95,16 @@ type Tally {
 pub fn Meter.new(width: Side) -> Meter {
   claim result.width() == width, result.pixels.is_empty()
 
-  Meter { tally: Tally { width } }
+  Meter { sums: FrameSums { width } }
 }
 
-pub spec fn Meter.width(self) -> Side { @tally.width }
+pub spec fn Meter.width(self) -> Side { @sums.width }
 
 pub fn Meter.set_width(edit self, width: Side) {
   proved require @pixels.is_empty()
   claim @width() == width, @pixels.is_empty()
 
-  @tally.width = width
+  @sums.width = width
 }
 
 // Adds the frame's next pixels, which may start and end anywhere in a row. It's a little faster if
@@ -116,24 +117,24 @@ pub simd fn Meter.add(edit self, piece: [u8], offset: Size = 0) {
   claim never panics
 
   if piece.is_empty() { return }
-  edit tally = @tally
+  edit sums = @sums
   @finder.start(piece, offset)
   var from: Size = 0
   while from < piece.size {
-    // The tally has counted just the pixels before the next batch.
-    invariant tally.has_counted((@pixels + piece)[..@pixels.size + from])
+    // The sums are of just the pixels before the next batch.
+    invariant sums.has_counted((@pixels + piece)[..@pixels.size + from])
 
     count = @finder.next_batch(piece, from)
-    tally.add_runs(piece, @finder.bounds[..count], @pixels)
+    sums.add_runs(piece, @finder.bounds[..count], @pixels)
     from = @finder.bounds[count - 1]
   }
 
-  tally.pixels_done += u32(piece.size)
+  sums.pixels_done += u32(piece.size)
   @pixels = proof_only(@pixels + piece)
 }
 
 // `earlier` is the frame's pixels before this piece.
-simd fn Tally.add_runs(edit self, piece: [u8], bounds: [u32], earlier: ProofOnly<List<u8>>) {
+simd fn FrameSums.add_runs(edit self, piece: [u8], bounds: [u32], earlier: ProofOnly<List<u8>>) {
   require 2 <= bounds.size <= max_batch
   spec pixels = earlier + piece
   proved require earlier.size == @pixels_done, pixels.size <= @width * max_side
@@ -182,7 +183,7 @@ inline fn list_labeled(edit labeled: [u16; max_batch], piece: [u8], bounds: [u32
   count
 }
 
-inline fn Tally.add_run(
+inline fn FrameSums.add_run(
   edit self,
   label: u8,
   first: Int,
@@ -236,40 +237,40 @@ pub simd fn Meter.end_frame(edit self, edit found: List<Shape>) {
   claim @pixels.is_empty(), @width() == (old self).width()
   claim never panics
 
-  edit tally = @tally
-  var seen = boards_in(tally.is_seen)
-  spec (start, before) = (found.size, tally)
+  edit sums = @sums
+  var seen = boards_in(sums.is_seen)
+  spec (start, before) = (found.size, sums)
   spec var done = 1
   while seen.pop() is some(board) {
-    invariant 1 <= done <= 256, not seen.holds(0), tally.is_seen[0] == 0
+    invariant 1 <= done <= 256, not seen.holds(0), sums.is_seen[0] == 0
     invariant every label in 1..256 {
       seen.holds(label) == (label >= done and before.is_seen[label] != 0)
         and if seen.holds(label) {
-          tally.by_label[label] == before.by_label[label]
+          sums.by_label[label] == before.by_label[label]
         } else {
-          tally.by_label[label] == Sums {} and tally.is_seen[label] == 0
+          sums.by_label[label] == Sums {} and sums.is_seen[label] == 0
         }
     }
 
     invariant (old found).is_prefix_of(found), is_by_board(found[start..])
     invariant every shape in found[start..] {
-      shape.board < done and count_of(shape) == counted(@pixels, tally.width, shape.board)
+      shape.board < done and count_of(shape) == counted(@pixels, sums.width, shape.board)
     }
 
     invariant every label in 1..done {
       before.is_seen[label] == 0 or any shape in found[start..] { shape.board == label }
     }
 
-    proof count_is_bounded(@pixels, tally.width, max_side, board)
-    Sums { pixels, twice_sum_x, sum_y, left, top, right, bottom } = tally.by_label[board]
+    proof count_is_bounded(@pixels, sums.width, max_side, board)
+    Sums { pixels, twice_sum_x, sum_y, left, top, right, bottom } = sums.by_label[board]
     found.push(Shape { board, pixels, left, top, right, bottom, sum_x: twice_sum_x / 2, sum_y })
     prove found[start..][found.size - start - 1].board == board
-    tally.by_label[board] = Sums {}
-    tally.is_seen[board] = 0
+    sums.by_label[board] = Sums {}
+    sums.is_seen[board] = 0
     spec done = board + 1
   }
 
-  tally.pixels_done = 0
+  sums.pixels_done = 0
   @pixels = proof_only([])
 }
 

@@ -106,7 +106,7 @@ test "a frame leaves nothing behind for the next" (
 test "a run is placed exactly, anywhere in the largest frames" (width: Side, row: u16, x: u16) {
   (y, left) = (row % max_side, x % u16(width))
   var meter = Meter.new(width), found = List<Shape>()
-  meter.tally.pixels_done = u32(width * y + left)
+  meter.sums.pixels_done = u32(width * y + left)
   meter.add([7])
   meter.end_frame(edit found)
   expect found

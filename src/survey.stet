@@ -1,4 +1,4 @@
-// Watches a match, a frame at a time, for when each board would have earned for each sponsor.
+// Surveys a match, a frame at a time, for when each board would have earned for each sponsor.
 //
 // This is cautious. An appearance has to reach its minimum on one board and within one period,
 // since the other boards and the next period may go to other sponsors.
@@ -58,13 +58,13 @@ fn Prospect.group_changes(edit self, until: Int) {
 // A board is large enough for the first `level` prospects, and has been since the frames in
 // `large_since`, apart from gaps that were bridged. `seen_until` is the frame after the last that
 // showed it.
-type Watch { level: Size = 0, large_since: List<Size> = [], seen_until: Size = 0 }
+type Streak { level: Size = 0, large_since: List<Size> = [], seen_until: Size = 0 }
 
 // The board has been off screen for too long for a run to carry on at this frame.
-fn Watch.is_gone(self, frame: Size, bridge: Bridge) -> Bool { frame - @seen_until > bridge }
+fn Streak.is_gone(self, frame: Size, bridge: Bridge) -> Bool { frame - @seen_until > bridge }
 
 // Ends the board's runs for all but the first `level` prospects.
-fn Watch.fall_to(edit self, level: Size, board: Board, edit prospects: [Prospect]) {
+fn Streak.fall_to(edit self, level: Size, board: Board, edit prospects: [Prospect]) {
   for at in level..@level {
     edit prospect = prospects[at]
     if @seen_until - @large_since[at] >= prospect.min_frames {
@@ -80,10 +80,10 @@ pub type Survey {
   pub readonly rate: FrameRate,
   pub readonly bridge: Bridge,
   prospects: List<Prospect>,  // in order of their size minimums
-  watches: List<Watch>,       // by board number
+  streaks: List<Streak>,      // by board number
   pub readonly frame_count: Size = 0,
   period_end: Int = 0,
-} where watches.size == 256
+} where streaks.size == 256
 
 pub fn Survey.new(
   screen: Screen,
@@ -99,7 +99,7 @@ pub fn Survey.new(
   })
 
   prospects.sort_by(prospect => prospect.min_pixels)
-  Survey { slot_length, rate, bridge, prospects, watches: List.filled(256, Watch {}) }
+  Survey { slot_length, rate, bridge, prospects, streaks: List.filled(256, Streak {}) }
 }
 
 pub fn Survey.sponsor_count(self) -> Size { @prospects.size }
@@ -115,26 +115,26 @@ pub fn Survey.add_frame(edit self, found: [Shape]) {
   }
 
   for shape in found {
-    edit watch = @watches[shape.board]
-    if watch.is_gone(frame, @bridge) { watch.fall_to(0, shape.board, edit @prospects) }
-    while watch.level > 0 and shape.pixels < @prospects[watch.level - 1].min_pixels {
-      watch.fall_to(watch.level - 1, shape.board, edit @prospects)
+    edit streak = @streaks[shape.board]
+    if streak.is_gone(frame, @bridge) { streak.fall_to(0, shape.board, edit @prospects) }
+    while streak.level > 0 and shape.pixels < @prospects[streak.level - 1].min_pixels {
+      streak.fall_to(streak.level - 1, shape.board, edit @prospects)
     }
 
-    while watch.level < @prospects.size and shape.pixels >= @prospects[watch.level].min_pixels {
-      watch.large_since.grow_to(@prospects.size, 0)
-      watch.large_since[watch.level] = frame
-      watch.level += 1
+    while streak.level < @prospects.size and shape.pixels >= @prospects[streak.level].min_pixels {
+      streak.large_since.grow_to(@prospects.size, 0)
+      streak.large_since[streak.level] = frame
+      streak.level += 1
     }
 
-    watch.seen_until = frame + 1
+    streak.seen_until = frame + 1
   }
 
   @frame_count += 1
 }
 
 fn Survey.end_period(edit self) {
-  for board in 1..=255 { @watches[board].fall_to(0, board, edit @prospects) }
+  for board in 1..=255 { @streaks[board].fall_to(0, board, edit @prospects) }
   for edit prospect in @prospects { prospect.group_changes(@frame_count) }
 }
 
@@ -142,13 +142,13 @@ fn Survey.end_period(edit self) {
 // just long enough to earn, even if the board is in a gap now and never comes back.
 fn Survey.catch_up(edit self) {
   for board in 1..=255 {
-    edit watch = @watches[board]
-    if watch.is_gone(@frame_count, @bridge) { watch.fall_to(0, board, edit @prospects) }
-    for at in 0..watch.level {
-      cut = watch.seen_until - @prospects[at].min_frames
-      if watch.large_since[at] < cut {
-        @prospects[at].add_run(board, watch.large_since[at], cut)
-        watch.large_since[at] = cut
+    edit streak = @streaks[board]
+    if streak.is_gone(@frame_count, @bridge) { streak.fall_to(0, board, edit @prospects) }
+    for at in 0..streak.level {
+      cut = streak.seen_until - @prospects[at].min_frames
+      if streak.large_since[at] < cut {
+        @prospects[at].add_run(board, streak.large_since[at], cut)
+        streak.large_since[at] = cut
       }
     }
   }
@@ -169,7 +169,7 @@ pub fn Survey.into_forecast(take self, periods: Periods, signed: [Contract]) -> 
   @end_period()
   var boards = List<Board>()
   for board in 1..=255 {
-    if @watches[board].seen_until > 0 { boards.push(board) }
+    if @streaks[board].seen_until > 0 { boards.push(board) }
   }
 
   var earnings = List.filled(@prospects.size, Earnings.new())

@@ -1,4 +1,4 @@
-// How an account's last few frames are enough to find every gap.
+// How a bridger's last few frames are enough to find every gap.
 part of bridging
 
 // A new frame adds only the gaps that end at it. If the longest of those is from `start`, just its
@@ -17,7 +17,7 @@ proof fn frame_changes_marks(views: [View], view: View, bridge: Size, start: Siz
 
 // No gap that's short enough starts before `start`, and one starts there unless it's the next
 // frame.
-spec fn Account.is_earliest(self, start: Int, starts_gap: fn(Int) -> Bool) -> Bool {
+spec fn Bridger.is_earliest(self, start: Int, starts_gap: fn(Int) -> Bool) -> Bool {
   (start == @views.size or (@views.size - @bridge <= start < @views.size and starts_gap(start)))
     and every earlier in @views.size - @bridge..start { not starts_gap(earlier) }
 }

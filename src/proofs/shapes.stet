@@ -28,7 +28,7 @@ spec fn Sums.fits(self, end: Int, width: Side) -> Bool {
     and 0 <= @sum_y <= max_side * @pixels
 }
 
-spec fn Tally.has_counted(self, pixels: [u8]) -> Bool {
+spec fn FrameSums.has_counted(self, pixels: [u8]) -> Bool {
   @is_seen[0] == 0 and every label in 1..256 {
     @by_label[label].count() == counted(pixels, @width, label)
       and @by_label[label].fits(pixels.size, @width)
@@ -96,9 +96,9 @@ proof fn run_is_counted(pixels: [u8], first: Int, end: Int, label: Int, width: S
   if first < end { run_is_counted(pixels, first, end - 1, label, width, board) }
 }
 
-proof fn blank_adds_nothing(tally: Tally, pixels: [u8], first: Int, end: Int) {
-  require is_all(pixels, first, end, 0), tally.has_counted(pixels[..first])
-  claim tally.has_counted(pixels[..end])
+proof fn blank_adds_nothing(sums: FrameSums, pixels: [u8], first: Int, end: Int) {
+  require is_all(pixels, first, end, 0), sums.has_counted(pixels[..first])
+  claim sums.has_counted(pixels[..end])
 }
 
 proof fn joined_run(earlier: [u8], piece: [u8], from: Int, to: Int, label: Int) {
