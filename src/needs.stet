@@ -1,14 +1,14 @@
 // How much more time would help a sponsor.
 import ./timing { Milliseconds }
 
-// What the next match owes a sponsor.
-pub data Debt { promised: Milliseconds, shortfall: Size }
-  where promised + shortfall <= 2_000_000_000
+// What the next match owes a sponsor: its own promise, and time to make up. That's this match's
+// shortfall, or in a season, the arrears.
+pub data Debt { promised: Milliseconds, make_up: Size } where promised + make_up <= 2_000_000_000
 
-pub fn Debt.total(self) -> Int { @promised + @shortfall }
+pub fn Debt.total(self) -> Int { @promised + @make_up }
 
 // The same total, with no part of it more urgent than the rest.
-pub fn Debt.unprotected(self) -> Debt { Debt { promised: 0, shortfall: @total() } }
+pub fn Debt.unprotected(self) -> Debt { Debt { promised: 0, make_up: @total() } }
 
 // How badly a sponsor needs more time, with the most urgent part first. Each part falls more slowly
 // as the sponsor gets more, so slots flow to whoever has the smallest share of what they're owed.
@@ -53,7 +53,7 @@ const tolerance = 1e-12
 pub type Relief { debt: Debt, before: Int, after: Int, pub readonly low: F64, high: F64 }
 
 pub const no_relief = Relief {
-  debt: Debt { promised: 0, shortfall: 0 },
+  debt: Debt { promised: 0, make_up: 0 },
   before: 0,
   after: 0,
   low: 0.0,

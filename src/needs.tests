@@ -3,7 +3,7 @@ import sim
 fn any_time() -> Int { Sim.below(sim.one_of([3, 1000, 1_000_000, 1_000_000_001])) }
 
 fn any_relief() -> Relief {
-  debt = Debt { promised: any_time(), shortfall: any_time() }
+  debt = Debt { promised: any_time(), make_up: any_time() }
   near = sim.one_of([0, debt.promised, debt.total(), any_time()])
   before = max(near - Sim.below(3), 0)
   debt.relief(before, before + any_time())
@@ -22,7 +22,7 @@ test "a relief is within its bounds, and under the ceiling" (_run: u8) {
 
 test "reliefs compare as the exact needs do, even when they nearly tie" (_run: u8) {
   one = any_relief()
-  nudged = Debt { ..one.debt, shortfall: max(one.debt.shortfall - Sim.below(2), 0) }
+  nudged = Debt { ..one.debt, make_up: max(one.debt.make_up - Sim.below(2), 0) }
   shift = Sim.below(2)
   for other in [no_relief, any_relief(), nudged.relief(one.before + shift, one.after + shift)] {
     expect one.exceeds(other) == (one.exact() > other.exact())

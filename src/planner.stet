@@ -78,7 +78,7 @@ fn Search.new(forecast: Forecast, sponsors: Size) -> Search {
   })
 
   standings = List.filled_by(sponsors, sponsor => {
-    Standing.new(Debt { promised: 0, shortfall: 0 }, forecast.usable_frames(sponsor), 0)
+    Standing.new(Debt { promised: 0, make_up: 0 }, forecast.usable_frames(sponsor), 0)
   })
 
   Search { forecast, standings, periods, frames_alone }

@@ -19,8 +19,8 @@ fn forecast_of(frames: [Text], min_pixels: [Int]) -> Forecast {
   )
 }
 
-fn debt(promised: Int, shortfall: Int) -> Debt {
-  Debt { promised: promised * 1000, shortfall: shortfall * 1000 }
+fn debt(promised: Int, make_up: Int) -> Debt {
+  Debt { promised: promised * 1000, make_up: make_up * 1000 }
 }
 
 // The seconds that each sponsor can expect from the plan.
@@ -133,7 +133,7 @@ test "no swap of two slots would raise the forecasts of an uncovered sponsor and
   periods = Periods { match_length, length: 1 + match_length / (1 + Sim.below(5)) }
   signed = any_contracts(2 + Sim.below(3))
   debts = signed.map(_ => {
-    Debt { promised: match_length / (1 + Sim.below(6)), shortfall: Sim.below(match_length) }
+    Debt { promised: match_length / (1 + Sim.below(6)), make_up: Sim.below(match_length) }
   })
 
   forecast = forecast_from(frames, rate, periods, signed)
@@ -159,7 +159,7 @@ test "the plan is the plain version's, slot for slot" (count: u8) {
   periods = Periods { match_length, length: 1 + match_length / (1 + Sim.below(6)) }
   signed = any_contracts(Sim.below(6))
   sizes = [0, 1, match_length / 10, match_length / 3, Sim.below(match_length), 1_000_000_000]
-  debts = signed.map(_ => Debt { promised: sim.one_of(sizes), shortfall: sim.one_of(sizes[..5]) })
+  debts = signed.map(_ => Debt { promised: sim.one_of(sizes), make_up: sim.one_of(sizes[..5]) })
 
   fast = plan(forecast_from(frames, rate, periods, signed), debts)
   plain = plain_plan.plan(plain_plan.Forecast.new(footage_of(frames), rate, periods, signed), debts)

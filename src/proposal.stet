@@ -81,7 +81,7 @@ pub fn make(played: Ledger, recorded: Season?, take surveyed: Survey) -> Proposa
   periods = Periods { match_length, length: surveyed.slot_length }
   debts = List.filled_by(played.signed.size, sponsor => Debt {
     promised: played.signed[sponsor].promised_seconds.units,
-    shortfall: match recorded {
+    make_up: match recorded {
       some(kept) => kept.account(played.signed[sponsor].sponsor).arrears
       none => played.shortfall(sponsor)
     },
@@ -96,7 +96,7 @@ fn Proposal.of(forecast: Forecast, debts: [Debt], lineups: [Lineup]) -> Proposal
   require lineups.size == forecast.periods.count(), debts.size == forecast.earnings.size
   claim result.forecast == forecast, result.outlooks.size == debts.size
   claim every sponsor, debt in debts {
-    result.outlooks[sponsor].owed == debt.promised + debt.shortfall
+    result.outlooks[sponsor].owed == debt.promised + debt.make_up
   }
 
   rotation = Rotation.of_lineups(forecast.periods, lineups)
