@@ -7,11 +7,11 @@ import ./board_sets { BoardSet }
 import ./contracts { Sponsor }
 import ./earning {
   View, carried, has_status, is_blank_between, is_blank_gap, is_board_gap, is_bridged, is_gap,
-  is_readable, is_visible,
+  is_large, is_visible,
 }
 import ./rotation { Rotation }
 import ./shapes { Board }
-import ./tally { Exposure, Mark, Tally, appearing_in, is_total_of, readable_in }
+import ./tally { Exposure, Mark, Tally, appearing_in, is_total_of, large_in }
 import ./timing { Bridge, FrameRate }
 
 // The sponsor's boards that one frame shows, and those of them that are large enough.
@@ -48,7 +48,7 @@ spec fn mark_of(views: [View], bridge: Int, frame: Int) -> Mark {
 
   require 0 <= frame < views.size
 
-  if is_readable(views[frame]) { return :large }
+  if is_large(views[frame]) { return :large }
   if is_bridged(views, bridge, frame) { return :lost }
   if is_visible(views[frame]) { :too_small } else { :absent }
 }
@@ -194,7 +194,7 @@ fn Bridger.board_gap_start(self, board: Board, given: Allotment, view: ProofOnly
 
 // All of the sponsor's boards were off screen.
 fn Bridger.blank_gap_start(self, next: Glimpse, given: Allotment, view: ProofOnly<View>) -> Size {
-  proved require next.is_of(view), is_readable(view), given.agrees(@views)
+  proved require next.is_of(view), is_large(view), given.agrees(@views)
   claim @is_earliest(result, start => is_blank_gap(@views + [view], start, @views.size))
 
   (first, end) = @recent_frames()

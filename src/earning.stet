@@ -48,12 +48,12 @@ pub spec fn views_of(
 }
 
 // Some board shows the sponsor large enough. It makes no difference how many do.
-pub spec fn is_readable(view: [Status]) -> Bool {
+pub spec fn is_large(view: [Status]) -> Bool {
   any board in 1..256 { has_status(view, board, :large) }
 }
 
 pub spec fn is_visible(view: [Status]) -> Bool {
-  is_readable(view) or any board in 1..256 { has_status(view, board, :too_small) }
+  is_large(view) or any board in 1..256 { has_status(view, board, :too_small) }
 }
 
 // For each frame, whether it's part of an appearance.
@@ -62,9 +62,8 @@ pub spec fn carried(views: [View], bridge: Int) -> [Bool] {
 
   claim result.size == views.size
 
-  range_list(0, views.size).map(frame => {
-    is_readable(views[frame]) or is_bridged(views, bridge, frame)
-  })
+  range_list(0, views.size)
+    .map(frame => { is_large(views[frame]) or is_bridged(views, bridge, frame) })
 }
 
 pub spec fn is_bridged(views: [View], bridge: Int, frame: Int) -> Bool {
@@ -90,8 +89,8 @@ pub spec fn is_board_gap(views: [View], board: Int, start: Int, end: Int) -> Boo
 // while, it has one of the boards that showed it so.
 pub spec fn is_blank_gap(views: [View], start: Int, end: Int) -> Bool {
   0 < start <= end < views.size
-    and is_readable(views[start - 1])
-    and is_readable(views[end])
+    and is_large(views[start - 1])
+    and is_large(views[end])
     and every at in start..end { is_blank_between(views[start - 1], views[at], views[end]) }
 }
 
@@ -121,11 +120,11 @@ pub spec fn count_lasting(shown: [Bool], min_frames: Int) -> Int {
   range_list(0, shown.size).count(frame => lasts(shown, min_frames, frame))
 }
 
-// How many of those aren't readable, and so were bridged.
-pub spec fn count_bridged(shown: [Bool], readable: [Bool], min_frames: Int) -> Int {
-  require shown.size <= readable.size
+// How many of those have no board that's large enough, and so were bridged.
+pub spec fn count_bridged(shown: [Bool], large: [Bool], min_frames: Int) -> Int {
+  require shown.size <= large.size
 
-  range_list(0, shown.size).count(frame => lasts(shown, min_frames, frame) and not readable[frame])
+  range_list(0, shown.size).count(frame => lasts(shown, min_frames, frame) and not large[frame])
 }
 
 // Any run through a frame lies inside the longest one, so only that one's length matters.
@@ -174,9 +173,9 @@ pub proof fn last_run_adds(shown: [Bool], min_frames: Int, start: Int, end: Int)
   }
 }
 
-// With a bridge of 0, an appearance is an unbroken run of readable frames.
+// With a bridge of 0, an appearance is an unbroken run of frames that have a large board.
 pub proof fn no_bridge_adds_nothing(views: [View]) {
-  claim carried(views, 0) == views.map(view => is_readable(view))
+  claim carried(views, 0) == views.map(view => is_large(view))
 }
 
 // Whatever the bridge, a frame in which the sponsor is on screen but too small doesn't earn, unless
@@ -187,7 +186,7 @@ pub proof fn too_small_earns_only_in_a_gap(
   min_frames: Int,
   frame: Size,
 ) {
-  require frame < views.size, is_visible(views[frame]), not is_readable(views[frame])
+  require frame < views.size, is_visible(views[frame]), not is_large(views[frame])
   claim if lasts(carried(views, bridge), min_frames, frame) {
     any start in 0..frame + 1 {
       any end in frame + 1..start + bridge + 1 {
@@ -199,10 +198,10 @@ pub proof fn too_small_earns_only_in_a_gap(
 
 // No frame earns before the sponsor was first large enough, or after it last was, or more than a
 // bridge away from any in which it was.
-pub proof fn earning_is_near_readable(views: [View], bridge: Size, min_frames: Int, frame: Size) {
+pub proof fn earning_is_near_large(views: [View], bridge: Size, min_frames: Int, frame: Size) {
   require frame < views.size, lasts(carried(views, bridge), min_frames, frame)
-  claim any at in 0..frame + 1 { is_readable(views[at]) and frame - at <= bridge }
-  claim any at in frame..views.size { is_readable(views[at]) and at - frame <= bridge }
+  claim any at in 0..frame + 1 { is_large(views[at]) and frame - at <= bridge }
+  claim any at in frame..views.size { is_large(views[at]) and at - frame <= bridge }
 }
 
 // In each frame of an appearance, the sponsor has a board that's large enough or else off screen.
@@ -213,12 +212,12 @@ pub proof fn carried_has_a_board(views: [View], bridge: Int, frame: Size) {
   }
 }
 
-pub proof fn larger_bridge_earns_no_less(views: [View], small: Int, large: Int, min_frames: Int) {
-  require small <= large
-  claim count_lasting(carried(views, small), min_frames)
-    <= count_lasting(carried(views, large), min_frames)
+pub proof fn larger_bridge_earns_no_less(views: [View], narrow: Int, wide: Int, min_frames: Int) {
+  require narrow <= wide
+  claim count_lasting(carried(views, narrow), min_frames)
+    <= count_lasting(carried(views, wide), min_frames)
 
-  (fewer, more) = (carried(views, small), carried(views, large))
+  (fewer, more) = (carried(views, narrow), carried(views, wide))
   prove every frame in 0..views.size {
     lasts(more, min_frames, frame) or not lasts(fewer, min_frames, frame)
   }

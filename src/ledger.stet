@@ -4,7 +4,7 @@ import ./bridging { Allotment, Bridger, Glimpse, marks_follow_rules }
 import ./contracts { Contract, Sponsor }
 import ./counting { is_by_board }
 import ./earning {
-  View, carried, carried_has_a_board, count_bridged, count_lasting, is_readable, is_visible,
+  View, carried, carried_has_a_board, count_bridged, count_lasting, is_large, is_visible,
   larger_bridge_earns_no_less, one_board_earns_no_more, pixels_in, view_of, views_of,
 }
 import ./rotation { Rotation, Showing }
@@ -162,10 +162,10 @@ pub spec fn Ledger.views(self, sponsor: Sponsor) -> [View] {
 }
 
 // For each frame, whether the sponsor is on a board that's large enough for its contract.
-pub spec fn Ledger.readable(self, sponsor: Sponsor) -> [Bool] {
+pub spec fn Ledger.large(self, sponsor: Sponsor) -> [Bool] {
   require sponsor < @signed.size
 
-  @views(sponsor).map(view => is_readable(view))
+  @views(sponsor).map(view => is_large(view))
 }
 
 // For each frame, whether the sponsor is on any board.
@@ -195,7 +195,7 @@ pub spec fn Ledger.bridged_frames(self, sponsor: Sponsor) -> Int {
 
   count_bridged(
     @appearing(sponsor),
-    @readable(sponsor),
+    @large(sponsor),
     frames_before(@signed[sponsor].min_seconds.units, @rate),
   )
 }
@@ -210,7 +210,7 @@ pub fn Ledger.total(self, sponsor: Sponsor) -> Exposure {
 
   // The sponsor's other frames on screen were too short if a board was large enough, or else too
   // small, unless they were lost.
-  claim result.seen_frames() + result.too_short_frames == @readable(sponsor).count_of(true)
+  claim result.seen_frames() + result.too_short_frames == @large(sponsor).count_of(true)
   claim result.too_small_frames == range_list(0, @frame_count)
     .count(frame => { @visible(sponsor)[frame] and not @appearing(sponsor)[frame] })
 

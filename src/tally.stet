@@ -23,13 +23,13 @@ pub fn Exposure.seen_frames(self) -> Int { @earned_frames - @bridged_frames }
 pub type Mark = absent | too_small | lost | large
 
 pub spec fn appearing_in(marks: [Mark]) -> [Bool] { marks.map(mark => mark is :lost | :large) }
-pub spec fn readable_in(marks: [Mark]) -> [Bool] { marks.map(mark => mark is :large) }
+pub spec fn large_in(marks: [Mark]) -> [Bool] { marks.map(mark => mark is :large) }
 
 pub spec fn is_total_of(total: Exposure, marks: [Mark], min_frames: Int) -> Bool {
   total.earned_frames == count_lasting(appearing_in(marks), min_frames)
-    and total.bridged_frames == count_bridged(appearing_in(marks), readable_in(marks), min_frames)
+    and total.bridged_frames == count_bridged(appearing_in(marks), large_in(marks), min_frames)
     and total.earned_frames - total.bridged_frames + total.too_short_frames
-      == readable_in(marks).count_of(true)
+      == large_in(marks).count_of(true)
     and total.too_small_frames == marks.count(mark => mark is :too_small)
     and total.earned_frames + total.too_short_frames + total.too_small_frames <= marks.size
 }
@@ -51,7 +51,7 @@ pub type Tally {
       + @earlier.too_short_frames
       + @latest.frames
       - @latest.lost
-    == readable_in(@marks).count_of(true)
+    == large_in(@marks).count_of(true)
   claim @earlier.earned_frames
       + @earlier.too_short_frames
       + @earlier.too_small_frames
@@ -91,7 +91,7 @@ pub fn Tally.total(self) -> Exposure {
 
   spec (start, end) = (@frame_count - @latest.frames, @frame_count)
   proof last_run_adds(appearing_in(@marks), @min_frames, start, end)
-  proof last_run_bridges(appearing_in(@marks), readable_in(@marks), @min_frames, start, end)
+  proof last_run_bridges(appearing_in(@marks), large_in(@marks), @min_frames, start, end)
   var total = @earlier
   if @latest.frames >= max(@min_frames, 1) {
     total.earned_frames += @latest.frames

@@ -25,7 +25,7 @@ spec fn Bridger.is_earliest(self, start: Int, starts_gap: fn(Int) -> Bool) -> Bo
 pub proof fn marks_follow_rules(views: [View], bridge: Int) {
   spec marks = marks_of(views, bridge)
   claim appearing_in(marks) == carried(views, bridge)
-  claim readable_in(marks) == views.map(view => is_readable(view))
+  claim large_in(marks) == views.map(view => is_large(view))
   claim marks.count(mark => mark is :too_small) == range_list(0, views.size).count(frame => {
     is_visible(views[frame]) and not carried(views, bridge)[frame]
   })

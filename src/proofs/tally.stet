@@ -2,40 +2,39 @@
 part of tally
 
 spec fn has_runs(earlier: Exposure, latest: Appearance, min_frames: Int, marks: [Mark]) -> Bool {
-  (appearing, readable, start) =
-    (appearing_in(marks), readable_in(marks), marks.size - latest.frames)
+  (appearing, large, start) = (appearing_in(marks), large_in(marks), marks.size - latest.frames)
   is_last_run(appearing, start, marks.size)
     and earlier.earned_frames == count_lasting(appearing[..start], min_frames)
-    and earlier.bridged_frames == count_bridged(appearing[..start], readable[..start], min_frames)
-    and latest.frames - latest.lost == readable.count_of(true) - readable[..start].count_of(true)
+    and earlier.bridged_frames == count_bridged(appearing[..start], large[..start], min_frames)
+    and latest.frames - latest.lost == large.count_of(true) - large[..start].count_of(true)
 }
 
 proof fn mark_adds(marks: [Mark], mark: Mark, min_frames: Int, start: Int) {
   require is_last_run(appearing_in(marks), start, marks.size)
 
-  spec (appearing, readable) = (appearing_in(marks + [mark]), readable_in(marks + [mark]))
+  spec (appearing, large) = (appearing_in(marks + [mark]), large_in(marks + [mark]))
   claim appearing[..start] == appearing_in(marks)[..start]
-  claim readable[..start] == readable_in(marks)[..start]
+  claim large[..start] == large_in(marks)[..start]
   claim if mark is :absent | :too_small {
     count_lasting(appearing, min_frames) == count_lasting(appearing_in(marks), min_frames)
-      and count_bridged(appearing, readable, min_frames)
-        == count_bridged(appearing_in(marks), readable_in(marks), min_frames)
+      and count_bridged(appearing, large, min_frames)
+        == count_bridged(appearing_in(marks), large_in(marks), min_frames)
   }
 
   if mark is :absent | :too_small {
     last_run_adds(appearing, min_frames, start, marks.size)
     last_run_adds(appearing_in(marks), min_frames, start, marks.size)
-    last_run_bridges(appearing, readable, min_frames, start, marks.size)
+    last_run_bridges(appearing, large, min_frames, start, marks.size)
   }
 }
 
 // The last run's lost frames can be counted apart too.
-proof fn last_run_bridges(shown: [Bool], readable: [Bool], min_frames: Int, start: Int, end: Int) {
-  require is_last_run(shown, start, end), shown.size <= readable.size
-  claim count_bridged(shown, readable, min_frames)
-    == count_bridged(shown[..start], readable[..start], min_frames)
+proof fn last_run_bridges(shown: [Bool], large: [Bool], min_frames: Int, start: Int, end: Int) {
+  require is_last_run(shown, start, end), shown.size <= large.size
+  claim count_bridged(shown, large, min_frames)
+    == count_bridged(shown[..start], large[..start], min_frames)
       + if end - start >= min_frames {
-        end - start - (readable[..end].count_of(true) - readable[..start].count_of(true))
+        end - start - (large[..end].count_of(true) - large[..start].count_of(true))
       } else {
         0
       }
@@ -52,12 +51,12 @@ proof fn last_run_bridges(shown: [Bool], readable: [Bool], min_frames: Int, star
 
   prove every frame in end..shown.size { not lasts(shown, min_frames, frame) }
   prove every n in start..shown.size + 1 {
-    range_list(0, n).count(frame => lasts(shown, min_frames, frame) and not readable[frame])
-      == count_bridged(shown[..start], readable[..start], min_frames)
+    range_list(0, n).count(frame => lasts(shown, min_frames, frame) and not large[frame])
+      == count_bridged(shown[..start], large[..start], min_frames)
         + if end - start >= min_frames {
           min(n, end)
             - start
-            - (readable[..min(n, end)].count_of(true) - readable[..start].count_of(true))
+            - (large[..min(n, end)].count_of(true) - large[..start].count_of(true))
         } else {
           0
         }
