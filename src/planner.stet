@@ -55,14 +55,17 @@ type Search {
 pub fn plan(forecast: Forecast, debts: [Debt]) -> List<Lineup> {
   // Protecting the promises blocks trades that pass through a worse state, so it's left until the
   // search has done what it can with the totals alone.
-  var search = Search.new(forecast, debts.size)
-  search.settle(debts.map(debt => debt.unprotected()))
-  search.settle(debts)
-  while search.make_swaps() { search.settle(debts) }
+  var search = Search.new(forecast, debts.map(debt => debt.unprotected()))
+  search.settle()
+  search.set_debts(debts)
+  search.settle()
+  while search.make_swaps() { search.settle() }
   search.periods.map(period => period.lineup)
 }
 
-fn Search.new(forecast: Forecast, sponsors: Size) -> Search {
+// Every slot starts free.
+fn Search.new(forecast: Forecast, debts: [Debt]) -> Search {
+  sponsors = debts.size
   frames_alone = forecast.boards.flat_map(board => {
     List.filled_by(sponsors, sponsor => u32(forecast.frames_alone(sponsor, board)))
   })
@@ -78,17 +81,19 @@ fn Search.new(forecast: Forecast, sponsors: Size) -> Search {
   })
 
   standings = List.filled_by(sponsors, sponsor => {
-    Standing.new(Debt { promised: 0, make_up: 0 }, forecast.usable_frames(sponsor), 0)
+    Standing.new(debts[sponsor], forecast.usable_frames(sponsor), 0)
   })
 
   Search { forecast, standings, periods, frames_alone }
 }
 
-fn Search.settle(edit self, debts: [Debt]) {
+fn Search.set_debts(edit self, debts: [Debt]) {
   for sponsor, edit standing in @standings {
     standing = Standing.new(debts[sponsor], standing.usable_frames, standing.scaled_time)
   }
+}
 
+fn Search.settle(edit self) {
   var period = 0, unchanged = 0
   while unchanged < @periods.size {
     unchanged += 1

@@ -86,8 +86,8 @@ test "the search's running totals are the forecast's, and no free slot could cov
   frames = sizes.map(((a, b, c)) => "1".repeat(a) + "2".repeat(b) + "3".repeat(c))
   forecast = forecast_of(frames, terms.map(term => term.0))
   debts = terms.map(term => debt(term.1, term.2))
-  var search = Search.new(forecast, debts.size)
-  search.settle(debts.map(owed => owed.unprotected()))
+  var search = Search.new(forecast, debts.map(owed => owed.unprotected()))
+  search.settle()
   settled = search.periods.map(period => period.lineup)
 
   lineups = plan(forecast, debts)
