@@ -11,6 +11,10 @@ import ./contracts { Sponsor }
 import ./forecast { Forecast }
 import ./needs { Ceiling, Debt, Relief, no_relief }
 import ./rotation { Lineup }
+import ./shapes { Board }
+
+// One board for one period. `place` is the board's position in the forecast's list of them.
+data Slot { period: Size, place: Size }
 
 // What the plan so far gives a sponsor.
 data Standing {
@@ -98,21 +102,24 @@ fn Search.settle(edit self) {
   while unchanged < @periods.size {
     unchanged += 1
     for place in 0..@forecast.boards.size {
-      if @improve(period, place) { unchanged = 0 }
+      if @improve(Slot { period, place }) { unchanged = 0 }
     }
 
     period = (period + 1) % @periods.size
   }
 }
 
+fn Search.board(self, slot: Slot) -> Board { @forecast.boards[slot.place] }
+
+fn Search.holder(self, slot: Slot) -> Sponsor? { @periods[slot.period].lineup[@board(slot)] }
+
 // Gives a slot to whoever it helps most, or to nobody, and returns whether it changed hands. Its
 // holder goes first and so wins a tie, or it could change hands forever.
-inline fn Search.improve(edit self, period: Size, place: Size) -> Bool {
-  board = @forecast.boards[place]
-  holder = @periods[period].lineup[board]
+inline fn Search.improve(edit self, slot: Slot) -> Bool {
+  holder = @holder(slot)
   var winner: Sponsor? = none, most = no_relief
   if holder is some(sponsor) {
-    gain = @scaled_gain(period, place, sponsor)
+    gain = @scaled_gain(slot, sponsor)
     standing = @standings[sponsor]
     without = (standing.scaled_time - gain) / standing.usable_frames
     relief = standing.debt.relief(without, standing.expected)
@@ -120,16 +127,16 @@ inline fn Search.improve(edit self, period: Size, place: Size) -> Bool {
   }
 
   count = @standings.size
-  most_time = F64(@periods[period].most_time)
+  most_time = F64(@periods[slot.period].most_time)
   first = if holder is some(sponsor) { sponsor + 1 } else { 0 }
   for turn in first..(holder else 0) + count {
     sponsor = if turn < count { turn } else { turn - count }
-    frames = @periods[period].gains[place * count + sponsor]
+    frames = @periods[slot.period].gains[slot.place * count + sponsor]
     if frames == 0 { continue }
     most_added = most_time * F64(frames) / F64(@standings[sponsor].usable_frames)
     if @standings[sponsor].ceiling.at(most_added) <= most.low { continue }
 
-    gain = @scaled_gain(period, place, sponsor)
+    gain = @scaled_gain(slot, sponsor)
     standing = @standings[sponsor]
     with_slot = (standing.scaled_time + gain) / standing.usable_frames
     relief = standing.debt.relief(standing.expected, with_slot)
@@ -137,23 +144,23 @@ inline fn Search.improve(edit self, period: Size, place: Size) -> Bool {
   }
 
   if winner == holder { return false }
-  @hand_over(period, place, winner)
+  @hand_over(slot, winner)
   true
 }
 
-fn Search.hand_over(edit self, period: Size, place: Size, winner: Sponsor?) {
-  board = @forecast.boards[place]
-  if @periods[period].lineup[board] is some(sponsor) { @toggle(period, place, sponsor) }
-  if winner is some(sponsor) { @toggle(period, place, sponsor) }
-  @periods[period].lineup[board] = winner
+fn Search.hand_over(edit self, slot: Slot, winner: Sponsor?) {
+  if @holder(slot) is some(sponsor) { @toggle(slot, sponsor) }
+  if winner is some(sponsor) { @toggle(slot, sponsor) }
+  board = @board(slot)
+  @periods[slot.period].lineup[board] = winner
 }
 
 // The scaled time that a slot adds to the sponsor's others.
-inline fn Search.scaled_gain(edit self, period: Size, place: Size, sponsor: Sponsor) -> Int {
-  board = @forecast.boards[place]
-  edit current = @periods[period]
+inline fn Search.scaled_gain(edit self, slot: Slot, sponsor: Sponsor) -> Int {
+  board = @board(slot)
+  edit current = @periods[slot.period]
   edit holding = current.holdings[sponsor]
-  edit frames = current.gains[place * @standings.size + sponsor]
+  edit frames = current.gains[slot.place * @standings.size + sponsor]
   if not holding.exact.has(board) {
     frames = u32(@forecast.added_frames(sponsor, board, holding.boards))
     holding.exact.toggle(board)
@@ -163,10 +170,10 @@ inline fn Search.scaled_gain(edit self, period: Size, place: Size, sponsor: Spon
 }
 
 // Gives the slot to the sponsor, or takes it back.
-fn Search.toggle(edit self, period: Size, place: Size, sponsor: Sponsor) {
-  board = @forecast.boards[place]
-  gain = @scaled_gain(period, place, sponsor)
-  edit current = @periods[period]
+fn Search.toggle(edit self, slot: Slot, sponsor: Sponsor) {
+  board = @board(slot)
+  gain = @scaled_gain(slot, sponsor)
+  edit current = @periods[slot.period]
   edit holding = current.holdings[sponsor]
   is_lost = holding.boards.has(board)
   holding.boards.toggle(board)

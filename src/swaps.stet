@@ -1,8 +1,6 @@
 // Swaps one sponsor's slot for another's, where either is uncovered and both would expect more.
 part of planner
 
-data Slot { period: Size, place: Size }
-
 // The least scaled time for which a slot's holder would be better off without it, and what it would
 // add for the other sponsor.
 data Offer { slot: Slot, price: Int, worth: Int }
@@ -76,8 +74,8 @@ fn Search.offers(edit self, slots: [Slot], holder: Sponsor, other: Sponsor) -> L
   rise = @standings[holder].least_rise()
   slots.map(slot => Offer {
     slot,
-    price: @scaled_gain(slot.period, slot.place, holder) + rise,
-    worth: @scaled_gain(slot.period, slot.place, other),
+    price: @scaled_gain(slot, holder) + rise,
+    worth: @scaled_gain(slot, other),
   })
 }
 
@@ -106,8 +104,8 @@ fn Search.swap_within(edit self, period: Size) -> Bool {
 
 // The first two tests only save time.
 fn Search.would_both_gain(edit self, first: Sponsor, a: Slot, second: Sponsor, b: Slot) -> Bool {
-  @gain_alone(first, b) > @scaled_gain(a.period, a.place, first)
-    and @gain_alone(second, a) > @scaled_gain(b.period, b.place, second)
+  @gain_alone(first, b) > @scaled_gain(a, first)
+    and @gain_alone(second, a) > @scaled_gain(b, second)
     and @swap_gain(first, a, b) > 0
     and @swap_gain(second, b, a) > 0
 }
@@ -118,8 +116,8 @@ fn Search.try_swap(edit self, first: Sponsor, a: Slot, second: Sponsor, b: Slot)
     and @swap_gain(first, a, b) >= @standings[first].least_rise()
     and @swap_gain(second, b, a) >= @standings[second].least_rise()
   if is_due {
-    @hand_over(a.period, a.place, second)
-    @hand_over(b.period, b.place, first)
+    @hand_over(a, second)
+    @hand_over(b, first)
   }
 
   is_due
@@ -127,20 +125,16 @@ fn Search.try_swap(edit self, first: Sponsor, a: Slot, second: Sponsor, b: Slot)
 
 // The scaled time that the sponsor would gain by giving up one slot for another.
 fn Search.swap_gain(edit self, sponsor: Sponsor, lost: Slot, won: Slot) -> Int {
-  loss = @scaled_gain(lost.period, lost.place, sponsor)
+  loss = @scaled_gain(lost, sponsor)
   holding = @periods[won.period].holdings[sponsor]
   var kept = copy holding.boards
-  if lost.period == won.period { kept.toggle(@forecast.boards[lost.place]) }
-  holding.time * @forecast.added_frames(sponsor, @forecast.boards[won.place], kept) - loss
+  if lost.period == won.period { kept.toggle(@board(lost)) }
+  holding.time * @forecast.added_frames(sponsor, @board(won), kept) - loss
 }
 
 fn Search.gain_alone(self, sponsor: Sponsor, slot: Slot) -> Int {
   @periods[slot.period].holdings[sponsor].time
     * @frames_alone[slot.place * @standings.size + sponsor]
-}
-
-fn Search.holder(self, slot: Slot) -> Sponsor? {
-  @periods[slot.period].lineup[@forecast.boards[slot.place]]
 }
 
 fn Search.slots_of(self, sponsor: Sponsor) -> List<Slot> {
