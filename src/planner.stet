@@ -43,16 +43,14 @@ type Period {
   most_time: Int,  // that any sponsor can use
   lineup: Lineup,
   holdings: List<Holding>,  // by sponsor
-  // At least the frames that a board adds to a sponsor's others, by the board's place in the
-  // forecast and then by sponsor.
-  gains: List<u32>,
+  gains: List<u32>,  // at least the frames that a board adds to a sponsor's others, by `gain_index`
 }
 
 type Search {
   forecast: read Forecast,
   standings: List<Standing>,  // by sponsor
   periods: List<Period>,
-  frames_alone: List<u32>,  // laid out like a period's gains
+  frames_alone: List<u32>,  // that a board would earn by itself, also by `gain_index`
 }
 
 // Returns a lineup for each period. `debts` has one item for each sponsor.
@@ -70,6 +68,8 @@ pub fn plan(forecast: Forecast, debts: [Debt]) -> List<Lineup> {
 // Every slot starts free.
 fn Search.new(forecast: Forecast, debts: [Debt]) -> Search {
   sponsors = debts.size
+
+  // These come out in the order that `gain_index` gives.
   frames_alone = forecast.boards.flat_map(board => {
     List.filled_by(sponsors, sponsor => u32(forecast.frames_alone(sponsor, board)))
   })
@@ -109,9 +109,14 @@ fn Search.settle(edit self) {
   }
 }
 
-fn Search.board(self, slot: Slot) -> Board { @forecast.boards[slot.place] }
+inline fn Search.board(self, slot: Slot) -> Board { @forecast.boards[slot.place] }
 
-fn Search.holder(self, slot: Slot) -> Sponsor? { @periods[slot.period].lineup[@board(slot)] }
+inline fn Search.holder(self, slot: Slot) -> Sponsor? { @periods[slot.period].lineup[@board(slot)] }
+
+// A board's sponsors are side by side, since `improve` goes through them in turn.
+inline fn Search.gain_index(self, place: Size, sponsor: Sponsor) -> Int {
+  place * @standings.size + sponsor
+}
 
 // Gives a slot to whoever it helps most, or to nobody, and returns whether it changed hands. Its
 // holder goes first and so wins a tie, or it could change hands forever.
@@ -131,7 +136,7 @@ inline fn Search.improve(edit self, slot: Slot) -> Bool {
   first = if holder is some(sponsor) { sponsor + 1 } else { 0 }
   for turn in first..(holder else 0) + count {
     sponsor = if turn < count { turn } else { turn - count }
-    frames = @periods[slot.period].gains[slot.place * count + sponsor]
+    frames = @periods[slot.period].gains[@gain_index(slot.place, sponsor)]
     if frames == 0 { continue }
     most_added = most_time * F64(frames) / F64(@standings[sponsor].usable_frames)
     if @standings[sponsor].ceiling.at(most_added) <= most.low { continue }
@@ -158,9 +163,10 @@ fn Search.hand_over(edit self, slot: Slot, winner: Sponsor?) {
 // The scaled time that a slot adds to the sponsor's others.
 inline fn Search.scaled_gain(edit self, slot: Slot, sponsor: Sponsor) -> Int {
   board = @board(slot)
+  at = @gain_index(slot.place, sponsor)
   edit current = @periods[slot.period]
   edit holding = current.holdings[sponsor]
-  edit frames = current.gains[slot.place * @standings.size + sponsor]
+  edit frames = current.gains[at]
   if not holding.exact.has(board) {
     frames = u32(@forecast.added_frames(sponsor, board, holding.boards))
     holding.exact.toggle(board)
@@ -173,8 +179,7 @@ inline fn Search.scaled_gain(edit self, slot: Slot, sponsor: Sponsor) -> Int {
 fn Search.toggle(edit self, slot: Slot, sponsor: Sponsor) {
   board = @board(slot)
   gain = @scaled_gain(slot, sponsor)
-  edit current = @periods[slot.period]
-  edit holding = current.holdings[sponsor]
+  edit holding = @periods[slot.period].holdings[sponsor]
   is_lost = holding.boards.has(board)
   holding.boards.toggle(board)
   holding.exact = BoardSet {}
@@ -182,8 +187,9 @@ fn Search.toggle(edit self, slot: Slot, sponsor: Sponsor) {
 
   // Winning a board can only lower the other boards' gains, but losing one can raise them.
   if is_lost {
-    for at in sponsor..current.gains.size by @standings.size {
-      current.gains[at] = @frames_alone[at]
+    for place in 0..@forecast.boards.size {
+      at = @gain_index(place, sponsor)
+      @periods[slot.period].gains[at] = @frames_alone[at]
     }
   }
 

@@ -133,8 +133,7 @@ fn Search.swap_gain(edit self, sponsor: Sponsor, lost: Slot, won: Slot) -> Int {
 }
 
 fn Search.gain_alone(self, sponsor: Sponsor, slot: Slot) -> Int {
-  @periods[slot.period].holdings[sponsor].time
-    * @frames_alone[slot.place * @standings.size + sponsor]
+  @periods[slot.period].holdings[sponsor].time * @frames_alone[@gain_index(slot.place, sponsor)]
 }
 
 fn Search.slots_of(self, sponsor: Sponsor) -> List<Slot> {
