@@ -80,26 +80,37 @@ fn Search.offers(edit self, slots: [Slot], holder: Sponsor, other: Sponsor) -> L
 }
 
 // Offers miss some swaps within a period, where a board adds more once another is given up.
+//
+// Whether such a swap adds to both sponsors depends only on their two holdings, so none is missed
+// by skipping a pair that are both tried. A holding is only marked so after a whole pass in which
+// it didn't change, and never along with another that it has such a swap with.
 fn Search.swap_within(edit self, period: Size) -> Bool {
-  var is_tried = @periods[period].holdings.map(holding => holding.is_tried), has_swapped = false
-  for edit holding in @periods[period].holdings { holding.is_tried = true }
-
+  var has_swapped = false, to_retry = Set<Sponsor>()
   for place in 0..@forecast.boards.size {
     for later in place + 1..@forecast.boards.size {
       (a, b) = (Slot { period, place }, Slot { period, place: later })
       (some(first), some(second)) = (@holder(a), @holder(b)) else continue
-      if first == second or (is_tried[first] and is_tried[second]) { continue }
+      if first == second or @periods[period].are_tried(first, second) { continue }
       if not @would_both_gain(first, a, second, b) { continue }
 
       // Even if it isn't made now, it may be due once the sponsors' standings have changed.
-      @periods[period].holdings[first].is_tried = false
+      to_retry.add(first)
       if @try_swap(first, a, second, b) {
-        (has_swapped, is_tried[first], is_tried[second]) = (true, false, false)
+        to_retry.add(second)
+        has_swapped = true
       }
     }
   }
 
+  for sponsor, edit holding in @periods[period].holdings {
+    holding.is_tried = not to_retry.has(sponsor)
+  }
+
   has_swapped
+}
+
+fn Period.are_tried(self, first: Sponsor, second: Sponsor) -> Bool {
+  @holdings[first].is_tried and @holdings[second].is_tried
 }
 
 // The first two tests only save time.
