@@ -1,4 +1,6 @@
 // The rules for what a sponsor earns, as claims state them. Nothing here runs.
+part proofs/earning
+
 import ./rotation { Rotation }
 import ./shapes { Shape }
 import ./timing { FrameRate }
@@ -127,52 +129,6 @@ pub spec fn count_bridged(shown: [Bool], large: [Bool], min_frames: Int) -> Int 
   range_list(0, shown.size).count(frame => lasts(shown, min_frames, frame) and not large[frame])
 }
 
-// Any run through a frame lies inside the longest one, so only that one's length matters.
-pub proof fn whole_run_decides(shown: [Bool], min_frames: Int, start: Int, end: Int, frame: Int) {
-  require 0 <= start <= frame < end <= shown.size, every at in start..end { shown[at] }
-  require start == 0 or not shown[start - 1], end == shown.size or not shown[end]
-  claim lasts(shown, min_frames, frame) == (end - start >= min_frames)
-
-  prove is_long_run(shown, min_frames, start, end) == (end - start >= min_frames)
-}
-
-// The frames from `start` up to `end` are the last whole run, which may be empty.
-pub spec fn is_last_run(shown: [Bool], start: Int, end: Int) -> Bool {
-  0 <= start <= end <= shown.size
-    and (start == 0 or not shown[start - 1])
-    and every at in start..shown.size { shown[at] == (at < end) }
-}
-
-// So the last run can be counted apart from those before it.
-pub proof fn last_run_adds(shown: [Bool], min_frames: Int, start: Int, end: Int) {
-  require is_last_run(shown, start, end)
-  claim count_lasting(shown, min_frames)
-    == count_lasting(shown[..start], min_frames)
-      + if end - start >= min_frames { end - start } else { 0 }
-  claim shown.count_of(true) == shown[..start].count_of(true) + end - start
-
-  prove every frame in 0..start {
-    lasts(shown, min_frames, frame) == lasts(shown[..start], min_frames, frame)
-  }
-
-  prove every frame in start..end {
-    lasts(shown, min_frames, frame) == (end - start >= min_frames)
-  } by {
-    whole_run_decides(shown, min_frames, start, end, frame)
-  }
-
-  prove every frame in end..shown.size { not lasts(shown, min_frames, frame) }
-  prove every n in start..shown.size + 1 {
-    range_list(0, n).count(frame => lasts(shown, min_frames, frame))
-      == count_lasting(shown[..start], min_frames)
-        + if end - start >= min_frames { min(n, end) - start } else { 0 }
-  }
-
-  prove every n in start..shown.size + 1 {
-    shown[..n].count_of(true) == shown[..start].count_of(true) + min(n, end) - start
-  }
-}
-
 // With a bridge of 0, an appearance is an unbroken run of frames that have a large board.
 pub proof fn no_bridge_adds_nothing(views: [View]) {
   claim carried(views, 0) == views.map(view => is_large(view))
@@ -202,54 +158,4 @@ pub proof fn earning_is_near_large(views: [View], bridge: Size, min_frames: Int,
   require frame < views.size, lasts(carried(views, bridge), min_frames, frame)
   claim any at in 0..frame + 1 { is_large(views[at]) and frame - at <= bridge }
   claim any at in frame..views.size { is_large(views[at]) and at - frame <= bridge }
-}
-
-// In each frame of an appearance, the sponsor has a board that's large enough or else off screen.
-pub proof fn carried_has_a_board(views: [View], bridge: Int, frame: Size) {
-  require frame < views.size, carried(views, bridge)[frame]
-  claim any board in 1..256 {
-    has_status(views[frame], board, :large) or has_status(views[frame], board, :off_screen)
-  }
-}
-
-pub proof fn larger_bridge_earns_no_less(views: [View], narrow: Int, wide: Int, min_frames: Int) {
-  require narrow <= wide
-  claim count_lasting(carried(views, narrow), min_frames)
-    <= count_lasting(carried(views, wide), min_frames)
-
-  (fewer, more) = (carried(views, narrow), carried(views, wide))
-  prove every frame in 0..views.size {
-    lasts(more, min_frames, frame) or not lasts(fewer, min_frames, frame)
-  }
-}
-
-pub proof fn one_board_earns_no_more(
-  alone: [View],
-  all: [View],
-  kept: Int,
-  bridge: Int,
-  min_frames: Int,
-) {
-  require alone.size == all.size
-  require every frame, view in alone {
-    view.size == 256 and all[frame].size == 256 and every board in 1..256 {
-      view[board] == if board == kept { all[frame][board] } else { :not_given }
-    }
-  }
-
-  claim count_lasting(carried(alone, bridge), min_frames)
-    <= count_lasting(carried(all, bridge), min_frames)
-
-  // With one board, every gap is that board's own, which no other board can spoil.
-  prove every start in 0..all.size {
-    every end in start + 1..all.size {
-      if is_gap(alone, start, end) { is_board_gap(all, kept, start, end) }
-    }
-  }
-
-  (fewer, more) = (carried(alone, bridge), carried(all, bridge))
-  prove every frame in 0..all.size { more[frame] or not fewer[frame] }
-  prove every frame in 0..all.size {
-    lasts(more, min_frames, frame) or not lasts(fewer, min_frames, frame)
-  }
 }
