@@ -2,9 +2,7 @@
 part proofs/tally
 
 import ./areas { Area }
-import ./earning {
-  count_bridged, count_lasting, is_last_run, last_run_adds, lasts, whole_run_decides,
-}
+import ./earning { count_bridged, count_lasting, is_last_run, last_run_adds, last_run_bridges }
 
 // A sponsor's totals for a match.
 pub data Exposure {

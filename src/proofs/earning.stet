@@ -17,6 +17,22 @@ pub spec fn is_last_run(shown: [Bool], start: Int, end: Int) -> Bool {
     and every at in start..shown.size { shown[at] == (at < end) }
 }
 
+// The last run makes no difference to the frames before it, and lasts or not as a whole.
+proof fn last_run_decides(shown: [Bool], min_frames: Int, start: Int, end: Int) {
+  require is_last_run(shown, start, end)
+  claim every frame in 0..start {
+    lasts(shown, min_frames, frame) == lasts(shown[..start], min_frames, frame)
+  }
+
+  claim every frame in start..end {
+    lasts(shown, min_frames, frame) == (end - start >= min_frames)
+  } by {
+    whole_run_decides(shown, min_frames, start, end, frame)
+  }
+
+  claim every frame in end..shown.size { not lasts(shown, min_frames, frame) }
+}
+
 // So the last run can be counted apart from those before it.
 pub proof fn last_run_adds(shown: [Bool], min_frames: Int, start: Int, end: Int) {
   require is_last_run(shown, start, end)
@@ -25,17 +41,7 @@ pub proof fn last_run_adds(shown: [Bool], min_frames: Int, start: Int, end: Int)
       + if end - start >= min_frames { end - start } else { 0 }
   claim shown.count_of(true) == shown[..start].count_of(true) + end - start
 
-  prove every frame in 0..start {
-    lasts(shown, min_frames, frame) == lasts(shown[..start], min_frames, frame)
-  }
-
-  prove every frame in start..end {
-    lasts(shown, min_frames, frame) == (end - start >= min_frames)
-  } by {
-    whole_run_decides(shown, min_frames, start, end, frame)
-  }
-
-  prove every frame in end..shown.size { not lasts(shown, min_frames, frame) }
+  last_run_decides(shown, min_frames, start, end)
   prove every n in start..shown.size + 1 {
     range_list(0, n).count(frame => lasts(shown, min_frames, frame))
       == count_lasting(shown[..start], min_frames)
@@ -44,6 +50,31 @@ pub proof fn last_run_adds(shown: [Bool], min_frames: Int, start: Int, end: Int)
 
   prove every n in start..shown.size + 1 {
     shown[..n].count_of(true) == shown[..start].count_of(true) + min(n, end) - start
+  }
+}
+
+// The last run's lost frames can be counted apart too.
+pub proof fn last_run_bridges(shown: [Bool], large: [Bool], min_frames: Int, start: Int, end: Int) {
+  require is_last_run(shown, start, end), shown.size <= large.size
+  claim count_bridged(shown, large, min_frames)
+    == count_bridged(shown[..start], large[..start], min_frames)
+      + if end - start >= min_frames {
+        end - start - (large[..end].count_of(true) - large[..start].count_of(true))
+      } else {
+        0
+      }
+
+  last_run_decides(shown, min_frames, start, end)
+  prove every n in start..shown.size + 1 {
+    range_list(0, n).count(frame => lasts(shown, min_frames, frame) and not large[frame])
+      == count_bridged(shown[..start], large[..start], min_frames)
+        + if end - start >= min_frames {
+          min(n, end)
+            - start
+            - (large[..min(n, end)].count_of(true) - large[..start].count_of(true))
+        } else {
+          0
+        }
   }
 }
 

@@ -27,38 +27,3 @@ proof fn mark_adds(marks: [Mark], mark: Mark, min_frames: Int, start: Int) {
     last_run_bridges(appearing, large, min_frames, start, marks.size)
   }
 }
-
-// The last run's lost frames can be counted apart too.
-proof fn last_run_bridges(shown: [Bool], large: [Bool], min_frames: Int, start: Int, end: Int) {
-  require is_last_run(shown, start, end), shown.size <= large.size
-  claim count_bridged(shown, large, min_frames)
-    == count_bridged(shown[..start], large[..start], min_frames)
-      + if end - start >= min_frames {
-        end - start - (large[..end].count_of(true) - large[..start].count_of(true))
-      } else {
-        0
-      }
-
-  prove every frame in 0..start {
-    lasts(shown, min_frames, frame) == lasts(shown[..start], min_frames, frame)
-  }
-
-  prove every frame in start..end {
-    lasts(shown, min_frames, frame) == (end - start >= min_frames)
-  } by {
-    whole_run_decides(shown, min_frames, start, end, frame)
-  }
-
-  prove every frame in end..shown.size { not lasts(shown, min_frames, frame) }
-  prove every n in start..shown.size + 1 {
-    range_list(0, n).count(frame => lasts(shown, min_frames, frame) and not large[frame])
-      == count_bridged(shown[..start], large[..start], min_frames)
-        + if end - start >= min_frames {
-          min(n, end)
-            - start
-            - (large[..min(n, end)].count_of(true) - large[..start].count_of(true))
-        } else {
-          0
-        }
-  }
-}
