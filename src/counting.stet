@@ -54,6 +54,10 @@ pub spec fn is_by_board(found: [Shape]) -> Bool {
   }
 }
 
+pub spec fn pixels_in(found: [Shape], board: Int) -> Int {
+  found.sum(shape => if shape.board == board { shape.pixels } else { 0 })
+}
+
 // No shape is off the screen, is larger than it, or has its centroid outside its bounds.
 pub proof fn shapes_lie_on_screen(found: [Shape], pixels: [u8], screen: Screen) {
   require are_shapes_of(found, pixels, screen.width), pixels.size == screen.width * screen.height
@@ -90,5 +94,5 @@ pub proof fn shapes_add_up(found: [Shape], pixels: [u8], width: Side, board: Int
 
   spec own = pixels.count(label => label == board)
   claim (any shape in found { shape.board == board }) == (own > 0)
-  claim found.sum(shape => if shape.board == board { shape.pixels } else { 0 }) == own
+  claim pixels_in(found, board) == own
 }

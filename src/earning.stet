@@ -1,6 +1,7 @@
 // The rules for what a sponsor earns, as claims state them. Nothing here runs.
 part proofs/earning
 
+import ./counting { pixels_in }
 import ./rotation { Rotation }
 import ./shapes { Shape }
 import ./timing { FrameRate }
@@ -19,10 +20,6 @@ pub spec fn has_status(view: [Status], board: Int, status: Status) -> Bool {
 pub spec fn status_of(is_given: Bool, pixels: Int, min_pixels: Int) -> Status {
   if not is_given { return :not_given }
   if pixels == 0 { :off_screen } else if pixels < min_pixels { :too_small } else { :large }
-}
-
-pub spec fn pixels_in(found: [Shape], board: Int) -> Int {
-  found.sum(shape => if shape.board == board { shape.pixels } else { 0 })
 }
 
 pub spec fn view_of(

@@ -2,10 +2,10 @@
 import ./areas { Area, Sighting }
 import ./bridging { Allotment, Bridger, Glimpse, marks_follow_rules }
 import ./contracts { Contract, Sponsor }
-import ./counting { is_by_board }
+import ./counting { is_by_board, pixels_in }
 import ./earning {
   View, carried, carried_has_a_board, count_bridged, count_lasting, is_large, is_visible,
-  larger_bridge_earns_no_less, one_board_earns_no_more, pixels_in, view_of, views_of,
+  larger_bridge_earns_no_less, one_board_earns_no_more, view_of, views_of,
 }
 import ./rotation { Rotation, Showing }
 import ./shapes { Screen, Shape }
@@ -18,9 +18,7 @@ pub data BoardTotal { frames: Size = 0, area: Area = Area {}, widest: Int = 0, t
 // The total is the one before, with the board's shape if the frame has one.
 pub spec fn BoardTotal.follows(self, before: BoardTotal, board: Int, found: [Shape]) -> Bool {
   @frames == before.frames + Int(any shape in found { shape.board == board })
-    and @area.pixels
-      == before.area.pixels
-        + found.sum(shape => if shape.board == board { shape.pixels } else { 0 })
+    and @area.pixels == before.area.pixels + pixels_in(found, board)
 }
 
 fn BoardTotal.add(edit self, shape: Shape, sighting: Sighting) {

@@ -1,7 +1,7 @@
 // Passes each frame of a match to the ledger and the survey.
 import ./contracts { Contract, Sponsor }
-import ./counting { are_shapes_of, counted, shapes_add_up }
-import ./earning { pixels_in, status_of }
+import ./counting { are_shapes_of, counted, pixels_in, shapes_add_up }
+import ./earning { status_of }
 import ./frames { Batch, Viewer }
 import ./ledger { Ledger }
 import ./pgm { Picture, bytes_of }
@@ -87,8 +87,7 @@ fn Watched.add_frame(edit self, found: [Shape], picture: ProofOnly<Picture>) {
   // The ledger adds up shapes, and each board's shape has just its pixels.
   prove every board in 1..256 {
     (any shape in found { shape.board == board }) == (picture.pixels_of(board) > 0)
-      and found.sum(shape => if shape.board == board { shape.pixels } else { 0 })
-        == picture.pixels_of(board)
+      and pixels_in(found, board) == picture.pixels_of(board)
   } by {
     shapes_add_up(found, picture.pixels, picture.screen.width, board)
   }
