@@ -61,8 +61,7 @@ pub spec fn carried(views: [View], bridge: Int) -> [Bool] {
 
   claim result.size == views.size
 
-  range_list(0, views.size)
-    .map(frame => { is_large(views[frame]) or is_bridged(views, bridge, frame) })
+  range_list(0, views.size).map(frame => is_large(views[frame]) or is_bridged(views, bridge, frame))
 }
 
 pub spec fn is_bridged(views: [View], bridge: Int, frame: Int) -> Bool {

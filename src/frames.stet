@@ -80,6 +80,7 @@ pub fn fold<V: Viewer>(path: Path?, take viewer: V) -> V {
     some(file) => fold_stream(file.reader(), start)
   }
 
+  // Each way of reading took in the whole of its input.
   prove every contents: List<u8> {
     if io.holds(name, contents) { done.bytes() == contents }
   }

@@ -129,9 +129,6 @@ pub fn Rotation.of_lineups(periods: Periods, lineups: [Lineup]) -> Rotation {
   for board in 1..256 {
     invariant is_in_order(bookings) and every booking in bookings { booking.board < board }
     invariant every booking in bookings { is_listed(booking, periods, lineups) }
-    invariant every period, lineup in lineups {
-      every done in 1..board { is_booked(bookings, periods, period, lineup, done) }
-    }
 
     for period, lineup in lineups {
       if board >= lineup.size { continue }
@@ -151,23 +148,6 @@ pub fn Rotation.of_lineups(periods: Periods, lineups: [Lineup]) -> Rotation {
 spec fn is_listed(booking: Booking, periods: Periods, lineups: [Lineup]) -> Bool {
   any period, lineup in lineups {
     booking.fills(periods, period) and lists(lineup, booking.board, booking.sponsor)
-  }
-}
-
-// If the lineup has a sponsor for this board, so do the bookings.
-spec fn is_booked(
-  bookings: [Booking],
-  periods: Periods,
-  period: Int,
-  lineup: Lineup,
-  board: Int,
-) -> Bool {
-  if 0 <= board < lineup.size and lineup[board] is some(sponsor) {
-    any booking in bookings {
-      booking.board == board and booking.sponsor == sponsor and booking.fills(periods, period)
-    }
-  } else {
-    true
   }
 }
 

@@ -148,14 +148,14 @@ simd fn FrameSums.add_runs(edit self, piece: [u8], bounds: [u32], earlier: Proof
   (width, done) = (@width, @pixels_done)
   reciprocal = u64.max_value() / u64(width)
   for at in 0..count {
-    // The pixels are counted up to the end of the last run that was listed.
     invariant next_run(@labeled, at) < bounds.size, bounds[next_run(@labeled, at)] <= piece.size
+
+    // The pixels are counted up to the end of the last run that was listed.
     invariant @has_counted(pixels[..earlier.size + bounds[next_run(@labeled, at)]])
 
     run = Int(@labeled[at])
     (start, end) = (bounds[run], bounds[run + 1])
     proof {
-      joined_run(earlier, piece, bounds[next_run(@labeled, at)], start, 0)
       blank_adds_nothing(self, pixels, done + bounds[next_run(@labeled, at)], done + start)
       run_has_one_label(piece, bounds, run)
     }

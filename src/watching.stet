@@ -55,8 +55,6 @@ pub proof fn views_in_pixels(watched: Watched, sponsor: Sponsor, frame: Size) {
   picture = watched.pictures[frame]
   prove every board in 1..256 {
     pixels_in(played.frames[frame], board) == picture.pixels_of(board)
-  } by {
-    shapes_add_up(played.frames[frame], picture.pixels, picture.screen.width, board)
   }
 }
 
@@ -89,6 +87,7 @@ fn Watched.add_frame(edit self, found: [Shape], picture: ProofOnly<Picture>) {
     (any shape in found { shape.board == board }) == (picture.pixels_of(board) > 0)
       and pixels_in(found, board) == picture.pixels_of(board)
   } by {
+    // No pixel is in two shapes.
     shapes_add_up(found, picture.pixels, picture.screen.width, board)
   }
 
@@ -113,12 +112,9 @@ Watcher is Viewer {
   }
 
   fn add(edit self, batch: Batch) {
-    spec earlier = @seen()
-    prove (earlier + batch.frames.pictures)[0].screen == batch.screen
     if @watched is none { @watched = Watched.new(batch.screen, @given) }
     edit known = @watched else panic("it was just made")
     for at in 0..batch.frames.count() {
-      invariant known.pictures == earlier + batch.frames.pictures[..at]
       invariant known.terms() == @given, known.played.screen == batch.screen
 
       known.add_frame(batch.frames.shapes_in(at), proof_only(batch.frames.pictures[at]))

@@ -64,10 +64,6 @@ pub proof fn splits_one_way(some_way: [Picture], another: [Picture]) {
   decreases some_way.size
   claim some_way == another
 
-  prove every pictures in [some_way, another] {
-    pictures.is_empty() or pictures == [pictures[0]] + pictures[1..]
-  }
-
   if some_way.size > 0 and another.size > 0 {
     starts_one_way(some_way[0], bytes_of(some_way[1..]), another[0], bytes_of(another[1..]))
     splits_one_way(some_way[1..], another[1..])
