@@ -21,9 +21,6 @@
 
 ### Earning
 - Frame n is filmed at n / fps seconds, and belongs to the rotation's row with from <= that time < to. A board with no row earns for nobody.
-- If the rotation runs past the last frame, the report says so, and counts only what was filmed.
-- An appearance is a sponsor's, and not a board's, so a pan from one of its boards to the next is one appearance.
-- Closeness to the center is only reported, and doesn't change what's earned.
 - All of a board's pixels in a frame count as one shape, even if a player splits it.
 - Exactly the minimum size or duration qualifies. Small boards don't add up to the size minimum.
 - `--bridge N` carries an appearance over two kinds of gap of at most N frames. None of a longer gap counts.
@@ -37,17 +34,13 @@
 - When there isn't enough for all, the plan puts the next match's own promises before make-up time.
 - Spare slots are shared out as a margin. A slot that would add nothing for anyone is left out of the proposal.
 - No sponsor is left uncovered where swapping one of its slots for one of another sponsor's, at the same time or any other, would raise both Forecasts.
-- A sponsor whose duration minimum takes more frames than a slot has gets none, and the report says to raise `--slot`.
 - In the forecast, a slot lasts as long as its own frames do. It's worth nothing to a sponsor whose duration minimum takes more frames than it has, as can happen at the end of the match. For that sponsor, a board's share of the camera is its share of the slots that are long enough.
 - The forecast bridges the same gaps as the report, but on one board and within one slot.
 
 ### Files
 - A CSV file's separator is the one that splits its header into the right columns: a comma, a semicolon, a tab or a bar.
-- Only a file with semicolons takes decimal commas, and refuses `1.500` as having a thousands mark. With commas, tabs or bars, that's one and a half.
-- Sponsors' names match whatever their case, but accents count. A sponsor in the rotation must have a contract.
 - The proposal and the season are saved as UTF-8 with commas, decimal points and no byte-order mark, whatever was read.
 - Neither `--out` nor `--season` may be another file that the command names, or any file that begins as frames do, with `P5`. `--season` can't be a pipe or the run's standard input either. Nor may `--out` be a file with a season's header, whatever its rows hold, or one that can't be read to find out. Such a run exits with 2, prints no report and changes no file. All of that is checked before the frames are read, and `--out` is checked for a season again before the report.
-- The file behind any other pipe, such as compressed frames, can't be recognized, so `--out` can replace it.
 - `measure` prints as it reads, so the rows before a damaged frame are printed, and then it fails.
 
 ### The season
