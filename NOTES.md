@@ -27,10 +27,10 @@
   - One board is large enough, wholly off screen, and then large enough again, and is the sponsor's throughout. It doesn't matter what its other boards show.
   - None of the sponsor's boards is on screen, and it's large enough on any of them just before and just after. In each of the gap's frames, the rotation has to give it one of the boards that showed it so.
 - One frame in which the sponsor is on screen but too small ends an appearance, unless it's in another board's bridged gap.
-- A bridged gap's frames with no large board are lost. They add no pixels, and are left out of Area, Too small and Too short, even if the appearance is too short to earn.
+- A bridged gap's frames with no large board are lost. They count toward the appearance's duration, but add no pixels, and are left out of Area, Too small and Too short, even if the appearance is too short to earn.
 
 ### Planning
-- The plan takes the next match to be as long as this one. Every board that was seen may be proposed, even one that the rotation left empty.
+- The plan takes the next match to be as long as this one, with the same boards getting as much of the camera, though not at the same minutes. Every board that was seen may be proposed, even one that the rotation left empty.
 - When there isn't enough for all, the plan puts the next match's own promises before make-up time.
 - Spare slots are shared out as a margin. A slot that would add nothing for anyone is left out of the proposal.
 - No sponsor is left uncovered where swapping one of its slots for one of another sponsor's, at the same time or any other, would raise both Forecasts.
@@ -40,11 +40,11 @@
 ### Files
 - A CSV file's separator is the one that splits its header into the right columns: a comma, a semicolon, a tab or a bar.
 - The proposal and the season are saved as UTF-8 with commas, decimal points and no byte-order mark, whatever was read.
-- Neither `--out` nor `--season` may be another file that the command names, or any file that begins as frames do, with `P5`. `--season` can't be a pipe or the run's standard input either. Nor may `--out` be a file with a season's header, whatever its rows hold, or one that can't be read to find out. Such a run exits with 2, prints no report and changes no file. All of that is checked before the frames are read, and `--out` is checked for a season again before the report.
+- Neither `--out` nor `--season` may be another file that the command names, or any file that begins as frames do, with `P5`. Nor may `--season` be the standard input that the frames come from. `--out` may not be a file with a season's header, whatever its rows hold, or one that can't be read to find out. Such a run exits with 2, prints no report and changes no file. All of that is checked before the frames are read, and `--out` is checked for a season again before the report.
 - `measure` prints as it reads, so the rows before a damaged frame are printed, and then it fails.
 
 ### The season
-- `--season` and `--match` come together, and the season file has to exist.
+- `--season` and `--match` come together, and the season file has to exist and can't be a pipe.
 - A sponsor's matches count in order of number, and the file is saved in that order. Matches other than the one that's run keep their names and figures.
 - The warning of a dropped row comes once the new file is in place, so a run that leaves the season as it was gives none. It doesn't make the run fail.
 - A season is refused if it has any other column, even one with no name, or a sponsor twice in one match, or if a sponsor's arrears ever pass 1,000,000 seconds. That goes for the file as it's read, even if the run would replace the rows at fault, and for the season with the new match in it.
